@@ -1,0 +1,15 @@
+# Notes
+
+## Open questions
+- **Should a small total be hidden too?** The spec treats the totals as published, so every row total, column total and the grand total is always shown, even one below the threshold. If a total is so small that a sensitive cell can't keep its margin, the table is refused.
+- **What does the margin measure?** We take it as the width of a cell's range, `high - low`, wherever the true count lies in it. Some agencies ask for room on each side of the true count, or for a range that reaches the threshold. Neither is promised here.
+- **Is zero a small count?** It describes nobody, so by default it isn't. A caller can say that it is.
+
+## Rules that must always hold
+1. No small count is ever shown.
+2. A reader can't narrow a sensitive cell down to less than the required margin. If that can't be arranged, the table is refused.
+3. The audit is exact: a blank can be as low and as high as the audit says, and no lower or higher.
+4. Every number that's shown, including each total, is the true one.
+5. A cell that's marked as mandatory is never blank.
+6. A table is only refused as unprotectable if no choice of blanks would protect it.
+7. No extra cell is blank without need: showing any one of them would break rule 2.
