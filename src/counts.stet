@@ -1,0 +1,57 @@
+// Checks a caller's counts, and publishes them with a given set of blanks.
+import ./published { Cell, Published }
+
+pub type BadTable = uneven_row(Int) | negative_count(Cell) | total_too_large
+
+BadTable is Shown {
+  fn text(self) -> Text {
+    match self {
+      :uneven_row(row) => "row {row} isn't the same length as row 0"
+      :negative_count(cell) => "the count at row {cell.row}, column {cell.column} is negative"
+      :total_too_large => "the counts add up to more than {Int.max_value()}"
+    }
+  }
+}
+
+// The true counts. They form a rectangle, none is negative, and any sum of them fits in an Int.
+pub type Counts { pub readonly rows: List<List<Int>>, pub readonly column_count: Size }
+  claim every row in @rows {
+    row.size == @column_count and every count in row { count >= 0 }
+  }
+
+pub fn Counts.new(rows: [List<Int>]) -> Counts fails BadTable {
+  claim if succeeds { result.rows == rows }
+
+  column_count = rows.first()?.size else 0
+  var total = 0
+  for r, row in rows {
+    if row.size != column_count { fail :uneven_row(r) }
+    for c, count in row {
+      if count < 0 { fail :negative_count(Cell { row: r, column: c }) }
+      total = total.checked_add(count) else fail :total_too_large
+    }
+  }
+
+  Counts { rows: copy rows, column_count }
+}
+
+// Blanks each cell whose flag is set.
+pub fn Counts.publish(self, is_blank: [List<Bool>]) -> Published {
+  claim result.allows(@rows) and result.total == result.row_totals.sum()
+  claim result.column_totals.size == @column_count
+  claim every r in 0..@rows.size {
+    every c in 0..@column_count { (result.cells[r][c] is none) == is_blank[r][c] }
+  }
+
+  row_totals = @rows.map(row => row.sum())
+  Published {
+    cells: List.filled_by(@rows.size, r => blank_out(@rows[r], is_blank[r])),
+    row_totals,
+    column_totals: List.filled_by(@column_count, c => @rows.sum(row => row[c])),
+    total: row_totals.sum(),
+  }
+}
+
+fn blank_out(row: [Int], is_blank: [Bool]) -> List<Int?> {
+  List.filled_by(row.size, c => if is_blank[c] { none } else { some(row[c]) })
+}

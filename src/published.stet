@@ -1,0 +1,47 @@
+// The table that readers get, and what they can deduce from it.
+
+// A position in a table. Rows and columns are numbered from 0.
+pub data Cell { row: Int, column: Int }
+
+// A table that's ready to publish. A blank is none, and nothing says why it's blank.
+pub data Published {
+  cells: List<List<Int?>>,
+  row_totals: List<Int>,
+  column_totals: List<Int>,
+  total: Int,
+}
+
+// Whether there's a cell for each row and column.
+pub spec fn Published.is_rectangular(self) -> Bool {
+  @cells.size == @row_totals.size and every row in @cells { row.size == @column_totals.size }
+}
+
+// Whether a reader has to consider it possible that these are the true counts.
+pub spec fn Published.allows(self, counts: [List<Int>]) -> Bool {
+  @matches_cells(counts) and @matches_totals(counts)
+}
+
+// Whether the counts have this table's shape, aren't negative, and include each number it shows.
+pub spec fn Published.matches_cells(self, counts: [List<Int>]) -> Bool {
+  @is_rectangular()
+    and counts.size == @row_totals.size
+    and (every row in counts { row.size == @column_totals.size })
+    and every r in 0..@row_totals.size {
+      every c in 0..@column_totals.size {
+        counts[r][c] >= 0 and (@cells[r][c] is none or @cells[r][c] == counts[r][c])
+      }
+    }
+}
+
+pub spec fn Published.matches_totals(self, counts: [List<Int>]) -> Bool {
+  (every r, total in @row_totals { row_sum(counts, r) == total })
+    and every c, total in @column_totals { column_sum(counts, c) == total }
+}
+
+pub spec fn row_sum(counts: [List<Int>], row: Int) -> Int {
+  if 0 <= row < counts.size { counts[row].sum() } else { 0 }
+}
+
+pub spec fn column_sum(counts: [List<Int>], column: Int) -> Int {
+  counts.sum(row => row.get(column) else 0)
+}
