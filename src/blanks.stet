@@ -1,0 +1,62 @@
+// A table's blanks, seen as a graph.
+//
+// Its nodes are the table's lines: the rows, numbered from 0, and then the columns. Each blank
+// joins its row to its column. Going from the row to the column raises the cell, and going the
+// other way lowers it. A cycle thus raises and lowers each line that it visits equally, and changes
+// no total. Any two tables with the same totals differ by some such cycles.
+import ./published { Cell, Published }
+
+// A move from one line to another, through the cell where they cross.
+pub data Step { from: Int, to: Int }
+
+pub fn Step.raising(cell: Cell, row_count: Size) -> Step {
+  Step { from: cell.row, to: row_count + cell.column }
+}
+
+pub fn Step.lowering(cell: Cell, row_count: Size) -> Step {
+  Step.raising(cell, row_count).reversed()
+}
+
+pub fn Step.reversed(self) -> Step { Step { from: @to, to: @from } }
+
+pub fn Step.raises(self) -> Bool { @from < @to }
+
+pub fn Step.cell(self, row_count: Size) -> Cell {
+  Cell { row: min(@from, @to), column: max(@from, @to) - row_count }
+}
+
+// How far the step can move its cell before that would be negative.
+pub fn Step.room(self, counts: [List<Int>]) -> Int {
+  if @raises() { Int.max_value() } else { counts[@to][@from - counts.size] }
+}
+
+// Moves the step's cell by an amount, in the step's direction.
+pub fn Step.apply(self, edit counts: [List<Int>], amount: Int) {
+  cell = @cell(counts.size)
+  counts[cell.row][cell.column] += if @raises() { amount } else { -amount }
+}
+
+// How far all the steps of a cycle can go together.
+pub fn room_around(cycle: [Step], counts: [List<Int>]) -> Int {
+  var room = Int.max_value()
+  for step in cycle { room = min(room, step.room(counts)) }
+  room
+}
+
+// For each line, the lines that cross it at a blank.
+pub type Blanks { pub readonly crossings: List<List<Int>> }
+
+pub fn Blanks.of(table: Published) -> Blanks {
+  row_count = table.cells.size
+  var crossings = List.filled(row_count + table.column_totals.size, List<Int>())
+  for r, row in table.cells {
+    for c, shown in row {
+      if shown is none {
+        crossings[r].push(row_count + c)
+        crossings[row_count + c].push(r)
+      }
+    }
+  }
+
+  Blanks { crossings }
+}
