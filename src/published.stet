@@ -45,3 +45,8 @@ pub spec fn row_sum(counts: [List<Int>], row: Int) -> Int {
 pub spec fn column_sum(counts: [List<Int>], column: Int) -> Int {
   counts.sum(row => row.get(column) else 0)
 }
+
+// The least and the most that a cell could hold.
+pub data Range { low: Int, high: Int }
+
+pub fn Range.width(self) -> Int { @high - @low }
