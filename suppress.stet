@@ -3,9 +3,9 @@
 
 pub module
 
-import ./src/counts
 import ./src/published
+import ./src/refusal
 
 pub type Cell = published.Cell
 pub type Published = published.Published
-pub type BadTable = counts.BadTable
+pub type Refusal = refusal.Refusal

@@ -1,17 +1,6 @@
 // Checks a caller's counts, and publishes them with a given set of blanks.
 import ./published { Cell, Published }
-
-pub type BadTable = uneven_row(Int) | negative_count(Cell) | total_too_large
-
-BadTable is Shown {
-  fn text(self) -> Text {
-    match self {
-      :uneven_row(row) => "row {row} isn't the same length as row 0"
-      :negative_count(cell) => "the count at row {cell.row}, column {cell.column} is negative"
-      :total_too_large => "the counts add up to more than {Int.max_value()}"
-    }
-  }
-}
+import ./refusal { Refusal }
 
 // The true counts. They form a rectangle, none is negative, and any sum of them fits in an Int.
 pub type Counts { pub readonly rows: List<List<Int>>, pub readonly column_count: Size }
@@ -19,7 +8,7 @@ pub type Counts { pub readonly rows: List<List<Int>>, pub readonly column_count:
     row.size == @column_count and every count in row { count >= 0 }
   }
 
-pub fn Counts.new(rows: [List<Int>]) -> Counts fails BadTable {
+pub fn Counts.new(rows: [List<Int>]) -> Counts fails Refusal {
   claim if succeeds { result.rows == rows }
 
   column_count = rows.first()?.size else 0

@@ -1,0 +1,27 @@
+import ./published { Cell }
+
+// Why a table can't be published. This is private, since it may point to a sensitive cell.
+pub type Refusal =
+  | uneven_row(Int)
+  | negative_count(Cell)
+  | total_too_large
+  | threshold_below_one
+  | margin_below_one
+  | mandatory_outside_table(Cell)
+  | mandatory_is_sensitive(Cell)
+
+Refusal is Shown {
+  fn text(self) -> Text {
+    match self {
+      :uneven_row(row) => "row {row} isn't the same length as row 0"
+      :negative_count(cell) => "the count at {place(cell)} is negative"
+      :total_too_large => "the counts add up to more than {Int.max_value()}"
+      :threshold_below_one => "the threshold has to be at least 1"
+      :margin_below_one => "the margin has to be at least 1"
+      :mandatory_outside_table(cell) => "the mandatory cell at {place(cell)} isn't in the table"
+      :mandatory_is_sensitive(cell) => "the cell at {place(cell)} is both mandatory and sensitive"
+    }
+  }
+}
+
+fn place(cell: Cell) -> Text { "row {cell.row}, column {cell.column}" }

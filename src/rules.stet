@@ -1,0 +1,42 @@
+// What a caller asks for, and what that means for each cell.
+import ./counts { Counts }
+import ./published { Cell }
+import ./refusal { Refusal }
+
+pub data Rules {
+  // A count is sensitive if it's below this. With 5, that's the counts from 1 to 4.
+  threshold: Int,
+  // The least that a sensitive cell's highest and lowest possible values may differ by.
+  margin: Int,
+  // Cells that have to stay visible. Include any that readers already know.
+  mandatory: List<Cell> = [],
+  is_zero_sensitive: Bool = false,
+}
+
+pub type Role = sensitive | mandatory | optional
+
+pub fn Rules.is_sensitive(self, count: Int) -> Bool {
+  count < @threshold and (count > 0 or @is_zero_sensitive)
+}
+
+// Returns each cell's role, in the shape of the table.
+pub fn Rules.roles(self, counts: Counts) -> List<List<Role>> fails Refusal {
+  // Either of these would let a table through with no protection at all.
+  if @threshold < 1 { fail :threshold_below_one }
+  if @margin < 1 { fail :margin_below_one }
+
+  var roles = counts.rows.map(row => row.map(count => {
+    if @is_sensitive(count) { Role.sensitive } else { Role.optional }
+  }))
+
+  for cell in @mandatory {
+    if not (0 <= cell.row < counts.rows.size and 0 <= cell.column < counts.column_count) {
+      fail :mandatory_outside_table(cell)
+    }
+
+    if roles[cell.row][cell.column] is :sensitive { fail :mandatory_is_sensitive(cell) }
+    roles[cell.row][cell.column] = :mandatory
+  }
+
+  roles
+}
