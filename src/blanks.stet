@@ -60,3 +60,15 @@ pub fn Blanks.of(table: Published) -> Blanks {
 
   Blanks { crossings }
 }
+
+pub fn Blanks.add(edit self, step: Step) {
+  @crossings[step.from].push(step.to)
+  @crossings[step.to].push(step.from)
+}
+
+pub fn Blanks.remove(edit self, step: Step) {
+  for way in [step, step.reversed()] {
+    edit others = @crossings[way.from]
+    _ = others.swap_remove(others.find_last_where(line => line == way.to) else panic("not a blank"))
+  }
+}

@@ -1,0 +1,26 @@
+import ./rules { Rules }
+
+const corner = Cell { row: 0, column: 0 }
+const others = [Cell { row: 0, column: 1 }, Cell { row: 1, column: 0 }, Cell { row: 1, column: 1 }]
+
+fn rectangle() -> Draft {
+  counts = Counts([[2, 10], [7, 30]])
+  Draft(counts, Rules { threshold: 5, margin: 1 }.roles(counts), [:sensitive, :optional])
+}
+
+test "slack is measured up to the margin, and leaves the counts as they were" {
+  var draft = rectangle()
+  expect draft.slack(corner, 1) == Slack { down: 1, up: 0, supports: others }
+  expect draft.slack(corner, 5) == Slack { down: 2, up: 3, supports: others }
+  expect draft.slack(corner, Int.max_value()) == Slack { down: 2, up: 7, supports: others }
+  expect draft.counts == [[2, 10], [7, 30]]
+}
+
+test "showing a support takes the slack away, and blanking it brings it back" {
+  var draft = rectangle()
+  support = others[each(0..3)]
+  draft.set_blank(support, false)
+  expect draft.slack(corner, 5) == Slack { down: 0, up: 0, supports: [] }
+  draft.set_blank(support, true)
+  expect draft.slack(corner, 5).width() == 5
+}
