@@ -1,11 +1,11 @@
-import ./rules { Rules }
+import ./rules { Rules, roles_of }
 
 const corner = Cell { row: 0, column: 0 }
 const others = [Cell { row: 0, column: 1 }, Cell { row: 1, column: 0 }, Cell { row: 1, column: 1 }]
 
 fn rectangle() -> Draft {
   counts = Counts([[2, 10], [7, 30]])
-  Draft(counts, Rules { threshold: 5, margin: 1 }.roles(counts), [:sensitive, :optional])
+  Draft(counts, roles_of(counts, Rules { threshold: 5, margin: 1 }), [:sensitive, :optional])
 }
 
 test "slack is measured up to the margin, and leaves the counts as they were" {

@@ -11,6 +11,18 @@ pub data Published {
   total: Int,
 }
 
+// Lists the blanks, row by row.
+pub fn Published.blank_cells(self) -> List<Cell> {
+  var blanks = List<Cell>()
+  for row, cells in @cells {
+    for column, shown in cells {
+      if shown is none { blanks.push(Cell { row, column }) }
+    }
+  }
+
+  blanks
+}
+
 // Whether there's a cell for each row and column.
 pub spec fn Published.is_rectangular(self) -> Bool {
   @cells.size == @row_totals.size and every row in @cells { row.size == @column_totals.size }

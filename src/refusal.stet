@@ -1,4 +1,4 @@
-import ./published { Cell }
+import ./published { Cell, Range }
 
 // Why a table can't be published. This is private, since it may point to a sensitive cell.
 pub type Refusal =
@@ -9,6 +9,10 @@ pub type Refusal =
   | margin_below_one
   | mandatory_outside_table(Cell)
   | mandatory_is_sensitive(Cell)
+  | unprotectable(Shortfall)
+
+// A sensitive cell, and its range when every cell but the mandatory ones is blank.
+pub data Shortfall { cell: Cell, widest: Range }
 
 Refusal is Shown {
   fn text(self) -> Text {
@@ -20,6 +24,8 @@ Refusal is Shown {
       :margin_below_one => "the margin has to be at least 1"
       :mandatory_outside_table(cell) => "the mandatory cell at {place(cell)} isn't in the table"
       :mandatory_is_sensitive(cell) => "the cell at {place(cell)} is both mandatory and sensitive"
+      :unprotectable(shortfall) =>
+        "no blanks can give the cell at {place(shortfall.cell)} its margin"
     }
   }
 }

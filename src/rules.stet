@@ -20,16 +20,16 @@ pub fn Rules.is_sensitive(self, count: Int) -> Bool {
 }
 
 // Returns each cell's role, in the shape of the table.
-pub fn Rules.roles(self, counts: Counts) -> List<List<Role>> fails Refusal {
+pub fn roles_of(counts: Counts, rules: Rules) -> List<List<Role>> fails Refusal {
   // Either of these would let a table through with no protection at all.
-  if @threshold < 1 { fail :threshold_below_one }
-  if @margin < 1 { fail :margin_below_one }
+  if rules.threshold < 1 { fail :threshold_below_one }
+  if rules.margin < 1 { fail :margin_below_one }
 
   var roles = counts.rows.map(row => row.map(count => {
-    if @is_sensitive(count) { Role.sensitive } else { Role.optional }
+    if rules.is_sensitive(count) { Role.sensitive } else { Role.optional }
   }))
 
-  for cell in @mandatory {
+  for cell in rules.mandatory {
     if not (0 <= cell.row < counts.rows.size and 0 <= cell.column < counts.column_count) {
       fail :mandatory_outside_table(cell)
     }

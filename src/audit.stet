@@ -1,0 +1,34 @@
+// The private record of what a reader could deduce.
+import ./cycles { Finder }
+import ./published { Cell, Published, Range }
+import ./reader { Reader }
+import ./rules { Rules }
+
+pub data Blank {
+  cell: Cell,
+  // The true count.
+  count: Int,
+  // This is false for a cell that's only blank to protect others.
+  is_sensitive: Bool,
+  // The least and the most that a reader has to consider possible.
+  range: Range,
+}
+
+// Audits each blank, row by row.
+pub fn of(table: Published, counts: [List<Int>], rules: Rules) -> List<Blank> {
+  var reader = Reader(table, counts), finder = Finder(counts.size + table.column_totals.size)
+  var blanks = List<Blank>()
+  for cell in table.blank_cells() {
+    count = counts[cell.row][cell.column]
+    range = reader.range(edit finder, cell)
+    blanks.push(Blank { cell, count, is_sensitive: rules.is_sensitive(count), range })
+  }
+
+  blanks
+}
+
+// The range of just one blank.
+pub fn range_of(table: Published, counts: [List<Int>], cell: Cell) -> Range {
+  var reader = Reader(table, counts), finder = Finder(counts.size + table.column_totals.size)
+  reader.range(edit finder, cell)
+}

@@ -1,0 +1,119 @@
+import random
+import ./src/model { are_exactly, possible_values }
+
+const corner = Cell { row: 0, column: 0 }
+const usual = Rules { threshold: 5, margin: 3 }
+
+test "a small count is hidden in a rectangle" {
+  protected = protect([[2, 10], [7, 30]], usual)
+  expect protected.table.cells == [[none, none], [none, none]]
+  expect protected.private_audit[..2] == [
+    Blank { cell: corner, count: 2, is_sensitive: true, range: Range { low: 0, high: 9 } },
+    Blank {
+      cell: Cell { row: 0, column: 1 },
+      count: 10,
+      is_sensitive: false,
+      range: Range { low: 3, high: 12 },
+    },
+  ]
+}
+
+test "the margin may be met exactly, but not missed" {
+  rows: List<List<Int>> = [[2, 10], [7, 30]]
+  expect protect(rows, Rules { ..usual, margin: 9 }).private_audit[0].range.width() == 9
+  expect protect(rows, Rules { ..usual, margin: each(10, Int.max_value()) }) fails :unprotectable(
+    Shortfall { cell: corner, widest: Range { low: 0, high: 9 } }
+  )
+}
+
+test "a table with one row or one column gives every cell away" {
+  rows = each<List<List<Int>>>([[2, 10, 20]], [[2], [10], [20]], [[2]])
+  expect protect(rows, usual) fails :unprotectable(Shortfall {
+    cell: corner,
+    widest: Range { low: 2, high: 2 },
+  })
+}
+
+test "mandatory cells can leave no way to protect a table" {
+  expect protect([[2, 10], [7, 30]], Rules {
+    ..usual,
+    mandatory: [Cell { row: 1, column: 1 }],
+  }) fails :unprotectable(Shortfall { cell: corner, widest: Range { low: 2, high: 2 } })
+}
+
+test "an empty table has nothing to hide" {
+  expect protect([], usual).private_audit == []
+  expect protect([[], []], usual).table.row_totals == [0, 0]
+}
+
+// A table and its rules, small enough for the model.
+data Case { rows: List<List<Int>>, rules: Rules }
+
+fn Case.new(seed: u64) -> Case {
+  var rng = random.new(seed)
+  height = 2 + rng.below(3)
+  width = 2 + rng.below(if height == 4 { 2 } else { 3 })
+  var case = Case {
+    rows: List.filled_by(height, _ => List.filled_by(width, _ => rng.below(6))),
+    rules: Rules {
+      threshold: 1 + rng.below(3),
+      margin: 1 + rng.below(6),
+      is_zero_sensitive: rng.below(4) == 0,
+    },
+  }
+
+  case.rules.mandatory = case.cells().filter(cell => not case.is_small(cell) and rng.below(7) == 0)
+  case
+}
+
+fn Case.cells(self) -> List<Cell> {
+  width = @rows[0].size
+  List.filled_by(@rows.size * width, i => Cell { row: i / width, column: i % width })
+}
+
+fn Case.is_small(self, cell: Cell) -> Bool {
+  (if @rules.is_zero_sensitive { 0 } else { 1 }) <= @rows[cell.row][cell.column] < @rules.threshold
+}
+
+fn Case.with_blanks(self, blanks: [Cell]) -> Published {
+  var cells = @rows.map(row => row.map(count => some(count)))
+  for cell in blanks { cells[cell.row][cell.column] = none }
+  Published {
+    cells,
+    row_totals: @rows.map(row => row.sum()),
+    column_totals: List.filled_by(@rows[0].size, column => @rows.sum(row => row[column])),
+    total: @rows.sum(row => row.sum()),
+  }
+}
+
+// Whether every small count is blank, and has more possible values than the margin.
+fn Case.is_safe(self, blanks: [Cell]) -> Bool {
+  values = possible_values(@with_blanks(blanks))
+  @cells().all(cell => not @is_small(cell) or (values.get(cell)?.size else 0) > @rules.margin)
+}
+
+test "every answer agrees with a reader who tries every table" (seed: u64) {
+  set_time_limit(120s)
+  case = Case(seed)
+  protected = protect(case.rows, case.rules) catch refusal {
+    :unprotectable(shortfall) = refusal else panic("{refusal}")
+    all_allowed = case.cells().filter(cell => not case.rules.mandatory.has(cell))
+    values = possible_values(case.with_blanks(all_allowed))[shortfall.cell]
+    expect are_exactly(values, shortfall.widest.low, shortfall.widest.high)
+    expect case.is_small(shortfall.cell) and values.size <= case.rules.margin
+    return
+  }
+
+  blanks = protected.private_audit.map(blank => blank.cell)
+  expect protected.table == case.with_blanks(blanks)
+  expect blanks == case.cells().filter(cell => blanks.has(cell))
+  expect not blanks.any(cell => case.rules.mandatory.has(cell))
+  expect case.is_safe(blanks)
+
+  values = possible_values(protected.table)
+  for blank in protected.private_audit {
+    expect are_exactly(values[blank.cell], blank.range.low, blank.range.high)
+    expect blank.count == case.rows[blank.cell.row][blank.cell.column]
+    expect blank.is_sensitive == case.is_small(blank.cell)
+  }
+}
