@@ -11,6 +11,7 @@ import ./src/refusal
 import ./src/rules as ruling
 
 pub type Rules = ruling.Rules
+pub type Goal = ruling.Goal
 pub type Cell = published.Cell
 pub type Published = published.Published
 pub type Range = published.Range

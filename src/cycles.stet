@@ -12,6 +12,18 @@ pub fn Direction.step(self, reached: Int, other: Int) -> Step {
   }
 }
 
+// The steps between a line that a search has reached and its start, with those nearest the line
+// first. `parents` gives the line that each was reached from.
+pub fn Direction.trail(self, parents: [Int?], end: Int) -> List<Step> {
+  var steps = List<Step>(), line = end
+  while parents[line] is some(parent) and parent != line {
+    steps.push(@step(parent, line))
+    line = parent
+  }
+
+  steps
+}
+
 // The evidence that there's no cycle: some lines that a search in this direction can't leave.
 pub data Cut { lines: List<Int>, direction: Direction }
 
@@ -96,13 +108,4 @@ fn Side.advance(edit self, other: Side, blanks: Blanks, counts: [List<Int>], fir
   none
 }
 
-// The steps between a line that's been reached and the start, with those nearest the line first.
-fn Side.trail(self, end: Int) -> List<Step> {
-  var steps = List<Step>(), line = end
-  while @parents[line] is some(parent) and parent != line {
-    steps.push(@direction.step(parent, line))
-    line = parent
-  }
-
-  steps
-}
+fn Side.trail(self, end: Int) -> List<Step> { @direction.trail(@parents, end) }

@@ -22,6 +22,13 @@ pub fn Draft.new(counts: Counts, take roles: List<List<Role>>, blank_roles: [Rol
   Draft { roles, is_blank, counts: counts.rows, blanks, finder }
 }
 
+pub fn Draft.line_count(self) -> Size { @blanks.crossings.size }
+
+// The range of lines that cross a line: all the columns for a row, and all the rows for a column.
+pub fn Draft.lines_across(self, line: Int) -> (Int, Int) {
+  if line < @counts.size { (@counts.size, @line_count()) } else { (0, @counts.size) }
+}
+
 pub fn Draft.cells_with(self, wanted: Role) -> List<Cell> {
   var cells = List<Cell>()
   for row, roles in @roles {

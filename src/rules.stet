@@ -11,7 +11,11 @@ pub data Rules {
   // Cells that have to stay visible. Include any that readers already know.
   mandatory: List<Cell> = [],
   is_zero_sensitive: Bool = false,
+  goal: Goal = :fewest_cells,
 }
+
+// What the extra blanks should keep low. Each goal uses the other to break ties.
+pub type Goal = fewest_cells | fewest_people
 
 pub type Role = sensitive | mandatory | optional
 

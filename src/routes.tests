@@ -1,0 +1,31 @@
+import ./counts { Counts }
+import ./rules { Goal, Rules, roles_of }
+
+const usual = Rules { threshold: 5, margin: 1 }
+
+// The counts around the cheapest cycle that raises the top left cell.
+fn route(rows: [List<Int>], rules: Rules, room: Int = 1) -> List<Int>? {
+  counts = Counts(rows)
+  draft = Draft(counts, roles_of(counts, rules), [:sensitive])
+  request = Request { first: Step.raising(Cell { row: 0, column: 0 }, rows.size), room }
+  cycle = try cheapest_cycle(draft, Prices(counts, rules.goal), request)
+  cycle.map(step => step.cell(rows.size)).map(cell => rows[cell.row][cell.column])
+}
+
+const staircase: List<List<Int>> = [[1, 5, 90], [91, 6, 7], [9, 92, 8]]
+
+test "the goal decides between few cells and small ones" {
+  expect route(staircase, usual) == [1, 91, 6, 5]
+  expect route(staircase, Rules { ..usual, goal: :fewest_people }) == [1, 9, 8, 7, 6, 5]
+}
+
+test "cells that are blank already are free" {
+  expect route([[1, 2, 90], [91, 3, 4], [99, 92, 1]], usual) == [1, 91, 3, 2]
+}
+
+test "a cycle avoids mandatory cells, and those with too little room" {
+  expect route(staircase, Rules { ..usual, mandatory: [Cell { row: 1, column: 1 }] })
+    == [1, 9, 92, 5]
+  expect route(staircase, usual, room: 6) == [1, 9, 8, 90]
+  expect route(staircase, usual, room: 91) is none
+}
