@@ -6,6 +6,7 @@ pub module
 import ./src/audit
 import ./src/counts as counting
 import ./src/feasibility
+import ./src/plan
 import ./src/published
 import ./src/refusal
 import ./src/rules as ruling
@@ -34,7 +35,7 @@ pub fn protect(rows: [List<Int>], rules: Rules) -> Protected fails Refusal {
     fail :unprotectable(found)
   }
 
-  table = counts.publish(roles.map(row => row.map(role => role is not :mandatory)))
+  table = counts.publish(plan.choose_blanks(counts, roles, rules))
   private_audit = audit.of(table, rows, rules)
   if private_audit.any(blank => blank.is_sensitive and blank.range.width() < rules.margin) {
     panic("the chosen blanks leave a sensitive cell without its margin")

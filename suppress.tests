@@ -46,6 +46,47 @@ test "an empty table has nothing to hide" {
   expect protect([[], []], usual).table.row_totals == [0, 0]
 }
 
+// The counts of the cells that are only blank to protect others, row by row.
+fn extras(rows: [List<Int>], rules: Rules) -> List<Int> {
+  protect(rows, rules).private_audit
+    .filter(blank => not blank.is_sensitive)
+    .map(blank => blank.count)
+}
+
+test "no extra blank is needed if there are no small counts, or they hide each other" {
+  expect extras([[0, 5], [6, 7]], usual) == []
+  expect extras([[2, 3, 50], [3, 2, 60], [70, 80, 90]], usual) == []
+}
+
+test "the goal decides between few cells and few people" {
+  rows: List<List<Int>> = [[1, 5, 90], [91, 6, 7], [9, 92, 8]]
+  expect extras(rows, usual) == [5, 91, 6]
+  expect extras(rows, Rules { ..usual, goal: :fewest_people }) == [5, 6, 7, 9, 8]
+}
+
+test "a mandatory cell is passed over, though it's the cheapest" {
+  rows: List<List<Int>> = [[1, 5, 50], [6, 7, 60]]
+  expect extras(rows, usual) == [5, 6, 7]
+  expect extras(rows, Rules { ..usual, mandatory: [Cell { row: 1, column: 1 }] }) == [50, 6, 60]
+}
+
+test "one rectangle with enough room is preferred to several small ones" {
+  expect extras([[1, 5, 5, 5, 40], [50, 5, 5, 5, 60]], Rules { ..usual, margin: 15 })
+    == [40, 50, 60]
+}
+
+test "several rectangles are combined if no single one has enough room" {
+  expect extras([[1, 5, 6, 7], [50, 8, 9, 10]], Rules { ..usual, margin: 12 }) == [5, 6, 50, 8, 9]
+}
+
+test "the counts may add up to the largest Int" {
+  huge = (Int.max_value() - 1) / 3
+  rules = Rules { ..usual, margin: huge + 1, goal: each(Goal.all) }
+  protected = protect([[1, huge], [huge, huge]], rules)
+  expect protected.table.total == Int.max_value()
+  expect protected.private_audit[0].range == Range { low: 0, high: huge + 1 }
+}
+
 // A table and its rules, small enough for the model.
 data Case { rows: List<List<Int>>, rules: Rules }
 
@@ -59,6 +100,7 @@ fn Case.new(seed: u64) -> Case {
       threshold: 1 + rng.below(3),
       margin: 1 + rng.below(6),
       is_zero_sensitive: rng.below(4) == 0,
+      goal: Goal.all[rng.below(2)],
     },
   }
 

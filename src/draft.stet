@@ -59,7 +59,7 @@ pub fn Draft.slack(edit self, cell: Cell, margin: Int) -> Slack {
   var supports = List<Cell>()
   down = @reach(Step.lowering(cell, @counts.size), margin, edit supports)
   up = @reach(Step.raising(cell, @counts.size), margin - down, edit supports)
-  supports.sort_by(each => (each.row, each.column))
+  supports.sort()
   supports.dedup()
   Slack { down, up, supports }
 }

@@ -16,3 +16,9 @@ pub fn Prices.new(counts: Counts, goal: Goal) -> Prices {
 pub fn Prices.of(self, cell: Cell, counts: [List<Int>]) -> i128 {
   @per_cell + @per_person * counts[cell.row][cell.column]
 }
+
+pub fn Prices.of_all(self, cells: [Cell], counts: [List<Int>]) -> i128 {
+  var total: i128 = 0
+  for cell in cells { total += @of(cell, counts) }
+  total
+}

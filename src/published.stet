@@ -3,6 +3,8 @@
 // A position in a table. Rows and columns are numbered from 0.
 pub data Cell { row: Int, column: Int }
 
+Cell is Ordered
+
 // A table that's ready to publish. A blank is none, and nothing says why it's blank.
 pub data Published {
   cells: List<List<Int?>>,
