@@ -79,6 +79,10 @@ test "several rectangles are combined if no single one has enough room" {
   expect extras([[1, 5, 6, 7], [50, 8, 9, 10]], Rules { ..usual, margin: 12 }) == [5, 6, 50, 8, 9]
 }
 
+test "a blank that later ones make needless is shown again" {
+  expect extras([[1, 5, 6, 7], [50, 8, 9, 10]], Rules { ..usual, margin: 14 }) == [6, 7, 50, 9, 10]
+}
+
 test "the counts may add up to the largest Int" {
   huge = (Int.max_value() - 1) / 3
   rules = Rules { ..usual, margin: huge + 1, goal: each(Goal.all) }
@@ -151,6 +155,7 @@ test "every answer agrees with a reader who tries every table" (seed: u64) {
   expect blanks == case.cells().filter(cell => blanks.has(cell))
   expect not blanks.any(cell => case.rules.mandatory.has(cell))
   expect case.is_safe(blanks)
+  expect blanks.all(cell => not case.is_safe(blanks.filter(other => other != cell)))
 
   values = possible_values(protected.table)
   for blank in protected.private_audit {
