@@ -105,6 +105,7 @@ fn Case.new(seed: u64) -> Case {
       margin: 1 + rng.below(6),
       is_zero_sensitive: rng.below(4) == 0,
       goal: Goal.all[rng.below(2)],
+      effort: [0, 50, 1_000_000][rng.below(3)],
     },
   }
 

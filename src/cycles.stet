@@ -31,7 +31,12 @@ pub type Outcome = cycle(List<Step>) | cut(Cut)
 
 // Searches breadth first from both ends, so that a cell in a sparse row is quick to settle even if
 // its column is full of blanks. It keeps its memory from one search to the next.
-pub type Finder { ahead: Side, behind: Side }
+pub type Finder {
+  ahead: Side,
+  behind: Side,
+  // About how many blanks all its searches have looked at.
+  pub readonly work: Int = 0,
+}
 
 pub fn Finder.new(line_count: Size) -> Finder {
   Finder { ahead: Side(:forward, line_count), behind: Side(:backward, line_count) }
@@ -45,6 +50,7 @@ pub fn Finder.find(edit self, blanks: Blanks, counts: [List<Int>], first: Step) 
   loop {
     if @ahead.is_exhausted() { return :cut(@ahead.cut()) }
     if @behind.is_exhausted() { return :cut(@behind.cut()) }
+    @work += min(@ahead.frontier_work, @behind.frontier_work)
     meeting = if @ahead.frontier_work <= @behind.frontier_work {
       @ahead.advance(@behind, blanks, counts, first)
     } else {

@@ -11,7 +11,7 @@ pub type Draft {
   // The true counts, except during `stretch`.
   pub readonly counts: List<List<Int>>,
   blanks: Blanks,
-  finder: Finder,
+  pub readonly finder: Finder,
 }
 
 // Begins with the cells of the given roles blank.
@@ -47,6 +47,26 @@ pub fn Draft.set_blank(edit self, cell: Cell, is_blank: Bool) {
   @is_blank[cell.row][cell.column] = is_blank
   step = Step.raising(cell, @counts.size)
   if is_blank { @blanks.add(step) } else { @blanks.remove(step) }
+}
+
+// Makes a visible cell mandatory, or optional again.
+pub fn Draft.set_mandatory(edit self, cell: Cell, is_mandatory: Bool) {
+  require not @is_blank[cell.row][cell.column]
+
+  @roles[cell.row][cell.column] = if is_mandatory { :mandatory } else { :optional }
+}
+
+// The optional blanks in a cell's row and column.
+pub fn Draft.extras_in_line_with(self, cell: Cell) -> List<Cell> {
+  var extras = List<Cell>()
+  for from in [cell.row, @counts.size + cell.column] {
+    for to in @blanks.crossings[from] {
+      other = Step { from, to }.cell(@counts.size)
+      if @roles[other.row][other.column] is :optional { extras.push(other) }
+    }
+  }
+
+  extras
 }
 
 // How far a cell can move from its true count, and the optional blanks that this relies on.

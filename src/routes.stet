@@ -79,6 +79,7 @@ fn Side.advance(
   @work = @work_after(visit, draft)
   (start, end) = draft.lines_across(visit.line)
   for line in start..end {
+    if @costs[line] is some(known) and known <= visit.cost { continue }
     price = price_of(@direction.step(visit.line, line), draft, prices, request) else continue
     cost = visit.cost + price
     if @costs[line] is some(known) and known <= cost or not beats(cost, best) { continue }

@@ -12,6 +12,9 @@ pub data Rules {
   mandatory: List<Cell> = [],
   is_zero_sensitive: Bool = false,
   goal: Goal = :fewest_cells,
+  // About how many cells to look at while trading the first choice of blanks for cheaper ones. The
+  // default allows a few seconds. It has no effect on safety, even if it's 0.
+  effort: Size = 200_000_000,
 }
 
 // What the extra blanks should keep low. Each goal uses the other to break ties.

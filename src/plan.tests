@@ -1,0 +1,69 @@
+import random
+import ./rules { Goal, roles_of }
+
+// What the goal counts, over the extra blanks.
+fn loss(cells: [Cell], counts: Counts, goal: Goal) -> Int {
+  match goal {
+    :fewest_cells => cells.size
+    :fewest_people => cells.sum(cell => counts.rows[cell.row][cell.column])
+  }
+}
+
+fn is_safe(edit draft: Draft, margin: Int) -> Bool {
+  draft.cells_with(:sensitive).all(cell => draft.slack(cell, margin).width() >= margin)
+}
+
+// Tries every way to show some of the undecided cells, which are blank to begin with. Returns the
+// least loss that's safe, or the limit if that's less.
+fn least_loss(
+  edit draft: Draft,
+  undecided: [Cell],
+  limit: Int,
+  counts: Counts,
+  rules: Rules,
+) -> Int {
+  if limit <= 0 { return limit }
+  cell = undecided.first() else return 0
+  var least = limit
+  draft.set_blank(cell, false)
+  if is_safe(edit draft, rules.margin) {
+    least = least_loss(edit draft, undecided[1..], least, counts, rules)
+  }
+
+  draft.set_blank(cell, true)
+  own = loss([cell], counts, rules.goal)
+  own + least_loss(edit draft, undecided[1..], least - own, counts, rules)
+}
+
+test "the blanks cost little more than the best that there are" {
+  set_time_limit(120s)
+  rules = Rules { threshold: 5, margin: each(4, 15), goal: each(Goal.all) }
+  var rng = random.new(1), chosen_total = 0, best_total = 0, best_count = 0
+  for _ in 0..100 {
+    counts = Counts(List.filled_by(5, _ => List.filled_by(5, _ => rng.below(40))))
+    roles = roles_of(counts, rules)
+    var draft = Draft(counts, roles, [:sensitive, :optional])
+    optional = draft.cells_with(:optional)
+    is_blank = choose_blanks(counts, roles, rules)
+    chosen = loss(optional.filter(cell => is_blank[cell.row][cell.column]), counts, rules.goal)
+    best = least_loss(edit draft, optional, chosen, counts, rules)
+    chosen_total += chosen
+    best_total += best
+    if chosen == best { best_count += 1 }
+  }
+
+  expect chosen_total * 100 <= best_total * 102
+  expect best_count >= 85
+}
+
+test "a trade finds what the first choice missed, unless no effort is allowed" {
+  var rng = random.new(1)
+  counts = Counts(List.filled_by(12, _ => List.filled_by(12, _ => rng.below(60))))
+  people = [0, 1_000_000].map(effort => {
+    rules = Rules { threshold: 5, margin: 10, goal: :fewest_people, effort }
+    is_blank = choose_blanks(counts, roles_of(counts, rules), rules)
+    loss(counts.publish(is_blank).blank_cells(), counts, rules.goal)
+  })
+
+  expect people[1] < people[0]
+}
