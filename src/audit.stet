@@ -1,6 +1,6 @@
 // The private record of what a reader could deduce.
 import ./cycles { Finder }
-import ./published { Cell, Published, Range }
+import ./published { Cell, Published, Range, count_at }
 import ./reader { Reader }
 import ./rules { Rules }
 
@@ -16,6 +16,14 @@ pub data Blank {
 
 // Audits each blank, row by row.
 pub fn of(table: Published, counts: [List<Int>], rules: Rules) -> List<Blank> {
+  proved require table.allows(counts)
+  claim result.map(blank => blank.cell) == table.blank_cells()
+  claim every blank in result {
+    table.has_range(blank.cell, blank.range)
+      and blank.count == count_at(counts, blank.cell.row, blank.cell.column)
+      and blank.is_sensitive == rules.is_sensitive(blank.count)
+  }
+
   var reader = Reader(table, counts), finder = Finder(counts.size + table.column_totals.size)
   var blanks = List<Blank>()
   for cell in table.blank_cells() {
@@ -29,6 +37,9 @@ pub fn of(table: Published, counts: [List<Int>], rules: Rules) -> List<Blank> {
 
 // The range of just one blank.
 pub fn range_of(table: Published, counts: [List<Int>], cell: Cell) -> Range {
+  proved require table.allows(counts)
+  claim table.has_range(cell, result)
+
   var reader = Reader(table, counts), finder = Finder(counts.size + table.column_totals.size)
   reader.range(edit finder, cell)
 }

@@ -46,7 +46,23 @@ pub fn room_around(cycle: [Step], counts: [List<Int>]) -> Int {
 // For each line, the lines that cross it at a blank.
 pub type Blanks { pub readonly crossings: List<List<Int>> }
 
+// Whether each of the table's blanks is listed for both its row and its column.
+pub spec fn Blanks.covers(self, table: Published) -> Bool {
+  row_count = table.cells.size
+  table.is_rectangular()
+    and @crossings.size == row_count + table.column_totals.size
+    and every r in 0..row_count {
+      every c in 0..table.column_totals.size {
+        if table.cells[r][c] is none {
+          @crossings[r].has(row_count + c) and @crossings[row_count + c].has(r)
+        }
+      }
+    }
+}
+
 pub fn Blanks.of(table: Published) -> Blanks {
+  claim if table.is_rectangular() { result.covers(table) }
+
   row_count = table.cells.size
   var crossings = List.filled(row_count + table.column_totals.size, List<Int>())
   for r, row in table.cells {

@@ -52,6 +52,43 @@ pub spec fn Published.matches_totals(self, counts: [List<Int>]) -> Bool {
     and every c, total in @column_totals { column_sum(counts, c) == total }
 }
 
+pub spec fn Published.is_blank(self, cell: Cell) -> Bool {
+  0 <= cell.row < @cells.size
+    and 0 <= cell.column < @cells[cell.row].size
+    and @cells[cell.row][cell.column] is none
+}
+
+// Whether a reader can deduce this range for the cell, and no narrower one.
+pub spec fn Published.has_range(self, cell: Cell, range: Range) -> Bool {
+  @may_hold(cell, range.low)
+    and @is_at_least(cell, range.low)
+    and @may_hold(cell, range.high)
+    and @is_at_most(cell, range.high)
+}
+
+pub spec fn Published.may_hold(self, cell: Cell, count: Int) -> Bool {
+  any counts: List<List<Int>> {
+    @allows(counts) and count_at(counts, cell.row, cell.column) == count
+  }
+}
+
+// Whether a reader can deduce that the cell holds no more than this.
+pub spec fn Published.is_at_most(self, cell: Cell, high: Int) -> Bool {
+  every counts: List<List<Int>> {
+    if @allows(counts) { count_at(counts, cell.row, cell.column) <= high }
+  }
+}
+
+pub spec fn Published.is_at_least(self, cell: Cell, low: Int) -> Bool {
+  every counts: List<List<Int>> {
+    if @allows(counts) { count_at(counts, cell.row, cell.column) >= low }
+  }
+}
+
+pub spec fn count_at(counts: [List<Int>], row: Int, column: Int) -> Int {
+  counts.get(row)?.get(column) else 0
+}
+
 pub spec fn row_sum(counts: [List<Int>], row: Int) -> Int {
   if 0 <= row < counts.size { counts[row].sum() } else { 0 }
 }

@@ -1,0 +1,170 @@
+// The proof that a cut shows a cell to be at its limit.
+//
+// Give each line a level of 0 or 1, and weigh each cell by its row's level less its column's. The
+// weighted sum of a table depends only on its totals. If no other cell can add to that sum, then
+// the cell in question can't take from it.
+import ./blanks { Step }
+import ./published { Cell, Published, column_sum, count_at }
+
+pub spec fn is_at_blank(table: Published, step: Step) -> Bool {
+  0 <= min(step.from, step.to) < table.cells.size <= max(step.from, step.to)
+    and table.is_blank(step.cell(table.cells.size))
+}
+
+// Whether no table that's allowed has the step's cell any further in the step's direction.
+pub spec fn is_at_limit(table: Published, guess: [List<Int>], step: Step) -> Bool {
+  cell = step.cell(table.cells.size)
+  count = count_at(guess, cell.row, cell.column)
+  if step.raises() { table.is_at_most(cell, count) } else { table.is_at_least(cell, count) }
+}
+
+// A step that goes up a level is at its limit, if no other step with room goes down one.
+pub proof fn levels_show_limit(table: Published, guess: [List<Int>], levels: [Int], first: Step) {
+  spec height = guess.size
+
+  require table.allows(guess), is_at_blank(table, first)
+  require levels.size == height + table.column_totals.size, every each in levels { 0 <= each <= 1 }
+  require levels[first.from] == 0, levels[first.to] == 1
+  require every r in 0..height {
+    every c in 0..table.column_totals.size {
+      if table.cells[r][c] is none
+          and not (r == min(first.from, first.to) and height + c == max(first.from, first.to)) {
+        levels[r] <= levels[height + c] and (levels[r] == levels[height + c] or guess[r][c] == 0)
+      }
+    }
+  }
+
+  claim is_at_limit(table, guess, first)
+
+  cell = first.cell(height)
+  prove every other: List<List<Int>> {
+    if table.allows(other) {
+      weighed(other, levels, cell.row, cell.column) >= weighed(guess, levels, cell.row, cell.column)
+    }
+  } by {
+    cannot_weigh_less(table, guess, other, levels, cell)
+  }
+}
+
+// A count, weighed by the levels of its lines. The rows' levels come first.
+spec fn weighed(counts: [List<Int>], levels: [Int], row: Int, column: Int) -> Int {
+  (level(levels, row) - level(levels, counts.size + column)) * count_at(counts, row, column)
+}
+
+spec fn level(levels: [Int], line: Int) -> Int { levels.get(line) else 0 }
+
+spec fn row_weights(counts: [List<Int>], levels: [Int], row: Int, width: Int) -> [Int] {
+  range_list(0, width).map(column => weighed(counts, levels, row, column))
+}
+
+spec fn table_weights(counts: [List<Int>], levels: [Int], width: Int) -> [Int] {
+  range_list(0, counts.size).map(row => row_weights(counts, levels, row, width).sum())
+}
+
+// If two tables have the same totals, and no other cell weighs more in the second, this one doesn't
+// weigh less.
+proof fn cannot_weigh_less(
+  table: Published,
+  a: [List<Int>],
+  b: [List<Int>],
+  levels: [Int],
+  cell: Cell,
+) {
+  require table.allows(a), table.allows(b), table.is_blank(cell)
+  require every r in 0..a.size {
+    every c in 0..table.column_totals.size {
+      r == cell.row and c == cell.column or weighed(b, levels, r, c) <= weighed(a, levels, r, c)
+    }
+  }
+
+  claim weighed(b, levels, cell.row, cell.column) >= weighed(a, levels, cell.row, cell.column)
+
+  width = table.column_totals.size
+  totals_fix_the_weight(table, a, levels)
+  totals_fix_the_weight(table, b, levels)
+  prove every r in 0..a.size {
+    if r != cell.row {
+      row_weights(b, levels, r, width).sum() <= row_weights(a, levels, r, width).sum()
+    }
+  } by {
+    all_are_no_more(row_weights(b, levels, r, width), row_weights(a, levels, r, width))
+  }
+
+  rest_are_no_more(
+    row_weights(b, levels, cell.row, width),
+    row_weights(a, levels, cell.row, width),
+    cell.column,
+  )
+  rest_are_no_more(table_weights(b, levels, width), table_weights(a, levels, width), cell.row)
+}
+
+proof fn all_are_no_more(xs: [Int], ys: [Int]) {
+  require xs.size == ys.size, every i in 0..xs.size { xs[i] <= ys[i] }
+  claim xs.sum() <= ys.sum()
+}
+
+proof fn rest_are_no_more(xs: [Int], ys: [Int], at: Int) {
+  require 0 <= at < xs.size, xs.size == ys.size, every i in 0..xs.size { i == at or xs[i] <= ys[i] }
+  claim xs.sum() - xs[at] <= ys.sum() - ys[at]
+
+  all_are_no_more(xs.with_item_at(at, ys[at]), ys)
+}
+
+proof fn totals_fix_the_weight(table: Published, counts: [List<Int>], levels: [Int]) {
+  require table.allows(counts)
+
+  spec width = table.column_totals.size
+  spec rows = range_list(0, counts.size)
+  spec columns = range_list(0, width)
+  claim table_weights(counts, levels, width).sum()
+    == rows.sum(r => level(levels, r) * table.row_totals[r])
+      - columns.sum(c => level(levels, counts.size + c) * table.column_totals[c])
+
+  prove every r in rows {
+    row_weights(counts, levels, r, width).sum()
+      == level(levels, r) * table.row_totals[r] - columns.sum(c => by_column(counts, levels, r, c))
+  } by {
+    split_row(counts, levels, r, width)
+  }
+
+  prove every c in columns {
+    rows.sum(r => by_column(counts, levels, r, c))
+      == level(levels, counts.size + c) * table.column_totals[c]
+  } by {
+    gather_column(counts, levels, c, counts.size)
+  }
+
+  sum_same(
+    columns,
+    c => level(levels, counts.size + c) * column_sum(counts, c),
+    c => level(levels, counts.size + c) * (table.column_totals.get(c) else 0),
+  )
+  sum_by_rows_or_columns(
+    rows,
+    columns,
+    (r, c) => by_column(counts, levels, r, c),
+    r => columns.sum(c => by_column(counts, levels, r, c)),
+    c => level(levels, counts.size + c) * column_sum(counts, c),
+  )
+}
+
+spec fn by_column(counts: [List<Int>], levels: [Int], row: Int, column: Int) -> Int {
+  level(levels, counts.size + column) * count_at(counts, row, column)
+}
+
+proof fn split_row(counts: [List<Int>], levels: [Int], row: Int, width: Int) {
+  require 0 <= row < counts.size, 0 <= width <= counts[row].size
+  claim row_weights(counts, levels, row, width).sum()
+    == level(levels, row) * counts[row][..width].sum()
+      - range_list(0, width).sum(c => by_column(counts, levels, row, c))
+
+  if width > 0 { split_row(counts, levels, row, width - 1) }
+}
+
+proof fn gather_column(counts: [List<Int>], levels: [Int], column: Int, height: Int) {
+  require 0 <= height <= counts.size
+  claim range_list(0, height).sum(r => by_column(counts, levels, r, column))
+    == level(levels, counts.size + column) * column_sum(counts[..height], column)
+
+  if height > 0 { gather_column(counts, levels, column, height - 1) }
+}
