@@ -7,7 +7,7 @@ import ./src/audit
 import ./src/counts as counting
 import ./src/feasibility
 import ./src/plan
-import ./src/published
+import ./src/published { count_at }
 import ./src/refusal
 import ./src/rules as ruling
 
@@ -29,16 +29,68 @@ pub data Protected {
 
 // Chooses the blanks for a table. Pass the counts row by row, without their totals.
 pub fn protect(rows: [List<Int>], rules: Rules) -> Protected fails Refusal {
+  // Each number that's shown is the true one.
+  claim if succeeds {
+    result.table.allows(rows) and result.table.total == rows.sum(row => row.sum())
+  }
+
+  // Each small count is blank, and a reader is left in doubt of it by the margin.
+  claim if succeeds {
+    every row, counts in rows {
+      every column, count in counts {
+        if rules.is_sensitive(count) {
+          result.table.cells[row][column] is none
+            and result.table.leaves_doubt(Cell { row, column }, rules.margin)
+        }
+      }
+    }
+  }
+
+  // Each mandatory cell is shown.
+  claim if succeeds {
+    every cell in rules.mandatory {
+      result.table.cells[cell.row][cell.column] == rows[cell.row][cell.column]
+    }
+  }
+
+  // The audit lists the blanks, and is exact.
+  claim if succeeds {
+    result.private_audit.map(blank => blank.cell) == result.table.blank_cells()
+      and every blank in result.private_audit {
+        result.table.has_range(blank.cell, blank.range)
+          and blank.count == count_at(rows, blank.cell.row, blank.cell.column)
+          and blank.is_sensitive == rules.is_sensitive(blank.count)
+      }
+  }
+
   counts = counting.Counts(rows)
   roles = ruling.roles_of(counts, rules)
   if feasibility.shortfall(counts, roles, rules.margin) is some(found) {
     fail :unprotectable(found)
   }
 
-  table = counts.publish(plan.choose_blanks(counts, roles, rules))
+  table = counts.publish(ruling.blank_flags(roles, plan.choose_blanks(counts, roles, rules)))
   private_audit = audit.of(table, rows, rules)
   if private_audit.any(blank => blank.is_sensitive and blank.range.width() < rules.margin) {
     panic("the chosen blanks leave a sensitive cell without its margin")
+  }
+
+  prove every blank in private_audit {
+    if blank.is_sensitive { table.leaves_doubt(blank.cell, rules.margin) }
+  } by {
+    audit.wide_range_leaves_doubt(table, blank.cell, blank.range, rules.margin)
+  }
+
+  prove every cell in table.blank_cells() {
+    if rules.is_sensitive(rows[cell.row][cell.column]) { table.leaves_doubt(cell, rules.margin) }
+  }
+
+  prove every row, line in rows {
+    every column, count in line {
+      if rules.is_sensitive(count) {
+        table.is_blank(Cell { row, column }) and table.blank_cells().has(Cell { row, column })
+      }
+    }
   }
 
   Protected { table, private_audit }

@@ -35,6 +35,12 @@ pub fn of(table: Published, counts: [List<Int>], rules: Rules) -> List<Blank> {
   blanks
 }
 
+// A range that's wide enough leaves a reader with two tables that far apart.
+pub proof fn wide_range_leaves_doubt(table: Published, cell: Cell, range: Range, margin: Int) {
+  require table.has_range(cell, range), range.high - range.low >= margin
+  claim table.leaves_doubt(cell, margin)
+}
+
 // The range of just one blank.
 pub fn range_of(table: Published, counts: [List<Int>], cell: Cell) -> Range {
   proved require table.allows(counts)

@@ -15,6 +15,8 @@ pub data Published {
 
 // Lists the blanks, row by row.
 pub fn Published.blank_cells(self) -> List<Cell> {
+  claim every cell: Cell { result.has(cell) == @is_blank(cell) }
+
   var blanks = List<Cell>()
   for row, cells in @cells {
     for column, shown in cells {
@@ -64,6 +66,17 @@ pub spec fn Published.has_range(self, cell: Cell, range: Range) -> Bool {
     and @is_at_least(cell, range.low)
     and @may_hold(cell, range.high)
     and @is_at_most(cell, range.high)
+}
+
+// Whether two tables that a reader can't tell apart differ at the cell by the margin or more.
+pub spec fn Published.leaves_doubt(self, cell: Cell, margin: Int) -> Bool {
+  any a: List<List<Int>> {
+    any b: List<List<Int>> {
+      @allows(a)
+        and @allows(b)
+        and count_at(b, cell.row, cell.column) - count_at(a, cell.row, cell.column) >= margin
+    }
+  }
 }
 
 pub spec fn Published.may_hold(self, cell: Cell, count: Int) -> Bool {

@@ -23,11 +23,44 @@ pub type Goal = fewest_cells | fewest_people
 pub type Role = sensitive | mandatory | optional
 
 pub fn Rules.is_sensitive(self, count: Int) -> Bool {
+  claim if count >= 0 {
+    result == ((if @is_zero_sensitive { 0 } else { 1 }) <= count < @threshold)
+  }
+
   count < @threshold and (count > 0 or @is_zero_sensitive)
+}
+
+pub spec fn are_roles_of(roles: [List<Role>], rows: [List<Int>], rules: Rules) -> Bool {
+  roles.size == rows.size
+    and (every r, row in rows {
+      roles[r].size == row.size and every c, count in row {
+        (roles[r][c] is :sensitive) == rules.is_sensitive(count)
+          and (roles[r][c] is :mandatory) == rules.mandatory.has(Cell { row: r, column: c })
+      }
+    })
+    and every cell in rules.mandatory {
+      0 <= cell.row < rows.size and 0 <= cell.column < rows[cell.row].size
+    }
+}
+
+// Blanks the sensitive cells, and the optional ones that are chosen. The choice can't affect the
+// rest.
+pub fn blank_flags(roles: [List<Role>], is_chosen: [List<Bool>]) -> List<List<Bool>> {
+  List.filled_by(roles.size, r => List.filled_by(roles[r].size, c => match roles[r][c] {
+    :sensitive => true
+    :mandatory => false
+    :optional => is_chosen[r][c]
+  }))
 }
 
 // Returns each cell's role, in the shape of the table.
 pub fn roles_of(counts: Counts, rules: Rules) -> List<List<Role>> fails Refusal {
+  claim if succeeds {
+    rules.threshold >= 1 and rules.margin >= 1 and are_roles_of(result, counts.rows, rules)
+  }
+
+  claim never fails :unprotectable(_)
+
   // Either of these would let a table through with no protection at all.
   if rules.threshold < 1 { fail :threshold_below_one }
   if rules.margin < 1 { fail :margin_below_one }
