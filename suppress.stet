@@ -63,11 +63,16 @@ pub fn protect(rows: [List<Int>], rules: Rules) -> Protected fails Refusal {
       }
   }
 
+  // A table is only refused if the input is bad, or if no other blanks would have protected it.
+  claim (succeeds or fails :unprotectable(_))
+    == (counting.are_counts(rows) and ruling.suit(rules, rows))
+  claim if fails :unprotectable(shortfall) {
+    feasibility.is_unprotectable(shortfall.cell, rows, rules)
+  }
+
   counts = counting.Counts(rows)
   roles = ruling.roles_of(counts, rules)
-  if feasibility.shortfall(counts, roles, rules.margin) is some(found) {
-    fail :unprotectable(found)
-  }
+  if feasibility.shortfall(counts, roles, rules) is some(found) { fail :unprotectable(found) }
 
   table = counts.publish(ruling.blank_flags(roles, plan.choose_blanks(counts, roles, rules)))
   private_audit = audit.of(table, rows, rules)

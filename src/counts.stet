@@ -8,7 +8,14 @@ pub type Counts { pub readonly rows: List<List<Int>>, pub readonly column_count:
     row.size == @column_count and every count in row { count >= 0 }
   }
 
+pub spec fn are_counts(rows: [List<Int>]) -> Bool {
+  (every row in rows {
+    row.size == rows[0].size and every count in row { count >= 0 }
+  }) and rows.sum(row => row.sum()) <= Int.max_value()
+}
+
 pub fn Counts.new(rows: [List<Int>]) -> Counts fails Refusal {
+  claim succeeds == are_counts(rows) and not fails :unprotectable(_)
   claim if succeeds { result.rows == rows }
 
   column_count = rows.first()?.size else 0

@@ -2,19 +2,80 @@
 import ./audit
 import ./counts { Counts }
 import ./draft { Draft }
+import ./published { Cell, Published, Range, count_at }
 import ./refusal { Shortfall }
-import ./rules { Role }
+import ./rules { Role, Rules, are_roles_of, suit }
+
+// Whether a cell is sensitive, and misses its margin in every true table that shows the mandatory
+// cells.
+pub spec fn is_unprotectable(cell: Cell, rows: [List<Int>], rules: Rules) -> Bool {
+  0 <= cell.row < rows.size
+    and 0 <= cell.column < rows[cell.row].size
+    and rules.is_sensitive(rows[cell.row][cell.column])
+    and every table: Published {
+      if table.allows(rows) and shows(table, rules.mandatory) {
+        not table.leaves_doubt(cell, rules.margin)
+      }
+    }
+}
+
+spec fn shows(table: Published, cells: [Cell]) -> Bool {
+  every cell in cells { not table.is_blank(cell) }
+}
 
 // Finds the first sensitive cell that can't be given its margin. Another blank never narrows a
 // range, so it's enough to try blanking all that may be blanked.
-pub fn shortfall(counts: Counts, roles: [List<Role>], margin: Int) -> Shortfall? {
+pub fn shortfall(counts: Counts, roles: [List<Role>], rules: Rules) -> Shortfall? {
+  proved require are_roles_of(roles, counts.rows, rules)
+  claim if result is some(found) { is_unprotectable(found.cell, counts.rows, rules) }
+
+  cell = try first_short_cell(counts, roles, rules.margin)
+  emptiest = counts.publish(roles.map(row => row.map(role => role is not :mandatory)))
+  widest = audit.range_of(emptiest, counts.rows, cell)
+  if roles[cell.row][cell.column] is not :sensitive or widest.width() >= rules.margin {
+    panic("the draft and the audit disagree about a range")
+  }
+
+  prove every table: Published {
+    if table.allows(counts.rows) and shows(table, rules.mandatory) {
+      not table.leaves_doubt(cell, rules.margin)
+    }
+  } by {
+    fewer_blanks_leave_less_doubt(table, emptiest, counts.rows, cell, widest, rules.margin)
+  }
+
+  Shortfall { cell, widest }
+}
+
+fn first_short_cell(counts: Counts, roles: [List<Role>], margin: Int) -> Cell? {
   var draft = Draft(counts, roles, [:sensitive, :optional])
   for cell in draft.cells_with(:sensitive) {
-    if draft.slack(cell, margin).width() >= margin { continue }
-    widest = audit.range_of(counts.publish(draft.is_blank), counts.rows, cell)
-    if widest.width() >= margin { panic("the draft and the audit disagree about a range") }
-    return Shortfall { cell, widest }
+    if draft.slack(cell, margin).width() < margin { return cell }
   }
 
   none
+}
+
+proof fn fewer_blanks_leave_less_doubt(
+  table: Published,
+  emptier: Published,
+  rows: [List<Int>],
+  cell: Cell,
+  range: Range,
+  margin: Int,
+) {
+  require table.allows(rows), emptier.allows(rows), emptier.is_blank(cell)
+  require every r, row in rows {
+    every c in 0..row.size {
+      if table.cells[r][c] is none { emptier.cells[r][c] is none }
+    }
+  }
+
+  require emptier.has_range(cell, range), range.high - range.low < margin
+  claim not table.leaves_doubt(cell, margin)
+
+  prove table.column_totals.size == rows[cell.row].size == emptier.column_totals.size
+  prove every counts: List<List<Int>> {
+    if table.allows(counts) { emptier.allows(counts) }
+  }
 }

@@ -38,9 +38,15 @@ pub spec fn are_roles_of(roles: [List<Role>], rows: [List<Int>], rules: Rules) -
           and (roles[r][c] is :mandatory) == rules.mandatory.has(Cell { row: r, column: c })
       }
     })
-    and every cell in rules.mandatory {
-      0 <= cell.row < rows.size and 0 <= cell.column < rows[cell.row].size
-    }
+}
+
+// Whether the rules make sense for these counts.
+pub spec fn suit(rules: Rules, rows: [List<Int>]) -> Bool {
+  rules.threshold >= 1 and rules.margin >= 1 and every cell in rules.mandatory {
+    0 <= cell.row < rows.size
+      and 0 <= cell.column < rows[cell.row].size
+      and not rules.is_sensitive(rows[cell.row][cell.column])
+  }
 }
 
 // Blanks the sensitive cells, and the optional ones that are chosen. The choice can't affect the
@@ -55,11 +61,8 @@ pub fn blank_flags(roles: [List<Role>], is_chosen: [List<Bool>]) -> List<List<Bo
 
 // Returns each cell's role, in the shape of the table.
 pub fn roles_of(counts: Counts, rules: Rules) -> List<List<Role>> fails Refusal {
-  claim if succeeds {
-    rules.threshold >= 1 and rules.margin >= 1 and are_roles_of(result, counts.rows, rules)
-  }
-
-  claim never fails :unprotectable(_)
+  claim succeeds == suit(rules, counts.rows) and not fails :unprotectable(_)
+  claim if succeeds { are_roles_of(result, counts.rows, rules) }
 
   // Either of these would let a table through with no protection at all.
   if rules.threshold < 1 { fail :threshold_below_one }
