@@ -165,3 +165,48 @@ test "every answer agrees with a reader who tries every table" (seed: u64) {
     expect blank.is_sensitive == case.is_small(blank.cell)
   }
 }
+
+// `protect` audits its own answer, so these show that the search succeeds beyond the model's reach.
+test "larger tables are protected or refused, whatever the size of their counts" (seed: u64) {
+  set_time_limit(120s)
+  var rng = random.new(seed)
+  height = 2 + rng.below(9)
+  width = 2 + rng.below(9)
+  largest = [10, 100, 100_000, Int.max_value() / (height * width)][rng.below(4)]
+  rows = List.filled_by(height, _ => List.filled_by(width, _ => rng.below(largest)))
+  var case = Case {
+    rows,
+    rules: Rules {
+      threshold: 1 + largest / 10,
+      margin: 1 + rng.below(largest),
+      goal: Goal.all[rng.below(2)],
+      effort: 5_000,
+    },
+  }
+
+  case.rules.mandatory = case.cells().filter(cell => not case.is_small(cell) and rng.below(5) == 0)
+  protected = protect(rows, case.rules) catch refusal {
+    expect refusal is :unprotectable(found) and found.widest.width() < case.rules.margin
+    return
+  }
+
+  for blank in protected.private_audit {
+    expect blank.range.low <= blank.count <= blank.range.high
+    expect blank.range.width() >= if case.is_small(blank.cell) { case.rules.margin } else { 1 }
+  }
+}
+
+test "a table of 500 districts gets the fewest extra blanks that it could" {
+  set_time_limit(120s)
+  var rng = random.new(1)
+  rows = List.filled_by(500, _ => List.filled_by(12, _ => 1 + rng.below(200)))
+  lone_count = rows.count(row => row.count(count => count < 5) == 1)
+
+  // A row with just one small count needs another blank, so no choice could have fewer.
+  expect extras(rows, Rules { ..usual, effort: 1_000_000 }).size == lone_count
+}
+
+test "a refusal's message gives no count" {
+  message = "{protect([[2, 10]], usual).table.total}" catch refusal { "{refusal}" }
+  expect message == "no blanks can give the cell at row 0, column 0 its margin"
+}
