@@ -6,10 +6,19 @@
 - **Is zero a small count?** It describes nobody, so by default it isn't. A caller can say that it is.
 
 ## Rules that must always hold
-1. No small count is ever shown.
+1. No cell with a small count is ever shown.
 2. A reader can't narrow a sensitive cell down to less than the required margin. If that can't be arranged, the table is refused.
 3. The audit is exact: a blank can be as low and as high as the audit says, and no lower or higher.
 4. Every number that's shown, including each total, is the true one.
 5. A cell that's marked as mandatory is never blank.
 6. A table is only refused as unprotectable if no choice of blanks would protect it.
 7. No extra cell is blank without need: showing any one of them would break rule 2.
+
+## Other rules
+- A cell that's both sensitive and mandatory is refused, since it can be neither shown nor hidden.
+- A threshold or a margin below 1 is refused, since it would protect nothing.
+- The counts may add up to the largest Int, and no more. A table with no rows or no columns is accepted.
+- A zero that isn't sensitive may be chosen as an extra blank.
+- Each goal breaks its ties by the other.
+- The audit goes row by row. If several cells can't be protected, the refusal names the first in that order.
+- A refusal's message may name a cell, but never gives a count.
