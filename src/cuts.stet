@@ -106,8 +106,6 @@ proof fn all_are_no_more(xs: [Int], ys: [Int]) {
 proof fn rest_are_no_more(xs: [Int], ys: [Int], at: Int) {
   require 0 <= at < xs.size, xs.size == ys.size, every i in 0..xs.size { i == at or xs[i] <= ys[i] }
   claim xs.sum() - xs[at] <= ys.sum() - ys[at]
-
-  all_are_no_more(xs.with_item_at(at, ys[at]), ys)
 }
 
 proof fn totals_fix_the_weight(table: Published, counts: [List<Int>], levels: [Int]) {

@@ -74,7 +74,6 @@ proof fn fewer_blanks_leave_less_doubt(
   require emptier.has_range(cell, range), range.high - range.low < margin
   claim not table.leaves_doubt(cell, margin)
 
-  prove table.column_totals.size == rows[cell.row].size == emptier.column_totals.size
   prove every counts: List<List<Int>> {
     if table.allows(counts) { emptier.allows(counts) }
   }
