@@ -41,6 +41,16 @@ test "mandatory cells can leave no way to protect a table" {
   }) fails :unprotectable(Shortfall { cell: corner, widest: Range { low: 2, high: 2 } })
 }
 
+test "a refusal names the first cell that can't be protected" {
+  expect protect([[2, 10, 20], [0, 0, 1], [1, 0, 0]], Rules {
+    ..usual,
+    margin: 2,
+  }) fails :unprotectable(Shortfall {
+    cell: Cell { row: 1, column: 2 },
+    widest: Range { low: 0, high: 1 },
+  })
+}
+
 test "an empty table has nothing to hide" {
   expect protect([], usual).private_audit == []
   expect protect([[], []], usual).table.row_totals == [0, 0]
