@@ -74,6 +74,72 @@ test "the goal decides between few cells and few people" {
   expect extras(rows, Rules { ..usual, goal: :fewest_people }) == [5, 6, 7, 9, 8]
 }
 
+// The table with its rows and columns rotated, so that the order of a search can't settle a tie.
+fn rotated(rows: [List<Int>], down: Int, across: Int) -> List<List<Int>> {
+  (rows[down..] + rows[..down]).map(row => row[across..] + row[..across])
+}
+
+test "of two choices with as many people, the one with fewer cells wins" {
+  rules = Rules { ..usual, goal: :fewest_people }
+  (down, across) = (each(0..4), each(0..4))
+
+  // Five cells and three hold 25 people each, and the search comes to the five first.
+  tied: List<List<Int>> = [[1, 5, 99, 12], [99, 5, 5, 99], [5, 99, 5, 99], [8, 99, 99, 5]]
+  expect extras(rotated(tied, down, across), rules).sorted() == [5, 8, 12]
+
+  // One person outweighs two cells.
+  untied: List<List<Int>> = [[1, 5, 99, 13], [99, 5, 5, 99], [5, 99, 5, 99], [8, 99, 99, 5]]
+  expect extras(rotated(untied, down, across), rules) == [5, 5, 5, 5, 5]
+}
+
+test "of two choices with as many cells, the one with fewer people wins" {
+  rows = rotated([[1, 50, 50], [50, 50, 50], [50, 49, 50]], each(0..3), each(0..3))
+  expect extras(rows, usual).sorted() == [49, 50, 50]
+}
+
+// The counts along each way from a row back to the corner, by rook's moves through unused lines.
+fn ways_home(
+  rows: [List<Int>],
+  row: Int,
+  rows_left: [Int],
+  columns_left: [Int],
+) -> List<List<Int>> {
+  var ways = List<List<Int>>()
+  if row != 0 { ways.push([rows[row][0]]) }
+  for column in columns_left {
+    for next in rows_left {
+      rest = ways_home(
+        rows,
+        next,
+        rows_left.filter(r => r != next),
+        columns_left.filter(c => c != column),
+      )
+      for way in rest { ways.push([rows[row][column], rows[next][column]] + way) }
+    }
+  }
+
+  ways
+}
+
+test "a lone small count gets the very best cycle, by the goal and then by the other" {
+  set_time_limit(120s)
+  rules = Rules { threshold: 2, margin: 1, goal: each(Goal.all) }
+  var rng = random.new(1)
+  for _ in 0..300 {
+    var rows = List.filled_by(4, _ => List.filled_by(4, _ => [2, 2, 3, 5, 20][rng.below(5)]))
+    rows[0][0] = 1
+    losses = ways_home(rows, 0, [1, 2, 3], [1, 2, 3]).map(way => loss(way, rules.goal))
+    expect losses.min() == loss(extras(rows, rules), rules.goal)
+  }
+}
+
+fn loss(counts: [Int], goal: Goal) -> (Int, Int) {
+  match goal {
+    :fewest_cells => (counts.size, counts.sum())
+    :fewest_people => (counts.sum(), counts.size)
+  }
+}
+
 test "a mandatory cell is passed over, though it's the cheapest" {
   rows: List<List<Int>> = [[1, 5, 50], [6, 7, 60]]
   expect extras(rows, usual) == [5, 6, 7]
