@@ -1,5 +1,5 @@
 import random
-import ./src/model { are_exactly, possible_values }
+import ./src/model { are_exactly, possible_values, range_by_flow }
 
 const corner = Cell { row: 0, column: 0 }
 const usual = Rules { threshold: 5, margin: 3 }
@@ -159,6 +159,13 @@ test "a blank that later ones make needless is shown again" {
   expect extras([[1, 5, 6, 7], [50, 8, 9, 10]], Rules { ..usual, margin: 14 }) == [6, 7, 50, 9, 10]
 }
 
+test "a blank that a trade makes needless is shown again" {
+  rows: List<List<Int>> = [[13, 3, 11, 38, 32], [20, 38, 24, 9, 3], [14, 17, 35, 0, 21]]
+  rules = Rules { threshold: 5, margin: 40, goal: :fewest_people, effort: 500 }
+  expect extras(rows, rules) == [13, 32, 38, 14, 21]
+  Case { rows, rules }.check_by_flow()
+}
+
 test "the counts may add up to the largest Int" {
   huge = (Int.max_value() - 1) / 3
   rules = Rules { ..usual, margin: huge + 1, goal: each(Goal.all) }
@@ -242,7 +249,40 @@ test "every answer agrees with a reader who tries every table" (seed: u64) {
   }
 }
 
-// `protect` audits its own answer, so these show that the search succeeds beyond the model's reach.
+// Whether the cell is small, and a reader of the table could narrow it to less than the margin.
+fn Case.exposes(self, table: Published, cell: Cell) -> Bool {
+  if not @is_small(cell) { return false }
+  range = range_by_flow(table, cell)
+  range.high - range.low < @rules.margin
+}
+
+// Compares all of an answer, apart from its cost, with what the second reader works out.
+fn Case.check_by_flow(self) {
+  protected = protect(@rows, @rules) catch refusal {
+    emptiest = @with_blanks(@cells().filter(cell => not @rules.mandatory.has(cell)))
+    cell = @cells().first_where(cell => @exposes(emptiest, cell)) else panic("{refusal}")
+    expect refusal == :unprotectable(Shortfall { cell, widest: range_by_flow(emptiest, cell) })
+    return
+  }
+
+  blanks = protected.private_audit.map(blank => blank.cell)
+  expect protected.table == @with_blanks(blanks)
+  expect @cells().all(cell => not @is_small(cell) or blanks.has(cell))
+  expect not blanks.any(cell => @rules.mandatory.has(cell))
+  for blank in protected.private_audit {
+    expect blank.range == range_by_flow(protected.table, blank.cell)
+    expect blank.range.low <= blank.count <= blank.range.high
+    expect blank.range.width() >= if @is_small(blank.cell) { @rules.margin } else { 1 }
+  }
+
+  // Showing any one extra blank exposes a small count. Those in line with it are the likeliest.
+  for extra in blanks.filter(cell => not @is_small(cell)) {
+    table = @with_blanks(blanks.filter(cell => cell != extra))
+    nearest_first = blanks.sorted_by(cell => cell.row != extra.row and cell.column != extra.column)
+    expect nearest_first.any(cell => @exposes(table, cell))
+  }
+}
+
 test "larger tables are protected or refused, whatever the size of their counts" (seed: u64) {
   set_time_limit(120s)
   var rng = random.new(seed)
@@ -261,15 +301,28 @@ test "larger tables are protected or refused, whatever the size of their counts"
   }
 
   case.rules.mandatory = case.cells().filter(cell => not case.is_small(cell) and rng.below(5) == 0)
-  protected = protect(rows, case.rules) catch refusal {
-    expect refusal is :unprotectable(found) and found.widest.width() < case.rules.margin
-    return
+  case.check_by_flow()
+}
+
+// A margin as large as a count takes several cycles, so these have many trades, kept and undone.
+test "no blank is needless, wherever the effort runs out" (seed: u64) {
+  set_time_limit(120s)
+  var rng = random.new(seed)
+  height = 5 + rng.below(5)
+  width = 5 + rng.below(5)
+  var case = Case {
+    rows: List.filled_by(height, _ => List.filled_by(width, _ => rng.below(40))),
+    rules: Rules {
+      threshold: 3 + rng.below(4),
+      margin: 1 + rng.below(60),
+      is_zero_sensitive: rng.below(4) == 0,
+      goal: Goal.all[rng.below(2)],
+      effort: [0, rng.below(5_000), 200_000_000][rng.below(3)],
+    },
   }
 
-  for blank in protected.private_audit {
-    expect blank.range.low <= blank.count <= blank.range.high
-    expect blank.range.width() >= if case.is_small(blank.cell) { case.rules.margin } else { 1 }
-  }
+  case.rules.mandatory = case.cells().filter(cell => not case.is_small(cell) and rng.below(8) == 0)
+  case.check_by_flow()
 }
 
 test "a table of 500 districts gets the fewest extra blanks that it could" {

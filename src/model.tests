@@ -1,8 +1,22 @@
-// A slow reader, who tries every way to fill in the blanks. It calls none of the package's code.
-import ./published { Cell, Published }
+// Two slow readers, who call none of the package's code. The first tries every way to fill in the
+// blanks.
+import ./published { Cell, Published, Range }
 
 // For each blank, every value that it has in some table with the published totals.
 pub fn possible_values(table: Published) -> Map<Cell, Set<Int>> {
+  var puzzle = Puzzle(table), found = Map<Cell, Set<Int>>()
+  puzzle.fill(edit found)
+  found
+}
+
+type Puzzle {
+  rows_left: List<Int>,
+  columns_left: List<Int>,
+  blanks: List<Cell> = [],
+  filled: List<Int> = [],
+}
+
+fn Puzzle.new(table: Published) -> Puzzle {
   var puzzle = Puzzle { rows_left: table.row_totals, columns_left: table.column_totals }
   for row, cells in table.cells {
     for column, shown in cells {
@@ -15,16 +29,7 @@ pub fn possible_values(table: Published) -> Map<Cell, Set<Int>> {
     }
   }
 
-  var found = Map<Cell, Set<Int>>()
-  puzzle.fill(edit found)
-  found
-}
-
-type Puzzle {
-  rows_left: List<Int>,
-  columns_left: List<Int>,
-  blanks: List<Cell> = [],
-  filled: List<Int> = [],
+  puzzle
 }
 
 fn Puzzle.fill(edit self, edit found: Map<Cell, Set<Int>>) {
@@ -53,4 +58,62 @@ fn Puzzle.fill(edit self, edit found: Map<Cell, Set<Int>>) {
 // Whether the values are exactly the whole numbers from low to high.
 pub fn are_exactly(values: Set<Int>, low: Int, high: Int) -> Bool {
   values.size == high - low + 1 and values.all(value => low <= value <= high)
+}
+
+// A second reader, for tables that are too large to try every way. It pours what's left of the row
+// totals into the columns, through the blanks, and so needs no true counts to start from.
+pub fn range_by_flow(table: Published, cell: Cell) -> Range {
+  puzzle = Puzzle(table)
+  rest_of_row = puzzle.blanks.filter(other => other.row == cell.row and other != cell)
+  Range {
+    low: puzzle.least_in([cell]),
+    high: puzzle.rows_left[cell.row] - puzzle.least_in(rest_of_row),
+  }
+}
+
+// The least that these blanks can hold between them, which is what won't fit in the others.
+fn Puzzle.least_in(self, cells: [Cell]) -> Int {
+  source = @rows_left.size + @columns_left.size
+  sink = source + 1
+  var room = List.filled(sink + 1, List.filled(sink + 1, 0))
+  for row, left in @rows_left { room[source][row] = left }
+  for column, left in @columns_left { room[@rows_left.size + column][sink] = left }
+  for blank in @blanks {
+    if not cells.has(blank) {
+      room[blank.row][@rows_left.size + blank.column] = Int.max_value()
+    }
+  }
+
+  while shortest_path(room, source, sink) is some(path) {
+    amount = path.map(((from, to)) => room[from][to]).min() else panic("the path is empty")
+    for (from, to) in path {
+      room[from][to] -= amount
+      room[to][from] += amount
+    }
+  }
+
+  room[source].sum()
+}
+
+fn shortest_path(room: [List<Int>], source: Int, sink: Int) -> List<(Int, Int)>? {
+  var parents = List<Int?>.filled(room.size, none), queue = Deque<Int>()
+  parents[source] = source
+  queue.push_back(source)
+  while parents[sink] is none {
+    from = try queue.pop_front()
+    for to, left in room[from] {
+      if left > 0 and parents[to] is none {
+        parents[to] = from
+        queue.push_back(to)
+      }
+    }
+  }
+
+  var path = List<(Int, Int)>(), to = sink
+  while to != source and parents[to] is some(from) {
+    path.push((from, to))
+    to = from
+  }
+
+  path
 }

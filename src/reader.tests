@@ -1,6 +1,6 @@
 import random
 import ./counts { Counts }
-import ./model { are_exactly, possible_values }
+import ./model { are_exactly, possible_values, range_by_flow }
 
 const corner = Cell { row: 0, column: 0 }
 
@@ -53,5 +53,6 @@ test "each range has exactly the values that trying every table finds" (seed: u6
   for cell, values in possible_values(table) {
     range = reader.range(edit finder, cell)
     expect are_exactly(values, range.low, range.high)
+    expect range_by_flow(table, cell) == range
   }
 }
