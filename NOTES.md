@@ -18,6 +18,7 @@
 - A cell that's both sensitive and mandatory is refused, since it can be neither shown nor hidden.
 - A threshold or a margin below 1 is refused, since it would protect nothing.
 - The counts may add up to the largest Int, and no more. A table with no rows or no columns is accepted.
+- Input with several faults is refused for the first: the counts row by row, then the threshold, the margin, and the mandatory cells in the order given.
 - A zero that isn't sensitive may be chosen as an extra blank.
 - Each goal breaks its ties by the other.
 - The audit goes row by row. If several cells can't be protected, the refusal names the first in that order.

@@ -70,6 +70,18 @@ pub fn protect(rows: [List<Int>], rules: Rules) -> Protected fails Refusal {
     feasibility.is_unprotectable(shortfall.cell, rows, rules)
   }
 
+  // The range in that refusal is exactly the widest that any blanks could give the cell.
+  claim if fails :unprotectable(shortfall) {
+    feasibility.is_widest(shortfall.widest, shortfall.cell, rows, rules)
+      and shortfall.widest.high - shortfall.widest.low < rules.margin
+  }
+
+  // Bad input is refused for its first fault, looking at the counts and then at the rules.
+  claim if not counting.are_counts(rows) { fails reason and counting.is_first_fault(reason, rows) }
+  claim if counting.are_counts(rows) and not ruling.suit(rules, rows) {
+    fails reason and ruling.is_first_fault(reason, rules, rows)
+  }
+
   counts = counting.Counts(rows)
   roles = ruling.roles_of(counts, rules)
   if feasibility.shortfall(counts, roles, rules) is some(found) { fail :unprotectable(found) }

@@ -51,6 +51,28 @@ test "a refusal names the first cell that can't be protected" {
   })
 }
 
+test "input with several faults is refused for the first" {
+  outside = Cell { row: 0, column: 2 }
+  bad = Rules { threshold: 0, margin: 0, mandatory: [outside, corner] }
+  most = Int.max_value()
+  expect protect([[2, 10], [-1]], bad) fails :uneven_row(1)
+  expect protect([[2, -1], [most]], bad) fails :negative_count(Cell { row: 0, column: 1 })
+  expect protect([[2, most], [-1]], bad) fails :total_too_large
+
+  rows: List<List<Int>> = [[2, 10]]
+  expect protect(rows, bad) fails :threshold_below_one
+  expect protect(rows, Rules { ..bad, threshold: 5 }) fails :margin_below_one
+  expect protect(rows, Rules {
+    ..usual,
+    mandatory: [outside, corner],
+  }) fails :mandatory_outside_table(outside)
+
+  expect protect(rows, Rules {
+    ..usual,
+    mandatory: [corner, outside],
+  }) fails :mandatory_is_sensitive(corner)
+}
+
 test "an empty table has nothing to hide" {
   expect protect([], usual).private_audit == []
   expect protect([[], []], usual).table.row_totals == [0, 0]

@@ -14,8 +14,39 @@ pub spec fn are_counts(rows: [List<Int>]) -> Bool {
   }) and rows.sum(row => row.sum()) <= Int.max_value()
 }
 
+// Whether the refusal names the first thing that's wrong with the counts, going row by row.
+pub spec fn is_first_fault(refusal: Refusal, rows: [List<Int>]) -> Bool {
+  match refusal {
+    :uneven_row(r) => 0 <= r < rows.size and are_counts(rows[..r]) and rows[r].size != rows[0].size
+    :negative_count(cell) =>
+      are_counts_before(rows, cell.row, cell.column) and rows[cell.row][cell.column] < 0
+    :total_too_large => any r, row in rows {
+      any c, count in row {
+        are_counts_before(rows, r, c) and total_before(rows, r, c) + count > Int.max_value()
+      }
+    }
+    else => false
+  }
+}
+
+spec fn are_counts_before(rows: [List<Int>], r: Int, c: Int) -> Bool {
+  0 <= r < rows.size
+    and 0 <= c < rows[r].size
+    and are_counts(rows[..r])
+    and rows[r].size == rows[0].size
+    and (every count in rows[r][..c] { count >= 0 })
+    and total_before(rows, r, c) <= Int.max_value()
+}
+
+spec fn total_before(rows: [List<Int>], r: Int, c: Int) -> Int {
+  require 0 <= r < rows.size, 0 <= c <= rows[r].size
+
+  rows[..r].sum(row => row.sum()) + rows[r][..c].sum()
+}
+
 pub fn Counts.new(rows: [List<Int>]) -> Counts fails Refusal {
-  claim succeeds == are_counts(rows) and not fails :unprotectable(_)
+  claim succeeds == are_counts(rows)
+  claim if fails refusal { is_first_fault(refusal, rows) }
   claim if succeeds { result.rows == rows }
 
   column_count = rows.first()?.size else 0

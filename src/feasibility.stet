@@ -19,6 +19,19 @@ pub spec fn is_unprotectable(cell: Cell, rows: [List<Int>], rules: Rules) -> Boo
     }
 }
 
+// Whether some true table that shows the mandatory cells gives the cell exactly this range, and
+// none lets it go outside.
+pub spec fn is_widest(range: Range, cell: Cell, rows: [List<Int>], rules: Rules) -> Bool {
+  (any table: Published {
+    table.allows(rows) and shows(table, rules.mandatory) and table.has_range(cell, range)
+  })
+    and every table: Published {
+      if table.allows(rows) and shows(table, rules.mandatory) {
+        table.is_at_least(cell, range.low) and table.is_at_most(cell, range.high)
+      }
+    }
+}
+
 spec fn shows(table: Published, cells: [Cell]) -> Bool {
   every cell in cells { not table.is_blank(cell) }
 }
@@ -28,6 +41,10 @@ spec fn shows(table: Published, cells: [Cell]) -> Bool {
 pub fn shortfall(counts: Counts, roles: [List<Role>], rules: Rules) -> Shortfall? {
   proved require are_roles_of(roles, counts.rows, rules)
   claim if result is some(found) { is_unprotectable(found.cell, counts.rows, rules) }
+  claim if result is some(found) {
+    is_widest(found.widest, found.cell, counts.rows, rules)
+      and found.widest.high - found.widest.low < rules.margin
+  }
 
   cell = try first_short_cell(counts, roles, rules.margin)
   emptiest = counts.publish(roles.map(row => row.map(role => role is not :mandatory)))
@@ -38,7 +55,9 @@ pub fn shortfall(counts: Counts, roles: [List<Role>], rules: Rules) -> Shortfall
 
   prove every table: Published {
     if table.allows(counts.rows) and shows(table, rules.mandatory) {
-      not table.leaves_doubt(cell, rules.margin)
+      table.is_at_least(cell, widest.low)
+        and table.is_at_most(cell, widest.high)
+        and not table.leaves_doubt(cell, rules.margin)
     }
   } by {
     fewer_blanks_leave_less_doubt(table, emptiest, counts.rows, cell, widest, rules.margin)
@@ -72,6 +91,7 @@ proof fn fewer_blanks_leave_less_doubt(
   }
 
   require emptier.has_range(cell, range), range.high - range.low < margin
+  claim table.is_at_least(cell, range.low) and table.is_at_most(cell, range.high)
   claim not table.leaves_doubt(cell, margin)
 
   prove every counts: List<List<Int>> {

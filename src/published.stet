@@ -5,6 +5,10 @@ pub data Cell { row: Int, column: Int }
 
 Cell is Ordered
 
+pub spec fn Cell.is_in<T: Exact>(self, rows: [List<T>]) -> Bool {
+  0 <= @row < rows.size and 0 <= @column < rows[@row].size
+}
+
 // A table that's ready to publish. A blank is none, and nothing says why it's blank.
 pub data Published {
   cells: List<List<Int?>>,

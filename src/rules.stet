@@ -42,11 +42,30 @@ pub spec fn are_roles_of(roles: [List<Role>], rows: [List<Int>], rules: Rules) -
 
 // Whether the rules make sense for these counts.
 pub spec fn suit(rules: Rules, rows: [List<Int>]) -> Bool {
-  rules.threshold >= 1 and rules.margin >= 1 and every cell in rules.mandatory {
-    0 <= cell.row < rows.size
-      and 0 <= cell.column < rows[cell.row].size
-      and not rules.is_sensitive(rows[cell.row][cell.column])
+  rules.threshold >= 1
+    and rules.margin >= 1
+    and every cell in rules.mandatory { may_be_mandatory(cell, rules, rows) }
+}
+
+spec fn may_be_mandatory(cell: Cell, rules: Rules, rows: [List<Int>]) -> Bool {
+  cell.is_in(rows) and not rules.is_sensitive(rows[cell.row][cell.column])
+}
+
+// Whether the refusal names the first thing that's wrong with the rules.
+pub spec fn is_first_fault(refusal: Refusal, rules: Rules, rows: [List<Int>]) -> Bool {
+  match refusal {
+    :threshold_below_one => rules.threshold < 1
+    :margin_below_one => rules.threshold >= 1 and rules.margin < 1
+    :mandatory_outside_table(cell) => is_first_bad_cell(cell, rules, rows) and not cell.is_in(rows)
+    :mandatory_is_sensitive(cell) => is_first_bad_cell(cell, rules, rows) and cell.is_in(rows)
+    else => false
   }
+}
+
+spec fn is_first_bad_cell(cell: Cell, rules: Rules, rows: [List<Int>]) -> Bool {
+  rules.threshold >= 1
+    and rules.margin >= 1
+    and rules.mandatory.first_where(each => not may_be_mandatory(each, rules, rows)) == cell
 }
 
 // Blanks the sensitive cells, and the optional ones that are chosen. The choice can't affect the
@@ -61,7 +80,8 @@ pub fn blank_flags(roles: [List<Role>], is_chosen: [List<Bool>]) -> List<List<Bo
 
 // Returns each cell's role, in the shape of the table.
 pub fn roles_of(counts: Counts, rules: Rules) -> List<List<Role>> fails Refusal {
-  claim succeeds == suit(rules, counts.rows) and not fails :unprotectable(_)
+  claim succeeds == suit(rules, counts.rows)
+  claim if fails refusal { is_first_fault(refusal, rules, counts.rows) }
   claim if succeeds { are_roles_of(result, counts.rows, rules) }
 
   // Either of these would let a table through with no protection at all.
