@@ -357,7 +357,25 @@ test "a table of 500 districts gets the fewest extra blanks that it could" {
   expect extras(rows, Rules { ..usual, effort: 1_000_000 }).size == lone_count
 }
 
-test "a refusal's message gives no count" {
-  message = "{protect([[2, 10]], usual).table.total}" catch refusal { "{refusal}" }
-  expect message == "no blanks can give the cell at row 0, column 0 its margin"
+fn message(rows: [List<Int>], rules: Rules) -> Text {
+  "{protect(rows, rules).table.total}" catch refusal { "{refusal}" }
+}
+
+test "no refusal's message gives a count, so each is the same for other counts" {
+  (small, large) = each((2, 10), (4, 7_777))
+  second = Cell { row: 0, column: 1 }
+  expect message([[small, large]], usual)
+    == "no blanks can give the cell at row 0, column 0 its margin"
+  expect message([[small, large], [large]], usual) == "row 1 isn't the same length as row 0"
+  expect message([[small, -large]], usual) == "the count at row 0, column 1 is negative"
+  expect message([[large, Int.max_value() - small]], usual)
+    == "the counts add up to more than 9223372036854775807"
+  expect message([[small, large]], Rules { ..usual, threshold: 0 })
+    == "the threshold has to be at least 1"
+  expect message([[small, large]], Rules { ..usual, margin: 0 })
+    == "the margin has to be at least 1"
+  expect message([[small], [large]], Rules { ..usual, mandatory: [second] })
+    == "the mandatory cell at row 0, column 1 isn't in the table"
+  expect message([[large, small]], Rules { ..usual, mandatory: [second] })
+    == "the cell at row 0, column 1 is both mandatory and sensitive"
 }

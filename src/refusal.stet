@@ -30,4 +30,19 @@ Refusal is Shown {
   }
 }
 
+// A message depends only on the kind of refusal and the place that it names, so it gives no count.
+pub proof fn message_gives_no_count(a: Refusal, b: Refusal) {
+  require differ_only_in_counts(a, b)
+  claim a.text() == b.text()
+}
+
+spec fn differ_only_in_counts(a: Refusal, b: Refusal) -> Bool {
+  match a {
+    :unprotectable(shortfall) => b is :unprotectable(other) and other.cell == shortfall.cell
+    // These hold a position at most. They're listed so that a new case has to be considered.
+    :uneven_row(_) | :negative_count(_) | :total_too_large | :threshold_below_one => b == a
+    :margin_below_one | :mandatory_outside_table(_) | :mandatory_is_sensitive(_) => b == a
+  }
+}
+
 fn place(cell: Cell) -> Text { "row {cell.row}, column {cell.column}" }
