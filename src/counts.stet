@@ -1,12 +1,16 @@
 // Checks a caller's counts, and publishes them with a given set of blanks.
-import ./published { Cell, Published }
+must not panic
+
+import ./published { Cell, Published, is_grid }
 import ./refusal { Refusal }
+import ./sums { add_up }
 
 // The true counts. They form a rectangle, none is negative, and any sum of them fits in an Int.
 pub type Counts { pub readonly rows: List<List<Int>>, pub readonly column_count: Size }
   claim every row in @rows {
     row.size == @column_count and every count in row { count >= 0 }
   }
+  claim @rows.sum(row => row.sum()) <= Int.max_value()
 
 pub spec fn are_counts(rows: [List<Int>]) -> Bool {
   (every row in rows {
@@ -64,21 +68,28 @@ pub fn Counts.new(rows: [List<Int>]) -> Counts fails Refusal {
 
 // Blanks each cell whose flag is set.
 pub fn Counts.publish(self, is_blank: [List<Bool>]) -> Published {
-  claim result.allows(@rows) and result.total == result.row_totals.sum()
+  proved require is_grid(is_blank, @rows.size, @column_count)
+  claim result.allows(@rows) and result.total == @rows.sum(row => row.sum())
   claim result.column_totals.size == @column_count
   claim every r in 0..@rows.size {
     every c in 0..@column_count { (result.cells[r][c] is none) == is_blank[r][c] }
   }
 
-  row_totals = @rows.map(row => row.sum())
+  proof sums.rows_fit(@rows)
+  row_totals = @rows.map(row => add_up(row))
   Published {
     cells: List.filled_by(@rows.size, r => blank_out(@rows[r], is_blank[r])),
     row_totals,
-    column_totals: List.filled_by(@column_count, c => @rows.sum(row => row[c])),
-    total: row_totals.sum(),
+    column_totals: List.filled_by(@column_count, c => {
+      proof sums.column_fits(@rows, c)
+      add_up(@rows.map(row => row[c]))
+    }),
+    total: add_up(row_totals),
   }
 }
 
 fn blank_out(row: [Int], is_blank: [Bool]) -> List<Int?> {
+  proved require is_blank.size == row.size
+
   List.filled_by(row.size, c => if is_blank[c] { none } else { some(row[c]) })
 }

@@ -2,7 +2,7 @@
 import ./blanks { Blanks, Step, room_around }
 import ./counts { Counts }
 import ./cycles { Finder }
-import ./published { Cell }
+import ./published { Cell, is_grid }
 import ./rules { Role }
 
 pub type Draft {
@@ -16,6 +16,8 @@ pub type Draft {
 
 // Begins with the cells of the given roles blank.
 pub fn Draft.new(counts: Counts, take roles: List<List<Role>>, blank_roles: [Role]) -> Draft {
+  proved require is_grid(roles, counts.rows.size, counts.column_count)
+
   is_blank = roles.map(row => row.map(role => blank_roles.has(role)))
   blanks = Blanks.of(counts.publish(is_blank))
   finder = Finder(blanks.crossings.size)

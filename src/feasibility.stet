@@ -2,7 +2,7 @@
 import ./audit
 import ./counts { Counts }
 import ./draft { Draft }
-import ./published { Cell, Published, Range, count_at }
+import ./published { Cell, Published, Range, count_at, is_grid }
 import ./refusal { Shortfall }
 import ./rules { Role, Rules, are_roles_of, suit }
 
@@ -67,6 +67,8 @@ pub fn shortfall(counts: Counts, roles: [List<Role>], rules: Rules) -> Shortfall
 }
 
 fn first_short_cell(counts: Counts, roles: [List<Role>], margin: Int) -> Cell? {
+  proved require is_grid(roles, counts.rows.size, counts.column_count)
+
   var draft = Draft(counts, roles, [:sensitive, :optional])
   for cell in draft.cells_with(:sensitive) {
     if draft.slack(cell, margin).width() < margin { return cell }

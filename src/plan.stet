@@ -3,12 +3,15 @@ import ./counts { Counts }
 import ./draft { Draft }
 import ./offers { best_offer }
 import ./prices { Prices }
-import ./published { Cell }
+import ./published { Cell, is_grid }
 import ./rules { Role, Rules }
 
 // Returns a flag for each cell, which is set if it should be blank. The table has to be one that
 // can be protected.
 pub fn choose_blanks(counts: Counts, roles: [List<Role>], rules: Rules) -> List<List<Bool>> {
+  proved require is_grid(roles, counts.rows.size, counts.column_count)
+  claim is_grid(result, counts.rows.size, counts.column_count)
+
   var plan = Plan {
     draft: Draft(counts, roles, [:sensitive]),
     prices: Prices(counts, rules.goal),

@@ -9,6 +9,10 @@ pub spec fn Cell.is_in<T: Exact>(self, rows: [List<T>]) -> Bool {
   0 <= @row < rows.size and 0 <= @column < rows[@row].size
 }
 
+pub spec fn is_grid<T: Exact>(rows: [List<T>], height: Int, width: Int) -> Bool {
+  rows.size == height and every row in rows { row.size == width }
+}
+
 // A table that's ready to publish. A blank is none, and nothing says why it's blank.
 pub data Published {
   cells: List<List<Int?>>,
@@ -115,6 +119,6 @@ pub spec fn column_sum(counts: [List<Int>], column: Int) -> Int {
 }
 
 // The least and the most that a cell could hold.
-pub data Range { low: Int, high: Int }
+pub data Range { low: Int, high: Int } where 0 <= low <= high
 
 pub fn Range.width(self) -> Int { @high - @low }

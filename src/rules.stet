@@ -1,4 +1,6 @@
 // What a caller asks for, and what that means for each cell.
+must not panic
+
 import ./counts { Counts }
 import ./published { Cell }
 import ./refusal { Refusal }
@@ -71,6 +73,9 @@ spec fn is_first_bad_cell(cell: Cell, rules: Rules, rows: [List<Int>]) -> Bool {
 // Blanks the sensitive cells, and the optional ones that are chosen. The choice can't affect the
 // rest.
 pub fn blank_flags(roles: [List<Role>], is_chosen: [List<Bool>]) -> List<List<Bool>> {
+  proved require is_chosen.size == roles.size,
+    every r, row in roles { is_chosen[r].size == row.size }
+
   List.filled_by(roles.size, r => List.filled_by(roles[r].size, c => match roles[r][c] {
     :sensitive => true
     :mandatory => false
