@@ -36,6 +36,13 @@ pub fn Step.apply(self, edit counts: [List<Int>], amount: Int) {
   counts[cell.row][cell.column] += if @raises() { amount } else { -amount }
 }
 
+// Whether each step starts where the one before it ends, and the last leads back to the first.
+pub spec fn is_cycle(steps: [Step]) -> Bool {
+  steps.size >= 2
+    and steps[steps.size - 1].to == steps[0].from
+    and every i in 1..steps.size { steps[i].from == steps[i - 1].to }
+}
+
 // How far all the steps of a cycle can go together.
 pub fn room_around(cycle: [Step], counts: [List<Int>]) -> Int {
   var room = Int.max_value()

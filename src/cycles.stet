@@ -1,28 +1,6 @@
 // Searches the blanks for a cycle that can move a cell without changing any total.
 import ./blanks { Blanks, Step }
-
-// Whether a search follows steps, or traces them back.
-pub type Direction = forward | backward
-
-// The step between a line that a search has reached and another that crosses it.
-pub fn Direction.step(self, reached: Int, other: Int) -> Step {
-  match self {
-    :forward => Step { from: reached, to: other }
-    :backward => Step { from: other, to: reached }
-  }
-}
-
-// The steps between a line that a search has reached and its start, with those nearest the line
-// first. `parents` gives the line that each was reached from.
-pub fn Direction.trail(self, parents: [Int?], end: Int) -> List<Step> {
-  var steps = List<Step>(), line = end
-  while parents[line] is some(parent) and parent != line {
-    steps.push(@step(parent, line))
-    line = parent
-  }
-
-  steps
-}
+import ./trees { Direction, Tree }
 
 // The evidence that there's no cycle: some lines that a search in this direction can't leave.
 pub data Cut { lines: List<Int>, direction: Direction }
@@ -58,16 +36,14 @@ pub fn Finder.find(edit self, blanks: Blanks, counts: [List<Int>], first: Step) 
     }
 
     if meeting is some(line) {
-      return :cycle([first] + @ahead.trail(line).reversed() + @behind.trail(line))
+      return :cycle(trees.join(first, @ahead.tree, @behind.tree, line))
     }
   }
 }
 
 // The search from one end.
 type Side {
-  direction: Direction,
-  // For each line that's been reached, the one before it. The starting line has itself.
-  parents: List<Int?>,
+  tree: Tree,
   reached: List<Int> = [],
   // Where in `reached` the lines that haven't been explored begin, and how many blanks they have.
   frontier: Size = 0,
@@ -75,26 +51,25 @@ type Side {
 }
 
 fn Side.new(direction: Direction, line_count: Size) -> Side {
-  Side { direction, parents: List.filled(line_count, none) }
+  Side { tree: Tree(direction, line_count) }
 }
 
 fn Side.restart(edit self, start: Int, blanks: Blanks) {
-  for line in @reached { @parents[line] = none }
+  @tree.restart(start, @reached)
   @reached.clear()
   @frontier = 0
   @frontier_work = 0
-  @reach(start, start, blanks)
+  @reach(start, blanks)
 }
 
-fn Side.reach(edit self, line: Int, parent: Int, blanks: Blanks) {
-  @parents[line] = parent
+fn Side.reach(edit self, line: Int, blanks: Blanks) {
   @reached.push(line)
   @frontier_work += blanks.crossings[line].size
 }
 
 fn Side.is_exhausted(self) -> Bool { @frontier == @reached.size }
 
-fn Side.cut(self) -> Cut { Cut { lines: @reached, direction: @direction } }
+fn Side.cut(self) -> Cut { Cut { lines: @reached, direction: @tree.direction } }
 
 // Explores the whole frontier, unless it meets the other side. Then it returns the line where.
 fn Side.advance(edit self, other: Side, blanks: Blanks, counts: [List<Int>], first: Step) -> Int? {
@@ -103,15 +78,14 @@ fn Side.advance(edit self, other: Side, blanks: Blanks, counts: [List<Int>], fir
   for at in start..@frontier {
     line = @reached[at]
     for next in blanks.crossings[line] {
-      if @parents[next] is not none { continue }
-      step = @direction.step(line, next)
+      if @tree.parents[next] is not none { continue }
+      step = @tree.direction.step(line, next)
       if step == first.reversed() or step.room(counts) == 0 { continue }
-      @reach(next, line, blanks)
-      if other.parents[next] is not none { return next }
+      @tree.attach(next, line, proof_only(0))
+      @reach(next, blanks)
+      if other.tree.parents[next] is not none { return next }
     }
   }
 
   none
 }
-
-fn Side.trail(self, end: Int) -> List<Step> { @direction.trail(@parents, end) }

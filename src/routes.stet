@@ -1,9 +1,9 @@
 // Finds the cheapest cells to blank so that a cell can move further.
 import ./blanks { Step }
-import ./cycles { Direction }
 import ./draft { Draft }
 import ./prices { Prices }
 import ./published { Cell }
+import ./trees { Direction, Tree }
 
 pub data Request {
   // The cycle has to begin with this step.
@@ -27,8 +27,7 @@ pub fn cheapest_cycle(draft: Draft, prices: Prices, request: Request) -> List<St
     }
   }
 
-  meeting = (try best).line
-  [request.first] + ahead.trail(meeting).reversed() + behind.trail(meeting)
+  trees.join(request.first, ahead.tree, behind.tree, (try best).line)
 }
 
 data Visit { line: Int, cost: i128 }
@@ -39,9 +38,8 @@ fn beats(cost: i128, best: Visit?) -> Bool { best is not some(visit) or cost < v
 
 // The search from one end.
 type Side {
-  direction: Direction,
+  tree: Tree,
   costs: List<i128?>,
-  parents: List<Int?>,
   queue: Heap<Visit>,
   // How many cells it has looked at.
   work: Int = 0,
@@ -49,12 +47,12 @@ type Side {
 
 fn Side.new(direction: Direction, start: Int, draft: Draft) -> Side {
   var side = Side {
-    direction,
+    tree: Tree(direction, draft.line_count()),
     costs: List.filled(draft.line_count(), none),
-    parents: List.filled(draft.line_count(), none),
     queue: Heap(),
   }
 
+  side.tree.restart(start, [])
   side.costs[start] = 0
   side.queue.push(Visit { line: start, cost: 0 }, is_cheaper)
   side
@@ -80,11 +78,11 @@ fn Side.advance(
   (start, end) = draft.lines_across(visit.line)
   for line in start..end {
     if @costs[line] is some(known) and known <= visit.cost { continue }
-    price = price_of(@direction.step(visit.line, line), draft, prices, request) else continue
+    price = price_of(@tree.direction.step(visit.line, line), draft, prices, request) else continue
     cost = visit.cost + price
     if @costs[line] is some(known) and known <= cost or not beats(cost, best) { continue }
     @costs[line] = cost
-    @parents[line] = visit.line
+    @tree.attach(line, visit.line, proof_only(price))
     @queue.push(Visit { line, cost }, is_cheaper)
     if other.costs[line] is some(rest) and beats(cost + rest, best) {
       best = Visit { line, cost: cost + rest }
@@ -100,5 +98,3 @@ fn price_of(step: Step, draft: Draft, prices: Prices, request: Request) -> i128?
   if draft.roles[cell.row][cell.column] is :mandatory { return none }
   prices.of(cell, draft.counts)
 }
-
-fn Side.trail(self, end: Int) -> List<Step> { @direction.trail(@parents, end) }
