@@ -3,13 +3,8 @@
 // Give each line a level of 0 or 1, and weigh each cell by its row's level less its column's. The
 // weighted sum of a table depends only on its totals. If no other cell can add to that sum, then
 // the cell in question can't take from it.
-import ./blanks { Step }
+import ./blanks { Step, is_at_blank }
 import ./published { Cell, Published, column_sum, count_at }
-
-pub spec fn is_at_blank(table: Published, step: Step) -> Bool {
-  0 <= min(step.from, step.to) < table.cells.size <= max(step.from, step.to)
-    and table.is_blank(step.cell(table.cells.size))
-}
 
 // Whether no table that's allowed has the step's cell any further in the step's direction.
 pub spec fn is_at_limit(table: Published, guess: [List<Int>], step: Step) -> Bool {

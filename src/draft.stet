@@ -48,7 +48,11 @@ pub fn Draft.set_blank(edit self, cell: Cell, is_blank: Bool) {
 
   @is_blank[cell.row][cell.column] = is_blank
   step = Step.raising(cell, @counts.size)
-  if is_blank { @blanks.add(step) } else { @blanks.remove(step) }
+  if is_blank {
+    @blanks.add(step)
+  } else {
+    @blanks.remove(step, proof_only(@counts[cell.row][cell.column]))
+  }
 }
 
 // Makes a visible cell mandatory, or optional again.

@@ -40,6 +40,17 @@ pub spec fn Published.is_rectangular(self) -> Bool {
   @cells.size == @row_totals.size and every row in @cells { row.size == @column_totals.size }
 }
 
+// How many rows and columns there are.
+pub spec fn Published.line_count(self) -> Int { @cells.size + @column_totals.size }
+
+// The same table, with one cell blanked or shown.
+pub spec fn Published.with_cell(self, cell: Cell, shown: Int?) -> Published {
+  require cell.is_in(@cells)
+
+  row = @cells[cell.row].with_item_at(cell.column, shown)
+  Published { ..self, cells: @cells.with_item_at(cell.row, row) }
+}
+
 // Whether a reader has to consider it possible that these are the true counts.
 pub spec fn Published.allows(self, counts: [List<Int>]) -> Bool {
   @matches_cells(counts) and @matches_totals(counts)

@@ -3,13 +3,13 @@
 // A Reader holds one way to fill in the blanks, and pushes a cell as far as it will go by moving
 // counts around cycles. The search isn't trusted: each cycle is checked as it's used, and so is the
 // cut that shows that the cell can go no further.
-import ./blanks { Blanks, Step, room_around }
-import ./cuts { is_at_blank, is_at_limit }
+import ./blanks { Blanks, Step, is_at_blank, room_around }
+import ./cuts { is_at_limit }
 import ./cycles { Cut, Finder }
 import ./published { Cell, Published, Range, column_sum, row_sum }
 
 pub type Reader { pub readonly table: Published, blanks: Blanks, guess: List<List<Int>> }
-  claim @table.allows(@guess) and @blanks.covers(@table)
+  claim @table.allows(@guess) and @blanks.table == @table
 
 // Any counts that the table allows will do to start from, and they don't affect the ranges.
 pub fn Reader.new(take table: Published, take guess: List<List<Int>>) -> Reader {
