@@ -69,6 +69,8 @@ pub spec fn is_cycle(steps: [Step]) -> Bool {
 
 // Whether a cycle that begins with `first` may go on to take this step.
 pub spec fn is_open(step: Step, first: Step, table: Published, counts: [List<Int>]) -> Bool {
+  opaque
+
   is_at_blank(table, step) and step != first.reversed() and room_of(step, counts) > 0
 }
 

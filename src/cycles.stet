@@ -1,9 +1,25 @@
 // Searches the blanks for a cycle that can move a cell without changing any total.
-import ./blanks { Blanks, Step }
+must not panic
+
+import ./blanks { Blanks, Step, is_at_blank, is_open, is_open_cycle }
+import ./published { Published }
 import ./trees { Direction, Tree }
 
 // The evidence that there's no cycle: some lines that a search in this direction can't leave.
 pub data Cut { lines: List<Int>, direction: Direction }
+
+// Whether `first` leads into the cut's lines, and no open step leads out again. For a backward cut,
+// swap in and out.
+pub spec fn Cut.blocks(self, first: Step, table: Published, counts: [List<Int>]) -> Bool {
+  @lines.has(@direction.far(first))
+    and not @lines.has(@direction.near(first))
+    and (every line in @lines { 0 <= line < table.line_count() })
+    and every step: Step {
+      if is_open(step, first, table, counts) and @lines.has(@direction.near(step)) {
+        @lines.has(@direction.far(step))
+      }
+    }
+}
 
 pub type Outcome = cycle(List<Step>) | cut(Cut)
 
@@ -15,20 +31,43 @@ pub type Finder {
   // About how many blanks all its searches have looked at.
   pub readonly work: Int = 0,
 }
+  claim @ahead.tree.direction is :forward and @behind.tree.direction is :backward
+  claim @ahead.tree.parents.size == @behind.tree.parents.size
+
+pub spec fn Finder.line_count(self) -> Int { @ahead.tree.parents.size }
 
 pub fn Finder.new(line_count: Size) -> Finder {
+  claim result.line_count() == line_count
+
   Finder { ahead: Side(:forward, line_count), behind: Side(:backward, line_count) }
 }
 
 // Finds a shortest cycle that begins with `first`, and whose other steps all have room. Taking the
 // shortest keeps the number of cycles that a cell needs from growing with the size of the counts.
 pub fn Finder.find(edit self, blanks: Blanks, counts: [List<Int>], first: Step) -> Outcome {
+  proved require blanks.table.matches_cells(counts), is_at_blank(blanks.table, first)
+  proved require @line_count() == blanks.crossings.size
+  claim terminates
+  claim @line_count() == old @line_count()
+  claim match result {
+    :cycle(cycle) => is_open_cycle(cycle, blanks.table, counts) and cycle[0] == first
+    :cut(cut) => cut.blocks(first, blanks.table, counts)
+  }
+
   @ahead.restart(first.to, blanks)
   @behind.restart(first.from, blanks)
   loop {
+    invariant @ahead.tree.direction is :forward and @behind.tree.direction is :backward
+    invariant @ahead.is_sound(first, blanks.table, counts)
+      and @behind.is_sound(first, blanks.table, counts)
+    invariant @ahead.has_explored(@ahead.frontier, first, blanks.table, counts)
+    invariant @behind.has_explored(@behind.frontier, first, blanks.table, counts)
+    invariant every line in @ahead.reached { not @behind.tree.reaches(line) }
+    decreases 2 * blanks.crossings.size - @ahead.frontier - @behind.frontier
+
     if @ahead.is_exhausted() { return :cut(@ahead.cut()) }
     if @behind.is_exhausted() { return :cut(@behind.cut()) }
-    @work += min(@ahead.frontier_work, @behind.frontier_work)
+    @work = @work.saturating_add(min(@ahead.frontier_work, @behind.frontier_work))
     meeting = if @ahead.frontier_work <= @behind.frontier_work {
       @ahead.advance(@behind, blanks, counts, first)
     } else {
@@ -49,22 +88,71 @@ type Side {
   frontier: Size = 0,
   frontier_work: Int = 0,
 }
+  claim every line: Int { @reached.has(line) == @tree.reaches(line) }
+  claim @reached.all_distinct(line => line) and @frontier <= @reached.size <= @tree.parents.size
+
+// Whether it began at its own end of `first`, and has taken only open steps.
+spec fn Side.is_sound(self, first: Step, table: Published, counts: [List<Int>]) -> Bool {
+  @tree.parents.size == table.line_count()
+    and @tree.root == @tree.direction.far(first)
+    and @tree.reaches(@tree.root)
+    and every step: Step {
+      if @tree.took(step) { is_open(step, first, table, counts) }
+    }
+}
+
+// Whether it has followed each open step from the lines before this position in `reached`.
+spec fn Side.has_explored(
+  self,
+  end: Int,
+  first: Step,
+  table: Published,
+  counts: [List<Int>],
+) -> Bool {
+  0 <= end <= @reached.size and every at in 0..end {
+    every other: Int {
+      if is_open(@tree.direction.step(@reached[at], other), first, table, counts) {
+        @tree.reaches(other)
+      }
+    }
+  }
+}
 
 fn Side.new(direction: Direction, line_count: Size) -> Side {
+  claim result.tree.direction == direction and result.tree.parents.size == line_count
+
   Side { tree: Tree(direction, line_count) }
 }
 
 fn Side.restart(edit self, start: Int, blanks: Blanks) {
+  proved require 0 <= start < blanks.crossings.size, blanks.crossings.size == @tree.parents.size
+  claim @tree.root == start and @reached == [start] and @frontier == 0
+  claim @tree.parents.size == old @tree.parents.size
+
   @tree.restart(start, @reached)
   @reached.clear()
+  @reached.push(start)
   @frontier = 0
-  @frontier_work = 0
-  @reach(start, blanks)
+  @frontier_work = blanks.crossings[start].size
 }
 
-fn Side.reach(edit self, line: Int, blanks: Blanks) {
+fn Side.reach(edit self, line: Int, parent: Int, blanks: Blanks) {
+  proved require 0 <= line < blanks.crossings.size, blanks.crossings.size == @tree.parents.size
+  proved require @tree.reaches(@tree.root), @tree.reaches(parent), not @tree.reaches(line)
+  claim @tree.parents.size == old @tree.parents.size
+  claim @reached == old @reached + [line]
+  claim every each: Int {
+    @tree.reaches(each) == ((old @tree).reaches(each) or each == line)
+  }
+
+  claim every step: Step {
+    @tree.took(step) == ((old @tree).took(step) or step == @tree.direction.step(parent, line))
+  }
+
+  @tree.attach(line, parent, proof_only(0))
   @reached.push(line)
-  @frontier_work += blanks.crossings[line].size
+  proof pigeonhole_in_range(@reached, each => each, 0, @tree.parents.size)
+  @frontier_work = @frontier_work.saturating_add(blanks.crossings[line].size)
 }
 
 fn Side.is_exhausted(self) -> Bool { @frontier == @reached.size }
@@ -73,16 +161,38 @@ fn Side.cut(self) -> Cut { Cut { lines: @reached, direction: @tree.direction } }
 
 // Explores the whole frontier, unless it meets the other side. Then it returns the line where.
 fn Side.advance(edit self, other: Side, blanks: Blanks, counts: [List<Int>], first: Step) -> Int? {
+  spec table = blanks.table
+
+  proved require table.matches_cells(counts), other.tree.parents.size == table.line_count()
+  proved require @is_sound(first, table, counts), @has_explored(@frontier, first, table, counts)
+  proved require every line in @reached { not other.tree.reaches(line) }
+  claim @is_sound(first, table, counts) and @frontier == old @reached.size
+  claim every line in @reached { other.tree.reaches(line) == (result == line) }
+  claim if result is some(line) {
+    @reached.has(line)
+  } else {
+    @has_explored(@frontier, first, table, counts)
+  }
+
   start = replace(edit @frontier, @reached.size)
   @frontier_work = 0
   for at in start..@frontier {
+    invariant @is_sound(first, table, counts) and @has_explored(at, first, table, counts)
+    invariant every line in @reached { not other.tree.reaches(line) }
+
     line = @reached[at]
-    for next in blanks.crossings[line] {
+    for done, next in blanks.crossings[line] {
+      invariant @is_sound(first, table, counts) and @has_explored(at, first, table, counts)
+      invariant @reached[at] == line
+      invariant every each in @reached { not other.tree.reaches(each) }
+      invariant every each in blanks.crossings[line][..done] {
+        if is_open(@tree.direction.step(line, each), first, table, counts) { @tree.reaches(each) }
+      }
+
       if @tree.parents[next] is not none { continue }
       step = @tree.direction.step(line, next)
       if step == first.reversed() or step.room(counts) == 0 { continue }
-      @tree.attach(next, line, proof_only(0))
-      @reach(next, blanks)
+      @reach(next, line, blanks)
       if other.tree.parents[next] is not none { return next }
     }
   }
