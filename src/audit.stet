@@ -1,4 +1,6 @@
 // The private record of what a reader could deduce.
+must not panic
+
 import ./cycles { Finder }
 import ./published { Cell, Published, Range, count_at }
 import ./reader { Reader }
@@ -43,7 +45,7 @@ pub proof fn wide_range_leaves_doubt(table: Published, cell: Cell, range: Range,
 
 // The range of just one blank.
 pub fn range_of(table: Published, counts: [List<Int>], cell: Cell) -> Range {
-  proved require table.allows(counts)
+  proved require table.allows(counts), table.is_blank(cell)
   claim table.has_range(cell, result)
 
   var reader = Reader(table, counts), finder = Finder(counts.size + table.column_totals.size)

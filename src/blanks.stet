@@ -56,6 +56,10 @@ pub fn Step.room(self, counts: [List<Int>]) -> Int {
 
 // Moves the step's cell by an amount, in the step's direction.
 pub fn Step.apply(self, edit counts: [List<Int>], amount: Int) {
+  proved require max(@from, @to) >= 0 and @cell(counts.size).is_in(counts)
+  proved require 0 <= amount <= room_of(self, counts)
+  proved require not @raises() or counts[@from][@to - counts.size] + amount <= Int.max_value()
+
   cell = @cell(counts.size)
   counts[cell.row][cell.column] += if @raises() { amount } else { -amount }
 }

@@ -3,7 +3,8 @@
 // Give each line a level of 0 or 1, and weigh each cell by its row's level less its column's. The
 // weighted sum of a table depends only on its totals. If no other cell can add to that sum, then
 // the cell in question can't take from it.
-import ./blanks { Step, is_at_blank }
+import ./blanks { Step, is_at_blank, is_open }
+import ./cycles { Cut }
 import ./published { Cell, Published, column_sum, count_at }
 
 // Whether no table that's allowed has the step's cell any further in the step's direction.
@@ -13,8 +14,30 @@ pub spec fn is_at_limit(table: Published, guess: [List<Int>], step: Step) -> Boo
   if step.raises() { table.is_at_most(cell, count) } else { table.is_at_least(cell, count) }
 }
 
+pub proof fn cut_shows_limit(table: Published, guess: [List<Int>], cut: Cut, first: Step) {
+  require table.allows(guess), is_at_blank(table, first), cut.blocks(first, table, guess)
+  claim is_at_limit(table, guess, first)
+
+  levels = range_list(0, table.line_count())
+    .map(line => if cut.lines.has(line) == (cut.direction is :forward) { 1 } else { 0 })
+  prove every r in 0..guess.size {
+    every c in 0..table.column_totals.size {
+      if table.cells[r][c] is none
+          and not (r == min(first.from, first.to) and guess.size + c == max(first.from, first.to)) {
+        levels[r] <= levels[guess.size + c]
+          and (levels[r] == levels[guess.size + c] or guess[r][c] == 0)
+      }
+    }
+  } by {
+    prove is_open(Step { from: r, to: guess.size + c }, first, table, guess)
+    prove guess[r][c] == 0 or is_open(Step { from: guess.size + c, to: r }, first, table, guess)
+  }
+
+  levels_show_limit(table, guess, levels, first)
+}
+
 // A step that goes up a level is at its limit, if no other step with room goes down one.
-pub proof fn levels_show_limit(table: Published, guess: [List<Int>], levels: [Int], first: Step) {
+proof fn levels_show_limit(table: Published, guess: [List<Int>], levels: [Int], first: Step) {
   spec height = guess.size
 
   require table.allows(guess), is_at_blank(table, first)

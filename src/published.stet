@@ -121,6 +121,14 @@ pub spec fn count_at(counts: [List<Int>], row: Int, column: Int) -> Int {
   counts.get(row)?.get(column) else 0
 }
 
+pub spec fn differ_only_at(a: [List<Int>], b: [List<Int>], cell: Cell) -> Bool {
+  every r: Int {
+    every c: Int {
+      r == cell.row and c == cell.column or count_at(a, r, c) == count_at(b, r, c)
+    }
+  }
+}
+
 pub spec fn row_sum(counts: [List<Int>], row: Int) -> Int {
   if 0 <= row < counts.size { counts[row].sum() } else { 0 }
 }

@@ -3,10 +3,13 @@
 // A Reader holds one way to fill in the blanks, and pushes a cell as far as it will go by moving
 // counts around cycles. The search isn't trusted: each cycle is checked as it's used, and so is the
 // cut that shows that the cell can go no further.
-import ./blanks { Blanks, Step, is_at_blank, room_around }
+must not panic
+
+import ./blanks { Blanks, Step, is_at_blank, is_open, is_open_cycle, room_around, room_of }
 import ./cuts { is_at_limit }
 import ./cycles { Cut, Finder }
-import ./published { Cell, Published, Range, column_sum, row_sum }
+import ./published { Cell, Published, Range }
+import ./turns { is_partway, progress, take_step }
 
 pub type Reader { pub readonly table: Published, blanks: Blanks, guess: List<List<Int>> }
   claim @table.allows(@guess) and @blanks.table == @table
@@ -21,7 +24,9 @@ pub fn Reader.new(take table: Published, take guess: List<List<Int>>) -> Reader 
 }
 
 pub fn Reader.range(edit self, edit finder: Finder, cell: Cell) -> Range {
-  require @table.cells[cell.row][cell.column] is none
+  proved require @table.is_blank(cell), finder.line_count() == @table.line_count()
+  claim terminates
+  claim finder.line_count() == old finder.line_count()
   claim @table == old @table and @table.has_range(cell, result)
 
   @push(edit finder, Step.raising(cell, @guess.size))
@@ -32,14 +37,18 @@ pub fn Reader.range(edit self, edit finder: Finder, cell: Cell) -> Range {
 
 // Moves a cell as far as it can go in the step's direction.
 fn Reader.push(edit self, edit finder: Finder, first: Step) {
-  proved require is_at_blank(@table, first)
+  proved require is_at_blank(@table, first), finder.line_count() == @table.line_count()
+  claim finder.line_count() == old finder.line_count()
   claim @table == old @table and is_at_limit(@table, @guess, first)
 
   while first.room(@guess) > 0 {
+    decreases Int.max_value() - progress(first, @guess)
+
     match finder.find(@blanks, @guess, first) {
       :cycle(cycle) => turn(@table, edit @guess, cycle)
       :cut(cut) => {
         if not @is_blocked(first, cut) { panic("the search stopped before its cell's limit") }
+        proof cuts.cut_shows_limit(@table, @guess, cut, first)
         return
       }
     }
@@ -48,27 +57,25 @@ fn Reader.push(edit self, edit finder: Finder, first: Step) {
 
 // Moves as much as there's room for around a cycle.
 fn turn(table: Published, edit guess: [List<Int>], cycle: [Step]) {
-  proved require table.allows(guess)
-  claim table.allows(guess)
+  proved require table.allows(guess),
+    is_open_cycle(cycle, table, guess),
+    room_of(cycle[0], guess) > 0
+  claim table.allows(guess) and progress(cycle[0], guess) > progress(cycle[0], old guess)
 
   amount = room_around(cycle, guess)
   var line = cycle[0].from
-  for step in cycle {
-    invariant table.matches_cells(guess)
-    invariant every r, total in table.row_totals {
-      row_sum(guess, r) == total + surplus(r, cycle[0].from, line, amount)
-    }
-
-    invariant every c, total in table.column_totals {
-      column_sum(guess, c) == total - surplus(guess.size + c, cycle[0].from, line, amount)
-    }
+  for at, step in cycle {
+    invariant is_partway(guess, cycle, at, amount, table)
+    invariant line == if at == 0 { cycle[0].from } else { cycle[at - 1].to }
+    invariant progress(cycle[0], guess)
+      == progress(cycle[0], old guess) + if at == 0 { 0 } else { amount }
 
     cell = step.cell(guess.size)
     if step.from != line or table.cells[cell.row][cell.column] is not none {
       panic("a cycle strays from the blanks")
     }
 
-    step.apply(edit guess, amount)
+    take_step(edit guess, cycle, at, amount, proof_only(table))
     if guess[cell.row][cell.column] < 0 { panic("a cycle lowers a cell twice") }
     line = step.to
   }
@@ -80,7 +87,8 @@ fn turn(table: Published, edit guess: [List<Int>], cycle: [Step]) {
 // own reverse. For a backward cut, swap in and out.
 fn Reader.is_blocked(self, first: Step, cut: Cut) -> Bool {
   proved require is_at_blank(@table, first)
-  claim if result { is_at_limit(@table, @guess, first) }
+  proved require every line in cut.lines { 0 <= line < @table.line_count() }
+  claim result == cut.blocks(first, @table, @guess)
 
   lines = Set.of(cut.lines)
   is_entered = match cut.direction {
@@ -93,27 +101,13 @@ fn Reader.is_blocked(self, first: Step, cut: Cut) -> Bool {
     step.room(@guess) == 0 or step == first.reversed() or lines.has(other)
   }))
 
-  prove if is_entered and is_closed { is_at_limit(@table, @guess, first) } by {
-    spec levels = range_list(0, @blanks.crossings.size)
-      .map(line => if lines.has(line) == (cut.direction is :forward) { 1 } else { 0 })
-    prove every r in 0..@guess.size {
-      every c in 0..@table.column_totals.size {
-        if @table.cells[r][c] is none
-            and not (r == min(first.from, first.to)
-              and @guess.size + c == max(first.from, first.to)) {
-          levels[r] <= levels[@guess.size + c]
-            and (levels[r] == levels[@guess.size + c] or @guess[r][c] == 0)
-        }
-      }
+  prove every step: Step {
+    if is_closed and is_open(step, first, @table, @guess) and lines.has(cut.direction.near(step)) {
+      lines.has(cut.direction.far(step))
     }
-
-    cuts.levels_show_limit(@table, @guess, levels, first)
+  } by {
+    prove @blanks.crossings[cut.direction.near(step)].has(cut.direction.far(step))
   }
 
   is_entered and is_closed
-}
-
-// What a line has gained once an amount has gone from the start of a cycle to its current end.
-spec fn surplus(line: Int, start: Int, end: Int, amount: Int) -> Int {
-  (if line == start { amount } else { 0 }) - (if line == end { amount } else { 0 })
 }

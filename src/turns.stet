@@ -1,0 +1,80 @@
+// Moves an amount around a cycle, a step at a time, and proves that the totals come out the same.
+must not panic
+
+import ./blanks { Step, is_at_blank, is_cycle, room_of }
+import ./published { Published, column_sum, count_at, differ_only_at, row_sum }
+import ./sums
+
+// The count in the step's cell, negated if the step lowers it. So the step always adds to this.
+pub spec fn progress(step: Step, counts: [List<Int>]) -> Int {
+  count = count_at(counts, min(step.from, step.to), max(step.from, step.to) - counts.size)
+  if step.raises() { count } else { -count }
+}
+
+// Whether the amount has gone through the first few steps, and the rest have room for it.
+pub spec fn is_partway(
+  counts: [List<Int>],
+  cycle: [Step],
+  done: Int,
+  amount: Int,
+  table: Published,
+) -> Bool {
+  if not (is_cycle(cycle) and 0 <= done <= cycle.size and amount > 0) { return false }
+  start = cycle[0].from
+  end = if done == 0 { start } else { cycle[done - 1].to }
+  table.matches_cells(counts)
+    and cycle.all_distinct(step => step.from)
+    and (every step in cycle { is_at_blank(table, step) and step != cycle[0].reversed() })
+    and (every i in done..cycle.size { room_of(cycle[i], counts) >= amount })
+    and (every r, total in table.row_totals {
+      row_sum(counts, r) == total + surplus(r, start, end, amount)
+    })
+    and every c, total in table.column_totals {
+      column_sum(counts, c) == total - surplus(counts.size + c, start, end, amount)
+    }
+}
+
+// What a line has gained once an amount has gone from the start of a cycle to its current end.
+spec fn surplus(line: Int, start: Int, end: Int, amount: Int) -> Int {
+  (if line == start { amount } else { 0 }) - (if line == end { amount } else { 0 })
+}
+
+pub fn take_step(
+  edit counts: [List<Int>],
+  cycle: [Step],
+  at: Int,
+  amount: Int,
+  table: ProofOnly<Published>,
+) {
+  proved require is_partway(counts, cycle, at, amount, table), at < cycle.size
+  claim is_partway(counts, cycle, at + 1, amount, table)
+  claim progress(cycle[0], counts)
+    == progress(cycle[0], old counts) + if at == 0 { amount } else { 0 }
+  claim differ_only_at(counts, old counts, cycle[at].cell(counts.size))
+
+  proof raised_cell_fits(counts, cycle, at, amount, table)
+  cycle[at].apply(edit counts, amount)
+}
+
+// A cell only gains what another in its row or its column loses, so it stays within that total.
+proof fn raised_cell_fits(
+  counts: [List<Int>],
+  cycle: [Step],
+  at: Int,
+  amount: Int,
+  table: Published,
+) {
+  require is_partway(counts, cycle, at, amount, table), at < cycle.size
+  claim progress(cycle[at], counts) + amount <= Int.max_value()
+
+  if cycle[at].raises() {
+    (row, column) = (cycle[at].from, cycle[at].to - counts.size)
+    if at == 0 {
+      prove cycle[1].from == cycle[0].to and is_at_blank(table, cycle[1])
+      sums.two_fit_in_column(counts, column, row, cycle[1].to)
+    } else {
+      prove row != cycle[0].from
+      sums.one_fits(counts[row], column)
+    }
+  }
+}
