@@ -70,6 +70,13 @@ pub fn protect(rows: [List<Int>], rules: Rules) -> Protected fails Refusal {
     feasibility.is_unprotectable(shortfall.cell, rows, rules)
   }
 
+  // That refusal names the first such cell, going row by row.
+  claim if fails :unprotectable(shortfall) {
+    every cell: Cell {
+      if cell.is_before(shortfall.cell) { not feasibility.is_unprotectable(cell, rows, rules) }
+    }
+  }
+
   // The range in that refusal is exactly the widest that any blanks could give the cell.
   claim if fails :unprotectable(shortfall) {
     feasibility.is_widest(shortfall.widest, shortfall.cell, rows, rules)

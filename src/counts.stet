@@ -70,6 +70,7 @@ pub fn Counts.new(rows: [List<Int>]) -> Counts fails Refusal {
 pub fn Counts.publish(self, is_blank: [List<Bool>]) -> Published {
   proved require is_grid(is_blank, @rows.size, @column_count)
   claim result.allows(@rows) and result.total == @rows.sum(row => row.sum())
+  claim result.row_totals.sum() == result.total
   claim result.column_totals.size == @column_count
   claim every r in 0..@rows.size {
     every c in 0..@column_count { (result.cells[r][c] is none) == is_blank[r][c] }

@@ -3,7 +3,7 @@
 // Give each line a level of 0 or 1, and weigh each cell by its row's level less its column's. The
 // weighted sum of a table depends only on its totals. If no other cell can add to that sum, then
 // the cell in question can't take from it.
-import ./blanks { Step, is_at_blank, is_open }
+import ./blanks { Step, is_at_blank, is_open, room_of }
 import ./cycles { Cut }
 import ./published { Cell, Published, column_sum, count_at }
 
@@ -12,6 +12,22 @@ pub spec fn is_at_limit(table: Published, guess: [List<Int>], step: Step) -> Boo
   cell = step.cell(table.cells.size)
   count = count_at(guess, cell.row, cell.column)
   if step.raises() { table.is_at_most(cell, count) } else { table.is_at_least(cell, count) }
+}
+
+// Whether the step has no room itself, or there's a cut that shows that no cycle goes through it.
+pub spec fn is_stuck(first: Step, table: Published, guess: [List<Int>]) -> Bool {
+  room_of(first, guess) == 0 or any cut: Cut { cut.blocks(first, table, guess) }
+}
+
+pub proof fn stuck_shows_limit(table: Published, guess: [List<Int>], first: Step) {
+  require table.allows(guess), is_at_blank(table, first), is_stuck(first, table, guess)
+  claim is_at_limit(table, guess, first)
+
+  prove every cut: Cut {
+    if cut.blocks(first, table, guess) { is_at_limit(table, guess, first) }
+  } by {
+    cut_shows_limit(table, guess, cut, first)
+  }
 }
 
 pub proof fn cut_shows_limit(table: Published, guess: [List<Int>], cut: Cut, first: Step) {

@@ -13,10 +13,9 @@ pub data Cut { lines: List<Int>, direction: Direction }
 pub spec fn Cut.blocks(self, first: Step, table: Published, counts: [List<Int>]) -> Bool {
   @lines.has(@direction.far(first))
     and not @lines.has(@direction.near(first))
-    and (every line in @lines { 0 <= line < table.line_count() })
-    and every step: Step {
-      if is_open(step, first, table, counts) and @lines.has(@direction.near(step)) {
-        @lines.has(@direction.far(step))
+    and every line in @lines {
+      0 <= line < table.line_count() and every other: Int {
+        if is_open(@direction.step(line, other), first, table, counts) { @lines.has(other) }
       }
     }
 }

@@ -1,9 +1,13 @@
 // A table whose blanks are still being chosen.
-import ./blanks { Blanks, Step, room_around }
+must not panic
+
+import ./blanks { Blanks, Step, is_at_blank, room_around }
 import ./counts { Counts }
+import ./cuts { is_stuck }
 import ./cycles { Finder }
-import ./published { Cell, is_grid }
-import ./rules { Role }
+import ./published { Cell, Published, count_at, is_grid }
+import ./rules { Role, has_role }
+import ./turns { Move, are_moves, progress, turn, undo }
 
 pub type Draft {
   pub readonly roles: List<List<Role>>,
@@ -13,10 +17,29 @@ pub type Draft {
   blanks: Blanks,
   pub readonly finder: Finder,
 }
+  claim @blanks.table.allows(@counts) and @blanks.table.row_totals.sum() <= Int.max_value()
+  claim is_grid(@roles, @counts.size, @blanks.table.column_totals.size)
+  claim is_grid(@is_blank, @counts.size, @blanks.table.column_totals.size)
+  claim @finder.line_count() == @blanks.crossings.size
+  claim every r in 0..@counts.size {
+    every c in 0..@blanks.table.column_totals.size {
+      @is_blank[r][c] == (@blanks.table.cells[r][c] is none)
+        and @roles[r][c] != if @is_blank[r][c] { Role.mandatory } else { Role.sensitive }
+    }
+  }
+
+// The table as it would be published now.
+pub spec fn Draft.table(self) -> Published { @blanks.table }
 
 // Begins with the cells of the given roles blank.
 pub fn Draft.new(counts: Counts, take roles: List<List<Role>>, blank_roles: [Role]) -> Draft {
   proved require is_grid(roles, counts.rows.size, counts.column_count)
+  proved require blank_roles.has(:sensitive), not blank_roles.has(:mandatory)
+  claim result.counts == counts.rows and result.roles == old roles
+  claim every cell: Cell {
+    result.table().is_blank(cell)
+      == (cell.is_in(counts.rows) and blank_roles.has(result.roles[cell.row][cell.column]))
+  }
 
   is_blank = roles.map(row => row.map(role => blank_roles.has(role)))
   blanks = Blanks.of(counts.publish(is_blank))
@@ -24,14 +47,24 @@ pub fn Draft.new(counts: Counts, take roles: List<List<Role>>, blank_roles: [Rol
   Draft { roles, is_blank, counts: counts.rows, blanks, finder }
 }
 
-pub fn Draft.line_count(self) -> Size { @blanks.crossings.size }
+pub fn Draft.line_count(self) -> Size {
+  claim result == @table().line_count()
+
+  @blanks.crossings.size
+}
 
 // The range of lines that cross a line: all the columns for a row, and all the rows for a column.
 pub fn Draft.lines_across(self, line: Int) -> (Int, Int) {
   if line < @counts.size { (@counts.size, @line_count()) } else { (0, @counts.size) }
 }
 
+// Lists the cells that have a role, row by row.
 pub fn Draft.cells_with(self, wanted: Role) -> List<Cell> {
+  claim every cell: Cell { result.has(cell) == has_role(@roles, cell, wanted) }
+  claim every j in 0..result.size {
+    every i in 0..j { result[i].is_before(result[j]) }
+  }
+
   var cells = List<Cell>()
   for row, roles in @roles {
     for column, role in roles {
@@ -43,8 +76,11 @@ pub fn Draft.cells_with(self, wanted: Role) -> List<Cell> {
 }
 
 pub fn Draft.set_blank(edit self, cell: Cell, is_blank: Bool) {
-  require @roles[cell.row][cell.column] is :optional
-  require @is_blank[cell.row][cell.column] != is_blank
+  proved require has_role(@roles, cell, :optional), @table().is_blank(cell) != is_blank
+  claim every other: Cell {
+    @table().is_blank(other)
+      == if other == cell { is_blank } else { (old self).table().is_blank(other) }
+  }
 
   @is_blank[cell.row][cell.column] = is_blank
   step = Step.raising(cell, @counts.size)
@@ -57,13 +93,26 @@ pub fn Draft.set_blank(edit self, cell: Cell, is_blank: Bool) {
 
 // Makes a visible cell mandatory, or optional again.
 pub fn Draft.set_mandatory(edit self, cell: Cell, is_mandatory: Bool) {
-  require not @is_blank[cell.row][cell.column]
+  proved require cell.is_in(@roles), not @table().is_blank(cell)
+  claim every other: Cell {
+    every role: Role {
+      has_role(@roles, other, role)
+        == if other == cell {
+          role == if is_mandatory { Role.mandatory } else { Role.optional }
+        } else {
+          has_role(old @roles, other, role)
+        }
+    }
+  }
 
   @roles[cell.row][cell.column] = if is_mandatory { :mandatory } else { :optional }
 }
 
 // The optional blanks in a cell's row and column.
 pub fn Draft.extras_in_line_with(self, cell: Cell) -> List<Cell> {
+  proved require cell.is_in(@roles)
+  claim every extra in result { @is_extra(extra) }
+
   var extras = List<Cell>()
   for from in [cell.row, @counts.size + cell.column] {
     for to in @blanks.crossings[from] {
@@ -75,46 +124,121 @@ pub fn Draft.extras_in_line_with(self, cell: Cell) -> List<Cell> {
   extras
 }
 
+pub spec fn Draft.is_extra(self, cell: Cell) -> Bool {
+  has_role(@roles, cell, :optional) and @table().is_blank(cell)
+}
+
 // How far a cell can move from its true count, and the optional blanks that this relies on.
 pub data Slack { down: Int, up: Int, supports: List<Cell> }
+  where 0 <= down, 0 <= up, down + up <= Int.max_value()
 
 pub fn Slack.width(self) -> Int { @down + @up }
 
 // Measures a blank's slack, but stops once that's as wide as the margin.
 pub fn Draft.slack(edit self, cell: Cell, margin: Int) -> Slack {
+  proved require @table().is_blank(cell), margin >= 1
+  claim @counts == old @counts
+  claim every extra in result.supports { @is_extra(extra) }
+  claim if result.width() < margin {
+    not @table().leaves_doubt(cell, margin)
+  } else {
+    every table: Published {
+      if @is_shown_by(table, result.supports) { table.leaves_doubt(cell, margin) }
+    }
+  }
+
   var supports = List<Cell>()
   down = @reach(Step.lowering(cell, @counts.size), margin, edit supports)
+  spec for_lowering = supports
   up = @reach(Step.raising(cell, @counts.size), margin - down, edit supports)
+  spec for_both = supports
   supports.sort()
   supports.dedup()
+  prove every table: Published {
+    if @is_shown_by(table, supports) {
+      @is_shown_by(table, for_both) and @is_shown_by(table, for_lowering)
+    }
+  }
+
   Slack { down, up, supports }
 }
 
+// Whether the table is true, and hides the sensitive cells and these extra ones.
+pub spec fn Draft.is_shown_by(self, table: Published, extras: [Cell]) -> Bool {
+  table.allows(@counts) and table.hides(extras) and every cell: Cell {
+    if has_role(@roles, cell, :sensitive) { table.is_blank(cell) }
+  }
+}
+
 fn Draft.reach(edit self, first: Step, limit: Int, edit supports: List<Cell>) -> Int {
+  proved require is_at_blank(@table(), first), limit >= 0
+
+  spec cell = first.cell(old @counts.size)
+  spec count = count_at(old @counts, cell.row, cell.column)
+  claim @counts == old @counts and 0 <= result <= limit
+  claim every extra in old supports { supports.has(extra) }
+  claim every extra in supports { (old supports).has(extra) or @is_extra(extra) }
+  claim every table: Published {
+    if @is_shown_by(table, supports) {
+      table.may_hold(cell, if first.raises() { count + result } else { count - result })
+    }
+  }
+
+  claim if result < limit {
+    if first.raises() {
+      @table().is_at_most(cell, count + result)
+    } else {
+      @table().is_at_least(cell, count - result)
+    }
+  }
+
   stretch = @stretch(first, limit)
+  spec moved = @counts
+  proof if stretch.distance < limit { cuts.stuck_shows_limit(@table(), moved, first) }
   @release(stretch)
-  for (step, _) in stretch.moves {
-    cell = step.cell(@counts.size)
-    if @roles[cell.row][cell.column] is :optional { supports.push(cell) }
+  for at, move in stretch.moves {
+    invariant every done in stretch.moves[..at] {
+      supports.has(done.cell) or has_role(@roles, done.cell, :sensitive)
+    }
+
+    if @roles[move.cell.row][move.cell.column] is :optional { supports.push(move.cell) }
+  }
+
+  prove every table: Published {
+    if @is_shown_by(table, supports) { table.allows(moved) }
+  } by {
+    prove every move in stretch.moves { table.is_blank(move.cell) }
+    turns.moves_are_unseen(table, @table(), stretch.moves, @counts, moved)
   }
 
   stretch.distance
 }
 
-// How far a cell has been moved, and the steps and amounts that did it.
-pub data Stretch { distance: Int = 0, moves: List<(Step, Int)> = [] }
+// How far a cell has been moved, and the moves that did it.
+pub data Stretch { distance: Int = 0, moves: List<Move> = [], before: ProofOnly<List<List<Int>>> }
 
 // Moves a cell as far as it will go, up to a limit. The counts stay moved until `release`.
 pub fn Draft.stretch(edit self, first: Step, limit: Int) -> Stretch {
-  var stretch = Stretch {}
+  proved require is_at_blank(@table(), first), limit >= 0
+  claim terminates
+  claim result.before == old @counts and are_moves(result.moves, old @counts, @counts)
+  claim every move in result.moves { @table().is_blank(move.cell) }
+  claim 0 <= result.distance <= limit
+  claim progress(first, @counts) == progress(first, old @counts) + result.distance
+  claim result.distance == limit or is_stuck(first, @table(), @counts)
+
+  var stretch = Stretch { before: proof_only(@counts) }
   while stretch.distance < limit and first.room(@counts) > 0 {
+    invariant @blanks.table.allows(@counts) and @finder.line_count() == @blanks.crossings.size
+    invariant are_moves(stretch.moves, old @counts, @counts)
+    invariant every move in stretch.moves { @blanks.table.is_blank(move.cell) }
+    invariant 0 <= stretch.distance <= limit
+    invariant progress(first, @counts) == progress(first, old @counts) + stretch.distance
+    decreases limit - stretch.distance
+
     :cycle(cycle) = @finder.find(@blanks, @counts, first) else break
     amount = min(room_around(cycle, @counts), limit - stretch.distance)
-    for step in cycle {
-      step.apply(edit @counts, amount)
-      stretch.moves.push((step, amount))
-    }
-
+    turn(edit @counts, edit stretch.moves, cycle, amount, @blanks.table, stretch.before)
     stretch.distance += amount
   }
 
@@ -122,5 +246,8 @@ pub fn Draft.stretch(edit self, first: Step, limit: Int) -> Stretch {
 }
 
 pub fn Draft.release(edit self, stretch: Stretch) {
-  for (step, amount) in reverse stretch.moves { step.reversed().apply(edit @counts, amount) }
+  proved require @table().allows(stretch.before), are_moves(stretch.moves, stretch.before, @counts)
+  claim @counts == stretch.before
+
+  undo(edit @counts, stretch.moves, stretch.before, @blanks.table)
 }

@@ -1,10 +1,12 @@
 // Decides whether any choice of blanks would protect a table.
+must not panic
+
 import ./audit
 import ./counts { Counts }
 import ./draft { Draft }
 import ./published { Cell, Published, Range, count_at, is_grid }
 import ./refusal { Shortfall }
-import ./rules { Role, Rules, are_roles_of, suit }
+import ./rules { Role, Rules, are_roles_of, has_role }
 
 // Whether a cell is sensitive, and misses its margin in every true table that shows the mandatory
 // cells.
@@ -36,18 +38,44 @@ spec fn shows(table: Published, cells: [Cell]) -> Bool {
   every cell in cells { not table.is_blank(cell) }
 }
 
+// Whether a cell has its margin once all but the mandatory cells are blank.
+pub spec fn can_protect(cell: Cell, rows: [List<Int>], roles: [List<Role>], margin: Int) -> Bool {
+  every table: Published {
+    if table.allows(rows) and hides_all_it_may(table, roles) { table.leaves_doubt(cell, margin) }
+  }
+}
+
+pub spec fn hides_all_it_may(table: Published, roles: [List<Role>]) -> Bool {
+  every cell: Cell {
+    table.is_blank(cell) == (cell.is_in(roles) and not has_role(roles, cell, :mandatory))
+  }
+}
+
 // Finds the first sensitive cell that can't be given its margin. Another blank never narrows a
 // range, so it's enough to try blanking all that may be blanked.
 pub fn shortfall(counts: Counts, roles: [List<Role>], rules: Rules) -> Shortfall? {
-  proved require are_roles_of(roles, counts.rows, rules)
+  proved require are_roles_of(roles, counts.rows, rules), rules.margin >= 1
   claim if result is some(found) { is_unprotectable(found.cell, counts.rows, rules) }
   claim if result is some(found) {
     is_widest(found.widest, found.cell, counts.rows, rules)
       and found.widest.high - found.widest.low < rules.margin
   }
 
+  claim if result is some(found) {
+    every cell: Cell {
+      if cell.is_before(found.cell) { not is_unprotectable(cell, counts.rows, rules) }
+    }
+  }
+
+  claim if result is none {
+    every cell: Cell {
+      if has_role(roles, cell, :sensitive) { can_protect(cell, counts.rows, roles, rules.margin) }
+    }
+  }
+
   cell = try first_short_cell(counts, roles, rules.margin)
   emptiest = counts.publish(roles.map(row => row.map(role => role is not :mandatory)))
+  prove hides_all_it_may(emptiest, roles) and shows(emptiest, rules.mandatory)
   widest = audit.range_of(emptiest, counts.rows, cell)
   if roles[cell.row][cell.column] is not :sensitive or widest.width() >= rules.margin {
     panic("the draft and the audit disagree about a range")
@@ -60,43 +88,46 @@ pub fn shortfall(counts: Counts, roles: [List<Role>], rules: Rules) -> Shortfall
         and not table.leaves_doubt(cell, rules.margin)
     }
   } by {
-    fewer_blanks_leave_less_doubt(table, emptiest, counts.rows, cell, widest, rules.margin)
+    published.more_blanks_allow_more(table, emptiest, counts.rows)
   }
 
   Shortfall { cell, widest }
 }
 
 fn first_short_cell(counts: Counts, roles: [List<Role>], margin: Int) -> Cell? {
-  proved require is_grid(roles, counts.rows.size, counts.column_count)
-
-  var draft = Draft(counts, roles, [:sensitive, :optional])
-  for cell in draft.cells_with(:sensitive) {
-    if draft.slack(cell, margin).width() < margin { return cell }
-  }
-
-  none
-}
-
-proof fn fewer_blanks_leave_less_doubt(
-  table: Published,
-  emptier: Published,
-  rows: [List<Int>],
-  cell: Cell,
-  range: Range,
-  margin: Int,
-) {
-  require table.allows(rows), emptier.allows(rows), emptier.is_blank(cell)
-  require every r, row in rows {
-    every c in 0..row.size {
-      if table.cells[r][c] is none { emptier.cells[r][c] is none }
+  proved require is_grid(roles, counts.rows.size, counts.column_count), margin >= 1
+  claim if result is some(short) {
+    has_role(roles, short, :sensitive) and every table: Published {
+      if table.allows(counts.rows) and hides_all_it_may(table, roles) {
+        not table.leaves_doubt(short, margin)
+      }
     }
   }
 
-  require emptier.has_range(cell, range), range.high - range.low < margin
-  claim table.is_at_least(cell, range.low) and table.is_at_most(cell, range.high)
-  claim not table.leaves_doubt(cell, margin)
-
-  prove every counts: List<List<Int>> {
-    if table.allows(counts) { emptier.allows(counts) }
+  claim every cell: Cell {
+    if has_role(roles, cell, :sensitive) and (result is not some(short) or cell.is_before(short)) {
+      can_protect(cell, counts.rows, roles, margin)
+    }
   }
+
+  var draft = Draft(counts, roles, [:sensitive, :optional])
+  sensitive = draft.cells_with(:sensitive)
+  for at, cell in sensitive {
+    invariant draft.counts == counts.rows
+    invariant every done in sensitive[..at] { can_protect(done, counts.rows, roles, margin) }
+
+    if draft.slack(cell, margin).width() < margin {
+      prove every table: Published {
+        if table.allows(counts.rows) and hides_all_it_may(table, roles) {
+          not table.leaves_doubt(cell, margin)
+        }
+      } by {
+        published.more_blanks_allow_more(table, draft.table(), counts.rows)
+      }
+
+      return cell
+    }
+  }
+
+  none
 }

@@ -9,6 +9,11 @@ pub spec fn Cell.is_in<T: Exact>(self, rows: [List<T>]) -> Bool {
   0 <= @row < rows.size and 0 <= @column < rows[@row].size
 }
 
+// Whether it comes first, going row by row.
+pub spec fn Cell.is_before(self, other: Cell) -> Bool {
+  @row < other.row or @row == other.row and @column < other.column
+}
+
 pub spec fn is_grid<T: Exact>(rows: [List<T>], height: Int, width: Int) -> Bool {
   rows.size == height and every row in rows { row.size == width }
 }
@@ -79,6 +84,10 @@ pub spec fn Published.is_blank(self, cell: Cell) -> Bool {
     and @cells[cell.row][cell.column] is none
 }
 
+pub spec fn Published.hides(self, cells: [Cell]) -> Bool {
+  every cell in cells { @is_blank(cell) }
+}
+
 // Whether a reader can deduce this range for the cell, and no narrower one.
 pub spec fn Published.has_range(self, cell: Cell, range: Range) -> Bool {
   @may_hold(cell, range.low)
@@ -94,6 +103,33 @@ pub spec fn Published.leaves_doubt(self, cell: Cell, margin: Int) -> Bool {
       @allows(a)
         and @allows(b)
         and count_at(b, cell.row, cell.column) - count_at(a, cell.row, cell.column) >= margin
+    }
+  }
+}
+
+// Whether it has no blank that the other table shows.
+pub spec fn Published.is_within(self, other: Published) -> Bool {
+  every cell: Cell {
+    if @is_blank(cell) { other.is_blank(cell) }
+  }
+}
+
+// Another blank never rules out a way to fill in the table, so it never narrows a range.
+pub proof fn more_blanks_allow_more(table: Published, emptier: Published, rows: [List<Int>]) {
+  require table.allows(rows), emptier.allows(rows), table.is_within(emptier)
+  claim every counts: List<List<Int>> {
+    if table.allows(counts) { emptier.allows(counts) }
+  }
+
+  claim every cell: Cell {
+    every margin: Int {
+      if table.leaves_doubt(cell, margin) { emptier.leaves_doubt(cell, margin) }
+    }
+  }
+
+  prove every r, row in rows {
+    every c in 0..row.size {
+      if table.is_blank(Cell { row: r, column: c }) { emptier.cells[r][c] is none }
     }
   }
 }
@@ -125,6 +161,21 @@ pub spec fn differ_only_at(a: [List<Int>], b: [List<Int>], cell: Cell) -> Bool {
   every r: Int {
     every c: Int {
       r == cell.row and c == cell.column or count_at(a, r, c) == count_at(b, r, c)
+    }
+  }
+}
+
+pub proof fn same_counts(a: [List<Int>], b: [List<Int>], width: Int) {
+  require is_grid(a, b.size, width), is_grid(b, b.size, width)
+  require every r: Int {
+    every c: Int { count_at(a, r, c) == count_at(b, r, c) }
+  }
+
+  claim a == b
+
+  prove every r in 0..a.size { a[r] == b[r] } by {
+    prove every c in 0..width { a[r][c] == b[r][c] } by {
+      prove count_at(a, r, c) == count_at(b, r, c)
     }
   }
 }

@@ -5,7 +5,7 @@
 // cut that shows that the cell can go no further.
 must not panic
 
-import ./blanks { Blanks, Step, is_at_blank, is_open, is_open_cycle, room_around, room_of }
+import ./blanks { Blanks, Step, is_at_blank, is_open_cycle, room_around, room_of }
 import ./cuts { is_at_limit }
 import ./cycles { Cut, Finder }
 import ./published { Cell, Published, Range }
@@ -100,14 +100,6 @@ fn Reader.is_blocked(self, first: Step, cut: Cut) -> Bool {
     step = cut.direction.step(line, other)
     step.room(@guess) == 0 or step == first.reversed() or lines.has(other)
   }))
-
-  prove every step: Step {
-    if is_closed and is_open(step, first, @table, @guess) and lines.has(cut.direction.near(step)) {
-      lines.has(cut.direction.far(step))
-    }
-  } by {
-    prove @blanks.crossings[cut.direction.near(step)].has(cut.direction.far(step))
-  }
 
   is_entered and is_closed
 }

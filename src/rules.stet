@@ -32,6 +32,10 @@ pub fn Rules.is_sensitive(self, count: Int) -> Bool {
   count < @threshold and (count > 0 or @is_zero_sensitive)
 }
 
+pub spec fn has_role(roles: [List<Role>], cell: Cell, role: Role) -> Bool {
+  cell.is_in(roles) and roles[cell.row][cell.column] == role
+}
+
 pub spec fn are_roles_of(roles: [List<Role>], rows: [List<Int>], rules: Rules) -> Bool {
   roles.size == rows.size
     and (every r, row in rows {

@@ -2,7 +2,7 @@
 must not panic
 
 import ./blanks { Step, is_at_blank, is_cycle, room_of }
-import ./published { Published, column_sum, count_at, differ_only_at, row_sum }
+import ./published { Cell, Published, column_sum, count_at, differ_only_at, is_grid, row_sum }
 import ./sums
 
 // The count in the step's cell, negated if the step lowers it. So the step always adds to this.
@@ -75,6 +75,89 @@ proof fn raised_cell_fits(
     } else {
       prove row != cycle[0].from
       sums.one_fits(counts[row], column)
+    }
+  }
+}
+
+// A cell that was moved, and its count just before.
+pub data Move { cell: Cell, count: Int }
+
+// Whether each cell that has changed has a move, and its first one holds the count that it had.
+pub spec fn are_moves(moves: [Move], before: [List<Int>], now: [List<Int>]) -> Bool {
+  (every i, move in moves {
+    move.cell.is_in(before)
+      and (move.count == before[move.cell.row][move.cell.column]
+        or any j in 0..i { moves[j].cell == move.cell })
+  })
+    and every r: Int {
+      every c: Int {
+        count_at(now, r, c) == count_at(before, r, c)
+          or any move in moves { move.cell.row == r and move.cell.column == c }
+      }
+    }
+}
+
+// Moves an amount around a cycle, and notes what it changed.
+pub fn turn(
+  edit counts: [List<Int>],
+  edit moves: List<Move>,
+  cycle: [Step],
+  amount: Int,
+  table: ProofOnly<Published>,
+  before: ProofOnly<List<List<Int>>>,
+) {
+  proved require is_partway(counts, cycle, 0, amount, table), table.allows(before)
+  proved require are_moves(moves, before, counts), every move in moves { table.is_blank(move.cell) }
+  claim table.allows(counts)
+    and progress(cycle[0], counts) == progress(cycle[0], old counts) + amount
+  claim are_moves(moves, before, counts), every move in moves { table.is_blank(move.cell) }
+
+  for at, step in cycle {
+    invariant is_partway(counts, cycle, at, amount, table)
+    invariant progress(cycle[0], counts)
+      == progress(cycle[0], old counts) + if at == 0 { 0 } else { amount }
+    invariant are_moves(moves, before, counts), every move in moves { table.is_blank(move.cell) }
+
+    cell = step.cell(counts.size)
+    moves.push(Move { cell, count: counts[cell.row][cell.column] })
+    take_step(edit counts, cycle, at, amount, table)
+  }
+}
+
+pub fn undo(
+  edit counts: [List<Int>],
+  moves: [Move],
+  before: ProofOnly<List<List<Int>>>,
+  table: ProofOnly<Published>,
+) {
+  proved require table.allows(before), table.allows(counts), are_moves(moves, before, counts)
+  claim counts == before
+
+  for at, move in reverse moves {
+    invariant is_grid(counts, before.size, table.column_totals.size)
+    invariant are_moves(moves[..at], before, counts)
+
+    counts[move.cell.row][move.cell.column] = move.count
+  }
+
+  proof published.same_counts(counts, before, table.column_totals.size)
+}
+
+// A table that hides each cell that was moved can't tell the counts before from those after.
+pub proof fn moves_are_unseen(
+  table: Published,
+  other: Published,
+  moves: [Move],
+  before: [List<Int>],
+  now: [List<Int>],
+) {
+  require table.allows(before), other.allows(before), other.allows(now)
+  require are_moves(moves, before, now), every move in moves { table.is_blank(move.cell) }
+  claim table.allows(now)
+
+  prove every r in 0..before.size {
+    every c in 0..table.column_totals.size {
+      table.cells[r][c] is none or count_at(now, r, c) == count_at(before, r, c)
     }
   }
 }
