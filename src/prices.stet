@@ -1,15 +1,26 @@
 // Turns a caller's goal into a cost for each blank.
+must not panic
+
 import ./counts { Counts }
-import ./published { Cell, count_at }
+import ./published { Cell }
 import ./rules { Goal }
+import ./sums { are_bounded, people_in }
+
+// No table that fits in memory has this many cells. Saying so keeps every price within an i128.
+const most_cells = 1 << 56
+
+pub const highest_price: i128 = 1 << 121
+
+pub type Price = i128 where 0 <= it <= highest_price
 
 pub type Prices { per_cell: i128, per_person: i128 }
+  where 1 <= per_cell <= 1 << 63, 1 <= per_person <= most_cells + 1
 
 // How many cells a choice of blanks has, and how many people are in them.
 spec data Loss { cells: Int, people: Int }
 
 spec fn Loss.fits(self, counts: Counts) -> Bool {
-  0 <= @cells <= counts.rows.size * counts.column_count
+  0 <= @cells <= min(counts.rows.size * counts.column_count, most_cells)
     and 0 <= @people <= counts.rows.sum(row => row.sum())
 }
 
@@ -36,23 +47,56 @@ pub fn Prices.new(counts: Counts, goal: Goal) -> Prices {
     }
   }
 
+  proof sums.rows_fit(counts.rows)
+  people = sums.add_up(counts.rows.map(row => sums.add_up(row)))
+  cells = min(i128(counts.rows.size) * counts.column_count, most_cells)
   match goal {
-    :fewest_cells => Prices { per_cell: i128(counts.rows.sum(row => row.sum())) + 1, per_person: 1 }
-    :fewest_people => Prices { per_cell: 1, per_person: counts.rows.size * counts.column_count + 1 }
+    :fewest_cells => Prices { per_cell: i128(people) + 1, per_person: 1 }
+    :fewest_people => Prices { per_cell: 1, per_person: cells + 1 }
   }
 }
 
-pub fn Prices.of(self, cell: Cell, counts: [List<Int>]) -> i128 {
+pub spec fn Prices.of_cells(self, cells: [Cell], counts: [List<Int>]) -> Int {
+  @of_loss(Loss { cells: cells.size, people: people_in(cells, counts) })
+}
+
+pub fn Prices.of(self, cell: Cell, counts: [List<Int>]) -> Price {
+  proved require cell.is_in(counts) and counts[cell.row][cell.column] >= 0
+  claim result == @of_cells([cell], counts) and result > 0
+
   @per_cell + @per_person * counts[cell.row][cell.column]
 }
 
-pub fn Prices.of_all(self, cells: [Cell], counts: [List<Int>]) -> i128 {
-  claim result == @of_loss(Loss {
-    cells: cells.size,
-    people: cells.sum(cell => count_at(counts, cell.row, cell.column)),
-  })
+pub fn Prices.of_all(self, cells: [Cell], counts: [List<Int>]) -> Price {
+  proved require are_bounded(counts), are_different_cells(cells, counts)
+  claim result == @of_cells(cells, counts)
 
-  var total: i128 = 0
-  for cell in cells { total += @of(cell, counts) }
+  var total: Price = 0
+  for at, cell in cells {
+    invariant total == @of_cells(cells[..at], counts)
+
+    proof another_fits(self, cells[..at], cell, counts)
+    total += @of(cell, counts)
+  }
+
   total
+}
+
+pub spec fn are_different_cells(cells: [Cell], counts: [List<Int>]) -> Bool {
+  cells.all_distinct(cell => cell) and every cell in cells { cell.is_in(counts) }
+}
+
+// The price of different cells can't overflow, however many there are.
+pub proof fn another_fits(prices: Prices, cells: [Cell], cell: Cell, counts: [List<Int>]) {
+  require are_bounded(counts), are_different_cells(cells, counts), cells.size <= 1 << 56
+  require cell.is_in(counts), not cells.has(cell)
+  claim prices.of_cells(cells + [cell], counts)
+    == prices.of_cells(cells, counts) + prices.of_cells([cell], counts)
+  claim 0
+    <= prices.of_cells(cells, counts)
+    < prices.of_cells(cells + [cell], counts)
+    <= highest_price
+
+  sums.cells_fit(cells, counts)
+  sums.cells_fit(cells + [cell], counts)
 }

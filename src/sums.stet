@@ -1,5 +1,5 @@
 // Adds up counts, with proofs that a sum of some of them fits in an Int if their total does.
-import ./published { column_sum, count_at }
+import ./published { Cell, Published, column_sum, count_at }
 
 pub spec fn are_natural(rows: [List<Int>]) -> Bool {
   every row in rows {
@@ -27,6 +27,7 @@ pub fn add_up(counts: [Int]) -> Int {
 pub proof fn rows_fit(rows: [List<Int>]) {
   require are_natural(rows)
   claim every row in rows { 0 <= row.sum() <= total_of(rows) }
+  claim total_of(rows) >= 0
 
   prove every row in rows { row.sum() >= 0 }
 }
@@ -49,4 +50,42 @@ pub proof fn two_fit_in_column(rows: [List<Int>], column: Int, a: Int, b: Int) {
 
   sum_without(rows, max(a, b), row => row.get(column) else 0)
   sum_without(rows.without(max(a, b)), min(a, b), row => row.get(column) else 0)
+}
+
+pub spec fn people_in(cells: [Cell], rows: [List<Int>]) -> Int {
+  cells.sum(cell => count_at(rows, cell.row, cell.column))
+}
+
+// Cells that are all different hold no more than the whole table.
+pub proof fn cells_fit(cells: [Cell], rows: [List<Int>]) {
+  require are_natural(rows),
+    cells.all_distinct(cell => cell),
+    every cell in cells { cell.is_in(rows) }
+  claim 0 <= people_in(cells, rows) <= total_of(rows)
+  decreases cells.size
+
+  rows_fit(rows)
+  if cells.last() is some(last) {
+    rest = cells[..cells.size - 1]
+    emptied = rows.with_item_at(last.row, rows[last.row].with_item_at(last.column, 0))
+    cells_fit(rest, emptied)
+    sum_same(
+      rest,
+      cell => count_at(emptied, cell.row, cell.column),
+      cell => count_at(rows, cell.row, cell.column),
+    )
+  }
+}
+
+// Whatever a reader fills in has the same total.
+pub proof fn total_is_fixed(table: Published, rows: [List<Int>]) {
+  require table.allows(rows)
+  claim are_natural(rows) and total_of(rows) == table.row_totals.sum()
+
+  prove rows.map(row => row.sum()) == table.row_totals
+}
+
+// Whether these could be a table's counts.
+pub spec fn are_bounded(rows: [List<Int>]) -> Bool {
+  are_natural(rows) and total_of(rows) <= Int.max_value()
 }
