@@ -6,7 +6,7 @@ import ./counts { Counts }
 import ./draft { Draft }
 import ./published { Cell, Published, Range, count_at, is_grid }
 import ./refusal { Shortfall }
-import ./rules { Role, Rules, are_roles_of, has_role }
+import ./rules { Role, Rules, are_roles_of, can_protect, has_role, hides_all_it_may }
 
 // Whether a cell is sensitive, and misses its margin in every true table that shows the mandatory
 // cells.
@@ -36,19 +36,6 @@ pub spec fn is_widest(range: Range, cell: Cell, rows: [List<Int>], rules: Rules)
 
 spec fn shows(table: Published, cells: [Cell]) -> Bool {
   every cell in cells { not table.is_blank(cell) }
-}
-
-// Whether a cell has its margin once all but the mandatory cells are blank.
-pub spec fn can_protect(cell: Cell, rows: [List<Int>], roles: [List<Role>], margin: Int) -> Bool {
-  every table: Published {
-    if table.allows(rows) and hides_all_it_may(table, roles) { table.leaves_doubt(cell, margin) }
-  }
-}
-
-pub spec fn hides_all_it_may(table: Published, roles: [List<Role>]) -> Bool {
-  every cell: Cell {
-    table.is_blank(cell) == (cell.is_in(roles) and not has_role(roles, cell, :mandatory))
-  }
 }
 
 // Finds the first sensitive cell that can't be given its margin. Another blank never narrows a
@@ -97,11 +84,7 @@ pub fn shortfall(counts: Counts, roles: [List<Role>], rules: Rules) -> Shortfall
 fn first_short_cell(counts: Counts, roles: [List<Role>], margin: Int) -> Cell? {
   proved require is_grid(roles, counts.rows.size, counts.column_count), margin >= 1
   claim if result is some(short) {
-    has_role(roles, short, :sensitive) and every table: Published {
-      if table.allows(counts.rows) and hides_all_it_may(table, roles) {
-        not table.leaves_doubt(short, margin)
-      }
-    }
+    has_role(roles, short, :sensitive) and not can_protect(short, counts.rows, roles, margin)
   }
 
   claim every cell: Cell {
@@ -111,6 +94,7 @@ fn first_short_cell(counts: Counts, roles: [List<Role>], margin: Int) -> Cell? {
   }
 
   var draft = Draft(counts, roles, [:sensitive, :optional])
+  prove hides_all_it_may(draft.table(), roles)
   sensitive = draft.cells_with(:sensitive)
   for at, cell in sensitive {
     invariant draft.counts == counts.rows

@@ -1,8 +1,14 @@
 // Finds the cheapest cells to blank so that a cell can move further.
-import ./blanks { Step }
+must not panic
+
+import ./blanks { Step, is_at_blank, is_cycle, room_of }
+import ./cuts { is_at_limit }
+import ./cycles { Cut }
 import ./draft { Draft }
-import ./prices { Prices }
-import ./published { Cell }
+import ./prices { Price, Prices, another_fits, are_different_cells, highest_price }
+import ./published { Cell, Published }
+import ./rules { Role, has_role, hides_all_it_may }
+import ./sums
 import ./trees { Direction, Tree }
 
 pub data Request {
@@ -12,13 +18,49 @@ pub data Request {
   room: Int,
 }
 
+pub spec fn Request.allows(self, step: Step, draft: Draft) -> Bool {
+  opaque
+
+  step.is_in(draft.table())
+    and step != @first.reversed()
+    and room_of(step, draft.counts) >= @room
+    and not has_role(draft.roles, step.cell(draft.counts.size), :mandatory)
+}
+
+// Whether the step's cell would be at its limit even if all but the mandatory cells were blank.
+pub spec fn is_hopeless(first: Step, counts: [List<Int>], roles: [List<Role>]) -> Bool {
+  every table: Published {
+    if table.allows(counts) and hides_all_it_may(table, roles) { is_at_limit(table, counts, first) }
+  }
+}
+
 // Returns the cheapest cycle, where cells that are blank already are free. It uses Dijkstra's
 // algorithm from both ends.
 pub fn cheapest_cycle(draft: Draft, prices: Prices, request: Request) -> List<Step>? {
+  proved require is_at_blank(draft.table(), request.first)
+  claim terminates
+  claim if result is some(cycle) {
+    is_cycle(cycle)
+      and cycle[0] == request.first
+      and every i in 1..cycle.size { request.allows(cycle[i], draft) }
+  }
+
+  claim if result is none and request.room == 1 {
+    is_hopeless(request.first, draft.counts, draft.roles)
+  }
+
   var ahead = Side(:forward, request.first.to, draft)
   var behind = Side(:backward, request.first.from, draft)
-  var best: Visit? = none
+  var best: Meeting? = none
   while ahead.queue.peek() is some(a) and behind.queue.peek() is some(b) {
+    invariant ahead.tree.direction is :forward and behind.tree.direction is :backward
+    invariant ahead.is_sound(draft, request) and ahead.is_paid_for(draft, prices)
+    invariant behind.is_sound(draft, request) and behind.is_paid_for(draft, prices)
+    invariant is_meeting(best, ahead, behind)
+    invariant best is not none
+      or ahead.is_thorough(-1, draft, request) and behind.is_thorough(-1, draft, request)
+    decreases ahead.potential() + behind.potential()
+
     if not beats(a.cost + b.cost, best) { break }
     if ahead.work_after(a, draft) <= behind.work_after(b, draft) {
       ahead.advance(behind, edit best, draft, prices, request)
@@ -27,74 +69,226 @@ pub fn cheapest_cycle(draft: Draft, prices: Prices, request: Request) -> List<St
     }
   }
 
+  proof if best is none and request.room == 1 {
+    dead_end_is_hopeless(if ahead.queue.size == 0 { ahead } else { behind }, draft, request)
+  }
+
   trees.join(request.first, ahead.tree, behind.tree, (try best).line)
 }
 
-data Visit { line: Int, cost: i128 }
+data Visit { line: Int, cost: Price }
+
+// A line that both sides have reached, and the sum of their costs.
+data Meeting { line: Int, cost: i128 }
 
 fn is_cheaper(a: Visit, b: Visit) -> Bool { a.cost < b.cost }
 
-fn beats(cost: i128, best: Visit?) -> Bool { best is not some(visit) or cost < visit.cost }
+fn beats(cost: i128, best: Meeting?) -> Bool { best is not some(meeting) or cost < meeting.cost }
 
 // The search from one end.
 type Side {
   tree: Tree,
-  costs: List<i128?>,
+  costs: List<Price?>,
   queue: Heap<Visit>,
   // How many cells it has looked at.
   work: Int = 0,
+  // The cell by which each line was first reached. No cost is more than the price of them all.
+  paid: ProofOnly<List<Cell>> = proof_only([]),
 }
-
-fn Side.new(direction: Direction, start: Int, draft: Draft) -> Side {
-  var side = Side {
-    tree: Tree(direction, draft.line_count()),
-    costs: List.filled(draft.line_count(), none),
-    queue: Heap(),
+  claim @costs.size == @tree.parents.size and @tree.reaches(@tree.root)
+  claim every line, cost in @costs {
+    if cost is some(known) {
+      @tree.reaches(line) and known == @tree.ranks[line].cost
+    } else {
+      not @tree.reaches(line)
+    }
   }
 
-  side.tree.restart(start, [])
-  side.costs[start] = 0
-  side.queue.push(Visit { line: start, cost: 0 }, is_cheaper)
-  side
+  claim every visit in @queue.items() { @tree.reaches(visit.line) }
+
+fn Side.new(direction: Direction, start: Int, draft: Draft) -> Side {
+  proved require 0 <= start < draft.table().line_count()
+  claim result.tree.direction == direction and result.tree.root == start and result.paid == []
+  claim result.costs.size == draft.table().line_count()
+  claim every line, cost in result.costs {
+    cost == if line == start { some(0) } else { none }
+  }
+
+  claim result.is_queued(start)
+
+  var tree = Tree(direction, draft.line_count()), queue = Heap<Visit>()
+  var costs = List<Price?>.filled(draft.line_count(), none)
+  tree.restart(start, [])
+  costs[start] = 0
+  queue.push(Visit { line: start, cost: 0 }, is_cheaper)
+  Side { tree, costs, queue }
 }
 
 fn Side.work_after(self, visit: Visit, draft: Draft) -> Int {
   (start, end) = draft.lines_across(visit.line)
-  @work + end - start
+  @work.saturating_add(end - start)
 }
 
 // Explores from the cheapest line in the queue. `best` is where the two sides meet most cheaply.
 fn Side.advance(
   edit self,
   other: Side,
-  edit best: Visit?,
+  edit best: Meeting?,
   draft: Draft,
   prices: Prices,
   request: Request,
 ) {
+  proved require @is_sound(draft, request), @is_paid_for(draft, prices), @queue.size > 0
+  proved require other.costs.size == @costs.size, is_meeting(best, self, other)
+  proved require best is not none or @is_thorough(-1, draft, request)
+  claim @is_sound(draft, request), @is_paid_for(draft, prices), is_meeting(best, self, other)
+  claim best is not none or (old best) is none and @is_thorough(-1, draft, request)
+  claim @potential() < (old self).potential()
+
   visit = @queue.pop(is_cheaper) else panic("the search has already ended")
   if @costs[visit.line] != visit.cost { return }  // A cheaper way here was found after this one.
   @work = @work_after(visit, draft)
   (start, end) = draft.lines_across(visit.line)
   for line in start..end {
+    invariant @is_sound(draft, request), @is_paid_for(draft, prices), is_meeting(best, self, other)
+    invariant @costs[visit.line] == visit.cost and @potential() < (old self).potential()
+    invariant best is not none or (old best) is none and @is_thorough(visit.line, draft, request)
+    invariant best is not none or every done in start..line {
+      if request.allows(@tree.direction.step(visit.line, done), draft) { @tree.reaches(done) }
+    }
+
     if @costs[line] is some(known) and known <= visit.cost { continue }
     price = price_of(@tree.direction.step(visit.line, line), draft, prices, request) else continue
     cost = visit.cost + price
     if @costs[line] is some(known) and known <= cost or not beats(cost, best) { continue }
-    @costs[line] = cost
-    @tree.attach(line, visit.line, proof_only(price))
-    @queue.push(Visit { line, cost }, is_cheaper)
+    @reach(line, visit, price, draft, prices, request)
     if other.costs[line] is some(rest) and beats(cost + rest, best) {
-      best = Visit { line, cost: cost + rest }
+      best = Meeting { line, cost: cost + rest }
     }
   }
 }
 
+// Records the first way to a line, or a cheaper one.
+fn Side.reach(
+  edit self,
+  line: Int,
+  from: Visit,
+  price: Price,
+  draft: Draft,
+  prices: Prices,
+  request: Request,
+) {
+  spec step = (old @tree).direction.step(from.line, line)
+
+  proved require @is_sound(draft, request), @is_paid_for(draft, prices), request.allows(step, draft)
+  proved require @tree.reaches(from.line), @costs[from.line] == from.cost, 0 <= line < @costs.size
+  proved require price <= prices.of_cells([step.cell(draft.counts.size)], draft.counts)
+  proved require @costs[line] is not some(known) or from.cost + price < known
+  claim @is_sound(draft, request), @is_paid_for(draft, prices)
+  claim @potential() <= (old self).potential() and @costs[from.line] == from.cost
+  claim every each: Int {
+    @tree.reaches(each) == ((old @tree).reaches(each) or each == line)
+  }
+
+  claim if (old self).is_thorough(from.line, draft, request) {
+    @is_thorough(from.line, draft, request)
+  }
+
+  spec cell = step.cell(draft.counts.size)
+  spec is_new = @costs[line] is none
+  proof sums.total_is_fixed(draft.table(), draft.counts)
+  proof if is_new { another_fits(prices, @paid, cell, draft.counts) }
+  cost: Price = from.cost + price
+  @costs[line] = cost
+  @tree.attach(line, from.line, proof_only(price))
+  @queue.push(Visit { line, cost }, is_cheaper)
+  @paid = proof_only(if is_new { @paid + [cell] } else { @paid })
+}
+
 // Returns none for a step that the cycle can't take.
-fn price_of(step: Step, draft: Draft, prices: Prices, request: Request) -> i128? {
+fn price_of(step: Step, draft: Draft, prices: Prices, request: Request) -> Price? {
+  proved require step.is_in(draft.table())
+  claim (result is not none) == request.allows(step, draft)
+  claim if result is some(price) {
+    price <= prices.of_cells([step.cell(draft.counts.size)], draft.counts)
+  }
+
   if step == request.first.reversed() or step.room(draft.counts) < request.room { return none }
   cell = step.cell(draft.counts.size)
   if draft.is_blank[cell.row][cell.column] { return 0 }
   if draft.roles[cell.row][cell.column] is :mandatory { return none }
   prices.of(cell, draft.counts)
+}
+
+// Whether it began at its own end of the first step, and has taken only steps that are allowed.
+spec fn Side.is_sound(self, draft: Draft, request: Request) -> Bool {
+  @costs.size == draft.table().line_count()
+    and @tree.root == @tree.direction.far(request.first)
+    and every step: Step {
+      if @tree.took(step) { request.allows(step, draft) }
+    }
+}
+
+// Whether its costs are within the price of some different cells, which keeps them from
+// overflowing.
+spec fn Side.is_paid_for(self, draft: Draft, prices: Prices) -> Bool {
+  are_different_cells(@paid, draft.counts)
+    and @paid.size + @costs.count(cost => cost is none) <= @costs.size
+    and (every cell in @paid {
+      @tree.reaches(cell.row) and @tree.reaches(draft.counts.size + cell.column)
+    })
+    and every cost in @costs { (cost else 0) <= prices.of_cells(@paid, draft.counts) }
+}
+
+// Whether each line that it has reached, apart from the current one, is queued or has been
+// explored.
+spec fn Side.is_thorough(self, current: Int, draft: Draft, request: Request) -> Bool {
+  every line in 0..@costs.size {
+    not @tree.reaches(line) or line == current or @is_queued(line) or every other: Int {
+      if request.allows(@tree.direction.step(line, other), draft) { @tree.reaches(other) }
+    }
+  }
+}
+
+spec fn Side.is_queued(self, line: Int) -> Bool {
+  @costs.get(line) is some(some(cost)) and @queue.items().has(Visit { line, cost })
+}
+
+// Whether both sides have reached the line, or if there's none, they have no line in common.
+spec fn is_meeting(best: Meeting?, a: Side, b: Side) -> Bool {
+  if best is some(meeting) {
+    a.tree.reaches(meeting.line) and b.tree.reaches(meeting.line)
+  } else {
+    every line: Int { not (a.tree.reaches(line) and b.tree.reaches(line)) }
+  }
+}
+
+// This falls with each visit, since a line is only queued when its cost falls.
+spec fn Side.potential(self) -> Int {
+  claim result >= 0
+
+  @queue.size + @costs.sum(cost => if cost is some(known) { known } else { highest_price + 1 })
+}
+
+// The lines that a side has reached when its queue runs out are a cut.
+proof fn dead_end_is_hopeless(side: Side, draft: Draft, request: Request) {
+  require is_at_blank(draft.table(), request.first), request.room == 1, side.queue.size == 0
+  require side.is_sound(draft, request), side.is_thorough(-1, draft, request)
+  require not side.tree.reaches(side.tree.direction.near(request.first))
+  claim is_hopeless(request.first, draft.counts, draft.roles)
+
+  lines = range_list(0, side.costs.size).filter(line => side.tree.reaches(line))
+  prove every line: Int { lines.has(line) == side.tree.reaches(line) }
+  cut = Cut { lines, direction: side.tree.direction }
+  prove every table: Published {
+    if table.allows(draft.counts) and hides_all_it_may(table, draft.roles) {
+      is_at_limit(table, draft.counts, request.first)
+    }
+  } by {
+    prove every step: Step {
+      if blanks.is_open(step, request.first, table, draft.counts) { request.allows(step, draft) }
+    }
+
+    cuts.cut_shows_limit(table, draft.counts, cut, request.first)
+  }
 }

@@ -2,7 +2,7 @@
 must not panic
 
 import ./counts { Counts }
-import ./published { Cell }
+import ./published { Cell, Published }
 import ./refusal { Refusal }
 
 pub data Rules {
@@ -34,6 +34,19 @@ pub fn Rules.is_sensitive(self, count: Int) -> Bool {
 
 pub spec fn has_role(roles: [List<Role>], cell: Cell, role: Role) -> Bool {
   cell.is_in(roles) and roles[cell.row][cell.column] == role
+}
+
+pub spec fn hides_all_it_may(table: Published, roles: [List<Role>]) -> Bool {
+  every cell: Cell {
+    table.is_blank(cell) == (cell.is_in(roles) and not has_role(roles, cell, :mandatory))
+  }
+}
+
+// Whether a cell has its margin once all but the mandatory cells are blank.
+pub spec fn can_protect(cell: Cell, rows: [List<Int>], roles: [List<Role>], margin: Int) -> Bool {
+  any table: Published {
+    table.allows(rows) and hides_all_it_may(table, roles) and table.leaves_doubt(cell, margin)
+  }
 }
 
 pub spec fn are_roles_of(roles: [List<Role>], rows: [List<Int>], rules: Rules) -> Bool {
