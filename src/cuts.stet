@@ -3,7 +3,7 @@
 // Give each line a level of 0 or 1, and weigh each cell by its row's level less its column's. The
 // weighted sum of a table depends only on its totals. If no other cell can add to that sum, then
 // the cell in question can't take from it.
-import ./blanks { Step, is_at_blank, is_open, room_of }
+import ./blanks { Step, is_at_blank, is_cycle, is_open, room_of }
 import ./cycles { Cut }
 import ./published { Cell, Published, column_sum, count_at }
 
@@ -27,6 +27,31 @@ pub proof fn stuck_shows_limit(table: Published, guess: [List<Int>], first: Step
     if cut.blocks(first, table, guess) { is_at_limit(table, guess, first) }
   } by {
     cut_shows_limit(table, guess, cut, first)
+  }
+}
+
+// A cycle that enters a cut has to leave it, so one of its steps isn't open.
+pub proof fn stuck_has_no_cycle(table: Published, guess: [List<Int>], cycle: [Step]) {
+  require is_cycle(cycle), is_stuck(cycle[0], table, guess), room_of(cycle[0], guess) > 0
+
+  spec is_all_open = every i in 1..cycle.size { is_open(cycle[i], cycle[0], table, guess) }
+  claim not is_all_open
+
+  prove every cut: Cut {
+    if is_all_open { not cut.blocks(cycle[0], table, guess) }
+  } by {
+    if cut.blocks(cycle[0], table, guess) {
+      prove every i in 1..cycle.size {
+        if cut.lines.has(cut.direction.near(cycle[i])) {
+          cut.lines.has(cut.direction.far(cycle[i]))
+        }
+      } by {
+        prove cycle[i]
+          == cut.direction.step(cut.direction.near(cycle[i]), cut.direction.far(cycle[i]))
+      }
+
+      prove every i in 0..cycle.size { cut.lines.has(cycle[i].to) == (cut.direction is :forward) }
+    }
   }
 }
 

@@ -31,6 +31,12 @@ pub type Draft {
 // The table as it would be published now.
 pub spec fn Draft.table(self) -> Published { @blanks.table }
 
+// Whether the two have the same counts and blanks.
+pub spec fn Draft.is_like(self, other: Draft) -> Bool {
+  @counts == other.counts
+    and every cell: Cell { @table().is_blank(cell) == other.table().is_blank(cell) }
+}
+
 // Begins with the cells of the given roles blank.
 pub fn Draft.new(counts: Counts, take roles: List<List<Role>>, blank_roles: [Role]) -> Draft {
   proved require is_grid(roles, counts.rows.size, counts.column_count)

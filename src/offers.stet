@@ -1,9 +1,21 @@
 // Picks the next few cells to blank for a sensitive cell that's short of its margin.
-import ./blanks { Step, room_around }
+must not panic
+
+import ./blanks { Step, is_at_blank, is_open, room_around, room_of }
+import ./cuts { is_stuck }
 import ./draft { Draft }
 import ./prices { Prices }
-import ./published { Cell }
-import ./routes { Request, cheapest_cycle }
+import ./published { Cell, Published }
+import ./routes { Request, cheapest_cycle, is_hopeless }
+import ./rules { can_protect, has_role, hides_all_it_may }
+import ./sums
+
+// Whether these are some different cells that are visible, and may be blanked.
+pub spec fn is_offer(cells: [Cell], draft: Draft) -> Bool {
+  cells.size > 0 and cells.all_distinct(cell => cell) and every cell in cells {
+    has_role(draft.roles, cell, :optional) and not draft.table().is_blank(cell)
+  }
+}
 
 // Returns the cells that cost the least for the width that they add to the cell's range, or none
 // if nothing would widen it. `width` is what it has now.
@@ -14,47 +26,140 @@ pub fn best_offer(
   width: Int,
   margin: Int,
 ) -> List<Cell>? {
-  require width < margin
+  proved require draft.table().is_blank(cell), not draft.table().leaves_doubt(cell, margin)
+  proved require 0 <= width < margin
+  claim terminates
+  claim draft.is_like(old draft)
+  claim if result is some(offer) {
+    is_offer(offer, draft)
+  } else {
+    not can_protect(cell, draft.counts, draft.roles, margin)
+  }
 
   var offers = List<List<Cell>>()
-  for first in [Step.lowering(cell, draft.counts.size), Step.raising(cell, draft.counts.size)] {
-    stretch = draft.stretch(first, margin)
-    add_offers(edit offers, draft, prices, first, min(margin - width, first.room(draft.counts)))
-    draft.release(stretch)
-  }
+  add_offers(edit offers, edit draft, prices, Step.lowering(cell, draft.counts.size), width, margin)
+  add_offers(edit offers, edit draft, prices, Step.raising(cell, draft.counts.size), width, margin)
+  proof if offers.size == 0 { limits_leave_no_doubt(draft, cell, margin) }
 
   // A cycle that was found for one direction usually helps in the other too, so it's measured.
   rates = offers.map(offer => {
-    for extra in offer { draft.set_blank(extra, true) }
-    gain = draft.slack(cell, margin).width() - width
-    for extra in offer { draft.set_blank(extra, false) }
+    invariant draft.is_like(old draft)
+
+    gain = width_with(edit draft, offer, cell, margin) - width
+    proof sums.total_is_fixed(draft.table(), draft.counts)
     F64(prices.of_all(offer, draft.counts)) / F64(gain)
   })
 
   offers[try rates.find_min_by(rate => rate)]
 }
 
+// The width that a cell's range would have, up to the margin, if an offer were taken.
+fn width_with(edit draft: Draft, offer: [Cell], cell: Cell, margin: Int) -> Int {
+  proved require is_offer(offer, draft), draft.table().is_blank(cell), margin >= 1
+  claim draft.is_like(old draft) and result >= 0
+
+  for at, extra in offer {
+    invariant every other: Cell {
+      draft.table().is_blank(other)
+        == ((old draft).table().is_blank(other) or offer[..at].has(other))
+    }
+
+    draft.set_blank(extra, true)
+  }
+
+  width = draft.slack(cell, margin).width()
+  for at, extra in offer {
+    invariant every other: Cell {
+      draft.table().is_blank(other)
+        == ((old draft).table().is_blank(other) or offer[at..].has(other))
+    }
+
+    draft.set_blank(extra, false)
+  }
+
+  width
+}
+
 // The cheapest cycle may have little room, so this also offers dearer ones with at least twice as
 // much each time, until one has all that's wanted.
 fn add_offers(
   edit offers: List<List<Cell>>,
-  draft: Draft,
+  edit draft: Draft,
   prices: Prices,
   first: Step,
-  wanted: Int,
+  width: Int,
+  margin: Int,
 ) {
+  proved require is_at_blank(draft.table(), first), 0 <= width < margin
+  proved require not draft.table().leaves_doubt(first.cell(draft.counts.size), margin)
+  proved require every offer in offers { is_offer(offer, draft) }
+  claim draft.counts == old draft.counts, every offer in offers { is_offer(offer, draft) }
+  claim offers.size > 0 or old offers.size == 0 and has_hopeless_end(draft, first)
+
+  stretch = draft.stretch(first, margin)
+  spec moved = draft.counts
+  prove stretch.distance < margin
+  wanted = min(margin - width, first.room(draft.counts))
   var room = 0
   while room < wanted {
+    invariant every offer in offers { is_offer(offer, draft) }
+    invariant room >= 0 and offers.size >= old offers.size and (room == 0 or offers.size > 0)
+    decreases max(wanted - room, 0)
+
     request = Request { first, room: room + min(max(room, 1), wanted - room) }
-    cycle = cheapest_cycle(draft, prices, request) else return
-    var offer = List<Cell>()
-    for step in cycle {
-      cell = step.cell(draft.counts.size)
-      if not draft.is_blank[cell.row][cell.column] { offer.push_unique(cell) }
+    cycle = cheapest_cycle(draft, prices, request) else break
+    offers.push_unique(visible_cells(cycle, draft, proof_only(request)))
+    room = room_around(cycle, draft.counts)
+  }
+
+  prove offers.size > 0 or is_hopeless(first, moved, draft.roles)
+  draft.release(stretch)
+}
+
+// There's always at least one, since the blanks alone have no more room.
+fn visible_cells(cycle: [Step], draft: Draft, request: ProofOnly<Request>) -> List<Cell> {
+  proved require request.is_met_by(cycle, draft), is_at_blank(draft.table(), request.first)
+  proved require is_stuck(request.first, draft.table(), draft.counts)
+  proved require 1 <= request.room <= room_of(request.first, draft.counts)
+  claim is_offer(result, draft)
+
+  var cells = List<Cell>()
+  for at, step in cycle {
+    invariant if cells.size == 0 {
+      every i in 1..at {
+        is_open(cycle[i], request.first, draft.table(), draft.counts)
+      }
+    } else {
+      is_offer(cells, draft)
     }
 
-    offer.sort()
-    offers.push_unique(offer)
-    room = room_around(cycle, draft.counts)
+    cell = step.cell(draft.counts.size)
+    if not draft.is_blank[cell.row][cell.column] { cells.push_unique(cell) }
+  }
+
+  proof cuts.stuck_has_no_cycle(draft.table(), draft.counts, cycle)
+  cells.sort()
+  cells
+}
+
+// Whether the blanks let the step's cell go as far as it could with any others.
+spec fn has_hopeless_end(draft: Draft, first: Step) -> Bool {
+  any moved: List<List<Int>> {
+    draft.table().allows(moved) and is_hopeless(first, moved, draft.roles)
+  }
+}
+
+proof fn limits_leave_no_doubt(draft: Draft, cell: Cell, margin: Int) {
+  require draft.table().is_blank(cell), not draft.table().leaves_doubt(cell, margin)
+  require has_hopeless_end(draft, Step.lowering(cell, draft.counts.size))
+  require has_hopeless_end(draft, Step.raising(cell, draft.counts.size))
+  claim not can_protect(cell, draft.counts, draft.roles, margin)
+
+  prove every table: Published {
+    if table.allows(draft.counts) and hides_all_it_may(table, draft.roles) {
+      not table.leaves_doubt(cell, margin)
+    }
+  } by {
+    published.more_blanks_allow_more(draft.table(), table, draft.counts)
   }
 }

@@ -27,6 +27,10 @@ pub spec fn Request.allows(self, step: Step, draft: Draft) -> Bool {
     and not has_role(draft.roles, step.cell(draft.counts.size), :mandatory)
 }
 
+pub spec fn Request.is_met_by(self, cycle: [Step], draft: Draft) -> Bool {
+  is_cycle(cycle) and cycle[0] == @first and every i in 1..cycle.size { @allows(cycle[i], draft) }
+}
+
 // Whether the step's cell would be at its limit even if all but the mandatory cells were blank.
 pub spec fn is_hopeless(first: Step, counts: [List<Int>], roles: [List<Role>]) -> Bool {
   every table: Published {
@@ -39,12 +43,7 @@ pub spec fn is_hopeless(first: Step, counts: [List<Int>], roles: [List<Role>]) -
 pub fn cheapest_cycle(draft: Draft, prices: Prices, request: Request) -> List<Step>? {
   proved require is_at_blank(draft.table(), request.first)
   claim terminates
-  claim if result is some(cycle) {
-    is_cycle(cycle)
-      and cycle[0] == request.first
-      and every i in 1..cycle.size { request.allows(cycle[i], draft) }
-  }
-
+  claim if result is some(cycle) { request.is_met_by(cycle, draft) }
   claim if result is none and request.room == 1 {
     is_hopeless(request.first, draft.counts, draft.roles)
   }
