@@ -109,7 +109,9 @@ fn add_offers(
     request = Request { first, room: room + min(max(room, 1), wanted - room) }
     cycle = cheapest_cycle(draft, prices, request) else break
     offers.push_unique(visible_cells(cycle, draft, proof_only(request)))
+    prove every step in cycle { room_of(step, draft.counts) >= request.room }
     room = room_around(cycle, draft.counts)
+    prove room >= request.room
   }
 
   prove offers.size > 0 or is_hopeless(first, moved, draft.roles)

@@ -1,6 +1,7 @@
 // Chooses the extra blanks. Finding the very cheapest choice is NP-hard, so this is a heuristic.
 import ./counts { Counts }
 import ./draft { Draft }
+import ./ledger { Ledger }
 import ./offers { best_offer }
 import ./prices { Prices }
 import ./published { Cell, is_grid }
@@ -16,6 +17,7 @@ pub fn choose_blanks(counts: Counts, roles: [List<Role>], rules: Rules) -> List<
     draft: Draft(counts, roles, [:sensitive]),
     prices: Prices(counts, rules.goal),
     margin: rules.margin,
+    ledger: Ledger(roles),
   }
 
   for cell in plan.draft.cells_with(:sensitive) {
@@ -24,9 +26,9 @@ pub fn choose_blanks(counts: Counts, roles: [List<Role>], rules: Rules) -> List<
     }
   }
 
-  plan.prune(plan.dependents.keys())
+  plan.prune(plan.ledger.links.extras())
   work_limit = plan.work() + rules.effort
-  while plan.trade_each(work_limit) { plan.prune(plan.dependents.keys()) }
+  while plan.trade_each(work_limit) { plan.prune(plan.ledger.links.extras()) }
   plan.draft.is_blank
 }
 
@@ -34,19 +36,11 @@ type Plan {
   draft: Draft,
   prices: Prices,
   margin: Int,
-  // For each sensitive cell, some extra blanks that are enough to give it its margin.
-  supports: Map<Cell, List<Cell>> = Map(),
-  // For each extra blank, the sensitive cells that it supports. Only those can miss it.
-  dependents: Map<Cell, Set<Cell>> = Map(),
+  ledger: Ledger,
   // The price of all the extra blanks.
   cost: i128 = 0,
-  // What has changed since the current trade began.
-  journal: List<Change> = [],
   offer_count: Int = 0,
 }
-
-// A cell was blanked or shown, or a sensitive cell's supports replaced the ones given here.
-type Change = blanked(Cell) | shown(Cell) | replaced(Cell, List<Cell>)
 
 // Adds blanks until a sensitive cell has its margin. Returns false if there are none left to try.
 fn Plan.cover(edit self, cell: Cell) -> Bool {
@@ -65,7 +59,7 @@ fn Plan.prune(edit self, take extras: List<Cell>) {
   extras.sort_by(extra => -@prices.of(extra, @draft.counts))
   for extra in extras {
     @draft.set_blank(extra, false)
-    if @dependents[extra].keys().all(cell => @shortage(cell) is none) {
+    if @ledger.links.dependents_of(extra).all(cell => @shortage(cell) is none) {
       @forget(extra)
     } else {
       @draft.set_blank(extra, true)
@@ -83,9 +77,9 @@ fn Plan.work(self) -> i128 {
 // Tries to trade away each extra blank, dearest first. Returns true if that saved anything.
 fn Plan.trade_each(edit self, work_limit: i128) -> Bool {
   before = @cost
-  for extra in @dependents.keys().sorted_by(extra => -@prices.of(extra, @draft.counts)) {
+  for extra in @ledger.links.extras().sorted_by(extra => -@prices.of(extra, @draft.counts)) {
     if @work() >= work_limit { break }
-    if @dependents.has(extra) { @trade(extra) }
+    if @ledger.links.has(extra) { @trade(extra) }
   }
 
   @cost < before
@@ -94,10 +88,10 @@ fn Plan.trade_each(edit self, work_limit: i128) -> Bool {
 // Shows an extra blank, protects its dependents some other way, and keeps the result if it's
 // cheaper. Cells are first covered one at a time, so this is how they come to share their blanks.
 fn Plan.trade(edit self, extra: Cell) {
-  @journal.clear()
+  @ledger.begin()
   before = @cost
-  dependents = @dependents[extra].keys()
-  var suspects = Set.of(dependents.flat_map(cell => @supports[cell]))
+  dependents = @ledger.links.dependents_of(extra)
+  var suspects = Set.of(dependents.flat_map(cell => @ledger.links.supports_of(cell)))
 
   @draft.set_blank(extra, false)
   @draft.set_mandatory(extra, true)
@@ -112,7 +106,7 @@ fn Plan.trade(edit self, extra: Cell) {
   // The blanks that may now be needless are the old one's partners and the new ones' neighbors.
   @forget(extra)
   _ = suspects.swap_remove(extra)
-  for change in @journal {
+  for change in @ledger.journal {
     if change is :blanked(cell) { suspects.extend(@draft.extras_in_line_with(cell)) }
   }
 
@@ -121,14 +115,17 @@ fn Plan.trade(edit self, extra: Cell) {
 }
 
 fn Plan.roll_back(edit self) {
-  for change in replace(edit @journal, []).reversed() {
+  while @ledger.undo() is some(change) {
     match change {
       :blanked(extra) => {
         @draft.set_blank(extra, false)
-        @forget(extra)
+        @cost -= @prices.of(extra, @draft.counts)
       }
-      :shown(extra) => @blank(extra)
-      :replaced(cell, supports) => @set_supports(cell, supports)
+      :shown(extra) => {
+        @draft.set_blank(extra, true)
+        @cost += @prices.of(extra, @draft.counts)
+      }
+      :replaced(_, _) => {}
     }
   }
 }
@@ -138,29 +135,18 @@ fn Plan.roll_back(edit self) {
 fn Plan.shortage(edit self, cell: Cell) -> Int? {
   slack = @draft.slack(cell, @margin)
   if slack.width() < @margin { return slack.width() }
-  @set_supports(cell, slack.supports)
+  @ledger.set_supports(cell, slack.supports)
   none
 }
 
 fn Plan.blank(edit self, extra: Cell) {
   @draft.set_blank(extra, true)
-  @dependents[extra] = Set()
+  @ledger.add(extra)
   @cost += @prices.of(extra, @draft.counts)
-  @journal.push(:blanked(extra))
 }
 
 // Drops an extra that's been shown, once nothing depends on it.
 fn Plan.forget(edit self, extra: Cell) {
-  require @dependents[extra].is_empty()
-
-  _ = @dependents.swap_remove(extra)
+  @ledger.remove(extra)
   @cost -= @prices.of(extra, @draft.counts)
-  @journal.push(:shown(extra))
-}
-
-fn Plan.set_supports(edit self, cell: Cell, take supports: List<Cell>) {
-  edit current = @supports.get_or_insert(cell, [])
-  for extra in current { _ = @dependents[extra].swap_remove(cell) }
-  for extra in supports { @dependents[extra].add(cell) }
-  @journal.push(:replaced(cell, replace(edit current, supports)))
 }
