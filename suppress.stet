@@ -3,6 +3,10 @@
 
 pub module
 
+// A panic or a hang would hold up a publication, so neither is allowed anywhere in the package.
+must not panic
+must terminate
+
 import ./src/audit
 import ./src/counts as counting
 import ./src/feasibility
@@ -29,6 +33,10 @@ pub data Protected {
 
 // Chooses the blanks for a table. Pass the counts row by row, without their totals.
 pub fn protect(rows: [List<Int>], rules: Rules) -> Protected fails Refusal {
+  // Whatever it's given, it returns or refuses, unless memory runs out.
+  claim never panics
+  claim terminates
+
   // Each number that's shown is the true one.
   claim if succeeds {
     result.table.allows(rows) and result.table.total == rows.sum(row => row.sum())
@@ -93,28 +101,24 @@ pub fn protect(rows: [List<Int>], rules: Rules) -> Protected fails Refusal {
   roles = ruling.roles_of(counts, rules)
   if feasibility.shortfall(counts, roles, rules) is some(found) { fail :unprotectable(found) }
 
-  table = counts.publish(ruling.blank_flags(roles, plan.choose_blanks(counts, roles, rules)))
-  private_audit = audit.of(table, rows, rules)
-  if private_audit.any(blank => blank.is_sensitive and blank.range.width() < rules.margin) {
-    panic("the chosen blanks leave a sensitive cell without its margin")
-  }
-
-  prove every blank in private_audit {
-    if blank.is_sensitive { table.leaves_doubt(blank.cell, rules.margin) }
-  } by {
-    audit.wide_range_leaves_doubt(table, blank.cell, blank.range, rules.margin)
-  }
-
-  prove every cell in table.blank_cells() {
-    if rules.is_sensitive(rows[cell.row][cell.column]) { table.leaves_doubt(cell, rules.margin) }
-  }
-
+  is_chosen = plan.choose_blanks(counts, roles, rules)
+  table = counts.publish(ruling.blank_flags(roles, is_chosen))
+  prove plan.follows(table, roles, is_chosen)
   prove every row, line in rows {
     every column, count in line {
       if rules.is_sensitive(count) {
-        table.is_blank(Cell { row, column }) and table.blank_cells().has(Cell { row, column })
+        table.cells[row][column] is none and table.leaves_doubt(Cell { row, column }, rules.margin)
       }
     }
+  } by {
+    prove ruling.has_role(roles, Cell { row, column }, :sensitive)
+  }
+
+  // This check is proved to pass. It stays as a second line of defense, since a leak can't be
+  // undone.
+  private_audit = audit.of(table, rows, rules)
+  if private_audit.any(blank => blank.is_sensitive and blank.range.width() < rules.margin) {
+    panic("the chosen blanks leave a sensitive cell without its margin")
   }
 
   Protected { table, private_audit }

@@ -1,6 +1,4 @@
 // The private record of what a reader could deduce.
-must not panic
-
 import ./cycles { Finder }
 import ./published { Cell, Published, Range, count_at }
 import ./reader { Reader }
@@ -35,12 +33,6 @@ pub fn of(table: Published, counts: [List<Int>], rules: Rules) -> List<Blank> {
   }
 
   blanks
-}
-
-// A range that's wide enough leaves a reader with two tables that far apart.
-pub proof fn wide_range_leaves_doubt(table: Published, cell: Cell, range: Range, margin: Int) {
-  require table.has_range(cell, range), range.high - range.low >= margin
-  claim table.leaves_doubt(cell, margin)
 }
 
 // The range of just one blank.

@@ -4,8 +4,6 @@
 // joins its row to its column. Going from the row to the column raises the cell, and going the
 // other way lowers it. A cycle thus raises and lowers each line that it visits equally, and changes
 // no total. Any two tables with the same totals differ by some such cycles.
-must not panic
-
 import ./published { Cell, Published, count_at }
 
 // A move from one line to another, through the cell where they cross.

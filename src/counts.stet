@@ -1,6 +1,4 @@
 // Checks a caller's counts, and publishes them with a given set of blanks.
-must not panic
-
 import ./published { Cell, Published, is_grid }
 import ./refusal { Refusal }
 import ./sums { add_up }

@@ -1,6 +1,4 @@
 // Searches the blanks for a cycle that can move a cell without changing any total.
-must not panic
-
 import ./blanks { Blanks, Step, is_at_blank, is_open, is_open_cycle }
 import ./published { Published }
 import ./trees { Direction, Tree }

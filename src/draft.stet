@@ -1,6 +1,4 @@
 // A table whose blanks are still being chosen.
-must not panic
-
 import ./blanks { Blanks, Step, is_at_blank, room_around }
 import ./counts { Counts }
 import ./cuts { is_stuck }

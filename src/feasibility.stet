@@ -1,6 +1,4 @@
 // Decides whether any choice of blanks would protect a table.
-must not panic
-
 import ./audit
 import ./counts { Counts }
 import ./draft { Draft }

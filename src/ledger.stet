@@ -1,6 +1,4 @@
 // The extra blanks and who relies on them, with a journal so that a trade can be undone.
-must not panic
-
 import ./links { Links }
 import ./published { Cell }
 import ./rules { Role, has_role }

@@ -1,6 +1,4 @@
 // Which extra blanks each sensitive cell relies on, kept so that it can be looked up either way.
-must not panic
-
 import ./published { Cell }
 
 pub type Links {
@@ -48,6 +46,17 @@ pub fn Links.dependents_of(self, extra: Cell) -> List<Cell> {
   claim every cell: Cell { result.has(cell) == @supports_of(cell).has(extra) }
 
   @dependents[extra].keys()
+}
+
+// The other extra blanks that this one's dependents rely on.
+pub fn Links.partners_of(self, extra: Cell) -> Set<Cell> {
+  proved require @has(extra)
+  claim every partner in result { @has(partner) and partner != extra }
+
+  var partners = Set<Cell>()
+  for cell in @dependents[extra] { partners.extend(@supports_of(cell)) }
+  _ = partners.swap_remove(extra)
+  partners
 }
 
 pub spec fn Links.is_unused(self, extra: Cell) -> Bool {

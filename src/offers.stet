@@ -1,6 +1,4 @@
 // Picks the next few cells to blank for a sensitive cell that's short of its margin.
-must not panic
-
 import ./blanks { Step, is_at_blank, is_open, room_around, room_of }
 import ./cuts { is_stuck }
 import ./draft { Draft }

@@ -3,33 +3,77 @@ import ./counts { Counts }
 import ./draft { Draft }
 import ./ledger { Ledger }
 import ./offers { best_offer }
-import ./prices { Prices }
-import ./published { Cell, is_grid }
-import ./rules { Role, Rules }
+import ./prices { Price, Prices, highest_price }
+import ./published { Cell, Published, is_grid }
+import ./rules { Role, Rules, can_protect, has_role }
+import ./safety { Task }
+import ./sums
 
 // Returns a flag for each cell, which is set if it should be blank. The table has to be one that
 // can be protected.
 pub fn choose_blanks(counts: Counts, roles: [List<Role>], rules: Rules) -> List<List<Bool>> {
-  proved require is_grid(roles, counts.rows.size, counts.column_count)
+  spec task = Task { rows: counts.rows, roles, margin: rules.margin }
+
+  proved require is_grid(roles, counts.rows.size, counts.column_count), rules.margin >= 1
+  proved require every cell: Cell {
+    if task.is_sensitive(cell) { can_protect(cell, counts.rows, roles, rules.margin) }
+  }
+
+  claim terminates
   claim is_grid(result, counts.rows.size, counts.column_count)
+  claim every table: Published {
+    if table.allows(counts.rows) and follows(table, roles, result) { task.is_met_by(table) }
+  }
 
   var plan = Plan {
     draft: Draft(counts, roles, [:sensitive]),
     prices: Prices(counts, rules.goal),
     margin: rules.margin,
     ledger: Ledger(roles),
+    task: proof_only(task),
   }
 
-  for cell in plan.draft.cells_with(:sensitive) {
+  sensitive = plan.draft.cells_with(:sensitive)
+  for at, cell in sensitive {
+    invariant plan.is_settled() and plan.draft.roles == roles
+    invariant every done in sensitive[..at] { plan.covers(done) }
+
+    prove can_protect(cell, plan.task.rows, plan.draft.roles, plan.margin)
     if not plan.cover(cell) {
       panic("no blanks were found for a cell that can be protected")
     }
   }
 
   plan.prune(plan.ledger.links.extras())
-  work_limit = plan.work() + rules.effort
-  while plan.trade_each(work_limit) { plan.prune(plan.ledger.links.extras()) }
+  work_limit = plan.work().saturating_add(rules.effort)
+  while plan.trade_each(work_limit) {
+    invariant plan.is_sound() and plan.is_minimal()
+    decreases plan.cost
+
+    plan.prune(plan.ledger.links.extras())
+  }
+
+  prove every table: Published {
+    if table.allows(counts.rows) and follows(table, roles, plan.draft.is_blank) {
+      task.is_met_by(table)
+    }
+  } by {
+    prove every cell: Cell { table.is_blank(cell) == plan.draft.table().is_blank(cell) }
+    prove every cell: Cell { table.hides(plan.ledger.links.supports_of(cell)) }
+  }
+
   plan.draft.is_blank
+}
+
+// Whether the table hides just the sensitive cells, and the optional ones that are chosen.
+pub spec fn follows(table: Published, roles: [List<Role>], is_chosen: [List<Bool>]) -> Bool {
+  every cell: Cell {
+    table.is_blank(cell)
+      == (has_role(roles, cell, :sensitive)
+        or has_role(roles, cell, :optional)
+          and cell.is_in(is_chosen)
+          and is_chosen[cell.row][cell.column])
+  }
 }
 
 type Plan {
@@ -38,16 +82,97 @@ type Plan {
   margin: Int,
   ledger: Ledger,
   // The price of all the extra blanks.
-  cost: i128 = 0,
+  cost: Price = 0,
   offer_count: Int = 0,
+  task: ProofOnly<Task>,
+}
+  claim @draft.counts == @task.rows
+    and @ledger.roles == @task.roles
+    and @margin == @task.margin
+    and @margin >= 1
+  claim is_grid(@task.roles, @task.rows.size, @draft.table().column_totals.size)
+  claim @cost == @prices.of_cells(@ledger.links.extra_list(), @task.rows)
+  claim every cell: Cell {
+    has_role(@draft.roles, cell, :sensitive) == @task.is_sensitive(cell)
+      and (not has_role(@draft.roles, cell, :optional) or has_role(@task.roles, cell, :optional))
+      and (not @draft.is_extra(cell) or @ledger.links.has(cell))
+  }
+
+// Whether the ledger has this extra blank, but the draft shows it, to see if it can be spared.
+spec fn Plan.is_on_trial(self, extra: Cell) -> Bool {
+  @ledger.links.has(extra) and not @draft.table().is_blank(extra)
+}
+
+spec fn Plan.is_settled(self) -> Bool {
+  every cell: Cell { not @is_on_trial(cell) }
+}
+
+spec fn Plan.covers(self, cell: Cell) -> Bool {
+  @task.is_enough(@ledger.links.supports_of(cell), cell)
+}
+
+spec fn Plan.covers_all(self) -> Bool {
+  every cell: Cell {
+    if @task.is_sensitive(cell) { @covers(cell) }
+  }
+}
+
+// Whether the draft has the caller's roles, and no cell is held visible for a trade.
+spec fn Plan.is_open(self) -> Bool {
+  every cell: Cell {
+    has_role(@draft.roles, cell, :optional) == has_role(@task.roles, cell, :optional)
+  }
+}
+
+spec fn Plan.is_sound(self) -> Bool { @is_settled() and @covers_all() and @is_open() }
+
+spec fn Plan.is_minimal(self) -> Bool {
+  every extra: Cell {
+    if @ledger.links.has(extra) { @task.needs(extra, @draft.table()) }
+  }
+}
+
+// Whether only this cell's supports have changed, and if they have, they're enough and are blank.
+spec fn Plan.has_resupported(self, cell: Cell, is_done: Bool, before: Plan) -> Bool {
+  (every other: Cell {
+    other == cell and is_done
+      or @ledger.links.supports_of(other) == before.ledger.links.supports_of(other)
+  }) and (not is_done or @covers(cell) and @draft.table().hides(@ledger.links.supports_of(cell)))
+}
+
+// Whether it has kept each extra blank, and has the same ones on trial.
+spec fn Plan.extends(self, before: Plan) -> Bool {
+  every cell: Cell {
+    @is_on_trial(cell) == before.is_on_trial(cell)
+      and (@ledger.links.has(cell) or not before.ledger.links.has(cell))
+  }
 }
 
 // Adds blanks until a sensitive cell has its margin. Returns false if there are none left to try.
 fn Plan.cover(edit self, cell: Cell) -> Bool {
+  proved require @task.is_sensitive(cell)
+  proved require every extra: Cell {
+    not (@is_on_trial(extra) and has_role(@draft.roles, extra, :optional))
+  }
+
+  claim terminates
+  claim @extends(old self) and @has_resupported(cell, result, old self)
+  claim result or not can_protect(cell, @task.rows, @draft.roles, @margin)
+
   while @shortage(cell) is some(width) {
-    @offer_count += 1
+    invariant @extends(old self) and @has_resupported(cell, false, old self)
+    decreases highest_price - @cost
+
+    @offer_count = @offer_count.saturating_add(1)
     offer = best_offer(edit @draft, @prices, cell, width, @margin) else return false
-    for extra in offer { @blank(extra) }
+    spec cost_before = @cost
+    for at, extra in offer {
+      invariant @extends(old self) and @has_resupported(cell, false, old self)
+      invariant every later in offer[at..] { not @ledger.links.has(later) }
+      invariant @cost >= cost_before + at
+
+      @blank(extra)
+    }
   }
 
   true
@@ -55,29 +180,94 @@ fn Plan.cover(edit self, cell: Cell) -> Bool {
 
 // Shows each of these extra blanks that isn't needed, trying the dearest first. One pass is enough,
 // since showing a cell never makes another less needed.
-fn Plan.prune(edit self, take extras: List<Cell>) {
-  extras.sort_by(extra => -@prices.of(extra, @draft.counts))
-  for extra in extras {
-    @draft.set_blank(extra, false)
-    if @ledger.links.dependents_of(extra).all(cell => @shortage(cell) is none) {
-      @forget(extra)
-    } else {
-      @draft.set_blank(extra, true)
+fn Plan.prune(edit self, extras: [Cell]) {
+  proved require @is_sound(), extras.all_distinct(extra => extra)
+  proved require every extra in extras { @ledger.links.has(extra) }
+  claim @is_sound() and @cost <= old @cost
+  claim every extra: Cell {
+    if @ledger.links.has(extra) {
+      (old @ledger).links.has(extra)
+        and (not extras.has(extra) or @task.needs(extra, @draft.table()))
     }
   }
+
+  order = @dearest_first(extras)
+  for at, extra in order {
+    invariant @is_sound() and @cost <= old @cost
+    invariant every later in order[at..] { @ledger.links.has(later) }
+    invariant every other: Cell {
+      if @ledger.links.has(other) {
+        (old @ledger).links.has(other)
+          and (not order[..at].has(other) or @task.needs(other, @draft.table()))
+      }
+    }
+
+    spec before = @draft.table()
+    @show_unless_needed(extra)
+    proof safety.still_needed(@task, before, @draft.table())
+  }
+}
+
+fn Plan.show_unless_needed(edit self, extra: Cell) {
+  proved require @is_sound(), @ledger.links.has(extra)
+  claim @is_sound() and @cost <= old @cost and @draft.table().is_within((old @draft).table())
+  claim every other: Cell {
+    other == extra or @ledger.links.has(other) == (old @ledger).links.has(other)
+  }
+
+  claim if @ledger.links.has(extra) { @task.needs(extra, @draft.table()) }
+
+  @draft.set_blank(extra, false)
+  dependents = @ledger.links.dependents_of(extra)
+  for at, cell in dependents {
+    invariant @covers_all() and @is_awaited_only_by(extra, dependents[at..]) and @cost == old @cost
+    invariant every other: Cell { @ledger.links.has(other) == (old @ledger).links.has(other) }
+
+    if @shortage(cell) is not none {
+      spec without = @draft.table()
+      @draft.set_blank(extra, true)
+      proof safety.shortage_shows_need(@task, extra, @draft.table(), without, cell)
+      return
+    }
+  }
+
+  @forget(extra)
+}
+
+// Whether this is the one blank on trial, and only these cells still rely on it.
+spec fn Plan.is_awaited_only_by(self, extra: Cell, cells: [Cell]) -> Bool {
+  every cell: Cell {
+    @is_on_trial(cell) == (cell == extra)
+      and (cells.has(cell) or not @ledger.links.supports_of(cell).has(extra))
+  }
+}
+
+fn Plan.dearest_first(self, extras: [Cell]) -> List<Cell> {
+  proved require every extra in extras { @ledger.links.has(extra) }
+  claim every extra: Cell { result.has(extra) == extras.has(extra) }
+  claim if extras.all_distinct(extra => extra) { result.all_distinct(extra => extra) }
+
+  priced = extras.map(extra => (extra, @prices.of(extra, @draft.counts)))
+  priced.sorted_by(((_, price)) => -price).map(((extra, _)) => extra)
 }
 
 // About how many cells have been looked at. An offer may look at the whole table. Counting these,
 // and not seconds, keeps the result the same on every machine.
-fn Plan.work(self) -> i128 {
+fn Plan.work(self) -> Int {
   row_count = @draft.counts.size
-  i128(@offer_count) * row_count * (@draft.line_count() - row_count) + @draft.finder.work
+  cell_count = row_count.saturating_mul(@draft.line_count() - row_count)
+  @offer_count.saturating_mul(cell_count).saturating_add(@draft.finder.work)
 }
 
 // Tries to trade away each extra blank, dearest first. Returns true if that saved anything.
-fn Plan.trade_each(edit self, work_limit: i128) -> Bool {
+fn Plan.trade_each(edit self, work_limit: Int) -> Bool {
+  proved require @is_sound()
+  claim @is_sound() and if result { @cost < old @cost } else { @draft.is_like(old @draft) }
+
   before = @cost
-  for extra in @ledger.links.extras().sorted_by(extra => -@prices.of(extra, @draft.counts)) {
+  for extra in @dearest_first(@ledger.links.extras()) {
+    invariant @is_sound() and (@cost < before or @cost == before and @draft.is_like(old @draft))
+
     if @work() >= work_limit { break }
     if @ledger.links.has(extra) { @trade(extra) }
   }
@@ -88,65 +278,154 @@ fn Plan.trade_each(edit self, work_limit: i128) -> Bool {
 // Shows an extra blank, protects its dependents some other way, and keeps the result if it's
 // cheaper. Cells are first covered one at a time, so this is how they come to share their blanks.
 fn Plan.trade(edit self, extra: Cell) {
+  proved require @is_sound(), @ledger.links.has(extra)
+  claim @is_sound() and (@cost < old @cost or @cost == old @cost and @draft.is_like(old @draft))
+
   @ledger.begin()
   before = @cost
-  dependents = @ledger.links.dependents_of(extra)
-  var suspects = Set.of(dependents.flat_map(cell => @ledger.links.supports_of(cell)))
-
-  @draft.set_blank(extra, false)
-  @draft.set_mandatory(extra, true)
-  is_covered = dependents.all(cell => @cover(cell))
-  @draft.set_mandatory(extra, false)
-  if not is_covered {
-    @draft.set_blank(extra, true)
+  partners = @ledger.links.partners_of(extra)
+  if @replace(extra) {
+    @prune(@suspects(partners))
+  } else {
     @roll_back()
     return
   }
 
-  // The blanks that may now be needless are the old one's partners and the new ones' neighbors.
-  @forget(extra)
-  _ = suspects.swap_remove(extra)
-  for change in @ledger.journal {
-    if change is :blanked(cell) { suspects.extend(@draft.extras_in_line_with(cell)) }
-  }
-
-  @prune(suspects.keys())
   if @cost >= before { @roll_back() }
 }
 
+// Covers an extra blank's dependents without it, and shows it. Returns false if that can't be done.
+fn Plan.replace(edit self, extra: Cell) -> Bool {
+  proved require @is_sound(), @ledger.links.has(extra)
+  claim @is_sound()
+  claim every other: Cell {
+    if other != extra and (old @ledger).links.has(other) { @ledger.links.has(other) }
+  }
+
+  @draft.set_blank(extra, false)
+  @draft.set_mandatory(extra, true)
+  dependents = @ledger.links.dependents_of(extra)
+  var is_covered = true
+  for at, cell in dependents {
+    invariant @covers_all() and @is_awaited_only_by(extra, dependents[at..]) and is_covered
+    invariant every other: Cell {
+      @ledger.links.has(other) or not (old @ledger).links.has(other)
+    }
+
+    is_covered = @cover(cell)
+    if not is_covered { break }
+  }
+
+  @draft.set_mandatory(extra, false)
+  if is_covered { @forget(extra) } else { @draft.set_blank(extra, true) }
+  is_covered
+}
+
+// The blanks that may now be needless are the old one's partners and the new ones' neighbors.
+fn Plan.suspects(self, take partners: Set<Cell>) -> List<Cell> {
+  proved require every extra in partners { @ledger.links.has(extra) }
+  claim result.all_distinct(extra => extra), every extra in result { @ledger.links.has(extra) }
+
+  for change in @ledger.journal {
+    invariant every extra in partners { @ledger.links.has(extra) }
+
+    if change is :blanked(cell) { partners.extend(@draft.extras_in_line_with(cell)) }
+  }
+
+  partners.keys()
+}
+
 fn Plan.roll_back(edit self) {
-  while @ledger.undo() is some(change) {
-    match change {
-      :blanked(extra) => {
-        @draft.set_blank(extra, false)
-        @cost -= @prices.of(extra, @draft.counts)
-      }
-      :shown(extra) => {
-        @draft.set_blank(extra, true)
-        @cost += @prices.of(extra, @draft.counts)
-      }
-      :replaced(_, _) => {}
+  proved require @is_settled(), @is_open()
+  claim terminates
+  claim @is_settled() and @ledger.links.is_like(@ledger.start)
+  claim @cost == @prices.of_cells(@ledger.start.extra_list(), @task.rows)
+
+  while @undo() {
+    invariant @is_settled()
+    decreases @ledger.journal.size
+  }
+
+  proof prices.same_cells(
+    @prices,
+    @ledger.links.extra_list(),
+    @ledger.start.extra_list(),
+    @task.rows,
+  )
+}
+
+// Undoes the latest change. Returns false if there's none left.
+fn Plan.undo(edit self) -> Bool {
+  proved require @is_settled(), @is_open()
+  claim @is_settled()
+  claim if result {
+    @ledger.journal.size < old @ledger.journal.size
+  } else {
+    @ledger.links.is_like(@ledger.start)
+  }
+
+  spec before = @ledger.links.extra_list()
+  change = @ledger.undo() else return false
+  spec after = @ledger.links.extra_list()
+  proof sums.total_is_fixed(@draft.table(), @task.rows)
+  match change {
+    :blanked(extra) => {
+      proof prices.one_more(@prices, after, before, extra, @task.rows)
+      @draft.set_blank(extra, false)
+      @cost -= @prices.of(extra, @draft.counts)
+    }
+    :shown(extra) => {
+      proof prices.one_more(@prices, before, after, extra, @task.rows)
+      @draft.set_blank(extra, true)
+      @cost += @prices.of(extra, @draft.counts)
+    }
+    :replaced(_, _) => {
+      proof prices.same_cells(@prices, before, after, @task.rows)
     }
   }
+
+  true
 }
 
 // Returns the width of a sensitive cell's range if that's short of the margin. Otherwise it records
 // the cell's supports.
 fn Plan.shortage(edit self, cell: Cell) -> Int? {
+  proved require @task.is_sensitive(cell)
+  claim @has_resupported(cell, result is none, old self)
+  claim @ledger.links.differs_only_at(cell, old @ledger.links)
+  claim if result is some(width) {
+    0 <= width < @margin and not @draft.table().leaves_doubt(cell, @margin)
+  }
+
   slack = @draft.slack(cell, @margin)
   if slack.width() < @margin { return slack.width() }
+  prove @task.is_enough(slack.supports, cell)
+  spec before = @ledger.links.extra_list()
   @ledger.set_supports(cell, slack.supports)
+  proof prices.same_cells(@prices, before, @ledger.links.extra_list(), @task.rows)
   none
 }
 
 fn Plan.blank(edit self, extra: Cell) {
+  proved require has_role(@draft.roles, extra, :optional), not @ledger.links.has(extra)
+  claim @ledger.links.adds(extra, old @ledger.links) and @extends(old self) and @cost > old @cost
+
+  spec before = @ledger.links.extra_list()
   @draft.set_blank(extra, true)
   @ledger.add(extra)
+  proof sums.total_is_fixed(@draft.table(), @task.rows)
+  proof prices.one_more(@prices, before, @ledger.links.extra_list(), extra, @task.rows)
   @cost += @prices.of(extra, @draft.counts)
 }
 
 // Drops an extra that's been shown, once nothing depends on it.
 fn Plan.forget(edit self, extra: Cell) {
+  proved require @is_on_trial(extra), @ledger.links.is_unused(extra)
+  claim (old @ledger.links).adds(extra, @ledger.links) and @cost < old @cost
+
+  spec before = @ledger.links.extra_list()
   @ledger.remove(extra)
+  proof sums.total_is_fixed(@draft.table(), @task.rows)
+  proof prices.one_more(@prices, @ledger.links.extra_list(), before, extra, @task.rows)
   @cost -= @prices.of(extra, @draft.counts)
 }

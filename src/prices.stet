@@ -1,6 +1,4 @@
 // Turns a caller's goal into a cost for each blank.
-must not panic
-
 import ./counts { Counts }
 import ./published { Cell }
 import ./rules { Goal }
@@ -99,4 +97,30 @@ pub proof fn another_fits(prices: Prices, cells: [Cell], cell: Cell, counts: [Li
 
   sums.cells_fit(cells, counts)
   sums.cells_fit(cells + [cell], counts)
+}
+
+pub proof fn same_cells(prices: Prices, a: [Cell], b: [Cell], counts: [List<Int>]) {
+  require a.all_distinct(cell => cell), b.all_distinct(cell => cell)
+  require every cell: Cell { a.has(cell) == b.has(cell) }
+  claim prices.of_cells(a, counts) == prices.of_cells(b, counts)
+
+  prove is_permutation(a, b)
+}
+
+pub proof fn one_more(
+  prices: Prices,
+  fewer: [Cell],
+  more: [Cell],
+  added: Cell,
+  counts: [List<Int>],
+) {
+  require are_bounded(counts), are_different_cells(more, counts), fewer.size <= 1 << 56
+  require fewer.all_distinct(cell => cell), not fewer.has(added)
+  require every cell: Cell { more.has(cell) == (fewer.has(cell) or cell == added) }
+  claim prices.of_cells(more, counts)
+    == prices.of_cells(fewer, counts) + prices.of_cells([added], counts)
+  claim 0 <= prices.of_cells(fewer, counts) and prices.of_cells(more, counts) <= highest_price
+
+  another_fits(prices, fewer, added, counts)
+  same_cells(prices, fewer + [added], more, counts)
 }

@@ -3,8 +3,6 @@
 // A Reader holds one way to fill in the blanks, and pushes a cell as far as it will go by moving
 // counts around cycles. The search isn't trusted: each cycle is checked as it's used, and so is the
 // cut that shows that the cell can go no further.
-must not panic
-
 import ./blanks { Blanks, Step, is_at_blank, is_open_cycle, room_around, room_of }
 import ./cuts { is_at_limit }
 import ./cycles { Cut, Finder }

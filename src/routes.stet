@@ -1,6 +1,4 @@
 // Finds the cheapest cells to blank so that a cell can move further.
-must not panic
-
 import ./blanks { Step, is_at_blank, is_cycle, room_of }
 import ./cuts { is_at_limit }
 import ./cycles { Cut }

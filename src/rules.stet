@@ -1,6 +1,4 @@
 // What a caller asks for, and what that means for each cell.
-must not panic
-
 import ./counts { Counts }
 import ./published { Cell, Published }
 import ./refusal { Refusal }

@@ -1,6 +1,4 @@
 // The record that a search keeps of how it reached each line, and the cycle that two of them make.
-must not panic
-
 import ./blanks { Step, is_cycle }
 
 // Whether a search follows steps, or traces them back.

@@ -1,6 +1,4 @@
 // Moves an amount around a cycle, a step at a time, and proves that the totals come out the same.
-must not panic
-
 import ./blanks { Step, is_at_blank, is_cycle, room_of }
 import ./published { Cell, Published, column_sum, count_at, differ_only_at, is_grid, row_sum }
 import ./sums

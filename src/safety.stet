@@ -1,0 +1,72 @@
+// What it means for a choice of blanks to be safe, and to have none to spare.
+import ./published { Cell, Published }
+import ./rules { Role, has_role }
+
+// The true counts, and what has to be protected.
+pub data Task { rows: List<List<Int>>, roles: List<List<Role>>, margin: Int }
+
+pub spec fn Task.is_sensitive(self, cell: Cell) -> Bool { has_role(@roles, cell, :sensitive) }
+
+pub spec fn Task.is_met_by(self, table: Published) -> Bool {
+  every cell: Cell {
+    if @is_sensitive(cell) { table.leaves_doubt(cell, @margin) }
+  }
+}
+
+// Whether a cell has its margin in any true table that hides the sensitive cells and these extras.
+pub spec fn Task.is_enough(self, extras: [Cell], cell: Cell) -> Bool {
+  opaque
+
+  every table: Published {
+    if table.allows(@rows)
+        and table.hides(extras)
+        and (every other: Cell { not @is_sensitive(other) or table.is_blank(other) }) {
+      table.leaves_doubt(cell, @margin)
+    }
+  }
+}
+
+// Whether showing this blank would be unsafe, whichever others were shown too.
+pub spec fn Task.needs(self, blank: Cell, chosen: Published) -> Bool {
+  opaque
+
+  every table: Published {
+    if table.allows(@rows) and table.is_within(chosen) and not table.is_blank(blank) {
+      not @is_met_by(table)
+    }
+  }
+}
+
+// Showing other cells never makes a blank less needed.
+pub proof fn still_needed(task: Task, before: Published, after: Published) {
+  require after.is_within(before)
+  claim every blank: Cell {
+    if task.needs(blank, before) { task.needs(blank, after) }
+  }
+}
+
+// A blank is needed if some cell misses its margin once that blank alone is shown.
+pub proof fn shortage_shows_need(
+  task: Task,
+  blank: Cell,
+  chosen: Published,
+  without: Published,
+  cell: Cell,
+) {
+  require without.allows(task.rows),
+    task.is_sensitive(cell),
+    not without.leaves_doubt(cell, task.margin)
+  require every other: Cell {
+    other == blank or without.is_blank(other) == chosen.is_blank(other)
+  }
+
+  claim task.needs(blank, chosen)
+
+  prove every table: Published {
+    if table.allows(task.rows) and table.is_within(chosen) and not table.is_blank(blank) {
+      not task.is_met_by(table)
+    }
+  } by {
+    published.more_blanks_allow_more(table, without, task.rows)
+  }
+}
