@@ -61,6 +61,25 @@ pub fn protect(rows: [List<Int>], rules: Rules) -> Protected fails Refusal {
     }
   }
 
+  // No extra blank is needless. Showing any of them would cost some small count its margin.
+  claim if succeeds {
+    every extra: Cell {
+      every fuller: Published {
+        if result.table.is_blank(extra)
+            and not rules.is_sensitive(count_at(rows, extra.row, extra.column))
+            and fuller.allows(rows)
+            and fuller.is_within(result.table)
+            and not fuller.is_blank(extra) {
+          any cell: Cell {
+            cell.is_in(rows)
+              and rules.is_sensitive(rows[cell.row][cell.column])
+              and not fuller.leaves_doubt(cell, rules.margin)
+          }
+        }
+      }
+    }
+  }
+
   // The audit lists the blanks, and is exact.
   claim if succeeds {
     result.private_audit.map(blank => blank.cell) == result.table.blank_cells()

@@ -22,7 +22,9 @@ pub fn choose_blanks(counts: Counts, roles: [List<Role>], rules: Rules) -> List<
   claim terminates
   claim is_grid(result, counts.rows.size, counts.column_count)
   claim every table: Published {
-    if table.allows(counts.rows) and follows(table, roles, result) { task.is_met_by(table) }
+    if table.allows(counts.rows) and follows(table, roles, result) {
+      task.is_met_by(table) and task.needs_each_extra(table)
+    }
   }
 
   var plan = Plan {
@@ -55,11 +57,12 @@ pub fn choose_blanks(counts: Counts, roles: [List<Role>], rules: Rules) -> List<
 
   prove every table: Published {
     if table.allows(counts.rows) and follows(table, roles, plan.draft.is_blank) {
-      task.is_met_by(table)
+      task.is_met_by(table) and task.needs_each_extra(table)
     }
   } by {
     prove every cell: Cell { table.is_blank(cell) == plan.draft.table().is_blank(cell) }
     prove every cell: Cell { table.hides(plan.ledger.links.supports_of(cell)) }
+    safety.still_needed(task, plan.draft.table(), table)
   }
 
   plan.draft.is_blank

@@ -37,6 +37,12 @@ pub spec fn Task.needs(self, blank: Cell, chosen: Published) -> Bool {
   }
 }
 
+pub spec fn Task.needs_each_extra(self, chosen: Published) -> Bool {
+  every blank: Cell {
+    if chosen.is_blank(blank) and not @is_sensitive(blank) { @needs(blank, chosen) }
+  }
+}
+
 // Showing other cells never makes a blank less needed.
 pub proof fn still_needed(task: Task, before: Published, after: Published) {
   require after.is_within(before)
