@@ -3,7 +3,7 @@ import ./blanks { Blanks, Step, is_at_blank, room_around }
 import ./counts { Counts }
 import ./cuts { is_stuck }
 import ./cycles { Finder }
-import ./published { Cell, Published, count_at, is_grid }
+import ./published { Cell, Published, are_in_order, count_at, is_grid }
 import ./rules { Role, has_role }
 import ./turns { Move, are_moves, progress, turn, undo }
 
@@ -65,9 +65,7 @@ pub fn Draft.lines_across(self, line: Int) -> (Int, Int) {
 // Lists the cells that have a role, row by row.
 pub fn Draft.cells_with(self, wanted: Role) -> List<Cell> {
   claim every cell: Cell { result.has(cell) == has_role(@roles, cell, wanted) }
-  claim every j in 0..result.size {
-    every i in 0..j { result[i].is_before(result[j]) }
-  }
+  claim are_in_order(result)
 
   var cells = List<Cell>()
   for row, roles in @roles {

@@ -14,6 +14,12 @@ pub spec fn Cell.is_before(self, other: Cell) -> Bool {
   @row < other.row or @row == other.row and @column < other.column
 }
 
+pub spec fn are_in_order(cells: [Cell]) -> Bool {
+  every j in 0..cells.size {
+    every i in 0..j { cells[i].is_before(cells[j]) }
+  }
+}
+
 pub spec fn is_grid<T: Exact>(rows: [List<T>], height: Int, width: Int) -> Bool {
   rows.size == height and every row in rows { row.size == width }
 }
@@ -29,6 +35,7 @@ pub data Published {
 // Lists the blanks, row by row.
 pub fn Published.blank_cells(self) -> List<Cell> {
   claim every cell: Cell { result.has(cell) == @is_blank(cell) }
+  claim are_in_order(result)
 
   var blanks = List<Cell>()
   for row, cells in @cells {
