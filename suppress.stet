@@ -123,15 +123,6 @@ pub fn protect(rows: [List<Int>], rules: Rules) -> Protected fails Refusal {
   is_chosen = plan.choose_blanks(counts, roles, rules)
   table = counts.publish(ruling.blank_flags(roles, is_chosen))
   prove plan.follows(table, roles, is_chosen)
-  prove every row, line in rows {
-    every column, count in line {
-      if rules.is_sensitive(count) {
-        table.cells[row][column] is none and table.leaves_doubt(Cell { row, column }, rules.margin)
-      }
-    }
-  } by {
-    prove ruling.has_role(roles, Cell { row, column }, :sensitive)
-  }
 
   // This check is proved to pass. It stays as a second line of defense, since a leak can't be
   // undone.

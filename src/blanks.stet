@@ -117,8 +117,6 @@ pub fn Blanks.of(table: Published) -> Blanks {
   row_count = table.cells.size
   var crossings = List.filled(row_count + table.column_totals.size, List<Int>())
   for r, row in table.cells {
-    invariant lists_blanks_before(crossings, table, r, 0)
-
     for c, shown in row {
       invariant lists_blanks_before(crossings, table, r, c)
 

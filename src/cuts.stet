@@ -41,15 +41,6 @@ pub proof fn stuck_has_no_cycle(table: Published, guess: [List<Int>], cycle: [St
     if is_all_open { not cut.blocks(cycle[0], table, guess) }
   } by {
     if cut.blocks(cycle[0], table, guess) {
-      prove every i in 1..cycle.size {
-        if cut.lines.has(cut.direction.near(cycle[i])) {
-          cut.lines.has(cut.direction.far(cycle[i]))
-        }
-      } by {
-        prove cycle[i]
-          == cut.direction.step(cut.direction.near(cycle[i]), cut.direction.far(cycle[i]))
-      }
-
       prove every i in 0..cycle.size { cut.lines.has(cycle[i].to) == (cut.direction is :forward) }
     }
   }

@@ -57,8 +57,6 @@ pub fn Finder.find(edit self, blanks: Blanks, counts: [List<Int>], first: Step) 
     invariant @ahead.tree.direction is :forward and @behind.tree.direction is :backward
     invariant @ahead.is_sound(first, blanks.table, counts)
       and @behind.is_sound(first, blanks.table, counts)
-    invariant @ahead.has_explored(@ahead.frontier, first, blanks.table, counts)
-    invariant @behind.has_explored(@behind.frontier, first, blanks.table, counts)
     invariant every line in @ahead.reached { not @behind.tree.reaches(line) }
     decreases 2 * blanks.crossings.size - @ahead.frontier - @behind.frontier
 
@@ -174,14 +172,10 @@ fn Side.advance(edit self, other: Side, blanks: Blanks, counts: [List<Int>], fir
   start = replace(edit @frontier, @reached.size)
   @frontier_work = 0
   for at in start..@frontier {
-    invariant @is_sound(first, table, counts) and @has_explored(at, first, table, counts)
-    invariant every line in @reached { not other.tree.reaches(line) }
-
     line = @reached[at]
     for done, next in blanks.crossings[line] {
       invariant @is_sound(first, table, counts) and @has_explored(at, first, table, counts)
       invariant @reached[at] == line
-      invariant every each in @reached { not other.tree.reaches(each) }
       invariant every each in blanks.crossings[line][..done] {
         if is_open(@tree.direction.step(line, each), first, table, counts) { @tree.reaches(each) }
       }

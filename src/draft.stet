@@ -209,7 +209,6 @@ fn Draft.reach(edit self, first: Step, limit: Int, edit supports: List<Cell>) ->
   prove every table: Published {
     if @is_shown_by(table, supports) { table.allows(moved) }
   } by {
-    prove every move in stretch.moves { table.is_blank(move.cell) }
     turns.moves_are_unseen(table, @table(), stretch.moves, @counts, moved)
   }
 
@@ -234,8 +233,6 @@ pub fn Draft.stretch(edit self, first: Step, limit: Int) -> Stretch {
     invariant @blanks.table.allows(@counts) and @finder.line_count() == @blanks.crossings.size
     invariant are_moves(stretch.moves, old @counts, @counts)
     invariant every move in stretch.moves { @blanks.table.is_blank(move.cell) }
-    invariant 0 <= stretch.distance <= limit
-    invariant progress(first, @counts) == progress(first, old @counts) + stretch.distance
     decreases limit - stretch.distance
 
     :cycle(cycle) = @finder.find(@blanks, @counts, first) else break

@@ -95,7 +95,6 @@ fn first_short_cell(counts: Counts, roles: [List<Role>], margin: Int) -> Cell? {
   prove hides_all_it_may(draft.table(), roles)
   sensitive = draft.cells_with(:sensitive)
   for at, cell in sensitive {
-    invariant draft.counts == counts.rows
     invariant every done in sensitive[..at] { can_protect(done, counts.rows, roles, margin) }
 
     if draft.slack(cell, margin).width() < margin {

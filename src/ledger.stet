@@ -98,7 +98,6 @@ pub fn Ledger.undo(edit self) -> Change? {
 
   change = try @journal.pop()
   spec before = @history[@journal.size]
-  prove change.led(before, @links)
   match change {
     :blanked(extra) => @links.remove(extra)
     :shown(extra) => @links.add(extra)

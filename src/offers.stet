@@ -41,8 +41,6 @@ pub fn best_offer(
 
   // A cycle that was found for one direction usually helps in the other too, so it's measured.
   rates = offers.map(offer => {
-    invariant draft.is_like(old draft)
-
     gain = width_with(edit draft, offer, cell, margin) - width
     proof sums.total_is_fixed(draft.table(), draft.counts)
     F64(prices.of_all(offer, draft.counts)) / F64(gain)

@@ -40,7 +40,6 @@ pub fn choose_blanks(counts: Counts, roles: [List<Role>], rules: Rules) -> List<
     invariant plan.is_settled() and plan.draft.roles == roles
     invariant every done in sensitive[..at] { plan.covers(done) }
 
-    prove can_protect(cell, plan.task.rows, plan.draft.roles, plan.margin)
     if not plan.cover(cell) {
       panic("no blanks were found for a cell that can be protected")
     }
@@ -170,7 +169,6 @@ fn Plan.cover(edit self, cell: Cell) -> Bool {
     offer = best_offer(edit @draft, @prices, cell, width, @margin) else return false
     spec cost_before = @cost
     for at, extra in offer {
-      invariant @extends(old self) and @has_resupported(cell, false, old self)
       invariant every later in offer[at..] { not @ledger.links.has(later) }
       invariant @cost >= cost_before + at
 
@@ -196,7 +194,6 @@ fn Plan.prune(edit self, extras: [Cell]) {
 
   order = @dearest_first(extras)
   for at, extra in order {
-    invariant @is_sound() and @cost <= old @cost
     invariant every later in order[at..] { @ledger.links.has(later) }
     invariant every other: Cell {
       if @ledger.links.has(other) {
@@ -205,6 +202,7 @@ fn Plan.prune(edit self, extras: [Cell]) {
       }
     }
 
+    // Those that were kept earlier are still needed afterward.
     spec before = @draft.table()
     @show_unless_needed(extra)
     proof safety.still_needed(@task, before, @draft.table())
@@ -311,9 +309,6 @@ fn Plan.replace(edit self, extra: Cell) -> Bool {
   var is_covered = true
   for at, cell in dependents {
     invariant @covers_all() and @is_awaited_only_by(extra, dependents[at..]) and is_covered
-    invariant every other: Cell {
-      @ledger.links.has(other) or not (old @ledger).links.has(other)
-    }
 
     is_covered = @cover(cell)
     if not is_covered { break }
@@ -344,10 +339,7 @@ fn Plan.roll_back(edit self) {
   claim @is_settled() and @ledger.links.is_like(@ledger.start)
   claim @cost == @prices.of_cells(@ledger.start.extra_list(), @task.rows)
 
-  while @undo() {
-    invariant @is_settled()
-    decreases @ledger.journal.size
-  }
+  while @undo() { decreases @ledger.journal.size }
 
   proof prices.same_cells(
     @prices,
@@ -403,9 +395,7 @@ fn Plan.shortage(edit self, cell: Cell) -> Int? {
   slack = @draft.slack(cell, @margin)
   if slack.width() < @margin { return slack.width() }
   prove @task.is_enough(slack.supports, cell)
-  spec before = @ledger.links.extra_list()
   @ledger.set_supports(cell, slack.supports)
-  proof prices.same_cells(@prices, before, @ledger.links.extra_list(), @task.rows)
   none
 }
 

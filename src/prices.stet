@@ -95,7 +95,6 @@ pub proof fn another_fits(prices: Prices, cells: [Cell], cell: Cell, counts: [Li
     < prices.of_cells(cells + [cell], counts)
     <= highest_price
 
-  sums.cells_fit(cells, counts)
   sums.cells_fit(cells + [cell], counts)
 }
 

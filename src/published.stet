@@ -172,21 +172,6 @@ pub spec fn differ_only_at(a: [List<Int>], b: [List<Int>], cell: Cell) -> Bool {
   }
 }
 
-pub proof fn same_counts(a: [List<Int>], b: [List<Int>], width: Int) {
-  require is_grid(a, b.size, width), is_grid(b, b.size, width)
-  require every r: Int {
-    every c: Int { count_at(a, r, c) == count_at(b, r, c) }
-  }
-
-  claim a == b
-
-  prove every r in 0..a.size { a[r] == b[r] } by {
-    prove every c in 0..width { a[r][c] == b[r][c] } by {
-      prove count_at(a, r, c) == count_at(b, r, c)
-    }
-  }
-}
-
 pub spec fn row_sum(counts: [List<Int>], row: Int) -> Int {
   if 0 <= row < counts.size { counts[row].sum() } else { 0 }
 }

@@ -50,7 +50,6 @@ pub fn cheapest_cycle(draft: Draft, prices: Prices, request: Request) -> List<St
   var behind = Side(:backward, request.first.from, draft)
   var best: Meeting? = none
   while ahead.queue.peek() is some(a) and behind.queue.peek() is some(b) {
-    invariant ahead.tree.direction is :forward and behind.tree.direction is :backward
     invariant ahead.is_sound(draft, request) and ahead.is_paid_for(draft, prices)
     invariant behind.is_sound(draft, request) and behind.is_paid_for(draft, prices)
     invariant is_meeting(best, ahead, behind)

@@ -17,7 +17,6 @@ pub fn add_up(counts: [Int]) -> Int {
   for at, count in counts {
     invariant total == counts[..at].sum()
 
-    prove counts[at + 1..].sum() >= 0
     total += count
   }
 
@@ -28,15 +27,11 @@ pub proof fn rows_fit(rows: [List<Int>]) {
   require are_natural(rows)
   claim every row in rows { 0 <= row.sum() <= total_of(rows) }
   claim total_of(rows) >= 0
-
-  prove every row in rows { row.sum() >= 0 }
 }
 
 pub proof fn column_fits(rows: [List<Int>], column: Int) {
   require are_natural(rows), every row in rows { 0 <= column < row.size }
   claim rows.sum(row => row[column]) <= total_of(rows)
-
-  prove every row in rows { row[column] <= row.sum() }
 }
 
 pub proof fn one_fits(counts: [Int], at: Int) {
@@ -47,9 +42,6 @@ pub proof fn one_fits(counts: [Int], at: Int) {
 pub proof fn two_fit_in_column(rows: [List<Int>], column: Int, a: Int, b: Int) {
   require are_natural(rows), 0 <= a < rows.size, 0 <= b < rows.size, a != b
   claim count_at(rows, a, column) + count_at(rows, b, column) <= column_sum(rows, column)
-
-  sum_without(rows, max(a, b), row => row.get(column) else 0)
-  sum_without(rows.without(max(a, b)), min(a, b), row => row.get(column) else 0)
 }
 
 pub spec fn people_in(cells: [Cell], rows: [List<Int>]) -> Int {
@@ -64,16 +56,10 @@ pub proof fn cells_fit(cells: [Cell], rows: [List<Int>]) {
   claim 0 <= people_in(cells, rows) <= total_of(rows)
   decreases cells.size
 
-  rows_fit(rows)
   if cells.last() is some(last) {
     rest = cells[..cells.size - 1]
     emptied = rows.with_item_at(last.row, rows[last.row].with_item_at(last.column, 0))
     cells_fit(rest, emptied)
-    sum_same(
-      rest,
-      cell => count_at(emptied, cell.row, cell.column),
-      cell => count_at(rows, cell.row, cell.column),
-    )
   }
 }
 
@@ -81,8 +67,6 @@ pub proof fn cells_fit(cells: [Cell], rows: [List<Int>]) {
 pub proof fn total_is_fixed(table: Published, rows: [List<Int>]) {
   require table.allows(rows)
   claim are_natural(rows) and total_of(rows) == table.row_totals.sum()
-
-  prove rows.map(row => row.sum()) == table.row_totals
 }
 
 // Whether these could be a table's counts.

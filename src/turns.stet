@@ -50,6 +50,7 @@ pub fn take_step(
     == progress(cycle[0], old counts) + if at == 0 { amount } else { 0 }
   claim differ_only_at(counts, old counts, cycle[at].cell(counts.size))
 
+  // Raising a cell can't overflow, even before the next step takes the amount away again.
   proof raised_cell_fits(counts, cycle, at, amount, table)
   cycle[at].apply(edit counts, amount)
 }
@@ -111,7 +112,6 @@ pub fn turn(
   claim are_moves(moves, before, counts), every move in moves { table.is_blank(move.cell) }
 
   for at, step in cycle {
-    invariant is_partway(counts, cycle, at, amount, table)
     invariant progress(cycle[0], counts)
       == progress(cycle[0], old counts) + if at == 0 { 0 } else { amount }
     invariant are_moves(moves, before, counts), every move in moves { table.is_blank(move.cell) }
@@ -132,13 +132,10 @@ pub fn undo(
   claim counts == before
 
   for at, move in reverse moves {
-    invariant is_grid(counts, before.size, table.column_totals.size)
     invariant are_moves(moves[..at], before, counts)
 
     counts[move.cell.row][move.cell.column] = move.count
   }
-
-  proof published.same_counts(counts, before, table.column_totals.size)
 }
 
 // A table that hides each cell that was moved can't tell the counts before from those after.
@@ -152,10 +149,4 @@ pub proof fn moves_are_unseen(
   require table.allows(before), other.allows(before), other.allows(now)
   require are_moves(moves, before, now), every move in moves { table.is_blank(move.cell) }
   claim table.allows(now)
-
-  prove every r in 0..before.size {
-    every c in 0..table.column_totals.size {
-      table.cells[r][c] is none or count_at(now, r, c) == count_at(before, r, c)
-    }
-  }
 }
