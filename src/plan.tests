@@ -67,3 +67,39 @@ test "a trade finds what the first choice missed, unless no effort is allowed" {
 
   expect people[1] < people[0]
 }
+
+// A plan that has covered the one small count, in the corner, with a rectangle.
+fn covered_plan() -> Plan {
+  counts = Counts([[1, 6, 50], [7, 5, 60]])
+  rules = Rules { threshold: 5, margin: 3 }
+  roles = roles_of(counts, rules)
+  var plan = Plan {
+    draft: Draft(counts, roles, [:sensitive]),
+    prices: Prices(counts, rules.goal),
+    margin: rules.margin,
+    ledger: Ledger(roles),
+    task: proof_only(Task { rows: counts.rows, roles, margin: rules.margin }),
+  }
+
+  expect plan.cover(Cell { row: 0, column: 0 })
+  plan
+}
+
+test "the dearest blank is the first that's tried" {
+  plan = covered_plan()
+  order = plan.dearest_first(plan.ledger.links.extras())
+  expect order.map(cell => plan.draft.counts[cell.row][cell.column]) == [7, 6, 5]
+}
+
+test "effort is spent by each offer, as a look at the whole table, and by each search" {
+  plan = covered_plan()
+  expect plan.offer_count == 1 and plan.draft.finder.work > 0
+  expect plan.work() == 6 + plan.draft.finder.work
+}
+
+test "no trade begins once the effort is spent" {
+  var plan = covered_plan()
+  spent = plan.work()
+  expect not plan.trade_each(spent) and plan.work() == spent
+  expect not plan.trade_each(spent + 1) and plan.work() > spent
+}
