@@ -13,6 +13,7 @@
 5. A cell that's marked as mandatory is never blank.
 6. A table is only refused as unprotectable if no choice of blanks would protect it.
 7. No extra cell is blank without need: showing any one of them would break rule 2.
+8. `protect` always ends, with a table or a refusal. No input makes it panic.
 
 ## Other rules
 - A cell that's both sensitive and mandatory is refused, since it can be neither shown nor hidden.
@@ -21,5 +22,6 @@
 - Input with several faults is refused for the first: the counts row by row, then the threshold, the margin, and the mandatory cells in the order given.
 - A zero that isn't sensitive may be chosen as an extra blank.
 - Each goal breaks its ties by the other.
-- The audit goes row by row. If several cells can't be protected, the refusal names the first in that order.
+- The audit goes row by row. If several cells can't be protected, the refusal names the first in that order, and gives the widest range that any blanks could give it.
+- A `Range` is never empty or negative, so building one with `low` below 0 or above `high` is a caller's bug, and panics.
 - A refusal's message may name a cell, but never gives a count.

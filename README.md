@@ -3,7 +3,7 @@
 Blanks the small counts in a two-way table, and then enough other cells that the published totals can't be used to recover them. You get the table to publish, and a private audit of the range that a reader could deduce for each blank.
 
 ## Using it
-Add this folder to your project with `stet add FOLDER stats/suppress`. Then pass `protect` your counts, row by row and without totals:
+Add this folder to your project with `stet add FOLDER stats/suppress`, which takes a minute or so to check the package. Then pass `protect` your counts, row by row and without totals:
 
 ```stet
 import stats/suppress { Rules, protect }
@@ -45,20 +45,30 @@ The reader is taken to know the visible cells, all the totals, and that counts a
 - **Other knowledge can narrow a range.** That includes other tables of the same people, a second release of this one with different blanks, and reasoning from your rules about why these cells were chosen.
 
 ## What's proved
-These hold for every call that returns or is refused:
-- Each number that's shown is the true one, including the totals.
-- Each sensitive cell is blank, and each mandatory cell is shown.
-- The audit lists the blanks and no other cells, with their true counts.
+These hold for every input. The main claims are at the top of `protect`, in suppress.stet.
 
-These are checked on every call, and it's proved that passing the checks makes them true. A bug in the search would be a panic, and not a wrong answer.
-- For each sensitive cell, two tables that fit what's published differ there by at least the margin.
+- **It always ends, with a table or a refusal, and never panics.** That doesn't cover running out of memory, or say how long it takes.
+- Each number that's shown is the true one, including the totals.
+- Each sensitive cell is blank, and two tables that fit what's published differ there by at least the margin.
+- Each mandatory cell is shown.
+- No extra blank is needless. Showing any of them would cost some sensitive cell its margin.
+- The audit lists each blank once, row by row, with its true count.
 - Each audited range is exact. Some table that fits has its low value, some has its high value, and none goes outside it.
-- Valid input is only refused if no choice of blanks would protect the cell that's named.
+- Valid input is only refused if no choice of blanks would protect some sensitive cell. The refusal names the first such cell, and its range is exactly the widest that any blanks could give it.
+- Bad input is always refused, for its first fault.
+
+Two more are proved of the parts that they're about:
+- A refusal's message depends only on its kind and on the row or cell that it names, so it gives no count. The `Refusal` itself may hold a range, and which cell it names depends on the counts.
+- Of two choices of blanks, the one that's better by the goal has the lower price, and a tie goes by the other goal. That's for choices of up to 2^56 cells. That the search finds a low price is only tested.
+
+What "fits what's published" means is written in src/published.stet, and the proofs take that as given. They cover only the reader who's described above.
+
+The audit still checks the search's work on every call, and `protect` checks each margin before it returns. Those checks are proved to pass. `stet add` counts their calls of `panic`, and the loops whose proofs need the package's claims, and says that the claims may rule them out. They do, and `stet prove deps` proves that again in your project.
 
 ## What's only tested
-- That `protect` always finishes, and doesn't panic.
-- That every whole number inside a range is possible, that a refusal's range is the widest, and that no extra blank could be shown again. Small tables are compared with a reader who tries every way to fill them in.
-- That the cost is low. It isn't always the least, since finding that is NP-hard. On random 5 × 5 tables it's within 2% of the least overall, and equal to it in at least 85 of 100.
+- That every whole number inside a range is possible. Small tables are compared with a reader who tries every way to fill them in, and those of up to 10 × 10 have the proved rules checked by a second reader. Neither calls the package's code.
+- That the cost is low. It isn't always the least, since finding that is NP-hard. On random 5 × 5 tables it's within 2% of the least overall, and equal to it in at least 85 of 100. On random 4 × 4 tables with one small count and a margin of 1, it's the very best, ties included.
+- That `effort` limits the work, and that large tables take seconds. test/large_tables.stet runs tables of up to a million cells.
 
 ## Speed
 The same input always gives the same blanks. Time grows with about the square of the number of blanks. These are from bench/main.stet, which `stet build bench/main.stet -o tmp/bench` builds:
