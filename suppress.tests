@@ -357,6 +357,14 @@ test "a table of 500 districts gets the fewest extra blanks that it could" {
   expect extras(rows, Rules { ..usual, effort: 1_000_000 }).size == lone_count
 }
 
+test "a table of a million cells gets the fewest extra blanks that it could" {
+  set_time_limit(120s)
+  rows = List.filled_by(1_000, r => List.filled_by(1_000, c => if r == c { 1 } else { 50 }))
+
+  // Each row needs one, and one each is enough if the rows pair up.
+  expect extras(rows, usual).size == 1_000
+}
+
 fn message(rows: [List<Int>], rules: Rules) -> Text {
   "{protect(rows, rules).table.total}" catch refusal { "{refusal}" }
 }
