@@ -68,10 +68,12 @@ test "a trade finds what the first choice missed, unless no effort is allowed" {
   expect people[1] < people[0]
 }
 
-// A plan that has covered the one small count, in the corner, with a rectangle.
-fn covered_plan() -> Plan {
-  counts = Counts([[1, 6, 50], [7, 5, 60]])
-  rules = Rules { threshold: 5, margin: 3 }
+// A plan that has covered each small count. By default there's one, and it takes a rectangle.
+fn covered_plan(
+  rows: List<List<Int>> = [[1, 6, 50], [7, 5, 60]],
+  rules: Rules = Rules { threshold: 5, margin: 3 },
+) -> Plan {
+  counts = Counts(rows)
   roles = roles_of(counts, rules)
   var plan = Plan {
     draft: Draft(counts, roles, [:sensitive]),
@@ -81,7 +83,7 @@ fn covered_plan() -> Plan {
     task: proof_only(Task { rows: counts.rows, roles, margin: rules.margin }),
   }
 
-  expect plan.cover(Cell { row: 0, column: 0 })
+  for cell in plan.draft.cells_with(:sensitive) { expect plan.cover(cell) }
   plan
 }
 
@@ -95,6 +97,38 @@ test "effort is spent by each offer, as a look at the whole table, and by each s
   plan = covered_plan()
   expect plan.offer_count == 1 and plan.draft.finder.work > 0
   expect plan.work() == 6 + plan.draft.finder.work
+}
+
+// What it takes to cover a table and try each trade once, after it's been padded with mandatory
+// zeros to several times its height and width.
+fn work_when_padded(rows: [List<Int>], margin: Int, times: Int) -> Int {
+  var padded = List.filled(rows.size * times, List.filled(rows[0].size * times, 0))
+  var mandatory = List<Cell>()
+  for row, edit counts in padded {
+    for column, edit count in counts {
+      if rows.get(row)?.get(column) is some(own) {
+        count = own
+      } else {
+        mandatory.push(Cell { row, column })
+      }
+    }
+  }
+
+  var plan = covered_plan(padded, Rules { threshold: 5, margin, mandatory })
+  _ = plan.trade_each(Int.max_value())
+  plan.work()
+}
+
+// The padding makes each line longer, but a search never gets to the lines that it adds.
+test "effort is only spent on the lines that are looked along" (seed: u64) {
+  set_time_limit(120s)
+  var rng = random.new(seed)
+  (height, width, times) = (3 + rng.below(5), 3 + rng.below(5), 2 + rng.below(6))
+  var rows = List.filled_by(height, _ => List.filled_by(width, _ => 5 + rng.below(40)))
+  for _ in 0..=rng.below(4) { rows[rng.below(height)][rng.below(width)] = 1 + rng.below(4) }
+  margin = 1 + rng.below(4)
+  plain = work_when_padded(rows, margin, 1)
+  expect plain < work_when_padded(rows, margin, times) <= plain * times
 }
 
 test "no trade begins once the effort is spent" {
