@@ -102,6 +102,8 @@ pub fn room_around(cycle: [Step], counts: [List<Int>]) -> Int {
 pub type Blanks {
   pub readonly crossings: List<List<Int>>,
   pub readonly table: ProofOnly<Published>,
+  // How many blanks it has looked through to find those that it removed.
+  pub readonly work: Int = 0,
 }
   claim @table.is_rectangular() and @crossings.size == @table.line_count()
   claim every line, others in @crossings {
@@ -155,17 +157,19 @@ pub fn Blanks.remove(edit self, step: Step, count: ProofOnly<Int>) {
   proved require is_at_blank(@table, step)
   claim @table == (old @table).with_cell(step.cell(@table.cells.size), count)
 
-  unlist(edit @crossings[step.from], step.to)
-  unlist(edit @crossings[step.to], step.from)
+  unlist(edit @crossings[step.from], step.to, edit @work)
+  unlist(edit @crossings[step.to], step.from, edit @work)
   @table = proof_only(@table.with_cell(step.cell(@table.cells.size), count))
 }
 
-fn unlist(edit lines: List<Int>, line: Int) {
+fn unlist(edit lines: List<Int>, line: Int, edit work: Int) {
   proved require lines.has(line), lines.all_distinct(each => each)
   claim lines.all_distinct(each => each)
   claim every other: Int {
     lines.has(other) == ((old lines).has(other) and other != line)
   }
 
-  _ = lines.swap_remove(lines.find_last_where(each => each == line) else panic("not a blank"))
+  at = lines.find_last_where(each => each == line) else panic("not a blank")
+  work = work.saturating_add(lines.size - at)
+  _ = lines.swap_remove(at)
 }

@@ -22,12 +22,7 @@ pub type Outcome = cycle(List<Step>) | cut(Cut)
 
 // Searches breadth first from both ends, so that a cell in a sparse row is quick to settle even if
 // its column is full of blanks. It keeps its memory from one search to the next.
-pub type Finder {
-  ahead: Side,
-  behind: Side,
-  // About how many blanks all its searches have looked at.
-  pub readonly work: Int = 0,
-}
+pub type Finder { ahead: Side, behind: Side }
   claim @ahead.tree.direction is :forward and @behind.tree.direction is :backward
   claim @ahead.tree.parents.size == @behind.tree.parents.size
 
@@ -38,6 +33,9 @@ pub fn Finder.new(line_count: Size) -> Finder {
 
   Finder { ahead: Side(:forward, line_count), behind: Side(:backward, line_count) }
 }
+
+// How many blanks all its searches have looked at.
+pub fn Finder.work(self) -> Int { @ahead.work.saturating_add(@behind.work) }
 
 // Finds a shortest cycle that begins with `first`, and whose other steps all have room. Taking the
 // shortest keeps the number of cycles that a cell needs from growing with the size of the counts.
@@ -62,7 +60,6 @@ pub fn Finder.find(edit self, blanks: Blanks, counts: [List<Int>], first: Step) 
 
     if @ahead.is_exhausted() { return :cut(@ahead.cut()) }
     if @behind.is_exhausted() { return :cut(@behind.cut()) }
-    @work = @work.saturating_add(min(@ahead.frontier_work, @behind.frontier_work))
     meeting = if @ahead.frontier_work <= @behind.frontier_work {
       @ahead.advance(@behind, blanks, counts, first)
     } else {
@@ -82,6 +79,7 @@ type Side {
   // Where in `reached` the lines that haven't been explored begin, and how many blanks they have.
   frontier: Size = 0,
   frontier_work: Int = 0,
+  work: Int = 0,
 }
   claim every line: Int { @reached.has(line) == @tree.reaches(line) }
   claim @reached.all_distinct(line => line) and @frontier <= @reached.size <= @tree.parents.size
@@ -180,6 +178,7 @@ fn Side.advance(edit self, other: Side, blanks: Blanks, counts: [List<Int>], fir
         if is_open(@tree.direction.step(line, each), first, table, counts) { @tree.reaches(each) }
       }
 
+      @work = @work.saturating_add(1)
       if @tree.parents[next] is not none { continue }
       step = @tree.direction.step(line, next)
       if step == first.reversed() or step.room(counts) == 0 { continue }

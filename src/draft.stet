@@ -13,7 +13,7 @@ pub type Draft {
   // The true counts, except during `stretch`.
   pub readonly counts: List<List<Int>>,
   blanks: Blanks,
-  pub readonly finder: Finder,
+  finder: Finder,
 }
   claim @blanks.table.allows(@counts) and @blanks.table.row_totals.sum() <= Int.max_value()
   claim is_grid(@roles, @counts.size, @blanks.table.column_totals.size)
@@ -56,6 +56,9 @@ pub fn Draft.line_count(self) -> Size {
 
   @blanks.crossings.size
 }
+
+// How many blanks it has looked at.
+pub fn Draft.work(self) -> Int { @finder.work().saturating_add(@blanks.work) }
 
 // The range of lines that cross a line: all the columns for a row, and all the rows for a column.
 pub fn Draft.lines_across(self, line: Int) -> (Int, Int) {

@@ -24,3 +24,11 @@ test "showing a support takes the slack away, and blanking it brings it back" {
   draft.set_blank(support, true)
   expect draft.slack(corner, 5).width() == 5
 }
+
+test "showing a blank counts the others that are looked through to find it" {
+  var draft = rectangle()
+  draft.set_blank(Cell { row: 0, column: 1 }, false)
+
+  // It's the last blank in its row, and the last but one in its column.
+  expect draft.work() == 1 + 2
+}

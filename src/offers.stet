@@ -4,7 +4,7 @@ import ./cuts { is_stuck }
 import ./draft { Draft }
 import ./prices { Prices }
 import ./published { Cell, Published }
-import ./routes { Request, cheapest_cycle, is_hopeless }
+import ./routes { Request, Router, is_hopeless }
 import ./rules { can_protect, has_role, hides_all_it_may }
 import ./sums
 
@@ -19,15 +19,16 @@ pub spec fn is_offer(cells: [Cell], draft: Draft) -> Bool {
 // if nothing would widen it. `width` is what it has now.
 pub fn best_offer(
   edit draft: Draft,
+  edit router: Router,
   prices: Prices,
   cell: Cell,
   width: Int,
   margin: Int,
 ) -> List<Cell>? {
   proved require draft.table().is_blank(cell), not draft.table().leaves_doubt(cell, margin)
-  proved require 0 <= width < margin
+  proved require 0 <= width < margin, router.line_count() == draft.table().line_count()
   claim terminates
-  claim draft.is_like(old draft)
+  claim draft.is_like(old draft), router.line_count() == old router.line_count()
   claim if result is some(offer) {
     is_offer(offer, draft)
   } else {
@@ -35,8 +36,24 @@ pub fn best_offer(
   }
 
   var offers = List<List<Cell>>()
-  add_offers(edit offers, edit draft, prices, Step.lowering(cell, draft.counts.size), width, margin)
-  add_offers(edit offers, edit draft, prices, Step.raising(cell, draft.counts.size), width, margin)
+  add_offers(
+    edit offers,
+    edit draft,
+    edit router,
+    prices,
+    Step.lowering(cell, draft.counts.size),
+    width,
+    margin,
+  )
+  add_offers(
+    edit offers,
+    edit draft,
+    edit router,
+    prices,
+    Step.raising(cell, draft.counts.size),
+    width,
+    margin,
+  )
   proof if offers.size == 0 { limits_leave_no_doubt(draft, cell, margin) }
 
   // A cycle that was found for one direction usually helps in the other too, so it's measured.
@@ -81,6 +98,7 @@ fn width_with(edit draft: Draft, offer: [Cell], cell: Cell, margin: Int) -> Int 
 fn add_offers(
   edit offers: List<List<Cell>>,
   edit draft: Draft,
+  edit router: Router,
   prices: Prices,
   first: Step,
   width: Int,
@@ -89,6 +107,8 @@ fn add_offers(
   proved require is_at_blank(draft.table(), first), 0 <= width < margin
   proved require not draft.table().leaves_doubt(first.cell(draft.counts.size), margin)
   proved require every offer in offers { is_offer(offer, draft) }
+  proved require router.line_count() == draft.table().line_count()
+  claim router.line_count() == old router.line_count()
   claim draft.counts == old draft.counts, every offer in offers { is_offer(offer, draft) }
   claim offers.size > 0 or old offers.size == 0 and has_hopeless_end(draft, first)
 
@@ -103,7 +123,7 @@ fn add_offers(
     decreases max(wanted - room, 0)
 
     request = Request { first, room: room + min(max(room, 1), wanted - room) }
-    cycle = cheapest_cycle(draft, prices, request) else break
+    cycle = router.cheapest_cycle(draft, prices, request) else break
     offers.push_unique(visible_cells(cycle, draft, proof_only(request)))
     prove every step in cycle { room_of(step, draft.counts) >= request.room }
     room = room_around(cycle, draft.counts)

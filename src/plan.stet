@@ -7,6 +7,7 @@ import ./ledger { Ledger }
 import ./offers { best_offer }
 import ./prices { Price, Prices, highest_price }
 import ./published { Cell, Published, is_grid }
+import ./routes { Router }
 import ./rules { Role, Rules, can_protect, has_role }
 import ./safety { Task }
 import ./sums
@@ -29,8 +30,10 @@ pub fn choose_blanks(counts: Counts, roles: [List<Role>], rules: Rules) -> List<
     }
   }
 
+  draft = Draft(counts, roles, [:sensitive])
   var plan = Plan {
-    draft: Draft(counts, roles, [:sensitive]),
+    router: Router(draft.line_count()),
+    draft,
     prices: Prices(counts, rules.goal),
     margin: rules.margin,
     ledger: Ledger(roles),
@@ -82,12 +85,12 @@ pub spec fn follows(table: Published, roles: [List<Role>], is_chosen: [List<Bool
 
 type Plan {
   draft: Draft,
+  router: Router,
   prices: Prices,
   margin: Int,
   ledger: Ledger,
   // The price of all the extra blanks.
   cost: Price = 0,
-  offer_count: Int = 0,
   task: ProofOnly<Task>,
 }
   claim @draft.counts == @task.rows
@@ -95,6 +98,7 @@ type Plan {
     and @margin == @task.margin
     and @margin >= 1
   claim is_grid(@task.roles, @task.rows.size, @draft.table().column_totals.size)
+  claim @router.line_count() == @draft.table().line_count()
   claim @cost == @prices.of_cells(@ledger.links.extra_list(), @task.rows)
   claim every cell: Cell {
     has_role(@draft.roles, cell, :sensitive) == @task.is_sensitive(cell)
@@ -117,8 +121,7 @@ fn Plan.cover(edit self, cell: Cell) -> Bool {
     invariant @extends(old self) and @has_resupported(cell, false, old self)
     decreases highest_price - @cost
 
-    @offer_count = @offer_count.saturating_add(1)
-    offer = best_offer(edit @draft, @prices, cell, width, @margin) else return false
+    offer = best_offer(edit @draft, edit @router, @prices, cell, width, @margin) else return false
     spec cost_before = @cost
     for at, extra in offer {
       invariant every later in offer[at..] { not @ledger.links.has(later) }
@@ -196,13 +199,9 @@ fn Plan.dearest_first(self, extras: [Cell]) -> List<Cell> {
   priced.sorted_by(((_, price)) => -price).map(((extra, _)) => extra)
 }
 
-// About how many cells have been looked at. An offer may look at the whole table. Counting these,
-// and not seconds, keeps the result the same on every machine.
-fn Plan.work(self) -> Int {
-  row_count = @draft.counts.size
-  cell_count = row_count.saturating_mul(@draft.line_count() - row_count)
-  @offer_count.saturating_mul(cell_count).saturating_add(@draft.finder.work)
-}
+// About how many cells have been looked at. Counting these, and not seconds, keeps the result the
+// same on every machine.
+fn Plan.work(self) -> Int { @router.work.saturating_add(@draft.work()) }
 
 // Tries to trade away each extra blank, dearest first. Returns true if that saved anything.
 fn Plan.trade_each(edit self, work_limit: Int) -> Bool {

@@ -1,4 +1,5 @@
 import random
+import ./feasibility { shortfall }
 import ./rules { Goal, roles_of }
 
 // What the goal counts, over the extra blanks.
@@ -75,8 +76,10 @@ fn covered_plan(
 ) -> Plan {
   counts = Counts(rows)
   roles = roles_of(counts, rules)
+  draft = Draft(counts, roles, [:sensitive])
   var plan = Plan {
-    draft: Draft(counts, roles, [:sensitive]),
+    router: Router(draft.line_count()),
+    draft,
     prices: Prices(counts, rules.goal),
     margin: rules.margin,
     ledger: Ledger(roles),
@@ -93,15 +96,15 @@ test "the dearest blank is the first that's tried" {
   expect order.map(cell => plan.draft.counts[cell.row][cell.column]) == [7, 6, 5]
 }
 
-test "effort is spent by each offer, as a look at the whole table, and by each search" {
+test "effort is spent by both kinds of search" {
   plan = covered_plan()
-  expect plan.offer_count == 1 and plan.draft.finder.work > 0
-  expect plan.work() == 6 + plan.draft.finder.work
+  expect plan.router.work > 0 and plan.draft.work() > 0
+  expect plan.work() == plan.router.work + plan.draft.work()
 }
 
-// What it takes to cover a table and try each trade once, after it's been padded with mandatory
-// zeros to several times its height and width.
-fn work_when_padded(rows: [List<Int>], margin: Int, times: Int) -> Int {
+// Pads a table with mandatory zeros to several times its height and width, covers it, and tries
+// each trade once.
+fn padded_plan(rows: [List<Int>], margin: Int, times: Int) -> Plan {
   var padded = List.filled(rows.size * times, List.filled(rows[0].size * times, 0))
   var mandatory = List<Cell>()
   for row, edit counts in padded {
@@ -116,7 +119,7 @@ fn work_when_padded(rows: [List<Int>], margin: Int, times: Int) -> Int {
 
   var plan = covered_plan(padded, Rules { threshold: 5, margin, mandatory })
   _ = plan.trade_each(Int.max_value())
-  plan.work()
+  plan
 }
 
 // The padding makes each line longer, but a search never gets to the lines that it adds.
@@ -127,8 +130,15 @@ test "effort is only spent on the lines that are looked along" (seed: u64) {
   var rows = List.filled_by(height, _ => List.filled_by(width, _ => 5 + rng.below(40)))
   for _ in 0..=rng.below(4) { rows[rng.below(height)][rng.below(width)] = 1 + rng.below(4) }
   margin = 1 + rng.below(4)
-  plain = work_when_padded(rows, margin, 1)
-  expect plain < work_when_padded(rows, margin, times) <= plain * times
+  rules = Rules { threshold: 5, margin }
+
+  // `protect` refuses such a table before it makes a plan.
+  if shortfall(Counts(rows), roles_of(Counts(rows), rules), rules) is not none { return }
+  (plain, padded) = (padded_plan(rows, margin, 1), padded_plan(rows, margin, times))
+  expect plain.work() <= padded.work() <= plain.work() * times
+
+  // Small counts that hide each other need no search for extra blanks.
+  expect (padded.work() == plain.work()) == (plain.cost == 0)
 }
 
 test "no trade begins once the effort is spent" {

@@ -38,40 +38,67 @@ pub spec fn is_hopeless(first: Step, counts: [List<Int>], roles: [List<Role>]) -
   }
 }
 
-// Returns the cheapest cycle, where cells that are blank already are free. It uses Dijkstra's
-// algorithm from both ends.
-pub fn cheapest_cycle(draft: Draft, prices: Prices, request: Request) -> List<Step>? {
+// Uses Dijkstra's algorithm from both ends. It keeps its memory from one search to the next, so
+// that a search takes no time for the lines that it doesn't reach.
+pub type Router {
+  ahead: Side,
+  behind: Side,
+  // About how many cells all its searches have looked at.
+  pub readonly work: Int = 0,
+}
+  claim @ahead.tree.direction is :forward and @behind.tree.direction is :backward
+  claim @ahead.costs.size == @behind.costs.size
+
+pub spec fn Router.line_count(self) -> Int { @ahead.costs.size }
+
+pub fn Router.new(line_count: Size) -> Router {
+  claim result.line_count() == line_count
+
+  Router { ahead: Side(:forward, line_count), behind: Side(:backward, line_count) }
+}
+
+// Returns the cheapest cycle, where cells that are blank already are free.
+pub fn Router.cheapest_cycle(
+  edit self,
+  draft: Draft,
+  prices: Prices,
+  request: Request,
+) -> List<Step>? {
   proved require is_at_blank(draft.table(), request.first)
+  proved require @line_count() == draft.table().line_count()
   claim terminates
+  claim @line_count() == old @line_count()
   claim if result is some(cycle) { request.is_met_by(cycle, draft) }
   claim if result is none and request.room == 1 {
     is_hopeless(request.first, draft.counts, draft.roles)
   }
 
-  var ahead = Side(:forward, request.first.to, draft)
-  var behind = Side(:backward, request.first.from, draft)
+  @ahead.restart(request.first.to)
+  @behind.restart(request.first.from)
   var best: Meeting? = none
-  while ahead.queue.peek() is some(a) and behind.queue.peek() is some(b) {
-    invariant ahead.is_sound(draft, request) and ahead.is_paid_for(draft, prices)
-    invariant behind.is_sound(draft, request) and behind.is_paid_for(draft, prices)
-    invariant is_meeting(best, ahead, behind)
+  while @ahead.queue.peek() is some(a) and @behind.queue.peek() is some(b) {
+    invariant @ahead.tree.direction is :forward and @behind.tree.direction is :backward
+    invariant @ahead.is_sound(draft, request) and @ahead.is_paid_for(draft, prices)
+    invariant @behind.is_sound(draft, request) and @behind.is_paid_for(draft, prices)
+    invariant is_meeting(best, @ahead, @behind)
     invariant best is not none
-      or ahead.is_thorough(-1, draft, request) and behind.is_thorough(-1, draft, request)
-    decreases ahead.potential() + behind.potential()
+      or @ahead.is_thorough(-1, draft, request) and @behind.is_thorough(-1, draft, request)
+    decreases @ahead.potential() + @behind.potential()
 
     if not beats(a.cost + b.cost, best) { break }
-    if ahead.work_after(a, draft) <= behind.work_after(b, draft) {
-      ahead.advance(behind, edit best, draft, prices, request)
+    if @ahead.work_after(a, draft) <= @behind.work_after(b, draft) {
+      @ahead.advance(@behind, edit best, draft, prices, request)
     } else {
-      behind.advance(ahead, edit best, draft, prices, request)
+      @behind.advance(@ahead, edit best, draft, prices, request)
     }
   }
 
+  @work = @work.saturating_add(@ahead.work).saturating_add(@behind.work)
   proof if best is none and request.room == 1 {
-    dead_end_is_hopeless(if ahead.queue.size == 0 { ahead } else { behind }, draft, request)
+    dead_end_is_hopeless(if @ahead.queue.size == 0 { @ahead } else { @behind }, draft, request)
   }
 
-  trees.join(request.first, ahead.tree, behind.tree, (try best).line)
+  trees.join(request.first, @ahead.tree, @behind.tree, (try best).line)
 }
 
 data Visit { line: Int, cost: Price }
@@ -87,13 +114,15 @@ fn beats(cost: i128, best: Meeting?) -> Bool { best is not some(meeting) or cost
 type Side {
   tree: Tree,
   costs: List<Price?>,
-  queue: Heap<Visit>,
+  reached: List<Int> = [],
+  queue: Heap<Visit> = Heap(),
   // How many cells it has looked at.
   work: Int = 0,
   // The cell by which each line was first reached. No cost is more than the price of them all.
   paid: ProofOnly<List<Cell>> = proof_only([]),
 }
-  claim @costs.size == @tree.parents.size and @tree.reaches(@tree.root)
+  claim @costs.size == @tree.parents.size
+  claim every line: Int { @reached.has(line) == @tree.reaches(line) }
   claim every line, cost in @costs {
     if cost is some(known) {
       @tree.reaches(line) and known == @tree.ranks[line].cost
@@ -104,22 +133,34 @@ type Side {
 
   claim every visit in @queue.items() { @tree.reaches(visit.line) }
 
-fn Side.new(direction: Direction, start: Int, draft: Draft) -> Side {
-  proved require 0 <= start < draft.table().line_count()
-  claim result.tree.direction == direction and result.tree.root == start and result.paid == []
-  claim result.costs.size == draft.table().line_count()
-  claim every line, cost in result.costs {
+fn Side.new(direction: Direction, line_count: Size) -> Side {
+  claim result.tree.direction == direction and result.costs.size == line_count
+
+  Side { tree: Tree(direction, line_count), costs: List<Price?>.filled(line_count, none) }
+}
+
+fn Side.restart(edit self, start: Int) {
+  proved require 0 <= start < @costs.size
+  claim @tree.root == start and @paid == [] and @costs.size == old @costs.size
+  claim every line, cost in @costs {
     cost == if line == start { some(0) } else { none }
   }
 
-  claim result.is_queued(start)
+  claim @is_queued(start)
 
-  var tree = Tree(direction, draft.line_count()), queue = Heap<Visit>()
-  var costs = List<Price?>.filled(draft.line_count(), none)
-  tree.restart(start, [])
-  costs[start] = 0
-  queue.push(Visit { line: start, cost: 0 }, is_cheaper)
-  Side { tree, costs, queue }
+  for at, line in @reached {
+    invariant every each, cost in @costs { cost is none or @reached[at..].has(each) }
+
+    @costs[line] = none
+  }
+
+  @tree.restart(start, @reached)
+  @costs[start] = 0
+  @reached.clear()
+  @reached.push(start)
+  @queue.clear()
+  @queue.push(Visit { line: start, cost: 0 }, is_cheaper)
+  (@work, @paid) = (0, proof_only([]))
 }
 
 fn Side.work_after(self, visit: Visit, draft: Draft) -> Int {
@@ -193,10 +234,11 @@ fn Side.reach(
   }
 
   spec cell = step.cell(draft.counts.size)
-  spec is_new = @costs[line] is none
+  is_new = @costs[line] is none
   proof sums.total_is_fixed(draft.table(), draft.counts)
   proof if is_new { another_fits(prices, @paid, cell, draft.counts) }
   cost: Price = from.cost + price
+  if is_new { @reached.push(line) }
   @costs[line] = cost
   @tree.attach(line, from.line, proof_only(price))
   @queue.push(Visit { line, cost }, is_cheaper)

@@ -8,7 +8,8 @@ fn route(rows: [List<Int>], rules: Rules, room: Int = 1) -> List<Int>? {
   counts = Counts(rows)
   draft = Draft(counts, roles_of(counts, rules), [:sensitive])
   request = Request { first: Step.raising(Cell { row: 0, column: 0 }, rows.size), room }
-  cycle = try cheapest_cycle(draft, Prices(counts, rules.goal), request)
+  var router = Router(draft.line_count())
+  cycle = try router.cheapest_cycle(draft, Prices(counts, rules.goal), request)
   cycle.map(step => step.cell(rows.size)).map(cell => rows[cell.row][cell.column])
 }
 
@@ -28,4 +29,18 @@ test "a cycle avoids mandatory cells, and those with too little room" {
     == [1, 9, 92, 5]
   expect route(staircase, usual, room: 6) == [1, 9, 8, 90]
   expect route(staircase, usual, room: 91) is none
+}
+
+test "a router gives the same cycle, for the same work, whatever it searched before" {
+  counts = Counts(staircase)
+  draft = Draft(counts, roles_of(counts, usual), [:sensitive])
+  prices = Prices(counts, :fewest_people)
+  corner = Cell { row: 0, column: 0 }
+  request = Request { first: Step.raising(corner, 3), room: 1 }
+  var fresh = Router(6), used = Router(6)
+  earlier = Request { first: Step.lowering(corner, 3), room: each(1, 6, 91) }
+  _ = used.cheapest_cycle(draft, prices, earlier)
+  spent = used.work
+  expect used.cheapest_cycle(draft, prices, request) == fresh.cheapest_cycle(draft, prices, request)
+  expect used.work - spent == fresh.work
 }

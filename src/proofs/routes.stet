@@ -5,6 +5,7 @@ part of routes
 spec fn Side.is_sound(self, draft: Draft, request: Request) -> Bool {
   @costs.size == draft.table().line_count()
     and @tree.root == @tree.direction.far(request.first)
+    and @tree.reaches(@tree.root)
     and every step: Step {
       if @tree.took(step) { request.allows(step, draft) }
     }
