@@ -12,6 +12,7 @@ const shapes = [
   Shape { rows: 1_000, columns: 1_000, largest: 10_000, rules: usual },
   Shape { rows: 300, columns: 300, largest: 15, rules: usual },
   Shape { rows: 3_000, columns: 20, largest: 200, rules: usual },
+  Shape { rows: 100_000, columns: 10, largest: 200, rules: usual },
   Shape { rows: 2, columns: 20_000, largest: 2_000, rules: Rules { ..usual, margin: 1 } },
   // These margins take many cycles for each cell.
   Shape { rows: 60, columns: 60, largest: 200, rules: Rules { ..usual, margin: 3_000 } },
