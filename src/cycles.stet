@@ -80,7 +80,11 @@ type Side {
   frontier: Size = 0,
   frontier_work: Int = 0,
   work: Int = 0,
+  // For each line, the blank that last led to a cycle, which is where the next look along it
+  // starts. Cycles use up the room that they find, so the blanks just before it seldom have any.
+  bookmarks: List<Size>,
 }
+  claim @bookmarks.size == @tree.parents.size
   claim every line: Int { @reached.has(line) == @tree.reaches(line) }
   claim @reached.all_distinct(line => line) and @frontier <= @reached.size <= @tree.parents.size
 
@@ -111,10 +115,24 @@ spec fn Side.has_explored(
   }
 }
 
+// Whether this is the only line that both sides have reached, or if it's none, there's no such
+// line.
+spec fn Side.meets(self, other: Side, meeting: Int?) -> Bool {
+  (every line in @reached { other.tree.reaches(line) == (meeting == line) })
+    and (meeting is not some(line) or @reached.has(line))
+}
+
+// Whether it has only reached more lines since.
+spec fn Side.extends(self, before: Side) -> Bool {
+  @frontier == before.frontier
+    and @reached.size >= before.reached.size
+    and every at, line in before.reached { @reached[at] == line }
+}
+
 fn Side.new(direction: Direction, line_count: Size) -> Side {
   claim result.tree.direction == direction and result.tree.parents.size == line_count
 
-  Side { tree: Tree(direction, line_count) }
+  Side { tree: Tree(direction, line_count), bookmarks: List<Size>.filled(line_count, 0) }
 }
 
 fn Side.restart(edit self, start: Int, blanks: Blanks) {
@@ -158,34 +176,101 @@ fn Side.advance(edit self, other: Side, blanks: Blanks, counts: [List<Int>], fir
 
   proved require table.matches_cells(counts), other.tree.parents.size == table.line_count()
   proved require @is_sound(first, table, counts), @has_explored(@frontier, first, table, counts)
-  proved require every line in @reached { not other.tree.reaches(line) }
-  claim @is_sound(first, table, counts) and @frontier == old @reached.size
-  claim every line in @reached { other.tree.reaches(line) == (result == line) }
-  claim if result is some(line) {
-    @reached.has(line)
-  } else {
-    @has_explored(@frontier, first, table, counts)
-  }
+  proved require @meets(other, none)
+  claim @is_sound(first, table, counts) and @frontier == old @reached.size and @meets(other, result)
+  claim result is not none or @has_explored(@frontier, first, table, counts)
 
   start = replace(edit @frontier, @reached.size)
   @frontier_work = 0
   for at in start..@frontier {
-    line = @reached[at]
-    for done, next in blanks.crossings[line] {
-      invariant @is_sound(first, table, counts) and @has_explored(at, first, table, counts)
-      invariant @reached[at] == line
-      invariant every each in blanks.crossings[line][..done] {
-        if is_open(@tree.direction.step(line, each), first, table, counts) { @tree.reaches(each) }
-      }
+    invariant @is_sound(first, table, counts) and @has_explored(at, first, table, counts)
+    invariant @meets(other, none) and @frontier == old @reached.size
 
-      @work = @work.saturating_add(1)
-      if @tree.parents[next] is not none { continue }
-      step = @tree.direction.step(line, next)
-      if step == first.reversed() or step.room(counts) == 0 { continue }
-      @reach(next, line, blanks)
-      if other.tree.parents[next] is not none { return next }
-    }
+    if @explore(@reached[at], other, blanks, counts, first) is some(line) { return line }
   }
 
   none
+}
+
+// Takes each open step from a line, unless it meets the other side. Then it returns the line where.
+fn Side.explore(
+  edit self,
+  line: Int,
+  other: Side,
+  blanks: Blanks,
+  counts: [List<Int>],
+  first: Step,
+) -> Int? {
+  spec table = blanks.table
+
+  proved require table.matches_cells(counts), other.tree.parents.size == table.line_count()
+  proved require @is_sound(first, table, counts), @tree.reaches(line), @meets(other, none)
+  claim @is_sound(first, table, counts) and @meets(other, result) and @extends(old self)
+  claim result is not none or every next: Int {
+    if is_open(@tree.direction.step(line, next), first, table, counts) { @tree.reaches(next) }
+  }
+
+  crossings = blanks.crossings[line]
+  start = min(@bookmarks[line], crossings.size)
+  for done in 0..crossings.size {
+    invariant @is_sound(first, table, counts) and @meets(other, none) and @extends(old self)
+    invariant every i, each in crossings {
+      if (start <= i < start + done or i < start + done - crossings.size)
+          and is_open(@tree.direction.step(line, each), first, table, counts) {
+        @tree.reaches(each)
+      }
+    }
+
+    at = if start + done < crossings.size { start + done } else { start + done - crossings.size }
+    next = crossings[at]
+    @work = @work.saturating_add(1)
+    if @tree.parents[next] is not none or not @may_step(line, next, counts, first) { continue }
+    @reach(next, line, blanks)
+    meeting = if other.tree.parents[next] is not none {
+      next
+    } else if blanks.crossings[next].size * 4 < crossings.size {
+      @look_ahead(next, other, blanks, counts, first) else continue
+    } else {
+      continue
+    }
+
+    @bookmarks[line] = at
+    return meeting
+  }
+
+  none
+}
+
+// Steps from a line that's just been reached to the other side, if it can. That saves going on
+// along a far longer line. The cycle is still a shortest one: rows and columns alternate, so if the
+// sides can meet here, they couldn't have met a step sooner.
+fn Side.look_ahead(
+  edit self,
+  line: Int,
+  other: Side,
+  blanks: Blanks,
+  counts: [List<Int>],
+  first: Step,
+) -> Int? {
+  spec table = blanks.table
+
+  proved require table.matches_cells(counts), other.tree.parents.size == table.line_count()
+  proved require @is_sound(first, table, counts), @tree.reaches(line), @meets(other, none)
+  claim @is_sound(first, table, counts) and @meets(other, result) and @extends(old self)
+
+  crossings = blanks.crossings[line]
+  @work = @work.saturating_add(crossings.size)
+  next = try crossings.first_where(each => {
+    other.tree.parents[each] is not none and @may_step(line, each, counts, first)
+  })
+
+  @reach(next, line, blanks)
+  next
+}
+
+fn Side.may_step(self, line: Int, next: Int, counts: [List<Int>], first: Step) -> Bool {
+  proved require max(line, next) >= 0, Step { from: line, to: next }.cell(counts.size).is_in(counts)
+
+  step = @tree.direction.step(line, next)
+  step != first.reversed() and step.room(counts) != 0
 }

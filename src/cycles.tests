@@ -1,3 +1,4 @@
+import random
 import ./blanks { room_around }
 import ./counts { Counts }
 import ./published { Cell }
@@ -33,4 +34,54 @@ test "a blank zero can be raised but not lowered" {
   rows: List<List<Int>> = [[1, 0], [2, 3]]
   expect search(rows, Step.raising(corner, 2)) is :cut(_)
   expect search(rows, Step.lowering(corner, 2)) is :cycle(_)
+}
+
+// Two columns of blanks, in which only the last half of the rows have anything to give up.
+fn long_columns(height: Size) -> List<List<Int>> {
+  List.filled_by(height, row => if 0 < row < height / 2 { [0, 1] } else { [1, 1] })
+}
+
+test "a search doesn't go on along a long line, or go over the part that it's found no use for" {
+  rows = long_columns(each(100, 10_000))
+  blanks = Blanks.of(Counts(rows).publish(rows.map(row => row.map(_ => true))))
+  var finder = Finder(blanks.crossings.size)
+  first = Step.raising(corner, rows.size)
+  expect finder.find(blanks, rows, first) is :cycle(cycle) and cycle.size == 4
+  spent = finder.work()
+  expect spent <= rows.size / 2 + 10
+  expect finder.find(blanks, rows, first) is :cycle(_) and finder.work() - spent <= 10
+}
+
+// The fewest steps in a cycle that begins with `first`, by a plain search from one end.
+fn fewest_steps(blanks: Blanks, rows: [List<Int>], first: Step) -> Int? {
+  var distances = Map.of_pairs([(first.to, 1)]), queue = Deque<Int>()
+  queue.push_back(first.to)
+  while queue.pop_front() is some(from) {
+    for to in blanks.crossings[from] {
+      step = Step { from, to }
+      if not distances.has(to) and step != first.reversed() and step.room(rows) > 0 {
+        distances[to] = distances[from] + 1
+        queue.push_back(to)
+      }
+    }
+  }
+
+  distances.get(first.from)
+}
+
+test "each cycle is a shortest one, whatever was searched before" (seed: u64) {
+  set_time_limit(120s)
+  var rng = random.new(seed)
+  (long, short) = (20 + rng.below(60), 2 + rng.below(8))
+  (height, width) = if rng.below(2) == 0 { (long, short) } else { (short, long) }
+  rows = List.filled_by(height, _ => List.filled_by(width, _ => rng.below(2)))
+  table = Counts(rows).publish(rows.map(row => row.map(_ => rng.below(short) < 2)))
+  blanks = Blanks.of(table)
+  var finder = Finder(height + width)
+  for cell in table.blank_cells() {
+    for first in [Step.raising(cell, height), Step.lowering(cell, height)] {
+      size = if finder.find(blanks, rows, first) is :cycle(cycle) { some(cycle.size) } else { none }
+      expect size == fewest_steps(blanks, rows, first)
+    }
+  }
 }
