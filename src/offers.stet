@@ -16,17 +16,21 @@ pub spec fn is_offer(cells: [Cell], draft: Draft) -> Bool {
 }
 
 // Returns the cells that cost the least for the width that they add to the cell's range, or none
-// if nothing would widen it. `width` is what it has now.
+// if nothing would widen it. `width` is what it has now. It searches `first_span` rows and
+// columns around the cell, and only goes further if they have nothing to offer.
 pub fn best_offer(
   edit draft: Draft,
   edit router: Router,
   prices: Prices,
   cell: Cell,
+  first_span: Size,
   width: Int,
   margin: Int,
 ) -> List<Cell>? {
   proved require draft.table().is_blank(cell), not draft.table().leaves_doubt(cell, margin)
-  proved require 0 <= width < margin, router.line_count() == draft.table().line_count()
+  proved require 0 <= width < margin,
+    first_span >= 1,
+    router.line_count() == draft.table().line_count()
   claim terminates
   claim draft.is_like(old draft), router.line_count() == old router.line_count()
   claim if result is some(offer) {
@@ -35,25 +39,28 @@ pub fn best_offer(
     not can_protect(cell, draft.counts, draft.roles, margin)
   }
 
-  var offers = List<List<Cell>>()
-  add_offers(
-    edit offers,
-    edit draft,
-    edit router,
-    prices,
-    Step.lowering(cell, draft.counts.size),
-    width,
-    margin,
-  )
-  add_offers(
-    edit offers,
-    edit draft,
-    edit router,
-    prices,
-    Step.raising(cell, draft.counts.size),
-    width,
-    margin,
-  )
+  lowering = Step.lowering(cell, draft.counts.size)
+  var offers = List<List<Cell>>(), span: Size = first_span
+  loop {
+    invariant draft.is_like(old draft) and offers.size == 0 and span >= 1
+    invariant router.line_count() == old router.line_count()
+    decreases max(draft.line_count() - span, 0)
+
+    add_offers(edit offers, edit draft, edit router, prices, lowering, span, width, margin)
+    add_offers(
+      edit offers,
+      edit draft,
+      edit router,
+      prices,
+      lowering.reversed(),
+      span,
+      width,
+      margin,
+    )
+    if offers.size > 0 or span >= draft.line_count() { break }
+    span = min(span * 2, draft.line_count())
+  }
+
   proof if offers.size == 0 { limits_leave_no_doubt(draft, cell, margin) }
 
   // A cycle that was found for one direction usually helps in the other too, so it's measured.
@@ -101,6 +108,7 @@ fn add_offers(
   edit router: Router,
   prices: Prices,
   first: Step,
+  span: Size,
   width: Int,
   margin: Int,
 ) {
@@ -110,7 +118,8 @@ fn add_offers(
   proved require router.line_count() == draft.table().line_count()
   claim router.line_count() == old router.line_count()
   claim draft.counts == old draft.counts, every offer in offers { is_offer(offer, draft) }
-  claim offers.size > 0 or old offers.size == 0 and has_hopeless_end(draft, first)
+  claim offers.size > 0
+    or old offers.size == 0 and (span < draft.line_count() or has_hopeless_end(draft, first))
 
   stretch = draft.stretch(first, margin)
   spec moved = draft.counts
@@ -122,7 +131,7 @@ fn add_offers(
     invariant room >= 0 and offers.size >= old offers.size and (room == 0 or offers.size > 0)
     decreases max(wanted - room, 0)
 
-    request = Request { first, room: room + min(max(room, 1), wanted - room) }
+    request = Request { first, room: room + min(max(room, 1), wanted - room), span }
     cycle = router.cheapest_cycle(draft, prices, request) else break
     offers.push_unique(visible_cells(cycle, draft, proof_only(request)))
     prove every step in cycle { room_of(step, draft.counts) >= request.room }
@@ -130,7 +139,7 @@ fn add_offers(
     prove room >= request.room
   }
 
-  prove offers.size > 0 or is_hopeless(first, moved, draft.roles)
+  prove offers.size > 0 or span < draft.line_count() or is_hopeless(first, moved, draft.roles)
   draft.release(stretch)
 }
 

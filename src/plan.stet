@@ -31,8 +31,10 @@ pub fn choose_blanks(counts: Counts, roles: [List<Role>], rules: Rules) -> List<
   }
 
   draft = Draft(counts, roles, [:sensitive])
+  sensitive = draft.cells_with(:sensitive)
   var plan = Plan {
     router: Router(draft.line_count()),
+    span: span_for(sensitive.size),
     draft,
     prices: Prices(counts, rules.goal),
     margin: rules.margin,
@@ -40,7 +42,6 @@ pub fn choose_blanks(counts: Counts, roles: [List<Role>], rules: Rules) -> List<
     task: proof_only(task),
   }
 
-  sensitive = plan.draft.cells_with(:sensitive)
   for at, cell in sensitive {
     invariant plan.is_settled() and plan.draft.roles == roles
     invariant every done in sensitive[..at] { plan.covers(done) }
@@ -72,6 +73,17 @@ pub fn choose_blanks(counts: Counts, roles: [List<Role>], rules: Rules) -> List<
   plan.draft.is_blank
 }
 
+// How many rows and columns around a sensitive cell to search first for its extra blanks. Searching
+// them all for each of very many cells would take minutes, and with so many, there are others
+// nearby to share blanks with.
+fn span_for(sensitive_count: Size) -> Size {
+  max(lines_to_search / max(sensitive_count, 1), least_span)
+}
+
+// For all the sensitive cells together. This many take a few seconds.
+const lines_to_search = 50_000_000
+const least_span = 1_000
+
 // Whether the table hides just the sensitive cells, and the optional ones that are chosen.
 pub spec fn follows(table: Published, roles: [List<Role>], is_chosen: [List<Bool>]) -> Bool {
   every cell: Cell {
@@ -86,6 +98,7 @@ pub spec fn follows(table: Published, roles: [List<Role>], is_chosen: [List<Bool
 type Plan {
   draft: Draft,
   router: Router,
+  span: Size,
   prices: Prices,
   margin: Int,
   ledger: Ledger,
@@ -98,7 +111,7 @@ type Plan {
     and @margin == @task.margin
     and @margin >= 1
   claim is_grid(@task.roles, @task.rows.size, @draft.table().column_totals.size)
-  claim @router.line_count() == @draft.table().line_count()
+  claim @router.line_count() == @draft.table().line_count() and @span >= 1
   claim @cost == @prices.of_cells(@ledger.links.extra_list(), @task.rows)
   claim every cell: Cell {
     has_role(@draft.roles, cell, :sensitive) == @task.is_sensitive(cell)
@@ -121,7 +134,8 @@ fn Plan.cover(edit self, cell: Cell) -> Bool {
     invariant @extends(old self) and @has_resupported(cell, false, old self)
     decreases highest_price - @cost
 
-    offer = best_offer(edit @draft, edit @router, @prices, cell, width, @margin) else return false
+    offer =
+      best_offer(edit @draft, edit @router, @prices, cell, @span, width, @margin) else return false
     spec cost_before = @cost
     for at, extra in offer {
       invariant every later in offer[at..] { not @ledger.links.has(later) }

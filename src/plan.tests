@@ -79,6 +79,7 @@ fn covered_plan(
   draft = Draft(counts, roles, [:sensitive])
   var plan = Plan {
     router: Router(draft.line_count()),
+    span: least_span,
     draft,
     prices: Prices(counts, rules.goal),
     margin: rules.margin,

@@ -16,6 +16,25 @@ pub data Request {
   first: Step,
   // Each of its other steps has to have this much room.
   room: Int,
+  // How many rows, and how many columns, to search around the first step's cell.
+  span: Size,
+}
+
+// The range of lines to search that cross a line.
+fn Request.lines_across(self, line: Int, draft: Draft) -> (Int, Int) {
+  proved require @first.is_in(draft.table())
+  spec all = draft.lines_across(line)
+  claim all.0 <= result.0 <= result.1 <= all.1 and result.1 - result.0 == min(@span, all.1 - all.0)
+
+  (start, end) = draft.lines_across(line)
+  if @span >= end - start { return (start, end) }
+  middle = if start <= @first.from < end { @first.from } else { @first.to }
+  nearest = (middle - @span / 2).clamp(start, end - @span)
+  (nearest, nearest + @span)
+}
+
+pub spec fn Request.is_exhaustive(self, draft: Draft) -> Bool {
+  @room == 1 and @span >= draft.table().line_count()
 }
 
 pub spec fn Request.allows(self, step: Step, draft: Draft) -> Bool {
@@ -57,7 +76,7 @@ pub fn Router.new(line_count: Size) -> Router {
   Router { ahead: Side(:forward, line_count), behind: Side(:backward, line_count) }
 }
 
-// Returns the cheapest cycle, where cells that are blank already are free.
+// Returns the cheapest cycle within the span, where cells that are blank already are free.
 pub fn Router.cheapest_cycle(
   edit self,
   draft: Draft,
@@ -69,7 +88,7 @@ pub fn Router.cheapest_cycle(
   claim terminates
   claim @line_count() == old @line_count()
   claim if result is some(cycle) { request.is_met_by(cycle, draft) }
-  claim if result is none and request.room == 1 {
+  claim if result is none and request.is_exhaustive(draft) {
     is_hopeless(request.first, draft.counts, draft.roles)
   }
 
@@ -86,7 +105,7 @@ pub fn Router.cheapest_cycle(
     decreases @ahead.potential() + @behind.potential()
 
     if not beats(a.cost + b.cost, best) { break }
-    if @ahead.work_after(a, draft) <= @behind.work_after(b, draft) {
+    if @ahead.work_after(a, draft, request) <= @behind.work_after(b, draft, request) {
       @ahead.advance(@behind, edit best, draft, prices, request)
     } else {
       @behind.advance(@ahead, edit best, draft, prices, request)
@@ -94,7 +113,7 @@ pub fn Router.cheapest_cycle(
   }
 
   @work = @work.saturating_add(@ahead.work).saturating_add(@behind.work)
-  proof if best is none and request.room == 1 {
+  proof if best is none and request.is_exhaustive(draft) {
     dead_end_is_hopeless(if @ahead.queue.size == 0 { @ahead } else { @behind }, draft, request)
   }
 
@@ -163,8 +182,10 @@ fn Side.restart(edit self, start: Int) {
   (@work, @paid) = (0, proof_only([]))
 }
 
-fn Side.work_after(self, visit: Visit, draft: Draft) -> Int {
-  (start, end) = draft.lines_across(visit.line)
+fn Side.work_after(self, visit: Visit, draft: Draft, request: Request) -> Int {
+  proved require request.first.is_in(draft.table())
+
+  (start, end) = request.lines_across(visit.line, draft)
   @work.saturating_add(end - start)
 }
 
@@ -179,6 +200,7 @@ fn Side.advance(
 ) {
   proved require @is_sound(draft, request), @is_paid_for(draft, prices), @queue.size > 0
   proved require other.costs.size == @costs.size, is_meeting(best, self, other)
+  proved require request.first.is_in(draft.table())
   proved require best is not none or @is_thorough(-1, draft, request)
   claim @is_sound(draft, request), @is_paid_for(draft, prices), is_meeting(best, self, other)
   claim best is not none or (old best) is none and @is_thorough(-1, draft, request)
@@ -186,8 +208,8 @@ fn Side.advance(
 
   visit = @queue.pop(is_cheaper) else panic("the search has already ended")
   if @costs[visit.line] != visit.cost { return }  // A cheaper way here was found after this one.
-  @work = @work_after(visit, draft)
-  (start, end) = draft.lines_across(visit.line)
+  @work = @work_after(visit, draft, request)
+  (start, end) = request.lines_across(visit.line, draft)
   for line in start..end {
     invariant @is_sound(draft, request), @is_paid_for(draft, prices), is_meeting(best, self, other)
     invariant @costs[visit.line] == visit.cost and @potential() < (old self).potential()

@@ -23,9 +23,9 @@ spec fn Side.is_paid_for(self, draft: Draft, prices: Prices) -> Bool {
 }
 
 // Whether each line that it has reached, apart from the current one, is queued or has been
-// explored.
+// explored. This says nothing of a search that leaves out some lines.
 spec fn Side.is_thorough(self, current: Int, draft: Draft, request: Request) -> Bool {
-  every line in 0..@costs.size {
+  not request.is_exhaustive(draft) or every line in 0..@costs.size {
     not @tree.reaches(line) or line == current or @is_queued(line) or every other: Int {
       if request.allows(@tree.direction.step(line, other), draft) { @tree.reaches(other) }
     }
@@ -54,7 +54,9 @@ spec fn Side.potential(self) -> Int {
 
 // The lines that a side has reached when its queue runs out are a cut.
 proof fn dead_end_is_hopeless(side: Side, draft: Draft, request: Request) {
-  require is_at_blank(draft.table(), request.first), request.room == 1, side.queue.size == 0
+  require is_at_blank(draft.table(), request.first),
+    request.is_exhaustive(draft),
+    side.queue.size == 0
   require side.is_sound(draft, request), side.is_thorough(-1, draft, request)
   require not side.tree.reaches(side.tree.direction.near(request.first))
   claim is_hopeless(request.first, draft.counts, draft.roles)
