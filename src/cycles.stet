@@ -79,6 +79,7 @@ type Side {
   // Where in `reached` the lines that haven't been explored begin, and how many blanks they have.
   frontier: Size = 0,
   frontier_work: Int = 0,
+  // How many blanks it has looked at, over all its searches.
   work: Int = 0,
   // For each line, the blank that last led to a cycle, which is where the next look along it
   // starts. Cycles use up the room that they find, so the blanks just before it seldom have any.
@@ -226,9 +227,12 @@ fn Side.explore(
     @work = @work.saturating_add(1)
     if @tree.parents[next] is not none or not @may_step(line, next, counts, first) { continue }
     @reach(next, line, blanks)
+
+    // Looking ahead along lines that are about as long as this one costs far more than it saves.
+    is_far_shorter = blanks.crossings[next].size * 4 < crossings.size
     meeting = if other.tree.parents[next] is not none {
       next
-    } else if blanks.crossings[next].size * 4 < crossings.size {
+    } else if is_far_shorter {
       @look_ahead(next, other, blanks, counts, first) else continue
     } else {
       continue

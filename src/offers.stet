@@ -39,24 +39,15 @@ pub fn best_offer(
     not can_protect(cell, draft.counts, draft.roles, margin)
   }
 
-  lowering = Step.lowering(cell, draft.counts.size)
+  (down, up) = (Step.lowering(cell, draft.counts.size), Step.raising(cell, draft.counts.size))
   var offers = List<List<Cell>>(), span: Size = first_span
   loop {
     invariant draft.is_like(old draft) and offers.size == 0 and span >= 1
     invariant router.line_count() == old router.line_count()
     decreases max(draft.line_count() - span, 0)
 
-    add_offers(edit offers, edit draft, edit router, prices, lowering, span, width, margin)
-    add_offers(
-      edit offers,
-      edit draft,
-      edit router,
-      prices,
-      lowering.reversed(),
-      span,
-      width,
-      margin,
-    )
+    add_offers(edit offers, edit draft, edit router, prices, down, span, width, margin)
+    add_offers(edit offers, edit draft, edit router, prices, up, span, width, margin)
     if offers.size > 0 or span >= draft.line_count() { break }
     span = min(span * 2, draft.line_count())
   }

@@ -33,6 +33,7 @@ fn Request.lines_across(self, line: Int, draft: Draft) -> (Int, Int) {
   (nearest, nearest + @span)
 }
 
+// Whether it lets a search take any step that has room, anywhere in the table.
 pub spec fn Request.is_exhaustive(self, draft: Draft) -> Bool {
   @room == 1 and @span >= draft.table().line_count()
 }
