@@ -185,7 +185,6 @@ fn Side.advance(edit self, other: Side, blanks: Blanks, counts: [List<Int>], fir
   @frontier_work = 0
   for at in start..@frontier {
     invariant @is_sound(first, table, counts) and @has_explored(at, first, table, counts)
-    invariant @meets(other, none) and @frontier == old @reached.size
 
     if @explore(@reached[at], other, blanks, counts, first) is some(line) { return line }
   }

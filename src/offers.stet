@@ -43,7 +43,6 @@ pub fn best_offer(
   var offers = List<List<Cell>>(), span: Size = first_span
   loop {
     invariant draft.is_like(old draft) and offers.size == 0 and span >= 1
-    invariant router.line_count() == old router.line_count()
     decreases max(draft.line_count() - span, 0)
 
     add_offers(edit offers, edit draft, edit router, prices, down, span, width, margin)

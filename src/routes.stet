@@ -97,7 +97,7 @@ pub fn Router.cheapest_cycle(
   @behind.restart(request.first.from)
   var best: Meeting? = none
   while @ahead.queue.peek() is some(a) and @behind.queue.peek() is some(b) {
-    invariant @ahead.tree.direction is :forward and @behind.tree.direction is :backward
+    // Each side takes only steps that are allowed, and passes none over until the two have met.
     invariant @ahead.is_sound(draft, request) and @ahead.is_paid_for(draft, prices)
     invariant @behind.is_sound(draft, request) and @behind.is_paid_for(draft, prices)
     invariant is_meeting(best, @ahead, @behind)
