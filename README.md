@@ -34,15 +34,16 @@ x 29 x | 43
 | `mandatory` | Cells that stay visible, as in `[Cell { row: 1, column: 2 }]`, numbered from 0. | none |
 | `is_zero_sensitive` | Whether 0 is sensitive too. | `false` |
 | `goal` | What the extra blanks keep low: `:fewest_cells` or `:fewest_people`. | `:fewest_cells` |
-| `effort` | About how many cells to look at while improving on the first choice of blanks. It never affects safety. | 200 million, or a few seconds |
+| `effort` | About how many cells to look at while improving on the first choice of blanks. It never affects safety, and doesn't limit the first choice or the audit. | 200 million, or a few seconds |
 
 `protect` fails with a `Refusal`. That's `:unprotectable` if no blanks could give some cell its margin, and it holds the cell and the widest range that it could have. The other cases, in src/refusal.stet, are for bad input. A refusal may point to a sensitive cell, so keep it private too.
 
 ## What it protects against
 The reader is taken to know the visible cells, all the totals, and that counts are whole numbers that aren't negative.
 - **Totals are always shown,** even small ones. If that matters, merge small rows or columns first.
-- **Mark as mandatory any cell that readers already know,** such as one that has to be zero. Otherwise it may be blanked, and counted on as protection.
-- **Other knowledge can narrow a range.** That includes other tables of the same people, a second release of this one with different blanks, and reasoning from your rules about why these cells were chosen.
+- **Mark as mandatory any cell that readers already know,** such as one that has to be zero. Otherwise it may be blanked, and counted on as protection. With `is_zero_sensitive`, a zero can't be mandatory, so don't use that rule on a table whose readers know some of its zeros.
+- **Other knowledge can narrow a range.** That includes other tables of the same people, and a second release of this one with different blanks.
+- **A reader who knows or guesses your rules can recover some counts exactly.** They can run this package on each table that fits, and see which get the same blanks. On small random tables, that gave away about 1 small count in 14. The audit doesn't allow for it.
 
 ## What's proved
 These hold for every input. The main claims are at the top of `protect`, in suppress.stet.
@@ -67,15 +68,18 @@ The audit still checks the search's work on every call, and `protect` checks eac
 
 ## What's only tested
 - That every whole number inside a range is possible. Small tables are compared with a reader who tries every way to fill them in, and those of up to 10 × 10 have the proved rules checked by a second reader. Neither calls the package's code.
-- That the cost is low. It isn't always the least, since finding that is NP-hard. On random 5 × 5 tables it's within 2% of the least overall, and equal to it in at least 85 of 100. On random 4 × 4 tables with one small count and a margin of 1, it's the very best, ties included.
-- That `effort` limits the work, and that large tables take seconds. test/large_tables.stet runs tables of up to a million cells.
+- That the cost is low. It isn't always the least, since finding that is NP-hard. On random 5 × 5 tables it's within 2% of the least overall, and equal to it in at least 85 of 100. On random 4 × 4 tables with one small count and a margin of 1, it's the very best, ties included. Larger tables can do much worse if many counts are equal: with one small count in each row and column of a 400 × 400 table, there were up to 4% more extra blanks than the least if the other counts varied, and up to 86% more if they were all the same.
+- That `effort` limits the work, and that the large tables in test/ take seconds. They have up to a million cells, and are square, tall or wide.
 
 ## Speed
-The same input always gives the same blanks. Time grows with about the square of the number of blanks. These are from bench/main.stet, which `stet build bench/main.stet -o tmp/bench` builds:
+The same input always gives the same blanks. These are from bench/main.stet, which `stet build bench/main.stet -o tmp/bench` builds:
 
 | Table | Blanks | Time |
 |-|-:|-:|
 | 100 × 100 | 2,500 | 0.1 s |
-| 3,000 × 20 | 2,200 | 1 s |
-| 300 × 300 | 22,500 | 3 s |
-| 1,000 × 1,000 | 750 to 1,000 | 4 to 7 s |
+| 3,000 × 20 | 2,200 | 0.5 s |
+| 100,000 × 10 | 37,000 | 3 s |
+| 300 × 300 | 22,500 | 1 s |
+| 1,000 × 1,000 | 750 to 1,000 | 3 s |
+
+Two kinds of table take longer. One is large both ways and full of small counts: 1,000 × 1,000 takes over a minute with a quarter of its cells blank, and over five with most of them. The other has a margin far above its usual counts: 300 × 300, with counts up to 200 and a margin of 5,000, takes half a minute.

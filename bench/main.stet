@@ -11,6 +11,7 @@ const shapes = [
   Shape { rows: 100, columns: 100, largest: 15, margin: 4 },
   Shape { rows: 3_000, columns: 20, largest: 200, margin: 4 },
   Shape { rows: 20, columns: 3_000, largest: 200, margin: 20 },
+  Shape { rows: 100_000, columns: 10, largest: 200, margin: 4 },
   Shape { rows: 300, columns: 300, largest: 15, margin: 4 },
   Shape { rows: 1_000, columns: 1_000, largest: 10_000, margin: 4 },
 ]
