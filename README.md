@@ -32,7 +32,7 @@ x 29 x | 43
 | `threshold` | A count from 1 to just under this is sensitive. | |
 | `margin` | A sensitive cell's highest and lowest possible values differ by at least this. | |
 | `mandatory` | Cells that stay visible, as in `[Cell { row: 1, column: 2 }]`, numbered from 0. | none |
-| `is_zero_sensitive` | Whether 0 is sensitive too. | `false` |
+| `is_zero_sensitive` | Whether 0 is sensitive too. A mandatory zero never is. | `false` |
 | `goal` | What the extra blanks keep low: `:fewest_cells` or `:fewest_people`. | `:fewest_cells` |
 | `effort` | About how many cells to look at while improving on the first choice of blanks. It never affects safety, and doesn't limit the first choice or the audit. | 200 million, or a few seconds |
 
@@ -41,7 +41,7 @@ x 29 x | 43
 ## What it protects against
 The reader is taken to know the visible cells, all the totals, and that counts are whole numbers that aren't negative.
 - **Totals are always shown,** even small ones. If that matters, merge small rows or columns first.
-- **Mark as mandatory any cell that readers already know,** such as one that has to be zero. Otherwise it may be blanked, and counted on as protection. With `is_zero_sensitive`, a zero can't be mandatory, so don't use that rule on a table whose readers know some of its zeros.
+- **Mark as mandatory any cell that readers already know,** such as one that has to be zero. Otherwise it may be blanked, and counted on as protection. Mark known zeros whether or not you set `is_zero_sensitive`: a mandatory zero is shown, needs no margin, and isn't in the audit. A count from 1 to just under the threshold can't be mandatory.
 - **Other knowledge can narrow a range.** That includes other tables of the same people, and a second release of this one with different blanks.
 - **A reader who knows or guesses your rules can recover some counts exactly.** They can run this package on each table that fits, and see which get the same blanks. On small random tables, that gave away about 1 small count in 14. The audit doesn't allow for it.
 

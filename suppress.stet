@@ -42,11 +42,11 @@ pub fn protect(rows: [List<Int>], rules: Rules) -> Protected fails Refusal {
     result.table.allows(rows) and result.table.total == rows.sum(row => row.sum())
   }
 
-  // Each small count is blank, and a reader is left in doubt of it by the margin.
+  // Each sensitive cell is blank, and a reader is left in doubt of it by the margin.
   claim if succeeds {
     every row, counts in rows {
-      every column, count in counts {
-        if rules.is_sensitive(count) {
+      every column in 0..counts.size {
+        if rules.is_sensitive_at(Cell { row, column }, rows) {
           result.table.cells[row][column] is none
             and result.table.leaves_doubt(Cell { row, column }, rules.margin)
         }
@@ -61,19 +61,17 @@ pub fn protect(rows: [List<Int>], rules: Rules) -> Protected fails Refusal {
     }
   }
 
-  // No extra blank is needless. Showing any of them would cost some small count its margin.
+  // No extra blank is needless. Showing any of them would cost some sensitive cell its margin.
   claim if succeeds {
     every extra: Cell {
       every fuller: Published {
         if result.table.is_blank(extra)
-            and not rules.is_sensitive(count_at(rows, extra.row, extra.column))
+            and not rules.is_sensitive_at(extra, rows)
             and fuller.allows(rows)
             and fuller.is_within(result.table)
             and not fuller.is_blank(extra) {
           any cell: Cell {
-            cell.is_in(rows)
-              and rules.is_sensitive(rows[cell.row][cell.column])
-              and not fuller.leaves_doubt(cell, rules.margin)
+            rules.is_sensitive_at(cell, rows) and not fuller.leaves_doubt(cell, rules.margin)
           }
         }
       }
@@ -86,7 +84,7 @@ pub fn protect(rows: [List<Int>], rules: Rules) -> Protected fails Refusal {
       and every blank in result.private_audit {
         result.table.has_range(blank.cell, blank.range)
           and blank.count == count_at(rows, blank.cell.row, blank.cell.column)
-          and blank.is_sensitive == rules.is_sensitive(blank.count)
+          and blank.is_sensitive == rules.is_sensitive_at(blank.cell, rows)
       }
   }
 

@@ -78,6 +78,76 @@ test "an empty table has nothing to hide" {
   expect protect([[], []], usual).table.row_totals == [0, 0]
 }
 
+// Rules under which zeros are sensitive, and these cells are mandatory.
+fn marking(cells: [(Int, Int)]) -> Rules {
+  mandatory = cells.map(((row, column)) => Cell { row, column })
+  Rules { threshold: 5, margin: 2, mandatory, is_zero_sensitive: true }
+}
+
+// A line for each entry in the audit.
+fn audit_lines(rows: [List<Int>], rules: Rules) -> List<Text> {
+  protect(rows, rules).private_audit.map(blank => {
+    note = if blank.is_sensitive { ", sensitive" } else { "" }
+    "({blank.cell.row}, {blank.cell.column}) {blank.range.low} to {blank.range.high}{note}"
+  })
+}
+
+const causes: List<List<Int>> = [[2, 0, 30], [9, 8, 40], [50, 60, 70]]
+
+test "a mandatory zero is shown, and isn't counted on as protection" {
+  rules = marking([(0, 1)])
+  expect protect(causes, rules).table.cells[0][1] == 0
+  expect audit_lines(causes, rules)
+    == ["(0, 0) 0 to 11, sensitive", "(0, 2) 21 to 32", "(1, 0) 0 to 11", "(1, 2) 38 to 49"]
+}
+
+test "a zero that isn't marked is sensitive" {
+  expect audit_lines(causes, marking([]))
+    == ["(0, 0) 0 to 2, sensitive", "(0, 1) 0 to 2, sensitive", "(1, 0) 9 to 11", "(1, 1) 6 to 8"]
+}
+
+test "a refusal passes over a mandatory zero, to the first mandatory cell that's wrong" {
+  expect protect(causes, marking([(0, 1), (0, 0)])) fails :mandatory_is_sensitive(corner)
+  expect protect(causes, marking([(0, 1), (3, 0), (0, 0)])) fails :mandatory_outside_table(Cell {
+    row: 3,
+    column: 0,
+  })
+}
+
+test "showing a zero can leave no way to protect a table" {
+  expect protect([[2, 0], [9, 8]], marking([(0, 1)])) fails :unprotectable(Shortfall {
+    cell: corner,
+    widest: Range { low: 2, high: 2 },
+  })
+}
+
+test "marking one zero doesn't show another" {
+  rows: List<List<Int>> = [[0, 0, 12], [9, 8, 40]]
+  rules = marking([(0, 0)])
+  expect protect(rows, rules).table.cells[0] == [some(0), none, none]
+  expect audit_lines(rows, rules)
+    == ["(0, 1) 0 to 8, sensitive", "(0, 2) 4 to 12", "(1, 1) 0 to 8", "(1, 2) 40 to 48"]
+}
+
+test "a row of zeros is shown if they're all mandatory, and refused if only some are" {
+  rows: List<List<Int>> = [[0, 0], [3, 20], [40, 50]]
+  both = marking([(0, 0), (0, 1)])
+  expect protect(rows, both).table.cells[0] == [some(0), some(0)]
+  expect audit_lines(rows, both)
+    == ["(1, 0) 0 to 23, sensitive", "(1, 1) 0 to 23", "(2, 0) 20 to 43", "(2, 1) 47 to 70"]
+
+  expect protect(rows, marking([(0, 0)])) fails :unprotectable(Shortfall {
+    cell: Cell { row: 0, column: 1 },
+    widest: Range { low: 0, high: 0 },
+  })
+}
+
+test "a mandatory zero needs no margin, and may be listed twice" {
+  protected = protect([[0, 7], [8, 9]], marking([(0, 0), (0, 0)]))
+  expect protected.table.cells == [[some(0), some(7)], [some(8), some(9)]]
+  expect protected.private_audit == []
+}
+
 // The counts of the cells that are only blank to protect others, row by row.
 fn extras(rows: [List<Int>], rules: Rules) -> List<Int> {
   protect(rows, rules).private_audit
@@ -214,7 +284,7 @@ fn Case.new(seed: u64) -> Case {
     },
   }
 
-  case.rules.mandatory = case.cells().filter(cell => not case.is_small(cell) and rng.below(7) == 0)
+  case.rules.mandatory = case.draw_mandatory(edit rng, 7)
   case
 }
 
@@ -224,7 +294,24 @@ fn Case.cells(self) -> List<Cell> {
 }
 
 fn Case.is_small(self, cell: Cell) -> Bool {
-  (if @rules.is_zero_sensitive { 0 } else { 1 }) <= @rows[cell.row][cell.column] < @rules.threshold
+  count = @rows[cell.row][cell.column]
+  if count == 0 {
+    return @rules.is_zero_sensitive and not @rules.mandatory.has(cell)
+  }
+
+  count < @rules.threshold
+}
+
+// Draws about half of the zeros, and one in so many of the counts that reach the threshold.
+fn Case.draw_mandatory(self, edit rng: random.Rng, one_in: Int) -> List<Cell> {
+  @cells().filter(cell => {
+    count = @rows[cell.row][cell.column]
+    if count == 0 {
+      rng.below(2) == 0
+    } else {
+      count >= @rules.threshold and rng.below(one_in) == 0
+    }
+  })
 }
 
 fn Case.with_blanks(self, blanks: [Cell]) -> Published {
@@ -322,7 +409,7 @@ test "larger tables are protected or refused, whatever the size of their counts"
     },
   }
 
-  case.rules.mandatory = case.cells().filter(cell => not case.is_small(cell) and rng.below(5) == 0)
+  case.rules.mandatory = case.draw_mandatory(edit rng, 5)
   case.check_by_flow()
 }
 
@@ -343,7 +430,7 @@ test "no blank is needless, wherever the effort runs out" (seed: u64) {
     },
   }
 
-  case.rules.mandatory = case.cells().filter(cell => not case.is_small(cell) and rng.below(8) == 0)
+  case.rules.mandatory = case.draw_mandatory(edit rng, 8)
   case.check_by_flow()
 }
 

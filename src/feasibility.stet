@@ -9,14 +9,11 @@ import ./rules { Role, Rules, are_roles_of, can_protect, has_role, hides_all_it_
 // Whether a cell is sensitive, and misses its margin in every true table that shows the mandatory
 // cells.
 pub spec fn is_unprotectable(cell: Cell, rows: [List<Int>], rules: Rules) -> Bool {
-  0 <= cell.row < rows.size
-    and 0 <= cell.column < rows[cell.row].size
-    and rules.is_sensitive(rows[cell.row][cell.column])
-    and every table: Published {
-      if table.allows(rows) and shows(table, rules.mandatory) {
-        not table.leaves_doubt(cell, rules.margin)
-      }
+  rules.is_sensitive_at(cell, rows) and every table: Published {
+    if table.allows(rows) and shows(table, rules.mandatory) {
+      not table.leaves_doubt(cell, rules.margin)
     }
+  }
 }
 
 // Whether some true table that shows the mandatory cells gives the cell exactly this range, and

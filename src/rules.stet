@@ -10,6 +10,7 @@ pub data Rules {
   margin: Int,
   // Cells that have to stay visible. Include any that readers already know.
   mandatory: List<Cell> = [],
+  // Whether a zero is sensitive too, unless it's mandatory.
   is_zero_sensitive: Bool = false,
   goal: Goal = :fewest_cells,
   // About how many cells to look at while trading the first choice of blanks for cheaper ones. The
@@ -22,12 +23,20 @@ pub type Goal = fewest_cells | fewest_people
 
 pub type Role = sensitive | mandatory | optional
 
+// Whether a cell with this count is sensitive, if it isn't mandatory.
 pub fn Rules.is_sensitive(self, count: Int) -> Bool {
   claim if count >= 0 {
     result == ((if @is_zero_sensitive { 0 } else { 1 }) <= count < @threshold)
   }
 
   count < @threshold and (count > 0 or @is_zero_sensitive)
+}
+
+// Whether this cell is sensitive. A mandatory zero never is, since readers already know it.
+pub spec fn Rules.is_sensitive_at(self, cell: Cell, rows: [List<Int>]) -> Bool {
+  cell.is_in(rows)
+    and @is_sensitive(rows[cell.row][cell.column])
+    and not (rows[cell.row][cell.column] == 0 and @mandatory.has(cell))
 }
 
 pub spec fn has_role(roles: [List<Role>], cell: Cell, role: Role) -> Bool {
@@ -50,8 +59,8 @@ pub spec fn can_protect(cell: Cell, rows: [List<Int>], roles: [List<Role>], marg
 pub spec fn are_roles_of(roles: [List<Role>], rows: [List<Int>], rules: Rules) -> Bool {
   roles.size == rows.size
     and (every r, row in rows {
-      roles[r].size == row.size and every c, count in row {
-        (roles[r][c] is :sensitive) == rules.is_sensitive(count)
+      roles[r].size == row.size and every c in 0..row.size {
+        (roles[r][c] is :sensitive) == rules.is_sensitive_at(Cell { row: r, column: c }, rows)
           and (roles[r][c] is :mandatory) == rules.mandatory.has(Cell { row: r, column: c })
       }
     })
@@ -65,7 +74,7 @@ pub spec fn suit(rules: Rules, rows: [List<Int>]) -> Bool {
 }
 
 spec fn may_be_mandatory(cell: Cell, rules: Rules, rows: [List<Int>]) -> Bool {
-  cell.is_in(rows) and not rules.is_sensitive(rows[cell.row][cell.column])
+  cell.is_in(rows) and not rules.is_sensitive_at(cell, rows)
 }
 
 // Whether the refusal names the first thing that's wrong with the rules.
@@ -117,7 +126,8 @@ pub fn roles_of(counts: Counts, rules: Rules) -> List<List<Role>> fails Refusal 
       fail :mandatory_outside_table(cell)
     }
 
-    if roles[cell.row][cell.column] is :sensitive { fail :mandatory_is_sensitive(cell) }
+    count = counts.rows[cell.row][cell.column]
+    if count != 0 and rules.is_sensitive(count) { fail :mandatory_is_sensitive(cell) }
     roles[cell.row][cell.column] = :mandatory
   }
 

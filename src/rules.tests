@@ -26,6 +26,13 @@ test "a mandatory cell has to be in the table" {
 }
 
 test "a mandatory cell can't be sensitive" {
-  cell = Cell { row: 0, column: 2 }
-  expect roles_under(Rules { ..usual, mandatory: [cell] }) fails :mandatory_is_sensitive(cell)
+  cell = Cell { row: 0, column: each(1, 2) }
+  rules = Rules { ..usual, mandatory: [cell], is_zero_sensitive: each(false, true) }
+  expect roles_under(rules) fails :mandatory_is_sensitive(cell)
+}
+
+test "a mandatory zero isn't sensitive, even if zeros are" {
+  zero = Cell { row: 0, column: 0 }
+  expect roles_under(Rules { ..usual, mandatory: [zero], is_zero_sensitive: each(false, true) })
+    == [:mandatory, :sensitive, :sensitive, :optional]
 }
