@@ -54,6 +54,20 @@ pub fn protect(rows: [List<Int>], rules: Rules) -> Protected fails Refusal {
     }
   }
 
+  // No small count gets out, whatever is marked, and a sensitive zero only does if it's marked.
+  // This doesn't rely on `is_sensitive`, so a slip there can't make it true.
+  claim if succeeds {
+    every row, cells in result.table.cells {
+      every column, shown in cells {
+        if shown is some(count) {
+          count >= rules.threshold
+            or count == 0
+              and (not rules.is_zero_sensitive or rules.mandatory.has(Cell { row, column }))
+        }
+      }
+    }
+  }
+
   // Each mandatory cell is shown.
   claim if succeeds {
     every cell in rules.mandatory {

@@ -434,6 +434,33 @@ test "no blank is needless, wherever the effort runs out" (seed: u64) {
   case.check_by_flow()
 }
 
+// Causes by age, with a few zeros that every reader knows, and those marked as mandatory.
+fn Case.with_known_zeros(seed: u64) -> Case {
+  var rng = random.new(seed)
+  var rows = List.filled_by(12, _ => List.filled_by(6, _ => rng.below(60)))
+  known = List.filled_by(3 + rng.below(4), _ => (rng.below(12), rng.below(6)))
+  for (row, column) in known { rows[row][column] = 0 }
+  Case { rows, rules: marking(known) }
+}
+
+test "a reader who knows the mandatory zeros can't narrow any sensitive cell" (seed: u64) {
+  set_time_limit(120s)
+  Case.with_known_zeros(seed).check_by_flow()
+}
+
+fn Case.answer(self) -> (Protected?, Refusal?) {
+  protected = protect(@rows, @rules) catch refusal { return (none, refusal) }
+  (protected, none)
+}
+
+test "if every zero is mandatory, it makes no difference whether zeros are sensitive" (seed: u64) {
+  set_time_limit(120s)
+  var case = Case.with_known_zeros(seed)
+  case.rules.mandatory = case.cells().filter(cell => case.rows[cell.row][cell.column] == 0)
+  plain = Case { ..case, rules: Rules { ..case.rules, is_zero_sensitive: false } }
+  expect case.answer() == plain.answer()
+}
+
 test "a table of 500 districts gets the fewest extra blanks that it could" {
   set_time_limit(120s)
   var rng = random.new(1)
