@@ -293,6 +293,8 @@ fn Case.cells(self) -> List<Cell> {
   List.filled_by(@rows.size * width, i => Cell { row: i / width, column: i % width })
 }
 
+fn Case.zeros(self) -> List<Cell> { @cells().filter(cell => @rows[cell.row][cell.column] == 0) }
+
 fn Case.is_small(self, cell: Cell) -> Bool {
   count = @rows[cell.row][cell.column]
   if count == 0 {
@@ -456,9 +458,33 @@ fn Case.answer(self) -> (Protected?, Refusal?) {
 test "if every zero is mandatory, it makes no difference whether zeros are sensitive" (seed: u64) {
   set_time_limit(120s)
   var case = Case.with_known_zeros(seed)
-  case.rules.mandatory = case.cells().filter(cell => case.rows[cell.row][cell.column] == 0)
+  case.rules.mandatory = case.zeros()
   plain = Case { ..case, rules: Rules { ..case.rules, is_zero_sensitive: false } }
   expect case.answer() == plain.answer()
+}
+
+test "a lone small count gets the cheapest blanks, however far off they are" {
+  var rows: List<List<Int>> = List.filled(3_000, [50, 50])
+  rows[0] = [1, 50]
+  rows[2_999] = [10, 10]
+  expect audit_lines(rows, usual)
+    == ["(0, 0) 0 to 11, sensitive", "(0, 1) 40 to 51", "(2999, 0) 0 to 11", "(2999, 1) 9 to 20"]
+}
+
+// The 9,997 small counts are just few enough for 5,000 lines, so long as the zeros aren't counted.
+test "the whole table is searched until there are very many small counts, either way up" {
+  set_time_limit(120s)
+  var rows: List<List<Int>> = List.filled(5_000, [50, 50, 2, 3, 0])
+  rows[0] = [1, 50, 0, 0, 0]
+  rows[4_999] = [10, 10, 0, 0, 0]
+  is_wide = each(false, true)
+  if is_wide {
+    rows = List.filled_by(5, column => rows.map(row => row[column]))
+  }
+
+  var case = Case { rows, rules: marking([]) }
+  case.rules.mandatory = case.zeros()
+  expect extras(case.rows, case.rules).sorted() == [10, 10, 50]
 }
 
 test "a table of 500 districts gets the fewest extra blanks that it could" {

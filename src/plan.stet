@@ -77,6 +77,14 @@ pub fn choose_blanks(counts: Counts, roles: [List<Role>], rules: Rules) -> List<
 // them all for each of very many cells would take minutes, and with so many, there are others
 // nearby to share blanks with.
 fn span_for(sensitive_count: Size) -> Size {
+  // It only falls short of a table's side if there are very many. The figures are written out, so
+  // that a slip in a constant is caught too.
+  claim every side: Size {
+    if sensitive_count >= 1 {
+      (result < side) == (side > 1_000 and sensitive_count * side > 50_000_000)
+    }
+  }
+
   max(lines_to_search / max(sensitive_count, 1), least_span)
 }
 
