@@ -50,17 +50,19 @@ These hold for every input. The main claims are at the top of `protect`, in supp
 
 - **It always ends, with a table or a refusal, and never panics.** That doesn't cover running out of memory, or say how long it takes.
 - Each number that's shown is the true one, including the totals.
+- No cell with a count from 1 to just under the threshold is shown. When zeros are sensitive, a cell with a zero is shown only if it's mandatory.
 - Each sensitive cell is blank, and two tables that fit what's published differ there by at least the margin.
-- Each mandatory cell is shown.
+- Each mandatory cell is shown, so the margins and ranges hold for a reader who knows them all. A mandatory zero isn't sensitive, and is never refused as bad input.
 - No extra blank is needless. Showing any of them would cost some sensitive cell its margin.
 - The audit lists each blank once, row by row, with its true count.
 - Each audited range is exact. Some table that fits has its low value, some has its high value, and none goes outside it.
 - Valid input is only refused if no choice of blanks would protect some sensitive cell. The refusal names the first such cell, and its range is exactly the widest that any blanks could give it.
 - Bad input is always refused, for its first fault.
 
-Two more are proved of the parts that they're about:
+Three more are proved of the parts that they're about:
 - A refusal's message depends only on its kind and on the row or cell that it names, so it gives no count. The `Refusal` itself may hold a range, and which cell it names depends on the counts.
 - Of two choices of blanks, the one that's better by the goal has the lower price, and a tie goes by the other goal. That's for choices of up to 2^56 cells. That the search finds a low price is only tested.
+- The limit on how far off to look first for extra blanks takes in the whole table, unless the number of sensitive cells times the table's longer side is over 50 million. It's never under 1,000 rows and columns. That the search is given this limit, and looks that far, is only tested.
 
 What "fits what's published" means is written in src/published.stet, and the proofs take that as given. They cover only the reader who's described above.
 
@@ -69,7 +71,7 @@ The audit still checks the search's work on every call, and `protect` checks eac
 ## What's only tested
 - That every whole number inside a range is possible. Small tables are compared with a reader who tries every way to fill them in, and those of up to 10 × 10 have the proved rules checked by a second reader. Neither calls the package's code.
 - That the cost is low. It isn't always the least, since finding that is NP-hard. On random 5 × 5 tables it's within 2% of the least overall, and equal to it in at least 85 of 100. On random 4 × 4 tables with one small count and a margin of 1, it's the very best, ties included. Larger tables can do much worse if many counts are equal: with one small count in each row and column of a 400 × 400 table, there were up to 4% more extra blanks than the least if the other counts varied, and up to 86% more if they were all the same.
-- That `effort` limits the work, and that the large tables in test/ take seconds. They have up to a million cells, and are square, tall or wide.
+- That `effort` limits the work, and that the large tables in test/ take seconds. They have up to a million cells, and are square, tall or wide. In two of them, a third of the cells are mandatory zeros.
 
 ## Speed
 The same input always gives the same blanks. These are from bench/main.stet, which `stet build bench/main.stet -o tmp/bench` builds:
