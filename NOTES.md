@@ -4,6 +4,8 @@
 None.
 
 ## Rules that must always hold
+There are two ways to protect a table. `suppress.protect` shows every total, and `with_totals.protect` may blank row and column totals too. In the second, what rules 1 to 8 say of a cell goes for those totals as well.
+
 1. No cell with a count from 1 to just under the threshold is ever shown. When zeros are sensitive, a zero is shown only if it's marked as mandatory.
 2. A reader who knows the published numbers, which include all the mandatory cells, can't narrow a sensitive cell down to less than the required margin. If that can't be arranged, the table is refused.
 3. The audit is exact: a blank can be as low and as high as the audit says, and no lower or higher.
@@ -12,6 +14,9 @@ None.
 6. A table is only refused as unprotectable if no choice of blanks would protect it.
 7. No extra cell is blank without need: showing any one of them would break rule 2.
 8. `protect` always ends, with a table or a refusal. No input makes it panic.
+9. With totals, no number from 1 to just under the threshold is ever shown. The grand total is always shown, so a table is refused if that's one.
+10. A total that isn't sensitive is blank only if showing it would break rule 2 even with every cell blank that isn't mandatory.
+11. If no total is sensitive and `suppress.protect` publishes a table, `with_totals.protect` gives the same blanks and ranges.
 
 ## Other rules
 - Zero isn't sensitive unless the caller says so.
@@ -19,7 +24,7 @@ None.
 - A mandatory count from 1 to just under the threshold is refused, since it can be neither shown nor hidden.
 - The margin is the width of a cell's range, `high - low`, wherever the true count lies in it. There needn't be room on each side of the count, and the range needn't reach the threshold.
 - The margin isn't promised against a reader who reruns the package on every table that fits. No randomness or spare blanks are added to resist one, and README.md warns of it.
-- Every total is shown, even one below the threshold. If a total is so small that a sensitive cell can't keep its margin, the table is refused.
+- `suppress.protect` shows every total, even one below the threshold. If a total is so small that a sensitive cell can't keep its margin, the table is refused.
 - There's no figure for cost or time to meet. README.md keeps the measurements of the poor cases.
 - A threshold or a margin below 1 is refused, since it would protect nothing.
 - The counts may add up to the largest Int, and no more. A table with no rows or no columns is accepted.
@@ -29,4 +34,14 @@ None.
 - Extra blanks are sought over the whole table, unless there are very many sensitive cells: so many that their number, times the table's longer side, is over 50 million. Then each one's are sought first among the nearest rows and columns, at least 1,000 of each. So a cheaper blank that's further off may be passed over.
 - The audit goes row by row. If several cells can't be protected, the refusal names the first in that order, and gives the widest range that any blanks could give it.
 - A `Range` is never empty or negative, so building one with `low` below 0 or above `high` is a caller's bug, and panics.
-- A refusal's message may name a cell, but never gives a count.
+- A refusal's message may name a cell or a total, but never gives a count.
+
+## Other rules, when totals may be blank
+The rules above carry over, and so do the limits on input.
+- A row or column total from 1 to just under the threshold is sensitive. When zeros are sensitive, so is a total of 0, unless it's mandatory or has no cell that isn't mandatory.
+- A mandatory total that's outside the table, or from 1 to just under the threshold, is refused by name. A total may be listed twice.
+- Faults are looked for in this order: those above, the mandatory totals in the order given, a small grand total, and then whether the table can be protected.
+- A grand total of 0 isn't refused for being small, even when zeros are sensitive.
+- The extra totals are kept few first. Then the goal decides, and counts a total like a cell of that size. Neither need be the very least.
+- The audit lists the cells row by row, then the row totals, then the column totals. An unprotectable table is refused for the first in that order, with its range when every cell and total is blank that may be.
+- The reader knows only the numbers that are shown, that counts are whole and not negative, and that everything adds up.
