@@ -11,6 +11,7 @@ import ./src/audit
 import ./src/counts as counting
 import ./src/feasibility
 import ./src/plan
+import ./src/prices { Prices }
 import ./src/published { count_at }
 import ./src/refusal
 import ./src/rules as ruling
@@ -132,13 +133,15 @@ pub fn protect(rows: [List<Int>], rules: Rules) -> Protected fails Refusal {
   roles = ruling.roles_of(counts, rules)
   if feasibility.shortfall(counts, roles, rules) is some(found) { fail :unprotectable(found) }
 
-  is_chosen = plan.choose_blanks(counts, roles, rules)
-  table = counts.publish(ruling.blank_flags(roles, is_chosen))
-  prove plan.follows(table, roles, is_chosen)
+  grid = counts.grid()
+  is_chosen = plan.choose_blanks(grid, roles, Prices(counts, rules.goal), rules)
+  is_blank = ruling.blank_flags(roles, is_chosen)
+  (table, board) = (counts.publish(is_blank), grid.board(is_blank))
+  prove plan.follows(board, roles, is_chosen)
 
   // This check is proved to pass. It stays as a second line of defense, since a leak can't be
   // undone.
-  private_audit = audit.of(table, rows, rules)
+  private_audit = audit.of(table, board, rows, rules)
   if private_audit.any(blank => blank.is_sensitive and blank.range.width() < rules.margin) {
     panic("the chosen blanks leave a sensitive cell without its margin")
   }

@@ -1,7 +1,8 @@
 // The private record of what a reader could deduce.
-import ./cycles { Finder }
+import ./boards { Board }
+import ./counts as counting
 import ./published { Cell, Published, Range, count_at }
-import ./reader { Reader }
+import ./reader { ranges_of }
 import ./rules { Rules }
 
 pub data Blank {
@@ -14,9 +15,10 @@ pub data Blank {
   range: Range,
 }
 
-// Audits each blank, row by row.
-pub fn of(table: Published, counts: [List<Int>], rules: Rules) -> List<Blank> {
-  proved require table.allows(counts)
+// Audits each blank, row by row. The board is the same table, as the searches see it.
+pub fn of(table: Published, board: Board, counts: [List<Int>], rules: Rules) -> List<Blank> {
+  proved require table.allows(counts), board.allows(counts)
+  proved require every cell: Cell { board.is_blank(cell) == table.is_blank(cell) }
   claim result.map(blank => blank.cell) == table.blank_cells()
   claim every blank in result {
     table.has_range(blank.cell, blank.range)
@@ -24,22 +26,15 @@ pub fn of(table: Published, counts: [List<Int>], rules: Rules) -> List<Blank> {
       and blank.is_sensitive == rules.is_sensitive(blank.count)
   }
 
-  var reader = Reader(table, counts), finder = Finder(counts.size + table.column_totals.size)
+  proof counting.board_allows_more(table, board, counts)
+  proof counting.table_allows_more(table, board, counts)
+  cells = table.blank_cells()
+  ranges = ranges_of(board, counts, cells)
   var blanks = List<Blank>()
-  for cell in table.blank_cells() {
+  for at, cell in cells {
     count = counts[cell.row][cell.column]
-    range = reader.range(edit finder, cell)
-    blanks.push(Blank { cell, count, is_sensitive: rules.is_sensitive(count), range })
+    blanks.push(Blank { cell, count, is_sensitive: rules.is_sensitive(count), range: ranges[at] })
   }
 
   blanks
-}
-
-// The range of just one blank.
-pub fn range_of(table: Published, counts: [List<Int>], cell: Cell) -> Range {
-  proved require table.allows(counts), table.is_blank(cell)
-  claim table.has_range(cell, result)
-
-  var reader = Reader(table, counts), finder = Finder(counts.size + table.column_totals.size)
-  reader.range(edit finder, cell)
 }

@@ -4,7 +4,8 @@
 // joins its row to its column. Going from the row to the column raises the cell, and going the
 // other way lowers it. A cycle thus raises and lowers each line that it visits equally, and changes
 // no total. Any two tables with the same totals differ by some such cycles.
-import ./published { Cell, Published, count_at }
+import ./boards { Board }
+import ./published { Cell, count_at }
 
 // A move from one line to another, through the cell where they cross.
 pub data Step { from: Int, to: Int }
@@ -32,11 +33,11 @@ pub fn Step.cell(self, row_count: Size) -> Cell {
 }
 
 // Whether the step joins one of the table's rows to one of its columns.
-pub spec fn Step.is_in(self, table: Published) -> Bool {
+pub spec fn Step.is_in(self, table: Board) -> Bool {
   0 <= min(@from, @to) < table.cells.size <= max(@from, @to) < table.line_count()
 }
 
-pub spec fn is_at_blank(table: Published, step: Step) -> Bool {
+pub spec fn is_at_blank(table: Board, step: Step) -> Bool {
   step.is_in(table) and table.is_blank(step.cell(table.cells.size))
 }
 
@@ -70,14 +71,14 @@ pub spec fn is_cycle(steps: [Step]) -> Bool {
 }
 
 // Whether a cycle that begins with `first` may go on to take this step.
-pub spec fn is_open(step: Step, first: Step, table: Published, counts: [List<Int>]) -> Bool {
+pub spec fn is_open(step: Step, first: Step, table: Board, counts: [List<Int>]) -> Bool {
   opaque
 
   is_at_blank(table, step) and step != first.reversed() and room_of(step, counts) > 0
 }
 
 // Whether the steps go around the blanks, by open steps after the first, and visit no line twice.
-pub spec fn is_open_cycle(steps: [Step], table: Published, counts: [List<Int>]) -> Bool {
+pub spec fn is_open_cycle(steps: [Step], table: Board, counts: [List<Int>]) -> Bool {
   is_cycle(steps)
     and is_at_blank(table, steps[0])
     and (every i in 1..steps.size { is_open(steps[i], steps[0], table, counts) })
@@ -101,7 +102,7 @@ pub fn room_around(cycle: [Step], counts: [List<Int>]) -> Int {
 // For each line, the lines that cross it at a blank.
 pub type Blanks {
   pub readonly crossings: List<List<Int>>,
-  pub readonly table: ProofOnly<Published>,
+  pub readonly table: ProofOnly<Board>,
   // How many blanks it has looked through to find those that it removed.
   pub readonly work: Int = 0,
 }
@@ -112,7 +113,7 @@ pub type Blanks {
     }
   }
 
-pub fn Blanks.of(table: Published) -> Blanks {
+pub fn Blanks.of(table: Board) -> Blanks {
   proved require table.is_rectangular()
   claim result.table == table
 
@@ -132,7 +133,7 @@ pub fn Blanks.of(table: Published) -> Blanks {
   Blanks { crossings, table: proof_only(table) }
 }
 
-spec fn lists_blanks_before(crossings: [List<Int>], table: Published, r: Int, c: Int) -> Bool {
+spec fn lists_blanks_before(crossings: [List<Int>], table: Board, r: Int, c: Int) -> Bool {
   crossings.size == table.line_count() and every line, others in crossings {
     others.all_distinct(other => other) and every other: Int {
       others.has(other)

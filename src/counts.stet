@@ -1,4 +1,5 @@
 // Checks a caller's counts, and publishes them with a given set of blanks.
+import ./boards { Board, Grid, blank_out, is_bounded_at }
 import ./published { Cell, Published, is_grid }
 import ./refusal { Refusal }
 import ./sums { add_up }
@@ -87,8 +88,41 @@ pub fn Counts.publish(self, is_blank: [List<Bool>]) -> Published {
   }
 }
 
-fn blank_out(row: [Int], is_blank: [Bool]) -> List<Int?> {
-  proved require is_blank.size == row.size
+// The counts, for the searches to work on.
+pub fn Counts.grid(self) -> Grid {
+  claim result.rows == @rows and result.column_count == @column_count
+  claim every cell: Cell { is_bounded_at(@rows, cell) }
 
-  List.filled_by(row.size, c => if is_blank[c] { none } else { some(row[c]) })
+  proof sums.rows_fit(@rows)
+  Grid(@rows, @column_count)
+}
+
+// A board that has each of a table's blanks allows whatever the table does.
+pub proof fn board_allows_more(table: Published, board: Board, rows: [List<Int>]) {
+  require table.allows(rows), board.allows(rows)
+  require every cell: Cell { not table.is_blank(cell) or board.is_blank(cell) }
+  claim every counts: List<List<Int>> {
+    if table.allows(counts) { board.allows(counts) }
+  }
+
+  prove every r, row in rows {
+    every c in 0..row.size {
+      if table.is_blank(Cell { row: r, column: c }) { board.cells[r][c] is none }
+    }
+  }
+}
+
+// And so does a table that has each of a board's.
+pub proof fn table_allows_more(table: Published, board: Board, rows: [List<Int>]) {
+  require table.allows(rows), board.allows(rows)
+  require every cell: Cell { not board.is_blank(cell) or table.is_blank(cell) }
+  claim every counts: List<List<Int>> {
+    if board.allows(counts) { table.allows(counts) }
+  }
+
+  prove every r, row in rows {
+    every c in 0..row.size {
+      if board.is_blank(Cell { row: r, column: c }) { table.cells[r][c] is none }
+    }
+  }
 }

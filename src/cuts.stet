@@ -4,22 +4,23 @@
 // weighted sum of a table depends only on its totals. If no other cell can add to that sum, then
 // the cell in question can't take from it.
 import ./blanks { Step, is_at_blank, is_cycle, is_open, room_of }
+import ./boards { Board }
 import ./cycles { Cut }
-import ./published { Cell, Published, column_sum, count_at }
+import ./published { Cell, column_sum, count_at }
 
 // Whether no table that's allowed has the step's cell any further in the step's direction.
-pub spec fn is_at_limit(table: Published, guess: [List<Int>], step: Step) -> Bool {
+pub spec fn is_at_limit(table: Board, guess: [List<Int>], step: Step) -> Bool {
   cell = step.cell(table.cells.size)
   count = count_at(guess, cell.row, cell.column)
   if step.raises() { table.is_at_most(cell, count) } else { table.is_at_least(cell, count) }
 }
 
 // Whether the step has no room itself, or there's a cut that shows that no cycle goes through it.
-pub spec fn is_stuck(first: Step, table: Published, guess: [List<Int>]) -> Bool {
+pub spec fn is_stuck(first: Step, table: Board, guess: [List<Int>]) -> Bool {
   room_of(first, guess) == 0 or any cut: Cut { cut.blocks(first, table, guess) }
 }
 
-pub proof fn stuck_shows_limit(table: Published, guess: [List<Int>], first: Step) {
+pub proof fn stuck_shows_limit(table: Board, guess: [List<Int>], first: Step) {
   require table.allows(guess), is_at_blank(table, first), is_stuck(first, table, guess)
   claim is_at_limit(table, guess, first)
 
@@ -31,7 +32,7 @@ pub proof fn stuck_shows_limit(table: Published, guess: [List<Int>], first: Step
 }
 
 // A cycle that enters a cut has to leave it, so one of its steps isn't open.
-pub proof fn stuck_has_no_cycle(table: Published, guess: [List<Int>], cycle: [Step]) {
+pub proof fn stuck_has_no_cycle(table: Board, guess: [List<Int>], cycle: [Step]) {
   require is_cycle(cycle), is_stuck(cycle[0], table, guess), room_of(cycle[0], guess) > 0
 
   spec is_all_open = every i in 1..cycle.size { is_open(cycle[i], cycle[0], table, guess) }
@@ -46,7 +47,7 @@ pub proof fn stuck_has_no_cycle(table: Published, guess: [List<Int>], cycle: [St
   }
 }
 
-pub proof fn cut_shows_limit(table: Published, guess: [List<Int>], cut: Cut, first: Step) {
+pub proof fn cut_shows_limit(table: Board, guess: [List<Int>], cut: Cut, first: Step) {
   require table.allows(guess), is_at_blank(table, first), cut.blocks(first, table, guess)
   claim is_at_limit(table, guess, first)
 
@@ -69,7 +70,7 @@ pub proof fn cut_shows_limit(table: Published, guess: [List<Int>], cut: Cut, fir
 }
 
 // A step that goes up a level is at its limit, if no other step with room goes down one.
-proof fn levels_show_limit(table: Published, guess: [List<Int>], levels: [Int], first: Step) {
+proof fn levels_show_limit(table: Board, guess: [List<Int>], levels: [Int], first: Step) {
   spec height = guess.size
 
   require table.allows(guess), is_at_blank(table, first)
@@ -114,7 +115,7 @@ spec fn table_weights(counts: [List<Int>], levels: [Int], width: Int) -> [Int] {
 // If two tables have the same totals, and no other cell weighs more in the second, this one doesn't
 // weigh less.
 proof fn cannot_weigh_less(
-  table: Published,
+  table: Board,
   a: [List<Int>],
   b: [List<Int>],
   levels: [Int],
@@ -158,7 +159,7 @@ proof fn rest_are_no_more(xs: [Int], ys: [Int], at: Int) {
   claim xs.sum() - xs[at] <= ys.sum() - ys[at]
 }
 
-proof fn totals_fix_the_weight(table: Published, counts: [List<Int>], levels: [Int]) {
+proof fn totals_fix_the_weight(table: Board, counts: [List<Int>], levels: [Int]) {
   require table.allows(counts)
 
   spec width = table.column_totals.size

@@ -1,6 +1,6 @@
 // Searches the blanks for a cycle that can move a cell without changing any total.
 import ./blanks { Blanks, Step, is_at_blank, is_open, is_open_cycle }
-import ./published { Published }
+import ./boards { Board }
 import ./trees { Direction, Tree }
 
 // The evidence that there's no cycle: some lines that a search in this direction can't leave.
@@ -8,7 +8,7 @@ pub data Cut { lines: List<Int>, direction: Direction }
 
 // Whether `first` leads into the cut's lines, and no open step leads out again. For a backward cut,
 // swap in and out.
-pub spec fn Cut.blocks(self, first: Step, table: Published, counts: [List<Int>]) -> Bool {
+pub spec fn Cut.blocks(self, first: Step, table: Board, counts: [List<Int>]) -> Bool {
   @lines.has(@direction.far(first))
     and not @lines.has(@direction.near(first))
     and every line in @lines {
@@ -90,7 +90,7 @@ type Side {
   claim @reached.all_distinct(line => line) and @frontier <= @reached.size <= @tree.parents.size
 
 // Whether it began at its own end of `first`, and has taken only open steps.
-spec fn Side.is_sound(self, first: Step, table: Published, counts: [List<Int>]) -> Bool {
+spec fn Side.is_sound(self, first: Step, table: Board, counts: [List<Int>]) -> Bool {
   @tree.parents.size == table.line_count()
     and @tree.root == @tree.direction.far(first)
     and @tree.reaches(@tree.root)
@@ -100,13 +100,7 @@ spec fn Side.is_sound(self, first: Step, table: Published, counts: [List<Int>]) 
 }
 
 // Whether it has followed each open step from the lines before this position in `reached`.
-spec fn Side.has_explored(
-  self,
-  end: Int,
-  first: Step,
-  table: Published,
-  counts: [List<Int>],
-) -> Bool {
+spec fn Side.has_explored(self, end: Int, first: Step, table: Board, counts: [List<Int>]) -> Bool {
   0 <= end <= @reached.size and every at in 0..end {
     every other: Int {
       if is_open(@tree.direction.step(@reached[at], other), first, table, counts) {

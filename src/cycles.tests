@@ -7,7 +7,7 @@ const corner = Cell { row: 0, column: 0 }
 
 // Blanks every count below 50, and searches from the given step.
 fn search(rows: [List<Int>], first: Step) -> Outcome {
-  blanks = Blanks.of(Counts(rows).publish(rows.map(row => row.map(count => count < 50))))
+  blanks = Blanks.of(Counts(rows).grid().board(rows.map(row => row.map(count => count < 50))))
   var finder = Finder(blanks.crossings.size)
   finder.find(blanks, rows, first)
 }
@@ -43,7 +43,7 @@ fn long_columns(height: Size) -> List<List<Int>> {
 
 test "a search doesn't go on along a long line, or go over the part that it's found no use for" {
   rows = long_columns(each(100, 10_000))
-  blanks = Blanks.of(Counts(rows).publish(rows.map(row => row.map(_ => true))))
+  blanks = Blanks.of(Counts(rows).grid().board(rows.map(row => row.map(_ => true))))
   var finder = Finder(blanks.crossings.size)
   first = Step.raising(corner, rows.size)
   expect finder.find(blanks, rows, first) is :cycle(cycle) and cycle.size == 4
@@ -75,10 +75,10 @@ test "each cycle is a shortest one, whatever was searched before" (seed: u64) {
   (long, short) = (20 + rng.below(60), 2 + rng.below(8))
   (height, width) = if rng.below(2) == 0 { (long, short) } else { (short, long) }
   rows = List.filled_by(height, _ => List.filled_by(width, _ => rng.below(2)))
-  table = Counts(rows).publish(rows.map(row => row.map(_ => rng.below(short) < 2)))
-  blanks = Blanks.of(table)
+  is_blank = rows.map(row => row.map(_ => rng.below(short) < 2))
+  blanks = Blanks.of(Counts(rows).grid().board(is_blank))
   var finder = Finder(height + width)
-  for cell in table.blank_cells() {
+  for cell in Counts(rows).publish(is_blank).blank_cells() {
     for first in [Step.raising(cell, height), Step.lowering(cell, height)] {
       size = if finder.find(blanks, rows, first) is :cycle(cycle) { some(cycle.size) } else { none }
       expect size == fewest_steps(blanks, rows, first)

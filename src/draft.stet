@@ -1,10 +1,10 @@
 // A table whose blanks are still being chosen.
 import ./blanks { Blanks, Step, is_at_blank, room_around }
-import ./counts { Counts }
+import ./boards { Board, Grid, is_bounded_at }
 import ./cuts { is_stuck }
 import ./cycles { Finder }
-import ./published { Cell, Published, are_in_order, count_at, is_grid }
-import ./rules { Role, has_role }
+import ./published { Cell, count_at, is_grid }
+import ./rules { Role, has_role, may_move }
 import ./turns { Move, are_moves, progress, turn, undo }
 
 pub type Draft {
@@ -15,7 +15,7 @@ pub type Draft {
   blanks: Blanks,
   finder: Finder,
 }
-  claim @blanks.table.allows(@counts) and @blanks.table.row_totals.sum() <= Int.max_value()
+  claim @blanks.table.allows(@counts)
   claim is_grid(@roles, @counts.size, @blanks.table.column_totals.size)
   claim is_grid(@is_blank, @counts.size, @blanks.table.column_totals.size)
   claim @finder.line_count() == @blanks.crossings.size
@@ -23,11 +23,12 @@ pub type Draft {
     every c in 0..@blanks.table.column_totals.size {
       @is_blank[r][c] == (@blanks.table.cells[r][c] is none)
         and @roles[r][c] != if @is_blank[r][c] { Role.mandatory } else { Role.sensitive }
+        and (@roles[r][c] is :mandatory or @blanks.table.may_blank(r, c))
     }
   }
 
-// The table as it would be published now.
-pub spec fn Draft.table(self) -> Published { @blanks.table }
+// The table as it stands now.
+pub spec fn Draft.table(self) -> Board { @blanks.table }
 
 // Whether the two have the same counts and blanks.
 pub spec fn Draft.is_like(self, other: Draft) -> Bool {
@@ -36,19 +37,19 @@ pub spec fn Draft.is_like(self, other: Draft) -> Bool {
 }
 
 // Begins with the cells of the given roles blank.
-pub fn Draft.new(counts: Counts, take roles: List<List<Role>>, blank_roles: [Role]) -> Draft {
-  proved require is_grid(roles, counts.rows.size, counts.column_count)
+pub fn Draft.new(grid: Grid, take roles: List<List<Role>>, blank_roles: [Role]) -> Draft {
+  proved require is_grid(roles, grid.rows.size, grid.column_count), may_move(grid.rows, roles)
   proved require blank_roles.has(:sensitive), not blank_roles.has(:mandatory)
-  claim result.counts == counts.rows and result.roles == old roles
+  claim result.counts == grid.rows and result.roles == old roles
   claim every cell: Cell {
     result.table().is_blank(cell)
-      == (cell.is_in(counts.rows) and blank_roles.has(result.roles[cell.row][cell.column]))
+      == (cell.is_in(grid.rows) and blank_roles.has(result.roles[cell.row][cell.column]))
   }
 
   is_blank = roles.map(row => row.map(role => blank_roles.has(role)))
-  blanks = Blanks.of(counts.publish(is_blank))
+  blanks = Blanks.of(grid.board(is_blank))
   finder = Finder(blanks.crossings.size)
-  Draft { roles, is_blank, counts: counts.rows, blanks, finder }
+  Draft { roles, is_blank, counts: grid.rows, blanks, finder }
 }
 
 pub fn Draft.line_count(self) -> Size {
@@ -63,21 +64,6 @@ pub fn Draft.work(self) -> Int { @finder.work().saturating_add(@blanks.work) }
 // The range of lines that cross a line: all the columns for a row, and all the rows for a column.
 pub fn Draft.lines_across(self, line: Int) -> (Int, Int) {
   if line < @counts.size { (@counts.size, @line_count()) } else { (0, @counts.size) }
-}
-
-// Lists the cells that have a role, row by row.
-pub fn Draft.cells_with(self, wanted: Role) -> List<Cell> {
-  claim every cell: Cell { result.has(cell) == has_role(@roles, cell, wanted) }
-  claim are_in_order(result)
-
-  var cells = List<Cell>()
-  for row, roles in @roles {
-    for column, role in roles {
-      if role == wanted { cells.push(Cell { row, column }) }
-    }
-  }
-
-  cells
 }
 
 pub fn Draft.set_blank(edit self, cell: Cell, is_blank: Bool) {
@@ -98,7 +84,7 @@ pub fn Draft.set_blank(edit self, cell: Cell, is_blank: Bool) {
 
 // Makes a visible cell mandatory, or optional again.
 pub fn Draft.set_mandatory(edit self, cell: Cell, is_mandatory: Bool) {
-  proved require cell.is_in(@roles), not @table().is_blank(cell)
+  proved require cell.is_in(@roles), not @table().is_blank(cell), is_bounded_at(@counts, cell)
   claim every other: Cell {
     every role: Role {
       has_role(@roles, other, role)
@@ -147,7 +133,7 @@ pub fn Draft.slack(edit self, cell: Cell, margin: Int) -> Slack {
   claim if result.width() < margin {
     not @table().leaves_doubt(cell, margin)
   } else {
-    every table: Published {
+    every table: Board {
       if @is_shown_by(table, result.supports) { table.leaves_doubt(cell, margin) }
     }
   }
@@ -159,7 +145,7 @@ pub fn Draft.slack(edit self, cell: Cell, margin: Int) -> Slack {
   spec for_both = supports
   supports.sort()
   supports.dedup()
-  prove every table: Published {
+  prove every table: Board {
     if @is_shown_by(table, supports) {
       @is_shown_by(table, for_both) and @is_shown_by(table, for_lowering)
     }
@@ -169,7 +155,7 @@ pub fn Draft.slack(edit self, cell: Cell, margin: Int) -> Slack {
 }
 
 // Whether the table is true, and hides the sensitive cells and these extra ones.
-pub spec fn Draft.is_shown_by(self, table: Published, extras: [Cell]) -> Bool {
+pub spec fn Draft.is_shown_by(self, table: Board, extras: [Cell]) -> Bool {
   table.allows(@counts) and table.hides(extras) and every cell: Cell {
     if has_role(@roles, cell, :sensitive) { table.is_blank(cell) }
   }
@@ -183,7 +169,7 @@ fn Draft.reach(edit self, first: Step, limit: Int, edit supports: List<Cell>) ->
   claim @counts == old @counts and 0 <= result <= limit
   claim every extra in old supports { supports.has(extra) }
   claim every extra in supports { (old supports).has(extra) or @is_extra(extra) }
-  claim every table: Published {
+  claim every table: Board {
     if @is_shown_by(table, supports) {
       table.may_hold(cell, if first.raises() { count + result } else { count - result })
     }
@@ -209,7 +195,7 @@ fn Draft.reach(edit self, first: Step, limit: Int, edit supports: List<Cell>) ->
     if @roles[move.cell.row][move.cell.column] is :optional { supports.push(move.cell) }
   }
 
-  prove every table: Published {
+  prove every table: Board {
     if @is_shown_by(table, supports) { table.allows(moved) }
   } by {
     turns.moves_are_unseen(table, @table(), stretch.moves, @counts, moved)

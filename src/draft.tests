@@ -1,3 +1,4 @@
+import ./counts { Counts }
 import ./rules { Rules, roles_of }
 
 const corner = Cell { row: 0, column: 0 }
@@ -5,7 +6,7 @@ const others = [Cell { row: 0, column: 1 }, Cell { row: 1, column: 0 }, Cell { r
 
 fn rectangle() -> Draft {
   counts = Counts([[2, 10], [7, 30]])
-  Draft(counts, roles_of(counts, Rules { threshold: 5, margin: 1 }), [:sensitive, :optional])
+  Draft(counts.grid(), roles_of(counts, Rules { threshold: 5, margin: 1 }), [:sensitive, :optional])
 }
 
 test "slack is measured up to the margin, and leaves the counts as they were" {

@@ -1,10 +1,13 @@
 // Decides whether any choice of blanks would protect a table.
-import ./audit
+import ./boards { Board, Grid }
 import ./counts { Counts }
 import ./draft { Draft }
-import ./published { Cell, Published, Range, count_at, is_grid }
+import ./published { Cell, Published, Range, is_grid }
+import ./reader { ranges_of }
 import ./refusal { Shortfall }
-import ./rules { Role, Rules, are_roles_of, can_protect, has_role, hides_all_it_may }
+import ./rules {
+  Role, Rules, are_roles_of, can_protect, cells_with, has_role, hides_all_it_may, may_move,
+}
 
 // Whether a cell is sensitive, and misses its margin in every true table that shows the mandatory
 // cells.
@@ -55,55 +58,40 @@ pub fn shortfall(counts: Counts, roles: [List<Role>], rules: Rules) -> Shortfall
     }
   }
 
-  cell = try first_short_cell(counts, roles, rules.margin)
-  emptiest = counts.publish(roles.map(row => row.map(role => role is not :mandatory)))
-  prove hides_all_it_may(emptiest, roles) and shows(emptiest, rules.mandatory)
-  widest = audit.range_of(emptiest, counts.rows, cell)
-  if roles[cell.row][cell.column] is not :sensitive or widest.width() >= rules.margin {
-    panic("the draft and the audit disagree about a range")
-  }
-
-  prove every table: Published {
-    if table.allows(counts.rows) and shows(table, rules.mandatory) {
-      table.is_at_least(cell, widest.low)
-        and table.is_at_most(cell, widest.high)
-        and not table.leaves_doubt(cell, rules.margin)
-    }
-  } by {
-    published.more_blanks_allow_more(table, emptiest, counts.rows)
-  }
-
-  Shortfall { cell, widest }
+  grid = counts.grid()
+  sensitive = cells_with(roles, :sensitive)
+  (at, widest) = try first_short(grid, roles, sensitive, rules.margin)
+  Shortfall { cell: sensitive[at], widest }
 }
 
-fn first_short_cell(counts: Counts, roles: [List<Role>], margin: Int) -> Cell? {
-  proved require is_grid(roles, counts.rows.size, counts.column_count), margin >= 1
-  claim if result is some(short) {
-    has_role(roles, short, :sensitive) and not can_protect(short, counts.rows, roles, margin)
-  }
-
-  claim every cell: Cell {
-    if has_role(roles, cell, :sensitive) and (result is not some(short) or cell.is_before(short)) {
-      can_protect(cell, counts.rows, roles, margin)
+// Goes through some sensitive cells. Returns the position of the first that can't be given its
+// margin, and the range that it has when all but the mandatory cells are blank.
+pub fn first_short(grid: Grid, roles: [List<Role>], cells: [Cell], margin: Int) -> (Int, Range)? {
+  proved require is_grid(roles, grid.rows.size, grid.column_count), may_move(grid.rows, roles)
+  proved require margin >= 1, every cell in cells { has_role(roles, cell, :sensitive) }
+  claim if result is some((at, widest)) {
+    0 <= at < cells.size and widest.high - widest.low < margin and any table: Board {
+      table.allows(grid.rows)
+        and hides_all_it_may(table, roles)
+        and table.has_range(cells[at], widest)
     }
   }
 
-  var draft = Draft(counts, roles, [:sensitive, :optional])
+  claim every i, cell in cells {
+    if result is not some((at, _)) or i < at { can_protect(cell, grid.rows, roles, margin) }
+  }
+
+  var draft = Draft(grid, roles, [:sensitive, :optional])
   prove hides_all_it_may(draft.table(), roles)
-  sensitive = draft.cells_with(:sensitive)
-  for at, cell in sensitive {
-    invariant every done in sensitive[..at] { can_protect(done, counts.rows, roles, margin) }
+  for at, cell in cells {
+    invariant every done in cells[..at] { can_protect(done, grid.rows, roles, margin) }
 
     if draft.slack(cell, margin).width() < margin {
-      prove every table: Published {
-        if table.allows(counts.rows) and hides_all_it_may(table, roles) {
-          not table.leaves_doubt(cell, margin)
-        }
-      } by {
-        published.more_blanks_allow_more(table, draft.table(), counts.rows)
-      }
-
-      return cell
+      emptiest = grid.board(draft.is_blank)
+      widest = ranges_of(emptiest, grid.rows, [cell])[0]
+      proof boards.more_blanks_allow_more(emptiest, draft.table(), grid.rows)
+      if widest.width() >= margin { panic("the draft and the audit disagree about a range") }
+      return (at, widest)
     }
   }
 

@@ -1,12 +1,12 @@
 // Picks the next few cells to blank for a sensitive cell that's short of its margin.
 import ./blanks { Step, is_at_blank, is_open, room_around, room_of }
+import ./boards { Board }
 import ./cuts { is_stuck }
 import ./draft { Draft }
 import ./prices { Prices }
-import ./published { Cell, Published }
+import ./published { Cell }
 import ./routes { Request, Router, is_hopeless }
 import ./rules { can_protect, has_role, hides_all_it_may }
-import ./sums
 
 // Whether these are some different cells that are visible, and may be blanked.
 pub spec fn is_offer(cells: [Cell], draft: Draft) -> Bool {
@@ -30,6 +30,7 @@ pub fn best_offer(
   proved require draft.table().is_blank(cell), not draft.table().leaves_doubt(cell, margin)
   proved require 0 <= width < margin,
     first_span >= 1,
+    prices.rows == draft.counts,
     router.line_count() == draft.table().line_count()
   claim terminates
   claim draft.is_like(old draft), router.line_count() == old router.line_count()
@@ -56,7 +57,6 @@ pub fn best_offer(
   // A cycle that was found for one direction usually helps in the other too, so it's measured.
   rates = offers.map(offer => {
     gain = width_with(edit draft, offer, cell, margin) - width
-    proof sums.total_is_fixed(draft.table(), draft.counts)
     F64(prices.of_all(offer, draft.counts)) / F64(gain)
   })
 
@@ -105,7 +105,7 @@ fn add_offers(
   proved require is_at_blank(draft.table(), first), 0 <= width < margin
   proved require not draft.table().leaves_doubt(first.cell(draft.counts.size), margin)
   proved require every offer in offers { is_offer(offer, draft) }
-  proved require router.line_count() == draft.table().line_count()
+  proved require router.line_count() == draft.table().line_count(), prices.rows == draft.counts
   claim router.line_count() == old router.line_count()
   claim draft.counts == old draft.counts, every offer in offers { is_offer(offer, draft) }
   claim offers.size > 0
@@ -172,11 +172,11 @@ proof fn limits_leave_no_doubt(draft: Draft, cell: Cell, margin: Int) {
   require has_hopeless_end(draft, Step.raising(cell, draft.counts.size))
   claim not can_protect(cell, draft.counts, draft.roles, margin)
 
-  prove every table: Published {
+  prove every table: Board {
     if table.allows(draft.counts) and hides_all_it_may(table, draft.roles) {
       not table.leaves_doubt(cell, margin)
     }
   } by {
-    published.more_blanks_allow_more(draft.table(), table, draft.counts)
+    boards.more_blanks_allow_more(draft.table(), table, draft.counts)
   }
 }

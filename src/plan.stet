@@ -1,42 +1,47 @@
 // Chooses the extra blanks. Finding the very cheapest choice is NP-hard, so this is a heuristic.
 part proofs/plan
 
-import ./counts { Counts }
+import ./boards { Board, Grid }
 import ./draft { Draft }
 import ./ledger { Ledger }
 import ./offers { best_offer }
 import ./prices { Price, Prices, highest_price }
-import ./published { Cell, Published, is_grid }
+import ./published { Cell, is_grid }
 import ./routes { Router }
-import ./rules { Role, Rules, can_protect, has_role }
+import ./rules { Role, Rules, can_protect, cells_with, has_role, may_move }
 import ./safety { Task }
-import ./sums
 
 // Returns a flag for each cell, which is set if it should be blank. The table has to be one that
 // can be protected.
-pub fn choose_blanks(counts: Counts, roles: [List<Role>], rules: Rules) -> List<List<Bool>> {
-  spec task = Task { rows: counts.rows, roles, margin: rules.margin }
+pub fn choose_blanks(
+  grid: Grid,
+  roles: [List<Role>],
+  take prices: Prices,
+  rules: Rules,
+) -> List<List<Bool>> {
+  spec task = Task { rows: grid.rows, roles, margin: rules.margin }
 
-  proved require is_grid(roles, counts.rows.size, counts.column_count), rules.margin >= 1
+  proved require is_grid(roles, grid.rows.size, grid.column_count), rules.margin >= 1
+  proved require prices.rows == grid.rows, may_move(grid.rows, roles)
   proved require every cell: Cell {
-    if task.is_sensitive(cell) { can_protect(cell, counts.rows, roles, rules.margin) }
+    if task.is_sensitive(cell) { can_protect(cell, grid.rows, roles, rules.margin) }
   }
 
   claim terminates
-  claim is_grid(result, counts.rows.size, counts.column_count)
-  claim every table: Published {
-    if table.allows(counts.rows) and follows(table, roles, result) {
+  claim is_grid(result, grid.rows.size, grid.column_count)
+  claim every table: Board {
+    if table.allows(grid.rows) and follows(table, roles, result) {
       task.is_met_by(table) and task.needs_each_extra(table)
     }
   }
 
-  draft = Draft(counts, roles, [:sensitive])
-  sensitive = draft.cells_with(:sensitive)
+  draft = Draft(grid, roles, [:sensitive])
+  sensitive = cells_with(roles, :sensitive)
   var plan = Plan {
     router: Router(draft.line_count()),
     span: span_for(sensitive.size),
     draft,
-    prices: Prices(counts, rules.goal),
+    prices,
     margin: rules.margin,
     ledger: Ledger(roles),
     task: proof_only(task),
@@ -60,8 +65,8 @@ pub fn choose_blanks(counts: Counts, roles: [List<Role>], rules: Rules) -> List<
     plan.prune(plan.ledger.links.extras())
   }
 
-  prove every table: Published {
-    if table.allows(counts.rows) and follows(table, roles, plan.draft.is_blank) {
+  prove every table: Board {
+    if table.allows(grid.rows) and follows(table, roles, plan.draft.is_blank) {
       task.is_met_by(table) and task.needs_each_extra(table)
     }
   } by {
@@ -93,7 +98,7 @@ const lines_to_search = 50_000_000
 const least_span = 1_000
 
 // Whether the table hides just the sensitive cells, and the optional ones that are chosen.
-pub spec fn follows(table: Published, roles: [List<Role>], is_chosen: [List<Bool>]) -> Bool {
+pub spec fn follows(table: Board, roles: [List<Role>], is_chosen: [List<Bool>]) -> Bool {
   every cell: Cell {
     table.is_blank(cell)
       == (has_role(roles, cell, :sensitive)
@@ -115,12 +120,13 @@ type Plan {
   task: ProofOnly<Task>,
 }
   claim @draft.counts == @task.rows
+    and @prices.rows == @task.rows
     and @ledger.roles == @task.roles
     and @margin == @task.margin
     and @margin >= 1
   claim is_grid(@task.roles, @task.rows.size, @draft.table().column_totals.size)
   claim @router.line_count() == @draft.table().line_count() and @span >= 1
-  claim @cost == @prices.of_cells(@ledger.links.extra_list(), @task.rows)
+  claim @cost == @prices.of_cells(@ledger.links.extra_list())
   claim every cell: Cell {
     has_role(@draft.roles, cell, :sensitive) == @task.is_sensitive(cell)
       and (not has_role(@draft.roles, cell, :optional) or has_role(@task.roles, cell, :optional))
@@ -301,16 +307,11 @@ fn Plan.roll_back(edit self) {
   proved require @is_settled(), @is_open()
   claim terminates
   claim @is_settled() and @ledger.links.is_like(@ledger.start)
-  claim @cost == @prices.of_cells(@ledger.start.extra_list(), @task.rows)
+  claim @cost == @prices.of_cells(@ledger.start.extra_list())
 
   while @undo() { decreases @ledger.journal.size }
 
-  proof prices.same_cells(
-    @prices,
-    @ledger.links.extra_list(),
-    @ledger.start.extra_list(),
-    @task.rows,
-  )
+  proof prices.same_cells(@prices, @ledger.links.extra_list(), @ledger.start.extra_list())
 }
 
 // Undoes the latest change. Returns false if there's none left.
@@ -326,20 +327,19 @@ fn Plan.undo(edit self) -> Bool {
   spec before = @ledger.links.extra_list()
   change = @ledger.undo() else return false
   spec after = @ledger.links.extra_list()
-  proof sums.total_is_fixed(@draft.table(), @task.rows)
   match change {
     :blanked(extra) => {
-      proof prices.one_more(@prices, after, before, extra, @task.rows)
+      proof prices.one_more(@prices, after, before, extra)
       @draft.set_blank(extra, false)
       @cost -= @prices.of(extra, @draft.counts)
     }
     :shown(extra) => {
-      proof prices.one_more(@prices, before, after, extra, @task.rows)
+      proof prices.one_more(@prices, before, after, extra)
       @draft.set_blank(extra, true)
       @cost += @prices.of(extra, @draft.counts)
     }
     :replaced(_, _) => {
-      proof prices.same_cells(@prices, before, after, @task.rows)
+      proof prices.same_cells(@prices, before, after)
     }
   }
 
@@ -370,8 +370,7 @@ fn Plan.blank(edit self, extra: Cell) {
   spec before = @ledger.links.extra_list()
   @draft.set_blank(extra, true)
   @ledger.add(extra)
-  proof sums.total_is_fixed(@draft.table(), @task.rows)
-  proof prices.one_more(@prices, before, @ledger.links.extra_list(), extra, @task.rows)
+  proof prices.one_more(@prices, before, @ledger.links.extra_list(), extra)
   @cost += @prices.of(extra, @draft.counts)
 }
 
@@ -382,7 +381,6 @@ fn Plan.forget(edit self, extra: Cell) {
 
   spec before = @ledger.links.extra_list()
   @ledger.remove(extra)
-  proof sums.total_is_fixed(@draft.table(), @task.rows)
-  proof prices.one_more(@prices, @ledger.links.extra_list(), before, extra, @task.rows)
+  proof prices.one_more(@prices, @ledger.links.extra_list(), before, extra)
   @cost -= @prices.of(extra, @draft.counts)
 }

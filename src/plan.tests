@@ -1,4 +1,5 @@
 import random
+import ./counts { Counts }
 import ./feasibility { shortfall }
 import ./rules { Goal, roles_of }
 
@@ -11,7 +12,7 @@ fn loss(cells: [Cell], counts: Counts, goal: Goal) -> Int {
 }
 
 fn is_safe(edit draft: Draft, margin: Int) -> Bool {
-  draft.cells_with(:sensitive).all(cell => draft.slack(cell, margin).width() >= margin)
+  cells_with(draft.roles, :sensitive).all(cell => draft.slack(cell, margin).width() >= margin)
 }
 
 // Tries every way to show some of the undecided cells, which are blank to begin with. Returns the
@@ -43,9 +44,9 @@ test "the blanks cost little more than the best that there are" {
   for _ in 0..100 {
     counts = Counts(List.filled_by(5, _ => List.filled_by(5, _ => rng.below(40))))
     roles = roles_of(counts, rules)
-    var draft = Draft(counts, roles, [:sensitive, :optional])
-    optional = draft.cells_with(:optional)
-    is_blank = choose_blanks(counts, roles, rules)
+    var draft = Draft(counts.grid(), roles, [:sensitive, :optional])
+    optional = cells_with(draft.roles, :optional)
+    is_blank = choose_blanks(counts.grid(), roles, Prices(counts, rules.goal), rules)
     chosen = loss(optional.filter(cell => is_blank[cell.row][cell.column]), counts, rules.goal)
     best = least_loss(edit draft, optional, chosen, counts, rules)
     chosen_total += chosen
@@ -62,7 +63,8 @@ test "a trade finds what the first choice missed, unless no effort is allowed" {
   counts = Counts(List.filled_by(12, _ => List.filled_by(12, _ => rng.below(60))))
   people = [0, 1_000_000].map(effort => {
     rules = Rules { threshold: 5, margin: 10, goal: :fewest_people, effort }
-    is_blank = choose_blanks(counts, roles_of(counts, rules), rules)
+    is_blank =
+      choose_blanks(counts.grid(), roles_of(counts, rules), Prices(counts, rules.goal), rules)
     loss(counts.publish(is_blank).blank_cells(), counts, rules.goal)
   })
 
@@ -76,7 +78,7 @@ fn covered_plan(
 ) -> Plan {
   counts = Counts(rows)
   roles = roles_of(counts, rules)
-  draft = Draft(counts, roles, [:sensitive])
+  draft = Draft(counts.grid(), roles, [:sensitive])
   var plan = Plan {
     router: Router(draft.line_count()),
     span: least_span,
@@ -87,7 +89,7 @@ fn covered_plan(
     task: proof_only(Task { rows: counts.rows, roles, margin: rules.margin }),
   }
 
-  for cell in plan.draft.cells_with(:sensitive) { expect plan.cover(cell) }
+  for cell in cells_with(plan.draft.roles, :sensitive) { expect plan.cover(cell) }
   plan
 }
 

@@ -11,8 +11,13 @@ pub const highest_price: i128 = 1 << 121
 
 pub type Price = i128 where 0 <= it <= highest_price
 
-pub type Prices { per_cell: i128, per_person: i128 }
-  where 1 <= per_cell <= 1 << 63, 1 <= per_person <= most_cells + 1
+pub type Prices {
+  per_cell: i128,
+  per_person: i128,
+  // The true counts. A search moves only the blanks, so a visible cell always has its own.
+  pub readonly rows: ProofOnly<List<List<Int>>>,
+} where 1 <= per_cell <= 1 << 63, 1 <= per_person <= most_cells + 1
+  claim are_bounded(@rows)
 
 // How many cells a choice of blanks has, and how many people are in them.
 spec data Loss { cells: Int, people: Int }
@@ -35,6 +40,8 @@ spec fn Prices.of_loss(self, loss: Loss) -> Int {
 
 // One unit of what the goal names costs more than the whole table's worth of the tie-breaker.
 pub fn Prices.new(counts: Counts, goal: Goal) -> Prices {
+  claim result.rows == counts.rows
+
   // The cheaper of two choices is the one that's better by the goal, or in a tie, by the other
   // goal.
   claim every a: Loss {
@@ -49,31 +56,36 @@ pub fn Prices.new(counts: Counts, goal: Goal) -> Prices {
   people = sums.add_up(counts.rows.map(row => sums.add_up(row)))
   cells = min(i128(counts.rows.size) * counts.column_count, most_cells)
   match goal {
-    :fewest_cells => Prices { per_cell: i128(people) + 1, per_person: 1 }
-    :fewest_people => Prices { per_cell: 1, per_person: cells + 1 }
+    :fewest_cells => Prices {
+      per_cell: i128(people) + 1,
+      per_person: 1,
+      rows: proof_only(counts.rows),
+    }
+    :fewest_people => Prices { per_cell: 1, per_person: cells + 1, rows: proof_only(counts.rows) }
   }
 }
 
-pub spec fn Prices.of_cells(self, cells: [Cell], counts: [List<Int>]) -> Int {
-  @of_loss(Loss { cells: cells.size, people: people_in(cells, counts) })
+pub spec fn Prices.of_cells(self, cells: [Cell]) -> Int {
+  @of_loss(Loss { cells: cells.size, people: people_in(cells, @rows) })
 }
 
 pub fn Prices.of(self, cell: Cell, counts: [List<Int>]) -> Price {
-  proved require cell.is_in(counts) and counts[cell.row][cell.column] >= 0
-  claim result == @of_cells([cell], counts) and result > 0
+  proved require cell.is_in(@rows), cell.is_in(counts)
+  proved require counts[cell.row][cell.column] == @rows[cell.row][cell.column]
+  claim result == @of_cells([cell]) and result > 0
 
   @per_cell + @per_person * counts[cell.row][cell.column]
 }
 
 pub fn Prices.of_all(self, cells: [Cell], counts: [List<Int>]) -> Price {
-  proved require are_bounded(counts), are_different_cells(cells, counts)
-  claim result == @of_cells(cells, counts)
+  proved require counts == @rows, are_different_cells(cells, counts)
+  claim result == @of_cells(cells)
 
   var total: Price = 0
   for at, cell in cells {
-    invariant total == @of_cells(cells[..at], counts)
+    invariant total == @of_cells(cells[..at])
 
-    proof another_fits(self, cells[..at], cell, counts)
+    proof another_fits(self, cells[..at], cell)
     total += @of(cell, counts)
   }
 
@@ -85,41 +97,30 @@ pub spec fn are_different_cells(cells: [Cell], counts: [List<Int>]) -> Bool {
 }
 
 // The price of different cells can't overflow, however many there are.
-pub proof fn another_fits(prices: Prices, cells: [Cell], cell: Cell, counts: [List<Int>]) {
-  require are_bounded(counts), are_different_cells(cells, counts), cells.size <= 1 << 56
-  require cell.is_in(counts), not cells.has(cell)
-  claim prices.of_cells(cells + [cell], counts)
-    == prices.of_cells(cells, counts) + prices.of_cells([cell], counts)
-  claim 0
-    <= prices.of_cells(cells, counts)
-    < prices.of_cells(cells + [cell], counts)
-    <= highest_price
+pub proof fn another_fits(prices: Prices, cells: [Cell], cell: Cell) {
+  require are_different_cells(cells, prices.rows), cells.size <= 1 << 56
+  require cell.is_in(prices.rows), not cells.has(cell)
+  claim prices.of_cells(cells + [cell]) == prices.of_cells(cells) + prices.of_cells([cell])
+  claim 0 <= prices.of_cells(cells) < prices.of_cells(cells + [cell]) <= highest_price
 
-  sums.cells_fit(cells + [cell], counts)
+  sums.cells_fit(cells + [cell], prices.rows)
 }
 
-pub proof fn same_cells(prices: Prices, a: [Cell], b: [Cell], counts: [List<Int>]) {
+pub proof fn same_cells(prices: Prices, a: [Cell], b: [Cell]) {
   require a.all_distinct(cell => cell), b.all_distinct(cell => cell)
   require every cell: Cell { a.has(cell) == b.has(cell) }
-  claim prices.of_cells(a, counts) == prices.of_cells(b, counts)
+  claim prices.of_cells(a) == prices.of_cells(b)
 
   prove is_permutation(a, b)
 }
 
-pub proof fn one_more(
-  prices: Prices,
-  fewer: [Cell],
-  more: [Cell],
-  added: Cell,
-  counts: [List<Int>],
-) {
-  require are_bounded(counts), are_different_cells(more, counts), fewer.size <= 1 << 56
+pub proof fn one_more(prices: Prices, fewer: [Cell], more: [Cell], added: Cell) {
+  require are_different_cells(more, prices.rows), fewer.size <= 1 << 56
   require fewer.all_distinct(cell => cell), not fewer.has(added)
   require every cell: Cell { more.has(cell) == (fewer.has(cell) or cell == added) }
-  claim prices.of_cells(more, counts)
-    == prices.of_cells(fewer, counts) + prices.of_cells([added], counts)
-  claim 0 <= prices.of_cells(fewer, counts) and prices.of_cells(more, counts) <= highest_price
+  claim prices.of_cells(more) == prices.of_cells(fewer) + prices.of_cells([added])
+  claim 0 <= prices.of_cells(fewer) and prices.of_cells(more) <= highest_price
 
-  another_fits(prices, fewer, added, counts)
-  same_cells(prices, fewer + [added], more, counts)
+  another_fits(prices, fewer, added)
+  same_cells(prices, fewer + [added], more)
 }

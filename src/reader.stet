@@ -4,16 +4,28 @@
 // counts around cycles. The search isn't trusted: each cycle is checked as it's used, and so is the
 // cut that shows that the cell can go no further.
 import ./blanks { Blanks, Step, is_at_blank, is_open_cycle, room_around, room_of }
+import ./boards { Board }
 import ./cuts { is_at_limit }
 import ./cycles { Cut, Finder }
-import ./published { Cell, Published, Range }
+import ./published { Cell, Range }
 import ./turns { is_partway, progress, take_step }
 
-pub type Reader { pub readonly table: Published, blanks: Blanks, guess: List<List<Int>> }
+// The range of each of these blanks.
+pub fn ranges_of(table: Board, counts: [List<Int>], cells: [Cell]) -> List<Range> {
+  proved require table.allows(counts), table.hides(cells)
+  claim result.size == cells.size and every at, cell in cells { table.has_range(cell, result[at]) }
+
+  var reader = Reader(table, counts), finder = Finder(counts.size + table.column_totals.size)
+  var ranges = List<Range>()
+  for cell in cells { ranges.push(reader.range(edit finder, cell)) }
+  ranges
+}
+
+pub type Reader { pub readonly table: Board, blanks: Blanks, guess: List<List<Int>> }
   claim @table.allows(@guess) and @blanks.table == @table
 
 // Any counts that the table allows will do to start from, and they don't affect the ranges.
-pub fn Reader.new(take table: Published, take guess: List<List<Int>>) -> Reader {
+pub fn Reader.new(take table: Board, take guess: List<List<Int>>) -> Reader {
   proved require table.allows(guess)
   claim result.table == old table
 
@@ -54,7 +66,7 @@ fn Reader.push(edit self, edit finder: Finder, first: Step) {
 }
 
 // Moves as much as there's room for around a cycle.
-fn turn(table: Published, edit guess: [List<Int>], cycle: [Step]) {
+fn turn(table: Board, edit guess: [List<Int>], cycle: [Step]) {
   proved require table.allows(guess),
     is_open_cycle(cycle, table, guess),
     room_of(cycle[0], guess) > 0

@@ -6,7 +6,7 @@ const corner = Cell { row: 0, column: 0 }
 
 // Blanks every count below the limit.
 fn reader_of(rows: [List<Int>], limit: Int) -> Reader {
-  Reader(Counts(rows).publish(rows.map(row => row.map(count => count < limit))), rows)
+  Reader(Counts(rows).grid().board(rows.map(row => row.map(count => count < limit))), rows)
 }
 
 fn corner_range(rows: [List<Int>], limit: Int) -> Range {
@@ -48,8 +48,9 @@ test "each range has exactly the values that trying every table finds" (seed: u6
   height = 1 + rng.below(5)
   width = 1 + rng.below(5)
   rows = List.filled_by(height, _ => List.filled_by(width, _ => rng.below(4)))
-  table = Counts(rows).publish(rows.map(row => row.map(_ => rng.below(5) < 3)))
-  var reader = Reader(table, rows), finder = Finder(height + width)
+  is_blank = rows.map(row => row.map(_ => rng.below(5) < 3))
+  table = Counts(rows).publish(is_blank)
+  var reader = Reader(Counts(rows).grid().board(is_blank), rows), finder = Finder(height + width)
   for cell, values in possible_values(table) {
     range = reader.range(edit finder, cell)
     expect are_exactly(values, range.low, range.high)

@@ -2,13 +2,13 @@
 part proofs/routes
 
 import ./blanks { Step, is_at_blank, is_cycle, room_of }
+import ./boards { Board }
 import ./cuts { is_at_limit }
 import ./cycles { Cut }
 import ./draft { Draft }
 import ./prices { Price, Prices, another_fits, are_different_cells, highest_price }
-import ./published { Cell, Published }
+import ./published { Cell }
 import ./rules { Role, has_role, hides_all_it_may }
-import ./sums
 import ./trees { Direction, Tree }
 
 pub data Request {
@@ -53,7 +53,7 @@ pub spec fn Request.is_met_by(self, cycle: [Step], draft: Draft) -> Bool {
 
 // Whether the step's cell would be at its limit even if all but the mandatory cells were blank.
 pub spec fn is_hopeless(first: Step, counts: [List<Int>], roles: [List<Role>]) -> Bool {
-  every table: Published {
+  every table: Board {
     if table.allows(counts) and hides_all_it_may(table, roles) { is_at_limit(table, counts, first) }
   }
 }
@@ -85,7 +85,7 @@ pub fn Router.cheapest_cycle(
   request: Request,
 ) -> List<Step>? {
   proved require is_at_blank(draft.table(), request.first)
-  proved require @line_count() == draft.table().line_count()
+  proved require @line_count() == draft.table().line_count(), draft.table().allows(prices.rows)
   claim terminates
   claim @line_count() == old @line_count()
   claim if result is some(cycle) { request.is_met_by(cycle, draft) }
@@ -244,7 +244,7 @@ fn Side.reach(
 
   proved require @is_sound(draft, request), @is_paid_for(draft, prices), request.allows(step, draft)
   proved require @tree.reaches(from.line), @costs[from.line] == from.cost, 0 <= line < @costs.size
-  proved require price <= prices.of_cells([step.cell(draft.counts.size)], draft.counts)
+  proved require price <= prices.of_cells([step.cell(draft.counts.size)])
   proved require @costs[line] is not some(known) or from.cost + price < known
   claim @is_sound(draft, request), @is_paid_for(draft, prices)
   claim @potential() <= (old self).potential() and @costs[from.line] == from.cost
@@ -258,8 +258,7 @@ fn Side.reach(
 
   spec cell = step.cell(draft.counts.size)
   is_new = @costs[line] is none
-  proof sums.total_is_fixed(draft.table(), draft.counts)
-  proof if is_new { another_fits(prices, @paid, cell, draft.counts) }
+  proof if is_new { another_fits(prices, @paid, cell) }
   cost: Price = from.cost + price
   if is_new { @reached.push(line) }
   @costs[line] = cost
@@ -270,11 +269,9 @@ fn Side.reach(
 
 // Returns none for a step that the cycle can't take.
 fn price_of(step: Step, draft: Draft, prices: Prices, request: Request) -> Price? {
-  proved require step.is_in(draft.table())
+  proved require step.is_in(draft.table()), draft.table().allows(prices.rows)
   claim (result is not none) == request.allows(step, draft)
-  claim if result is some(price) {
-    price <= prices.of_cells([step.cell(draft.counts.size)], draft.counts)
-  }
+  claim if result is some(price) { price <= prices.of_cells([step.cell(draft.counts.size)]) }
 
   if step == request.first.reversed() or step.room(draft.counts) < request.room { return none }
   cell = step.cell(draft.counts.size)

@@ -1,6 +1,7 @@
 // What a caller asks for, and what that means for each cell.
+import ./boards { Board, is_bounded_at }
 import ./counts { Counts }
-import ./published { Cell, Published }
+import ./published { Cell, are_in_order }
 import ./refusal { Refusal }
 
 pub data Rules {
@@ -43,7 +44,31 @@ pub spec fn has_role(roles: [List<Role>], cell: Cell, role: Role) -> Bool {
   cell.is_in(roles) and roles[cell.row][cell.column] == role
 }
 
-pub spec fn hides_all_it_may(table: Published, roles: [List<Role>]) -> Bool {
+// Lists the cells that have a role, row by row.
+pub fn cells_with(roles: [List<Role>], wanted: Role) -> List<Cell> {
+  claim every cell: Cell { result.has(cell) == has_role(roles, cell, wanted) }
+  claim are_in_order(result)
+
+  var cells = List<Cell>()
+  for row, line in roles {
+    for column, role in line {
+      if role == wanted { cells.push(Cell { row, column }) }
+    }
+  }
+
+  cells
+}
+
+// Whether each cell that may be blank would still fit in an Int, however far it moved.
+pub spec fn may_move(rows: [List<Int>], roles: [List<Role>]) -> Bool {
+  every cell: Cell {
+    if cell.is_in(roles) {
+      has_role(roles, cell, :mandatory) or is_bounded_at(rows, cell)
+    }
+  }
+}
+
+pub spec fn hides_all_it_may(table: Board, roles: [List<Role>]) -> Bool {
   every cell: Cell {
     table.is_blank(cell) == (cell.is_in(roles) and not has_role(roles, cell, :mandatory))
   }
@@ -51,7 +76,7 @@ pub spec fn hides_all_it_may(table: Published, roles: [List<Role>]) -> Bool {
 
 // Whether a cell has its margin once all but the mandatory cells are blank.
 pub spec fn can_protect(cell: Cell, rows: [List<Int>], roles: [List<Role>], margin: Int) -> Bool {
-  any table: Published {
+  any table: Board {
     table.allows(rows) and hides_all_it_may(table, roles) and table.leaves_doubt(cell, margin)
   }
 }

@@ -1,5 +1,6 @@
 // What it means for a choice of blanks to be safe, and to have none to spare.
-import ./published { Cell, Published }
+import ./boards { Board }
+import ./published { Cell }
 import ./rules { Role, has_role }
 
 // The true counts, and what has to be protected.
@@ -7,7 +8,7 @@ pub data Task { rows: List<List<Int>>, roles: List<List<Role>>, margin: Int }
 
 pub spec fn Task.is_sensitive(self, cell: Cell) -> Bool { has_role(@roles, cell, :sensitive) }
 
-pub spec fn Task.is_met_by(self, table: Published) -> Bool {
+pub spec fn Task.is_met_by(self, table: Board) -> Bool {
   every cell: Cell {
     if @is_sensitive(cell) { table.leaves_doubt(cell, @margin) }
   }
@@ -17,7 +18,7 @@ pub spec fn Task.is_met_by(self, table: Published) -> Bool {
 pub spec fn Task.is_enough(self, extras: [Cell], cell: Cell) -> Bool {
   opaque
 
-  every table: Published {
+  every table: Board {
     if table.allows(@rows)
         and table.hides(extras)
         and (every other: Cell { not @is_sensitive(other) or table.is_blank(other) }) {
@@ -27,24 +28,24 @@ pub spec fn Task.is_enough(self, extras: [Cell], cell: Cell) -> Bool {
 }
 
 // Whether showing this blank would be unsafe, whichever others were shown too.
-pub spec fn Task.needs(self, blank: Cell, chosen: Published) -> Bool {
+pub spec fn Task.needs(self, blank: Cell, chosen: Board) -> Bool {
   opaque
 
-  every table: Published {
+  every table: Board {
     if table.allows(@rows) and table.is_within(chosen) and not table.is_blank(blank) {
       not @is_met_by(table)
     }
   }
 }
 
-pub spec fn Task.needs_each_extra(self, chosen: Published) -> Bool {
+pub spec fn Task.needs_each_extra(self, chosen: Board) -> Bool {
   every blank: Cell {
     if chosen.is_blank(blank) and not @is_sensitive(blank) { @needs(blank, chosen) }
   }
 }
 
 // Showing other cells never makes a blank less needed.
-pub proof fn still_needed(task: Task, before: Published, after: Published) {
+pub proof fn still_needed(task: Task, before: Board, after: Board) {
   require after.is_within(before)
   claim every blank: Cell {
     if task.needs(blank, before) { task.needs(blank, after) }
@@ -55,8 +56,8 @@ pub proof fn still_needed(task: Task, before: Published, after: Published) {
 pub proof fn shortage_shows_need(
   task: Task,
   blank: Cell,
-  chosen: Published,
-  without: Published,
+  chosen: Board,
+  without: Board,
   cell: Cell,
 ) {
   require without.allows(task.rows),
@@ -68,11 +69,11 @@ pub proof fn shortage_shows_need(
 
   claim task.needs(blank, chosen)
 
-  prove every table: Published {
+  prove every table: Board {
     if table.allows(task.rows) and table.is_within(chosen) and not table.is_blank(blank) {
       not task.is_met_by(table)
     }
   } by {
-    published.more_blanks_allow_more(table, without, task.rows)
+    boards.more_blanks_allow_more(table, without, task.rows)
   }
 }

@@ -1,5 +1,5 @@
 // Adds up counts, with proofs that a sum of some of them fits in an Int if their total does.
-import ./published { Cell, Published, column_sum, count_at }
+import ./published { Cell, column_sum, count_at }
 
 pub spec fn are_natural(rows: [List<Int>]) -> Bool {
   every row in rows {
@@ -61,12 +61,6 @@ pub proof fn cells_fit(cells: [Cell], rows: [List<Int>]) {
     emptied = rows.with_item_at(last.row, rows[last.row].with_item_at(last.column, 0))
     cells_fit(rest, emptied)
   }
-}
-
-// Whatever a reader fills in has the same total.
-pub proof fn total_is_fixed(table: Published, rows: [List<Int>]) {
-  require table.allows(rows)
-  claim are_natural(rows) and total_of(rows) == table.row_totals.sum()
 }
 
 // Whether these could be a table's counts.

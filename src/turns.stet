@@ -1,6 +1,7 @@
 // Moves an amount around a cycle, a step at a time, and proves that the totals come out the same.
 import ./blanks { Step, is_at_blank, is_cycle, room_of }
-import ./published { Cell, Published, column_sum, count_at, differ_only_at, is_grid, row_sum }
+import ./boards { Board }
+import ./published { Cell, column_sum, count_at, differ_only_at, is_grid, row_sum }
 import ./sums
 
 // The count in the step's cell, negated if the step lowers it. So the step always adds to this.
@@ -15,7 +16,7 @@ pub spec fn is_partway(
   cycle: [Step],
   done: Int,
   amount: Int,
-  table: Published,
+  table: Board,
 ) -> Bool {
   if not (is_cycle(cycle) and 0 <= done <= cycle.size and amount > 0) { return false }
   start = cycle[0].from
@@ -42,7 +43,7 @@ pub fn take_step(
   cycle: [Step],
   at: Int,
   amount: Int,
-  table: ProofOnly<Published>,
+  table: ProofOnly<Board>,
 ) {
   proved require is_partway(counts, cycle, at, amount, table), at < cycle.size
   claim is_partway(counts, cycle, at + 1, amount, table)
@@ -56,13 +57,7 @@ pub fn take_step(
 }
 
 // A cell only gains what another in its row or its column loses, so it stays within that total.
-proof fn raised_cell_fits(
-  counts: [List<Int>],
-  cycle: [Step],
-  at: Int,
-  amount: Int,
-  table: Published,
-) {
+proof fn raised_cell_fits(counts: [List<Int>], cycle: [Step], at: Int, amount: Int, table: Board) {
   require is_partway(counts, cycle, at, amount, table), at < cycle.size
   claim progress(cycle[at], counts) + amount <= Int.max_value()
 
@@ -102,7 +97,7 @@ pub fn turn(
   edit moves: List<Move>,
   cycle: [Step],
   amount: Int,
-  table: ProofOnly<Published>,
+  table: ProofOnly<Board>,
   before: ProofOnly<List<List<Int>>>,
 ) {
   proved require is_partway(counts, cycle, 0, amount, table), table.allows(before)
@@ -126,7 +121,7 @@ pub fn undo(
   edit counts: [List<Int>],
   moves: [Move],
   before: ProofOnly<List<List<Int>>>,
-  table: ProofOnly<Published>,
+  table: ProofOnly<Board>,
 ) {
   proved require table.allows(before), table.allows(counts), are_moves(moves, before, counts)
   claim counts == before
@@ -140,8 +135,8 @@ pub fn undo(
 
 // A table that hides each cell that was moved can't tell the counts before from those after.
 pub proof fn moves_are_unseen(
-  table: Published,
-  other: Published,
+  table: Board,
+  other: Board,
   moves: [Move],
   before: [List<Int>],
   now: [List<Int>],

@@ -14,12 +14,13 @@ spec fn Side.is_sound(self, draft: Draft, request: Request) -> Bool {
 // Whether its costs are within the price of some different cells, which keeps them from
 // overflowing.
 spec fn Side.is_paid_for(self, draft: Draft, prices: Prices) -> Bool {
-  are_different_cells(@paid, draft.counts)
+  draft.table().allows(prices.rows)
+    and are_different_cells(@paid, prices.rows)
     and @paid.size + @costs.count(cost => cost is none) <= @costs.size
     and (every cell in @paid {
       @tree.reaches(cell.row) and @tree.reaches(draft.counts.size + cell.column)
     })
-    and every cost in @costs { (cost else 0) <= prices.of_cells(@paid, draft.counts) }
+    and every cost in @costs { (cost else 0) <= prices.of_cells(@paid) }
 }
 
 // Whether each line that it has reached, apart from the current one, is queued or has been
@@ -64,7 +65,7 @@ proof fn dead_end_is_hopeless(side: Side, draft: Draft, request: Request) {
   lines = range_list(0, side.costs.size).filter(line => side.tree.reaches(line))
   prove every line: Int { lines.has(line) == side.tree.reaches(line) }
   cut = Cut { lines, direction: side.tree.direction }
-  prove every table: Published {
+  prove every table: Board {
     if table.allows(draft.counts) and hides_all_it_may(table, draft.roles) {
       is_at_limit(table, draft.counts, request.first)
     }
