@@ -4,7 +4,7 @@ import ./boards { Board, Grid, is_bounded_at }
 import ./cuts { is_stuck }
 import ./cycles { Finder }
 import ./published { Cell, count_at, is_grid }
-import ./rules { Role, has_role, may_move }
+import ./rules { Role, has_role, may_move, stays_blank }
 import ./turns { Move, are_moves, progress, turn, undo }
 
 pub type Draft {
@@ -22,7 +22,7 @@ pub type Draft {
   claim every r in 0..@counts.size {
     every c in 0..@blanks.table.column_totals.size {
       @is_blank[r][c] == (@blanks.table.cells[r][c] is none)
-        and @roles[r][c] != if @is_blank[r][c] { Role.mandatory } else { Role.sensitive }
+        and (@roles[r][c] is :optional or @is_blank[r][c] == (@roles[r][c] is not :mandatory))
         and (@roles[r][c] is :mandatory or @blanks.table.may_blank(r, c))
     }
   }
@@ -39,7 +39,9 @@ pub spec fn Draft.is_like(self, other: Draft) -> Bool {
 // Begins with the cells of the given roles blank.
 pub fn Draft.new(grid: Grid, take roles: List<List<Role>>, blank_roles: [Role]) -> Draft {
   proved require is_grid(roles, grid.rows.size, grid.column_count), may_move(grid.rows, roles)
-  proved require blank_roles.has(:sensitive), not blank_roles.has(:mandatory)
+  proved require blank_roles.has(:sensitive),
+    blank_roles.has(:settled),
+    not blank_roles.has(:mandatory)
   claim result.counts == grid.rows and result.roles == old roles
   claim every cell: Cell {
     result.table().is_blank(cell)
@@ -154,10 +156,10 @@ pub fn Draft.slack(edit self, cell: Cell, margin: Int) -> Slack {
   Slack { down, up, supports }
 }
 
-// Whether the table is true, and hides the sensitive cells and these extra ones.
+// Whether the table is true, and hides the cells that stay blank and these extra ones.
 pub spec fn Draft.is_shown_by(self, table: Board, extras: [Cell]) -> Bool {
   table.allows(@counts) and table.hides(extras) and every cell: Cell {
-    if has_role(@roles, cell, :sensitive) { table.is_blank(cell) }
+    if stays_blank(@roles, cell) { table.is_blank(cell) }
   }
 }
 
@@ -189,7 +191,7 @@ fn Draft.reach(edit self, first: Step, limit: Int, edit supports: List<Cell>) ->
   @release(stretch)
   for at, move in stretch.moves {
     invariant every done in stretch.moves[..at] {
-      supports.has(done.cell) or has_role(@roles, done.cell, :sensitive)
+      supports.has(done.cell) or stays_blank(@roles, done.cell)
     }
 
     if @roles[move.cell.row][move.cell.column] is :optional { supports.push(move.cell) }

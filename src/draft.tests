@@ -6,7 +6,11 @@ const others = [Cell { row: 0, column: 1 }, Cell { row: 1, column: 0 }, Cell { r
 
 fn rectangle() -> Draft {
   counts = Counts([[2, 10], [7, 30]])
-  Draft(counts.grid(), roles_of(counts, Rules { threshold: 5, margin: 1 }), [:sensitive, :optional])
+  Draft(counts.grid(), roles_of(counts, Rules { threshold: 5, margin: 1 }), [
+    :sensitive,
+    :settled,
+    :optional,
+  ])
 }
 
 test "slack is measured up to the margin, and leaves the counts as they were" {

@@ -81,7 +81,7 @@ pub fn first_short(grid: Grid, roles: [List<Role>], cells: [Cell], margin: Int) 
     if result is not some((at, _)) or i < at { can_protect(cell, grid.rows, roles, margin) }
   }
 
-  var draft = Draft(grid, roles, [:sensitive, :optional])
+  var draft = Draft(grid, roles, [:sensitive, :settled, :optional])
   prove hides_all_it_may(draft.table(), roles)
   for at, cell in cells {
     invariant every done in cells[..at] { can_protect(done, grid.rows, roles, margin) }

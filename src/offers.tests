@@ -9,7 +9,8 @@ fn offered_rows(row: Int, span: Size, first_free: Int = 0) -> List<Int>? {
   mandatory = List.filled_by(first_free, r => Cell { row: r, column: 1 })
   rules = Rules { threshold: 5, margin: 3, mandatory: mandatory.filter(cell => cell.row != row) }
   counts = Counts(rows)
-  var draft = Draft(counts.grid(), roles_of(counts, rules), [:sensitive]), router = Router(22)
+  var draft = Draft(counts.grid(), roles_of(counts, rules), [:sensitive, :settled])
+  var router = Router(22)
   prices = Prices(counts, rules.goal)
   offer = try best_offer(edit draft, edit router, prices, Cell { row, column: 0 }, span, 0, 3)
   offer.map(cell => cell.row)

@@ -8,7 +8,7 @@ import ./offers { best_offer }
 import ./prices { Price, Prices, highest_price }
 import ./published { Cell, is_grid }
 import ./routes { Router }
-import ./rules { Role, Rules, can_protect, cells_with, has_role, may_move }
+import ./rules { Role, Rules, can_protect, cells_with, has_role, may_move, stays_blank }
 import ./safety { Task }
 
 // Returns a flag for each cell, which is set if it should be blank. The table has to be one that
@@ -35,7 +35,7 @@ pub fn choose_blanks(
     }
   }
 
-  draft = Draft(grid, roles, [:sensitive])
+  draft = Draft(grid, roles, [:sensitive, :settled])
   sensitive = cells_with(roles, :sensitive)
   var plan = Plan {
     router: Router(draft.line_count()),
@@ -97,11 +97,11 @@ fn span_for(sensitive_count: Size) -> Size {
 const lines_to_search = 50_000_000
 const least_span = 1_000
 
-// Whether the table hides just the sensitive cells, and the optional ones that are chosen.
+// Whether the table hides just the cells that stay blank, and the optional ones that are chosen.
 pub spec fn follows(table: Board, roles: [List<Role>], is_chosen: [List<Bool>]) -> Bool {
   every cell: Cell {
     table.is_blank(cell)
-      == (has_role(roles, cell, :sensitive)
+      == (stays_blank(roles, cell)
         or has_role(roles, cell, :optional)
           and cell.is_in(is_chosen)
           and is_chosen[cell.row][cell.column])
@@ -129,6 +129,7 @@ type Plan {
   claim @cost == @prices.of_cells(@ledger.links.extra_list())
   claim every cell: Cell {
     has_role(@draft.roles, cell, :sensitive) == @task.is_sensitive(cell)
+      and stays_blank(@draft.roles, cell) == stays_blank(@task.roles, cell)
       and (not has_role(@draft.roles, cell, :optional) or has_role(@task.roles, cell, :optional))
       and (not @draft.is_extra(cell) or @ledger.links.has(cell))
   }

@@ -44,7 +44,7 @@ test "the blanks cost little more than the best that there are" {
   for _ in 0..100 {
     counts = Counts(List.filled_by(5, _ => List.filled_by(5, _ => rng.below(40))))
     roles = roles_of(counts, rules)
-    var draft = Draft(counts.grid(), roles, [:sensitive, :optional])
+    var draft = Draft(counts.grid(), roles, [:sensitive, :settled, :optional])
     optional = cells_with(draft.roles, :optional)
     is_blank = choose_blanks(counts.grid(), roles, Prices(counts, rules.goal), rules)
     chosen = loss(optional.filter(cell => is_blank[cell.row][cell.column]), counts, rules.goal)
@@ -71,6 +71,15 @@ test "a trade finds what the first choice missed, unless no effort is allowed" {
   expect people[1] < people[0]
 }
 
+test "a settled cell is free to lean on, and stays blank even if nothing needs it" {
+  counts = Counts([[1, 5, 50, 9], [6, 7, 60, 9]])
+  rules = Rules { threshold: 5, margin: 3 }
+  var roles = roles_of(counts, rules)
+  for (row, column) in [(0, 2), (1, 2), (1, 3)] { roles[row][column] = :settled }
+  expect choose_blanks(counts.grid(), roles, Prices(counts, rules.goal), rules)
+    == [[true, false, true, false], [true, false, true, true]]
+}
+
 // A plan that has covered each small count. By default there's one, and it takes a rectangle.
 fn covered_plan(
   rows: List<List<Int>> = [[1, 6, 50], [7, 5, 60]],
@@ -78,7 +87,7 @@ fn covered_plan(
 ) -> Plan {
   counts = Counts(rows)
   roles = roles_of(counts, rules)
-  draft = Draft(counts.grid(), roles, [:sensitive])
+  draft = Draft(counts.grid(), roles, [:sensitive, :settled])
   var plan = Plan {
     router: Router(draft.line_count()),
     span: least_span,

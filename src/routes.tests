@@ -6,7 +6,7 @@ const usual = Rules { threshold: 5, margin: 1 }
 // The counts around the cheapest cycle that raises the top left cell.
 fn route(rows: [List<Int>], rules: Rules, room: Int = 1, span: Size = 100) -> List<Int>? {
   counts = Counts(rows)
-  draft = Draft(counts.grid(), roles_of(counts, rules), [:sensitive])
+  draft = Draft(counts.grid(), roles_of(counts, rules), [:sensitive, :settled])
   request = Request { first: Step.raising(Cell { row: 0, column: 0 }, rows.size), room, span }
   var router = Router(draft.line_count())
   cycle = try router.cheapest_cycle(draft, Prices(counts, rules.goal), request)
@@ -40,7 +40,7 @@ test "a cycle keeps to the rows and columns within its span" {
 
 test "a router gives the same cycle, for the same work, whatever it searched before" {
   counts = Counts(staircase)
-  draft = Draft(counts.grid(), roles_of(counts, usual), [:sensitive])
+  draft = Draft(counts.grid(), roles_of(counts, usual), [:sensitive, :settled])
   prices = Prices(counts, :fewest_people)
   corner = Cell { row: 0, column: 0 }
   request = Request { first: Step.raising(corner, 3), room: 1, span: 3 }

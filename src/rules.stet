@@ -22,7 +22,8 @@ pub data Rules {
 // What the extra blanks should keep low. Each goal uses the other to break ties.
 pub type Goal = fewest_cells | fewest_people
 
-pub type Role = sensitive | mandatory | optional
+// A cell that's settled is blank whatever is chosen, and costs nothing, but needs no margin.
+pub type Role = sensitive | settled | mandatory | optional
 
 // Whether a cell with this count is sensitive, if it isn't mandatory.
 pub fn Rules.is_sensitive(self, count: Int) -> Bool {
@@ -42,6 +43,10 @@ pub spec fn Rules.is_sensitive_at(self, cell: Cell, rows: [List<Int>]) -> Bool {
 
 pub spec fn has_role(roles: [List<Role>], cell: Cell, role: Role) -> Bool {
   cell.is_in(roles) and roles[cell.row][cell.column] == role
+}
+
+pub spec fn stays_blank(roles: [List<Role>], cell: Cell) -> Bool {
+  has_role(roles, cell, :sensitive) or has_role(roles, cell, :settled)
 }
 
 // Lists the cells that have a role, row by row.
@@ -87,6 +92,7 @@ pub spec fn are_roles_of(roles: [List<Role>], rows: [List<Int>], rules: Rules) -
       roles[r].size == row.size and every c in 0..row.size {
         (roles[r][c] is :sensitive) == rules.is_sensitive_at(Cell { row: r, column: c }, rows)
           and (roles[r][c] is :mandatory) == rules.mandatory.has(Cell { row: r, column: c })
+          and roles[r][c] is not :settled
       }
     })
 }
@@ -119,14 +125,14 @@ spec fn is_first_bad_cell(cell: Cell, rules: Rules, rows: [List<Int>]) -> Bool {
     and rules.mandatory.first_where(each => not may_be_mandatory(each, rules, rows)) == cell
 }
 
-// Blanks the sensitive cells, and the optional ones that are chosen. The choice can't affect the
-// rest.
+// Blanks the sensitive and settled cells, and the optional ones that are chosen. The choice can't
+// affect the rest.
 pub fn blank_flags(roles: [List<Role>], is_chosen: [List<Bool>]) -> List<List<Bool>> {
   proved require is_chosen.size == roles.size,
     every r, row in roles { is_chosen[r].size == row.size }
 
   List.filled_by(roles.size, r => List.filled_by(roles[r].size, c => match roles[r][c] {
-    :sensitive => true
+    :sensitive | :settled => true
     :mandatory => false
     :optional => is_chosen[r][c]
   }))

@@ -1,7 +1,7 @@
 // What it means for a choice of blanks to be safe, and to have none to spare.
 import ./boards { Board }
 import ./published { Cell }
-import ./rules { Role, has_role }
+import ./rules { Role, has_role, stays_blank }
 
 // The true counts, and what has to be protected.
 pub data Task { rows: List<List<Int>>, roles: List<List<Role>>, margin: Int }
@@ -14,14 +14,15 @@ pub spec fn Task.is_met_by(self, table: Board) -> Bool {
   }
 }
 
-// Whether a cell has its margin in any true table that hides the sensitive cells and these extras.
+// Whether a cell has its margin in any true table that hides these extras, and the cells that stay
+// blank.
 pub spec fn Task.is_enough(self, extras: [Cell], cell: Cell) -> Bool {
   opaque
 
   every table: Board {
     if table.allows(@rows)
         and table.hides(extras)
-        and (every other: Cell { not @is_sensitive(other) or table.is_blank(other) }) {
+        and (every other: Cell { not stays_blank(@roles, other) or table.is_blank(other) }) {
       table.leaves_doubt(cell, @margin)
     }
   }
@@ -40,7 +41,7 @@ pub spec fn Task.needs(self, blank: Cell, chosen: Board) -> Bool {
 
 pub spec fn Task.needs_each_extra(self, chosen: Board) -> Bool {
   every blank: Cell {
-    if chosen.is_blank(blank) and not @is_sensitive(blank) { @needs(blank, chosen) }
+    if chosen.is_blank(blank) and not stays_blank(@roles, blank) { @needs(blank, chosen) }
   }
 }
 
