@@ -36,7 +36,7 @@ pub proof fn message_gives_no_count(a: Refusal, b: Refusal) {
   claim a.text() == b.text()
 }
 
-spec fn differ_only_in_counts(a: Refusal, b: Refusal) -> Bool {
+pub spec fn differ_only_in_counts(a: Refusal, b: Refusal) -> Bool {
   match a {
     :unprotectable(shortfall) => b is :unprotectable(other) and other.cell == shortfall.cell
     // These hold a position at most. They're listed so that a new case has to be considered.
@@ -45,4 +45,4 @@ spec fn differ_only_in_counts(a: Refusal, b: Refusal) -> Bool {
   }
 }
 
-fn place(cell: Cell) -> Text { "row {cell.row}, column {cell.column}" }
+pub fn place(cell: Cell) -> Text { "row {cell.row}, column {cell.column}" }

@@ -1,0 +1,129 @@
+// What a caller asks for, and what that means for each total.
+import ./border { Bordered }
+import ./refusals { Refusal }
+import ./tables { Place, Total }
+import /src/counts as counting
+import /src/published { Cell, is_grid }
+import /src/rules as ruling { Role, Rules, has_role }
+
+// All that a caller passes.
+pub spec data Terms { rows: List<List<Int>>, rules: Rules, mandatory_totals: List<Total> }
+
+pub spec fn Terms.is_mandatory(self, place: Place) -> Bool {
+  match place {
+    :cell(cell) => @rules.mandatory.has(cell)
+    :total(total) => @mandatory_totals.has(total)
+  }
+}
+
+// A total of 0 isn't sensitive if readers already know it, or know each of its cells.
+pub spec fn Terms.is_sensitive(self, place: Place) -> Bool {
+  count = place.count_in(@rows)
+  match place {
+    :cell(cell) => @rules.is_sensitive_at(cell, @rows)
+    :total(total) => place.is_in(@rows)
+      and (1 <= count < @rules.threshold
+        or count == 0
+          and @rules.is_zero_sensitive
+          and not @mandatory_totals.has(total)
+          and @has_unmarked_cell(total))
+  }
+}
+
+pub spec fn Terms.has_unmarked_cell(self, total: Total) -> Bool {
+  any cell: Cell {
+    cell.is_in(@rows) and total.includes(cell) and not @rules.mandatory.has(cell)
+  }
+}
+
+// Whether `suppress.protect` would take the counts and the rules.
+pub spec fn Terms.have_valid_cells(self) -> Bool {
+  counting.are_counts(@rows) and ruling.suit(@rules, @rows)
+}
+
+pub spec fn Terms.are_valid(self) -> Bool {
+  @have_valid_cells() and every total in @mandatory_totals { @may_be_mandatory(total) }
+}
+
+spec fn Terms.may_be_mandatory(self, total: Total) -> Bool {
+  Place.total(total).is_in(@rows)
+    and not (1 <= Place.total(total).count_in(@rows) < @rules.threshold)
+}
+
+// Whether the refusal names the first thing that's wrong with the counts, the rules or the
+// mandatory totals, in that order.
+pub spec fn Terms.have_first_fault(self, refusal: Refusal) -> Bool {
+  match refusal {
+    :bad_input(fault) => if counting.are_counts(@rows) {
+      ruling.is_first_fault(fault, @rules, @rows)
+    } else {
+      counting.is_first_fault(fault, @rows)
+    }
+    :mandatory_total_outside_table(total) =>
+      @is_first_bad_total(total) and not Place.total(total).is_in(@rows)
+    :mandatory_total_is_sensitive(total) =>
+      @is_first_bad_total(total) and Place.total(total).is_in(@rows)
+    else => false
+  }
+}
+
+spec fn Terms.is_first_bad_total(self, total: Total) -> Bool {
+  @have_valid_cells()
+    and @mandatory_totals.first_where(each => not @may_be_mandatory(each)) == total
+}
+
+// Whether these are the roles of the cells that stand for each place.
+pub spec fn Terms.give(self, roles: [List<Role>], bordered: Bordered) -> Bool {
+  bordered.counts.rows == @rows
+    and is_grid(roles, bordered.height() + 1, bordered.width() + 1)
+    and roles[bordered.height()][bordered.width()] is :mandatory
+    and every place: Place {
+      if place.is_in(@rows) {
+        has_role(roles, bordered.cell_of(place), :sensitive) == @is_sensitive(place)
+          and has_role(roles, bordered.cell_of(place), :mandatory) == @is_mandatory(place)
+          and not has_role(roles, bordered.cell_of(place), :settled)
+      }
+    }
+}
+
+// Returns the role of each cell and total, in the shape of the grid.
+pub fn roles_of(bordered: Bordered, rules: Rules, mandatory_totals: [Total]) -> List<List<Role>>
+    fails Refusal {
+  spec terms = Terms { rows: bordered.counts.rows, rules, mandatory_totals }
+
+  proved require counting.are_counts(terms.rows)
+  claim succeeds == terms.are_valid()
+  claim if fails refusal { terms.have_first_fault(refusal) }
+  claim if succeeds { terms.give(result, bordered) }
+
+  cells = ruling.roles_of(bordered.counts, rules) catch fault { fail :bad_input(fault) }
+  var roles = List.filled_by(bordered.height(), row => {
+    cells[row] + [role_of(bordered.count_at(:total(:row(row))), cells[row], rules)]
+  })
+
+  column_roles = List.filled_by(bordered.width(), column => {
+    role_of(bordered.count_at(:total(:column(column))), cells.map(row => row[column]), rules)
+  })
+
+  roles.push(column_roles + [Role.mandatory])
+  for total in mandatory_totals {
+    is_inside = match total {
+      :row(row) => 0 <= row < bordered.height()
+      :column(column) => 0 <= column < bordered.width()
+    }
+
+    if not is_inside { fail :mandatory_total_outside_table(total) }
+    count = bordered.count_at(:total(total))
+    if count != 0 and rules.is_sensitive(count) { fail :mandatory_total_is_sensitive(total) }
+    cell = bordered.cell_of(:total(total))
+    roles[cell.row][cell.column] = :mandatory
+  }
+
+  roles
+}
+
+// The role of a total that isn't mandatory, given its count and the roles of its cells.
+fn role_of(count: Int, cells: [Role], rules: Rules) -> Role {
+  is_known = count == 0 and cells.all(role => role is :mandatory)
+  if rules.is_sensitive(count) and not is_known { :sensitive } else { :optional }
+}
