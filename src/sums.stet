@@ -50,16 +50,17 @@ pub spec fn people_in(cells: [Cell], rows: [List<Int>]) -> Int {
 
 // Cells that are all different hold no more than the whole table.
 pub proof fn cells_fit(cells: [Cell], rows: [List<Int>]) {
-  require are_natural(rows),
-    cells.all_distinct(cell => cell),
-    every cell in cells { cell.is_in(rows) }
+  require are_natural(rows), cells.all_distinct(cell => cell)
   claim 0 <= people_in(cells, rows) <= total_of(rows)
   decreases cells.size
 
   if cells.last() is some(last) {
     rest = cells[..cells.size - 1]
-    emptied = rows.with_item_at(last.row, rows[last.row].with_item_at(last.column, 0))
-    cells_fit(rest, emptied)
+    if last.is_in(rows) {
+      cells_fit(rest, rows.with_item_at(last.row, rows[last.row].with_item_at(last.column, 0)))
+    } else {
+      cells_fit(rest, rows)
+    }
   }
 }
 
