@@ -5,7 +5,7 @@
 // moving a border cell one way moves its total the other. The corner is 0 and is always shown,
 // which keeps the grand total fixed.
 import ./tables { Place, Table }
-import /src/boards { Grid }
+import /src/boards { Board, Grid }
 import /src/counts { Counts }
 import /src/published { Cell, Range, column_sum, is_grid, row_sum }
 import /src/sums { total_of }
@@ -54,6 +54,16 @@ pub fn Bordered.cell_of(self, place: Place) -> Cell {
 
 pub fn Bordered.is_border(self, cell: Cell) -> Bool {
   cell.row == @height() or cell.column == @width()
+}
+
+// Whether the table and the board are both true, and have the same blanks.
+pub spec fn Bordered.mirrors(self, table: Table, board: Board) -> Bool {
+  table.allows(@counts.rows)
+    and board.allows(@grid.rows)
+    and not board.is_blank(Cell { row: @height(), column: @width() })
+    and every place: Place {
+      if place.is_in(@counts.rows) { table.is_blank(place) == board.is_blank(@cell_of(place)) }
+    }
 }
 
 pub fn Bordered.count_at(self, place: Place) -> Int {

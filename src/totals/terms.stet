@@ -1,7 +1,7 @@
 // What a caller asks for, and what that means for each total.
 import ./border { Bordered }
 import ./refusals { Refusal }
-import ./tables { Place, Total }
+import ./tables { Place, Total, are_in_order }
 import /src/counts as counting
 import /src/published { Cell, is_grid }
 import /src/rules as ruling { Role, Rules, has_role }
@@ -126,4 +126,17 @@ pub fn roles_of(bordered: Bordered, rules: Rules, mandatory_totals: [Total]) -> 
 fn role_of(count: Int, cells: [Role], rules: Rules) -> Role {
   is_known = count == 0 and cells.all(role => role is :mandatory)
   if rules.is_sensitive(count) and not is_known { :sensitive } else { :optional }
+}
+
+// Lists the sensitive cells and totals, in the audit's order.
+pub fn sensitive_places(bordered: Bordered, roles: [List<Role>]) -> List<Place> {
+  proved require is_grid(roles, bordered.height() + 1, bordered.width() + 1)
+  claim are_in_order(result)
+  claim every place: Place {
+    result.has(place)
+      == (place.is_in(bordered.counts.rows)
+        and has_role(roles, bordered.cell_of(place), :sensitive))
+  }
+
+  bordered.publish(roles.map(row => row.map(role => role is :sensitive))).blank_places()
 }
