@@ -1,4 +1,7 @@
-import ./suppress { Cell, Range }
+import random
+import ./src/model { are_exactly }
+import ./src/totals/model as readers { adds_up, all_fillings, cells_of, range_by_flow }
+import ./suppress { Cell, Goal, Range }
 
 const usual = Rules { threshold: 5, margin: 4 }
 const corner = Cell { row: 0, column: 0 }
@@ -129,4 +132,207 @@ test "a grand total that reaches the threshold may be all that's left to show" {
     column_totals: [none, none],
     total: 5,
   }
+}
+
+// A table and what's asked of it, with the rules written out again from the ticket's words.
+data Case { rows: List<List<Int>>, rules: Rules, mandatory_totals: List<Total> = [] }
+
+// Some rows and columns are small throughout, so that their totals are too.
+fn Case.draw(edit rng: random.Rng, height: Size, width: Size, largest: Int) -> Case {
+  threshold = 1 + rng.below(min(largest, 6)) + largest / 10
+  are_rows_small = List.filled_by(height, _ => rng.below(5) == 0)
+  are_columns_small = List.filled_by(width, _ => rng.below(8) == 0)
+  var case = Case {
+    rows: are_rows_small.map(is_row_small => are_columns_small.map(is_column_small => {
+      rng.below(if is_row_small or is_column_small { 2 + threshold / width } else { largest })
+    })),
+    rules: Rules {
+      threshold,
+      margin: 1 + rng.below([threshold, largest][rng.below(2)]),
+      is_zero_sensitive: rng.below(4) == 0,
+      goal: Goal.all[rng.below(2)],
+      effort: [0, 500, 1_000_000][rng.below(3)],
+    },
+  }
+
+  one_in = [2, 5, 100][rng.below(3)]
+  for place in case.places() {
+    if 1 <= case.count(place) < threshold { continue }
+    match place {
+      :cell(cell) => if rng.below(one_in) == 0 { case.rules.mandatory.push(cell) }
+      :total(total) => if rng.below(6) == 0 { case.mandatory_totals.push(total) }
+    }
+  }
+
+  case
+}
+
+fn Case.cells(self) -> List<Cell> { cells_of(@rows.size, @rows[0].size) }
+
+// In the audit's order.
+fn Case.places(self) -> List<Place> {
+  @cells().map(cell => Place.cell(cell))
+    + List.filled_by(@rows.size, row => Place.total(:row(row)))
+    + List.filled_by(@rows[0].size, column => Place.total(:column(column)))
+}
+
+fn value_at(rows: [List<Int>], place: Place) -> Int {
+  match place {
+    :cell(cell) => rows[cell.row][cell.column]
+    :total(:row(row)) => rows[row].sum()
+    :total(:column(column)) => rows.sum(row => row[column])
+  }
+}
+
+fn Case.count(self, place: Place) -> Int { value_at(@rows, place) }
+
+fn Case.is_marked(self, place: Place) -> Bool {
+  match place {
+    :cell(cell) => @rules.mandatory.has(cell)
+    :total(total) => @mandatory_totals.has(total)
+  }
+}
+
+fn Case.is_small(self, place: Place) -> Bool {
+  if @count(place) > 0 { return @count(place) < @rules.threshold }
+  @rules.is_zero_sensitive
+    and not @is_marked(place)
+    and @cells().any(cell => adds_up(place, cell) and not @rules.mandatory.has(cell))
+}
+
+fn Case.with_blanks(self, blanks: [Place]) -> Table {
+  shown = @places().map(place => if blanks.has(place) { none } else { some(@count(place)) })
+  (height, width) = (@rows.size, @rows[0].size)
+  Table {
+    cells: List.filled_by(height, row => copy shown[row * width..(row + 1) * width]),
+    row_totals: copy shown[height * width..height * width + height],
+    column_totals: copy shown[height * width + height..],
+    total: @rows.sum(row => row.sum()),
+  }
+}
+
+// The first small count or total that a reader could narrow to less than the margin.
+fn Case.first_exposed(self, blanks: [Place]) -> Place? {
+  table = @with_blanks(blanks)
+  @places().first_where(place => {
+    @is_small(place) and range_by_flow(table, place).width() < @rules.margin
+  })
+}
+
+fn Case.unmarked(self) -> List<Place> { @places().filter(place => not @is_marked(place)) }
+
+// Compares all of an answer, apart from its cost, with what the reader who uses flows works out.
+fn Case.check(self) {
+  is_tiny = 1 <= @rows.sum(row => row.sum()) < @rules.threshold
+  protected = protect(@rows, @rules, @mandatory_totals) catch refusal {
+    if is_tiny {
+      expect refusal == :small_grand_total
+      return
+    }
+
+    place = @first_exposed(@unmarked()) else panic("{refusal}")
+    widest = range_by_flow(@with_blanks(@unmarked()), place)
+    expect refusal == :unprotectable(Shortfall { place, widest })
+    return
+  }
+
+  blanks = protected.private_audit.map(blank => blank.place)
+  expect not is_tiny and protected.table == @with_blanks(blanks)
+  expect blanks == @unmarked().filter(place => blanks.has(place))
+  expect @first_exposed(blanks) is none
+  for blank in protected.private_audit {
+    expect blank.range == range_by_flow(protected.table, blank.place)
+    expect blank.count == @count(blank.place) and blank.is_sensitive == @is_small(blank.place)
+  }
+
+  // An extra total is needed even with every cell blank that may be.
+  with_all_cells = @unmarked().filter(place => place is :cell(_) or blanks.has(place))
+  for extra in blanks.filter(place => not @is_small(place)) {
+    others = if extra is :cell(_) { blanks } else { with_all_cells }
+    expect @first_exposed(others.filter(place => place != extra)) is not none
+  }
+}
+
+test "the smallest tables' ranges have just the values that trying every table finds" (seed: u64) {
+  set_time_limit(120s)
+  var rng = random.new(seed)
+  (height, width) = [(1, 1), (1, 4), (4, 1), (2, 2), (2, 3), (3, 2)][rng.below(6)]
+  case = Case.draw(edit rng, Size(height), Size(width), 4)
+  case.check()
+
+  protected = protect(case.rows, case.rules, case.mandatory_totals) catch _ { return }
+  fillings = all_fillings(protected.table)
+  for blank in protected.private_audit {
+    values = Set.of(fillings.map(rows => value_at(rows, blank.place)))
+    expect are_exactly(values, blank.range.low, blank.range.high)
+  }
+}
+
+test "larger tables are protected or refused, whatever the size of their counts" (seed: u64) {
+  set_time_limit(120s)
+  var rng = random.new(seed)
+  (height, width) = (Size(1 + rng.below(7)), Size(1 + rng.below(7)))
+  largest = [10, 40, 100_000, Int.max_value() / (height * width)][rng.below(4)]
+  Case.draw(edit rng, height, width, largest).check()
+}
+
+test "the counts may add up to the largest Int" {
+  third = (Int.max_value() - 7) / 3
+  case = Case {
+    rows: [[1, 2], [third, 2], [third, third], [0, 2]],
+    rules: Rules {
+      ..usual,
+      margin: each(4, third, 2 * third, Int.max_value()),
+      goal: each(Goal.all),
+    },
+  }
+
+  expect protect(case.rows, case.rules).table.total == Int.max_value()
+  case.check()
+}
+
+test "one more than the largest Int is refused, like any other bad counts" {
+  expect protect([[1], [Int.max_value()]], usual) fails :bad_input(:total_too_large)
+  expect protect([[1, 2], [3]], usual, [:row(7)]) fails :bad_input(:uneven_row(1))
+}
+
+test "an empty table has nothing to hide" {
+  rules = Rules { ..usual, is_zero_sensitive: each(false, true) }
+  expect protect([], rules).private_audit == []
+  expect protect([[], []], rules, [:row(1)]).table.row_totals == [0, 0]
+  expect protect([], rules, [:column(0)]) fails :mandatory_total_outside_table(:column(0))
+}
+
+test "a grand total of 0 is shown, so it leaves a sensitive zero no margin" {
+  expect protect([[0, 0]], usual).private_audit == []
+  expect protect([[0, 0]], with_sensitive_zeros([])) fails unprotectable(:cell(corner), 0, 0)
+}
+
+test "if no total is sensitive, what could be published without them is the same" (seed: u64) {
+  set_time_limit(120s)
+  var rng = random.new(seed)
+  case = Case.draw(edit rng, Size(4 + rng.below(9)), Size(4 + rng.below(9)), 40)
+  if case.places().any(place => place is :total(_) and case.is_small(place)) { return }
+  plain = suppress.protect(case.rows, case.rules) catch _ { return }
+  protected = protect(case.rows, case.rules, case.mandatory_totals)
+  expect protected.private_audit.map(blank => (blank.place, blank.range))
+    == plain.private_audit.map(blank => (Place.cell(blank.cell), blank.range))
+}
+
+fn message(rows: [List<Int>], rules: Rules, mandatory_totals: [Total] = []) -> Text {
+  "{protect(rows, rules, mandatory_totals).table.total}" catch refusal { "{refusal}" }
+}
+
+test "no refusal's message gives a count, so each is the same for other counts" {
+  (small, large) = each((1, 10), (2, 7_777))
+  expect message([[small]], usual) == "the grand total is under the threshold, and can't be blank"
+  expect message([[small, -large]], usual) == "the count at row 0, column 1 is negative"
+  expect message([[small, large]], usual, [:row(1)])
+    == "the mandatory total of row 1 isn't in the table"
+  expect message([[small, large]], usual, [:column(0)])
+    == "the total of column 0 is both mandatory and sensitive"
+  expect message([[small, large]], usual, [:column(1)])
+    == "no blanks can give the cell at row 0, column 0 its margin"
+  expect message([[small, small], [large, large]], Rules { ..usual, margin: 1 }, [:row(1)])
+    == "no blanks can give the total of row 0 its margin"
 }

@@ -73,15 +73,18 @@ pub fn range_by_flow(table: Published, cell: Cell) -> Range {
 
 // The least that these blanks can hold between them, which is what won't fit in the others.
 fn Puzzle.least_in(self, cells: [Cell]) -> Int {
-  source = @rows_left.size + @columns_left.size
+  left_over(@rows_left, @columns_left, @blanks.filter(blank => not cells.has(blank)))
+}
+
+// How much of the rows' amounts can't be poured into the columns through these blanks.
+pub fn left_over(rows_left: [Int], columns_left: [Int], blanks: [Cell]) -> Int {
+  source = rows_left.size + columns_left.size
   sink = source + 1
   var room = List.filled(sink + 1, List.filled(sink + 1, 0))
-  for row, left in @rows_left { room[source][row] = left }
-  for column, left in @columns_left { room[@rows_left.size + column][sink] = left }
-  for blank in @blanks {
-    if not cells.has(blank) {
-      room[blank.row][@rows_left.size + blank.column] = Int.max_value()
-    }
+  for row, left in rows_left { room[source][row] = left }
+  for column, left in columns_left { room[rows_left.size + column][sink] = left }
+  for blank in blanks {
+    room[blank.row][rows_left.size + blank.column] = Int.max_value()
   }
 
   while shortest_path(room, source, sink) is some(path) {
