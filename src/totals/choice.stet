@@ -4,7 +4,9 @@ import /src/boards { Board }
 import /src/plan
 import /src/prices { Prices }
 import /src/published { Cell, is_grid }
-import /src/rules { Role, Rules, blank_flags, can_protect, has_role, may_move, stays_blank }
+import /src/rules {
+  Role, Rules, blank_flags, can_protect, cells_with, has_role, may_move, stays_blank,
+}
 import /src/safety { Task }
 
 // Whether the board is true, shows what's mandatory, and gives all that's sensitive its margin.
@@ -56,8 +58,27 @@ pub fn choose_blanks(bordered: Bordered, roles: [List<Role>], rules: Rules) -> B
   claim needs_each_total(result, task, bordered)
 
   emptiest = bordered.grid.board(roles.map(row => row.map(role => role is not :mandatory)))
-  totals = needed_totals(bordered, roles, emptiest, Rules { ..rules, effort: rules.effort / 2 })
+  quarter = Rules { ..rules, effort: rules.effort / 4 }
+  var totals = needed_totals(bordered, roles, emptiest, quarter)
+
+  // Those were chosen as if cells were free. A plan for cells and totals together knows better
+  // which totals bring few cells with them, but only hopes to need each one.
+  if extra_total_count(bordered, roles, totals) > 0 {
+    together = planned(bordered, roles, proof_only(totals), quarter)
+    others = needed_totals(bordered, roles, together, Rules { ..rules, effort: 0 })
+    if extra_total_count(bordered, roles, others) <= extra_total_count(bordered, roles, totals) {
+      totals = others
+    }
+  }
+
   needed_cells(bordered, roles, totals, Rules { ..rules, effort: rules.effort / 2 })
+}
+
+fn extra_total_count(bordered: Bordered, roles: [List<Role>], board: Board) -> Size {
+  proved require are_roles_for(roles, bordered), board.allows(bordered.grid.rows)
+
+  cells_with(roles, :optional)
+    .count(cell => bordered.is_border(cell) and board.cells[cell.row][cell.column] is none)
 }
 
 // Blanks every cell that may be, and as few of a safe board's totals as will then do.

@@ -1,6 +1,9 @@
+import random
 import ./tables { Total }
 import ./terms { roles_of }
 import /src/counts { Counts }
+import /src/draft { Draft }
+import /src/rules { Goal, cells_with }
 
 const usual = Rules { threshold: 5, margin: 4 }
 
@@ -17,9 +20,97 @@ test "a small total is covered by the smallest other that may be blank" {
   expect pattern(rows, usual, [:row(2)]) == ["xxx", "xxx", "...", "..."]
 }
 
+test "a larger total is chosen if it brings fewer cells with it" {
+  rows: List<List<Int>> = [[1, 0], [20, 30], [3, 190]]
+  expect pattern(rows) == ["x.x", "...", "x.x", "..."]
+}
+
 test "no total goes where cells can do the job, however many that takes" {
   rows: List<List<Int>> = [[1, 900, 0], [0, 900, 900], [900, 0, 900]]
   zeros = [Cell { row: 0, column: 2 }, Cell { row: 1, column: 0 }, Cell { row: 2, column: 1 }]
   rules = Rules { ..usual, mandatory: zeros, effort: each(0, 1_000_000) }
   expect pattern(rows, rules) == ["xx..", ".xx.", "x.x.", "...."]
+}
+
+// How many totals a choice of extra blanks has, and then what the goal counts.
+data Loss { totals: Int = 0, by_goal: Int = 0 }
+
+Loss is Ordered
+
+fn Loss.with_blank(self, cell: Cell, bordered: Bordered, goal: Goal) -> Loss {
+  count = bordered.grid.rows[cell.row][cell.column]
+  (totals, people) = if bordered.is_border(cell) { (1, bordered.total - count) } else { (0, count) }
+  Loss {
+    totals: @totals + totals,
+    by_goal: @by_goal + if goal is :fewest_cells { 1 } else { people },
+  }
+}
+
+fn Draft.keeps(edit self, margin: Int) -> Bool {
+  cells_with(@roles, :sensitive).all(cell => @slack(cell, margin).width() >= margin)
+}
+
+// Tries every way to show some of the undecided blanks, and lowers `least` if one is safe and
+// better.
+fn improve(
+  edit least: Loss,
+  edit draft: Draft,
+  undecided: [Cell],
+  spent: Loss,
+  bordered: Bordered,
+  rules: Rules,
+) {
+  if spent >= least { return }
+  cell = undecided.first() else {
+    least = spent
+    return
+  }
+
+  draft.set_blank(cell, false)
+  if draft.keeps(rules.margin) {
+    improve(edit least, edit draft, undecided[1..], spent, bordered, rules)
+  }
+
+  draft.set_blank(cell, true)
+  more = spent.with_blank(cell, bordered, rules.goal)
+  improve(edit least, edit draft, undecided[1..], more, bordered, rules)
+}
+
+// One row is small. Where many cells are mandatory, other rows need their totals blank too.
+test "the blanks have the fewest totals, and cost little more than the best that there are" {
+  set_time_limit(120s)
+  (margin, goal, one_in) = (each(4, 15), each(Goal.all), each(1_000, 4, 2))
+  var rng = random.new(1), chosen_total = 0, best_total = 0, best_count = 0, fewest_count = 0
+  var tried = 0
+  while tried < 100 {
+    rows =
+      List.filled_by(5, row => List.filled_by(3, _ => rng.below(if row == 0 { 2 } else { 30 })))
+    mandatory = List
+      .filled_by(12, i => Cell { row: 1 + i / 3, column: i % 3 })
+      .filter(cell => rows[cell.row][cell.column] >= 5 and rng.below(one_in) == 0)
+    rules = Rules { threshold: 5, margin, goal, mandatory }
+    bordered = Bordered(Counts(rows))
+    roles = roles_of(bordered, rules, [])
+    var draft = Draft(bordered.grid, roles, [:sensitive, :settled, :optional])
+    if not draft.keeps(margin) { continue }
+    tried += 1
+
+    board = choose_blanks(bordered, roles, rules)
+    optional = cells_with(roles, :optional).sorted_by(cell => not bordered.is_border(cell))
+    var chosen = Loss {}
+    for cell in optional.filter(cell => board.cells[cell.row][cell.column] is none) {
+      chosen = chosen.with_blank(cell, bordered, goal)
+    }
+
+    var best = copy chosen
+    improve(edit best, edit draft, optional, Loss {}, bordered, rules)
+    chosen_total += chosen.by_goal
+    best_total += best.by_goal
+    if chosen == best { best_count += 1 }
+    if chosen.totals == best.totals { fewest_count += 1 }
+  }
+
+  expect fewest_count == 100
+  expect chosen_total * 100 <= best_total * 104
+  expect best_count >= 85
 }
