@@ -28,17 +28,53 @@ pub fn of(table: Table, board: Board, bordered: Bordered, roles: [List<Role>]) -
   }
 
   places = table.blank_places()
-  cells = places.map(place => bordered.cell_of(place))
-  ranges = ranges_of(board, bordered.grid.rows, cells)
+  ranges = ranges_at(quickest_order(table, places), board, bordered)
   var blanks = List<Blank>()
-  for at, place in places {
+  for place in places {
+    cell = bordered.cell_of(place)
+    is_sensitive = roles[cell.row][cell.column] is :sensitive
     blanks.push(Blank {
       place,
       count: bordered.count_at(place),
-      is_sensitive: roles[cells[at].row][cells[at].column] is :sensitive,
-      range: bordered.range_at(place, ranges[at]),
+      is_sensitive,
+      range: ranges[place],
     })
   }
 
   blanks
+}
+
+fn ranges_at(places: [Place], board: Board, bordered: Bordered) -> Map<Place, Range> {
+  found = ranges_of(board, bordered.grid.rows, places.map(place => bordered.cell_of(place)))
+  var ranges = Map<Place, Range>()
+  for at, place in places { ranges[place] = bordered.range_at(place, found[at]) }
+  ranges
+}
+
+// The rows whose totals are blank share their people, and raising a blank in one gathers them all
+// in its column. Moving them to another column takes a cycle for every few people, so this groups
+// the blanks by the columns that they're in. If more column totals are blank, it groups by rows.
+fn quickest_order(table: Table, places: [Place]) -> List<Place> {
+  claim every place: Place { result.has(place) == places.has(place) }
+
+  is_by_column = blanks_in(table.row_totals).size > blanks_in(table.column_totals).size
+  keyed = places.map(place => {
+    lines: List<Int> = match place {
+      :cell(cell) => [if is_by_column { cell.column } else { cell.row }]
+      :total(:row(row)) => if is_by_column { blanks_in(table.cells[row]) } else { [row] }
+      :total(:column(column)) => if is_by_column {
+        [column]
+      } else {
+        blanks_in(table.cells.map(cells => cells[column]))
+      }
+    }
+
+    (lines, place)
+  })
+
+  keyed.sorted_by(((lines, _)) => lines).map(((_, place)) => place)
+}
+
+fn blanks_in(line: [Int?]) -> List<Int> {
+  List.filled_by(line.size, at => at).filter(at => line[at] is none)
 }
