@@ -15,6 +15,7 @@ import ./src/prices { Prices }
 import ./src/published { count_at }
 import ./src/refusal
 import ./src/rules as ruling
+import ./src/safety { Task }
 
 pub type Rules = ruling.Rules
 pub type Goal = ruling.Goal
@@ -42,6 +43,9 @@ pub fn protect(rows: [List<Int>], rules: Rules) -> Protected fails Refusal {
   claim if succeeds {
     result.table.allows(rows) and result.table.total == rows.sum(row => row.sum())
   }
+
+  // A table with no rows has no column totals.
+  claim if succeeds { rows.size > 0 or result.table.column_totals.size == 0 }
 
   // Each sensitive cell is blank, and a reader is left in doubt of it by the margin.
   claim if succeeds {
@@ -103,6 +107,13 @@ pub fn protect(rows: [List<Int>], rules: Rules) -> Protected fails Refusal {
       }
   }
 
+  // That's each blank once, row by row.
+  claim if succeeds {
+    listed = result.private_audit.map(blank => blank.cell)
+    published.are_in_order(listed)
+      and every cell: Cell { listed.has(cell) == result.table.is_blank(cell) }
+  }
+
   // A table is only refused if the input is bad, or if no other blanks would have protected it.
   claim (succeeds or fails :unprotectable(_))
     == (counting.are_counts(rows) and ruling.suit(rules, rows))
@@ -138,6 +149,26 @@ pub fn protect(rows: [List<Int>], rules: Rules) -> Protected fails Refusal {
   is_blank = ruling.blank_flags(roles, is_chosen)
   (table, board) = (counts.publish(is_blank), grid.board(is_blank))
   prove plan.follows(board, roles, is_chosen)
+  proof counting.table_allows_more(table, board, rows)
+  prove every extra: Cell {
+    every fuller: Published {
+      if table.is_blank(extra)
+          and not rules.is_sensitive_at(extra, rows)
+          and fuller.allows(rows)
+          and fuller.is_within(table)
+          and not fuller.is_blank(extra) {
+        any cell: Cell {
+          rules.is_sensitive_at(cell, rows) and not fuller.leaves_doubt(cell, rules.margin)
+        }
+      }
+    }
+  } by {
+    without = board.showing(extra, rows)
+    task = Task { rows, roles, margin: rules.margin }
+    prove task.needs(extra, board) and without.is_within(board)
+    prove not task.is_met_by(without)
+    counting.board_allows_more(fuller, without, rows)
+  }
 
   // This check is proved to pass. It stays as a second line of defense, since a leak can't be
   // undone.

@@ -20,6 +20,11 @@ pub fn of(table: Published, board: Board, counts: [List<Int>], rules: Rules) -> 
   proved require table.allows(counts), board.allows(counts)
   proved require every cell: Cell { board.is_blank(cell) == table.is_blank(cell) }
   claim result.map(blank => blank.cell) == table.blank_cells()
+  claim published.are_in_order(result.map(blank => blank.cell))
+  claim every cell: Cell {
+    result.map(blank => blank.cell).has(cell) == table.is_blank(cell)
+  }
+
   claim every blank in result {
     table.has_range(blank.cell, blank.range)
       and blank.count == count_at(counts, blank.cell.row, blank.cell.column)

@@ -182,3 +182,33 @@ pub spec fn Board.is_at_least(self, cell: Cell, low: Int) -> Bool {
     if @allows(counts) { count_at(counts, cell.row, cell.column) >= low }
   }
 }
+
+// Shows one more of the true counts.
+pub spec fn Board.showing(self, cell: Cell, rows: [List<Int>]) -> Board {
+  require @allows(rows), cell.is_in(rows)
+  claim result.allows(rows)
+  claim every other: Cell {
+    result.is_blank(other) == (@is_blank(other) and other != cell)
+  }
+
+  @with_cell(cell, rows[cell.row][cell.column])
+}
+
+// The same true counts and totals, with just the chosen cells blank.
+pub spec fn Board.blanking(self, rows: List<List<Int>>, is_chosen: fn(Cell) -> Bool) -> Board {
+  require @allows(rows)
+  require every cell: Cell {
+    not (cell.is_in(rows) and is_chosen(cell)) or is_bounded_at(rows, cell)
+  }
+
+  claim result.allows(rows)
+  claim every cell: Cell {
+    result.is_blank(cell) == (cell.is_in(rows) and is_chosen(cell))
+  }
+
+  cells = range_list(0, rows.size).map(row => range_list(0, @column_totals.size).map(column => {
+    if is_chosen(Cell { row, column }) { none } else { some(count_at(rows, row, column)) }
+  }))
+
+  Board { ..self, cells }
+}

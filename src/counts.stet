@@ -10,6 +10,7 @@ pub type Counts { pub readonly rows: List<List<Int>>, pub readonly column_count:
     row.size == @column_count and every count in row { count >= 0 }
   }
   claim @rows.sum(row => row.sum()) <= Int.max_value()
+  claim @rows.size > 0 or @column_count == 0
 
 pub spec fn are_counts(rows: [List<Int>]) -> Bool {
   (every row in rows {
@@ -91,7 +92,7 @@ pub fn Counts.publish(self, is_blank: [List<Bool>]) -> Published {
 // The counts, for the searches to work on.
 pub fn Counts.grid(self) -> Grid {
   claim result.rows == @rows and result.column_count == @column_count
-  claim every cell: Cell { is_bounded_at(@rows, cell) }
+  claim every cell: Cell { is_bounded_at(result.rows, cell) }
 
   proof sums.rows_fit(@rows)
   Grid(@rows, @column_count)
@@ -103,6 +104,12 @@ pub proof fn board_allows_more(table: Published, board: Board, rows: [List<Int>]
   require every cell: Cell { not table.is_blank(cell) or board.is_blank(cell) }
   claim every counts: List<List<Int>> {
     if table.allows(counts) { board.allows(counts) }
+  }
+
+  claim every cell: Cell {
+    every margin: Int {
+      if table.leaves_doubt(cell, margin) { board.leaves_doubt(cell, margin) }
+    }
   }
 
   prove every r, row in rows {
@@ -118,6 +125,12 @@ pub proof fn table_allows_more(table: Published, board: Board, rows: [List<Int>]
   require every cell: Cell { not board.is_blank(cell) or table.is_blank(cell) }
   claim every counts: List<List<Int>> {
     if board.allows(counts) { table.allows(counts) }
+  }
+
+  claim every cell: Cell {
+    every margin: Int {
+      if board.leaves_doubt(cell, margin) { table.leaves_doubt(cell, margin) }
+    }
   }
 
   prove every r, row in rows {

@@ -50,6 +50,12 @@ pub fn Draft.new(grid: Grid, take roles: List<List<Role>>, blank_roles: [Role]) 
 
   is_blank = roles.map(row => row.map(role => blank_roles.has(role)))
   blanks = Blanks.of(grid.board(is_blank))
+  prove every r in 0..grid.rows.size {
+    every c in 0..grid.column_count {
+      has_role(roles, Cell { row: r, column: c }, :mandatory) or blanks.table.may_blank(r, c)
+    }
+  }
+
   finder = Finder(blanks.crossings.size)
   Draft { roles, is_blank, counts: grid.rows, blanks, finder }
 }

@@ -1,6 +1,6 @@
 // Decides whether any choice of blanks would protect a table.
 import ./boards { Board, Grid }
-import ./counts { Counts }
+import ./counts as counting { Counts }
 import ./draft { Draft }
 import ./published { Cell, Published, Range, is_grid }
 import ./reader { ranges_of }
@@ -61,7 +61,34 @@ pub fn shortfall(counts: Counts, roles: [List<Role>], rules: Rules) -> Shortfall
   grid = counts.grid()
   sensitive = cells_with(roles, :sensitive)
   (at, widest) = try first_short(grid, roles, sensitive, rules.margin)
-  Shortfall { cell: sensitive[at], widest }
+  cell = sensitive[at]
+  is_blank = roles.map(row => row.map(role => role is not :mandatory))
+  spec barest = counts.publish(is_blank)
+  prove shows(barest, rules.mandatory)
+  prove every board: Board {
+    if board.allows(counts.rows) and hides_all_it_may(board, roles) {
+      every other: List<List<Int>> { board.allows(other) == barest.allows(other) }
+    }
+  } by {
+    counting.board_allows_more(barest, board, counts.rows)
+    counting.table_allows_more(barest, board, counts.rows)
+  }
+
+  prove barest.has_range(cell, widest)
+  prove every earlier in sensitive[..at] { barest.leaves_doubt(earlier, rules.margin) }
+  prove every table: Published {
+    if table.allows(counts.rows) and shows(table, rules.mandatory) {
+      table.is_at_least(cell, widest.low)
+        and table.is_at_most(cell, widest.high)
+        and not table.leaves_doubt(cell, rules.margin)
+    }
+  } by {
+    prove every other: Cell { not table.is_blank(other) or other.is_in(roles) }
+    prove table.is_within(barest)
+    published.more_blanks_allow_more(table, barest, counts.rows)
+  }
+
+  Shortfall { cell, widest }
 }
 
 // Goes through some sensitive cells. Returns the position of the first that can't be given its
@@ -87,13 +114,40 @@ pub fn first_short(grid: Grid, roles: [List<Role>], cells: [Cell], margin: Int) 
     invariant every done in cells[..at] { can_protect(done, grid.rows, roles, margin) }
 
     if draft.slack(cell, margin).width() < margin {
-      emptiest = grid.board(draft.is_blank)
-      widest = ranges_of(emptiest, grid.rows, [cell])[0]
-      proof boards.more_blanks_allow_more(emptiest, draft.table(), grid.rows)
+      board = emptiest(grid, roles)
+      widest = ranges_of(board, grid.rows, [cell])[0]
+      proof boards.more_blanks_allow_more(board, draft.table(), grid.rows)
       if widest.width() >= margin { panic("the draft and the audit disagree about a range") }
       return (at, widest)
     }
   }
 
   none
+}
+
+// Blanks all but the mandatory cells.
+pub fn emptiest(grid: Grid, roles: [List<Role>]) -> Board {
+  proved require is_grid(roles, grid.rows.size, grid.column_count), may_move(grid.rows, roles)
+  claim result.allows(grid.rows) and hides_all_it_may(result, roles)
+
+  grid.board(roles.map(row => row.map(role => role is not :mandatory)))
+}
+
+// So whatever holds of some such board holds of this one.
+pub proof fn emptiest_is_unique(board: Board, rows: [List<Int>], roles: [List<Role>]) {
+  require board.allows(rows), hides_all_it_may(board, roles)
+  claim every other: Board {
+    if other.allows(rows) and hides_all_it_may(other, roles) {
+      every counts: List<List<Int>> { other.allows(counts) == board.allows(counts) }
+    }
+  } by {
+    boards.more_blanks_allow_more(board, other, rows)
+    boards.more_blanks_allow_more(other, board, rows)
+  }
+
+  claim every cell: Cell {
+    every margin: Int {
+      if can_protect(cell, rows, roles, margin) { board.leaves_doubt(cell, margin) }
+    }
+  }
 }

@@ -90,6 +90,7 @@ pub fn Prices.with_totals(bordered: Bordered, goal: Goal) -> Prices {
   claim result.rows == bordered.grid.rows
 
   // Each person is in a cell, a row total and a column total.
+  proof sums.rows_fit(bordered.counts.rows)
   people = 3 * i128(bordered.total)
   cells = min(i128(bordered.grid.rows.size) * bordered.grid.column_count, most_cells)
   (per_cell, per_person) = rates(goal, cells, people)
@@ -108,6 +109,7 @@ pub fn Prices.with_totals(bordered: Bordered, goal: Goal) -> Prices {
 // The price of a cell and of a person, where there are this many of each that could be blank.
 fn rates(goal: Goal, cells: i128, people: i128) -> (i128, i128) {
   proved require 0 <= cells <= most_cells, 0 <= people < 1 << 65
+  claim 1 <= result.0 <= 1 << 65 and 1 <= result.1 <= most_cells + 1
 
   match goal {
     :fewest_cells => (people + 1, 1)
@@ -122,6 +124,8 @@ pub spec fn Prices.of_cells(self, cells: [Cell]) -> Int {
 
 // What a total costs beyond an empty cell.
 spec fn Prices.surcharge(self, cell: Cell) -> Int {
+  claim 0 <= result <= 2 * highest_part
+
   if cell.is_in(@inner) or not cell.is_in(@rows) { return 0 }
   @per_total + min(@per_person * (@people - @rows[cell.row][cell.column]), highest_part)
 }
@@ -162,7 +166,17 @@ pub proof fn another_fits(prices: Prices, cells: [Cell], cell: Cell) {
   claim prices.of_cells(cells + [cell]) == prices.of_cells(cells) + prices.of_cells([cell])
   claim 0 <= prices.of_cells(cells) < prices.of_cells(cells + [cell]) <= highest_price
 
+  sums.cells_fit(cells, prices.inner)
   sums.cells_fit(cells + [cell], prices.inner)
+  surcharges_fit(prices, cells)
+  surcharges_fit(prices, cells + [cell])
+  loss = Loss { cells: cells.size + 1, people: people_in(cells + [cell], prices.inner) }
+  prove prices.per_cell * loss.cells <= 1 << 114
+  prove prices.per_person * loss.people <= 1 << 120
+}
+
+proof fn surcharges_fit(prices: Prices, cells: [Cell]) {
+  claim 0 <= cells.sum(cell => prices.surcharge(cell)) <= 2 * highest_part * cells.size
 }
 
 pub proof fn same_cells(prices: Prices, a: [Cell], b: [Cell]) {

@@ -39,6 +39,16 @@ pub proof fn one_fits(counts: [Int], at: Int) {
   claim counts[at] <= counts.sum()
 }
 
+pub proof fn two_fit(counts: [Int], a: Int, b: Int) {
+  require 0 <= a < counts.size, 0 <= b < counts.size, a != b, every count in counts { count >= 0 }
+  claim counts[a] + counts[b] <= counts.sum()
+}
+
+pub proof fn one_fits_in_column(rows: [List<Int>], column: Int, row: Int) {
+  require are_natural(rows)
+  claim 0 <= count_at(rows, row, column) <= column_sum(rows, column) <= total_of(rows)
+}
+
 pub proof fn two_fit_in_column(rows: [List<Int>], column: Int, a: Int, b: Int) {
   require are_natural(rows), 0 <= a < rows.size, 0 <= b < rows.size, a != b
   claim count_at(rows, a, column) + count_at(rows, b, column) <= column_sum(rows, column)

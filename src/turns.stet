@@ -63,12 +63,22 @@ proof fn raised_cell_fits(counts: [List<Int>], cycle: [Step], at: Int, amount: I
 
   if cycle[at].raises() {
     (row, column) = (cycle[at].from, cycle[at].to - counts.size)
-    if at == 0 {
-      prove cycle[1].from == cycle[0].to and is_at_blank(table, cycle[1])
-      sums.two_fit_in_column(counts, column, row, cycle[1].to)
-    } else {
+    prove is_at_blank(table, cycle[at]) and table.may_blank(row, column)
+    last = cycle[cycle.size - 1]
+    if at == 0 and table.column_totals[column] > Int.max_value() {
+      prove last.to == row and is_at_blank(table, last) and last.from != cycle[0].to
+      sums.two_fit(counts[row], column, last.from - counts.size)
+    } else if at > 0 and table.row_totals[row] <= Int.max_value() {
       prove row != cycle[0].from
       sums.one_fits(counts[row], column)
+    } else if at == cycle.size - 1 {
+      sums.one_fits_in_column(counts, column, row)
+    } else {
+      next = cycle[at + 1]
+      prove next.from == cycle[at].to and is_at_blank(table, next) and next.from != cycle[0].from
+      prove at == 0 or at + 2 == cycle.size or cycle[at + 2].from == next.to
+      prove next.to != row
+      sums.two_fit_in_column(counts, column, row, next.to)
     }
   }
 }

@@ -1,5 +1,6 @@
 // The private record of what a reader could deduce, when totals may be blank.
 import ./border { Bordered }
+import ./mirror
 import ./tables { Place, Table }
 import /src/boards { Board }
 import /src/published { Range }
@@ -20,7 +21,7 @@ pub data Blank {
 pub fn of(table: Table, board: Board, bordered: Bordered, roles: [List<Role>]) -> List<Blank> {
   proved require bordered.mirrors(table, board)
   proved require published.is_grid(roles, bordered.height() + 1, bordered.width() + 1)
-  claim result.map(blank => blank.place) == table.blank_places()
+  claim table.has_blanks(result.map(blank => blank.place))
   claim every blank in result {
     table.has_range(blank.place, blank.range)
       and blank.count == blank.place.count_in(bordered.counts.rows)
@@ -28,7 +29,7 @@ pub fn of(table: Table, board: Board, bordered: Bordered, roles: [List<Role>]) -
   }
 
   places = table.blank_places()
-  ranges = ranges_at(quickest_order(table, places), board, bordered)
+  ranges = ranges_at(quickest_order(table, places), table, board, bordered)
   var blanks = List<Blank>()
   for place in places {
     cell = bordered.cell_of(place)
@@ -44,10 +45,23 @@ pub fn of(table: Table, board: Board, bordered: Bordered, roles: [List<Role>]) -
   blanks
 }
 
-fn ranges_at(places: [Place], board: Board, bordered: Bordered) -> Map<Place, Range> {
+fn ranges_at(places: [Place], table: Table, board: Board, bordered: Bordered) -> Map<Place, Range> {
+  proved require bordered.mirrors(table, board), every place in places { table.is_blank(place) }
+  claim every place in places {
+    result.get(place) is some(range) and table.has_range(place, range)
+  }
+
   found = ranges_of(board, bordered.grid.rows, places.map(place => bordered.cell_of(place)))
   var ranges = Map<Place, Range>()
-  for at, place in places { ranges[place] = bordered.range_at(place, found[at]) }
+  for at, place in places {
+    invariant every done in places[..at] {
+      ranges.get(done) is some(range) and table.has_range(done, range)
+    }
+
+    proof mirror.ranges_agree(bordered, table, board, place, found[at])
+    ranges[place] = bordered.range_at(place, found[at])
+  }
+
   ranges
 }
 
@@ -55,6 +69,8 @@ fn ranges_at(places: [Place], board: Board, bordered: Bordered) -> Map<Place, Ra
 // in its column. Moving them to another column takes a cycle for every few people, so this groups
 // the blanks by the columns that they're in. If more column totals are blank, it groups by rows.
 fn quickest_order(table: Table, places: [Place]) -> List<Place> {
+  proved require published.is_grid(table.cells, table.row_totals.size, table.column_totals.size)
+  proved require every place in places { table.is_blank(place) }
   claim every place: Place { result.has(place) == places.has(place) }
 
   is_by_column = blanks_in(table.row_totals).size > blanks_in(table.column_totals).size

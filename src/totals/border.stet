@@ -5,13 +5,13 @@
 // moving a border cell one way moves its total the other. The corner is 0 and is always shown,
 // which keeps the grand total fixed.
 import ./tables { Place, Table }
-import /src/boards { Board, Grid }
+import /src/boards { Board, Grid, blank_out }
 import /src/counts { Counts }
 import /src/published { Cell, Range, column_sum, is_grid, row_sum }
 import /src/sums { total_of }
 
 pub type Bordered { pub readonly counts: Counts, pub readonly grid: Grid, pub readonly total: Int }
-  claim @total == total_of(@counts.rows) and @grid.column_count == @counts.column_count + 1
+  claim 0 <= @total == total_of(@counts.rows) and @grid.column_count == @counts.column_count + 1
   claim borders(@grid.rows, @counts.rows, @counts.column_count, @total)
 
 // Whether the outer counts are the inner ones with their border.
@@ -56,20 +56,52 @@ pub fn Bordered.is_border(self, cell: Cell) -> Bool {
   cell.row == @height() or cell.column == @width()
 }
 
-// Whether the table and the board are both true, and have the same blanks.
-pub spec fn Bordered.mirrors(self, table: Table, board: Board) -> Bool {
+pub spec fn Bordered.corner(self) -> Cell { Cell { row: @height(), column: @width() } }
+
+// The place that a cell of the grid stands for, unless it's the corner.
+pub spec fn Bordered.place_of(self, cell: Cell) -> Place {
+  if cell.column == @width() { return :total(:row(cell.row)) }
+  if cell.row == @height() { :total(:column(cell.column)) } else { :cell(cell) }
+}
+
+// Turns a place's count into its cell's, or the other way.
+pub spec fn Bordered.flip(self, place: Place, count: Int) -> Int {
+  if place is :cell(_) { count } else { @total - count }
+}
+
+pub spec fn Bordered.is_flipped(self, place: Place, range: Range, own: Range) -> Bool {
+  (a, b) = (@flip(place, range.low), @flip(place, range.high))
+  own.low == min(a, b) and own.high == max(a, b)
+}
+
+// Whether both are true, and the board has each of the table's blanks.
+pub spec fn Bordered.covers_table(self, board: Board, table: Table) -> Bool {
+  table.allows(@counts.rows) and board.allows(@grid.rows) and every place: Place {
+    if table.is_blank(place) { board.is_blank(@cell_of(place)) }
+  }
+}
+
+// Whether both are true, and the table has each of the board's blanks.
+pub spec fn Bordered.covers_board(self, table: Table, board: Board) -> Bool {
   table.allows(@counts.rows)
     and board.allows(@grid.rows)
-    and not board.is_blank(Cell { row: @height(), column: @width() })
+    and not board.is_blank(@corner())
     and every place: Place {
-      if place.is_in(@counts.rows) { table.is_blank(place) == board.is_blank(@cell_of(place)) }
+      if place.is_in(@counts.rows) and board.is_blank(@cell_of(place)) { table.is_blank(place) }
     }
+}
+
+pub spec fn Bordered.mirrors(self, table: Table, board: Board) -> Bool {
+  @covers_table(board, table) and @covers_board(table, board)
 }
 
 pub fn Bordered.count_at(self, place: Place) -> Int {
   proved require place.is_in(@counts.rows)
-  claim result == place.count_in(@counts.rows)
+  claim never panics
+  claim 0 <= result == place.count_in(@counts.rows)
 
+  proof sums.rows_fit(@counts.rows)
+  proof if place is :total(:column(column)) { sums.one_fits_in_column(@counts.rows, column, 0) }
   cell = @cell_of(place)
   count = @grid.rows[cell.row][cell.column]
   if place is :cell(_) { count } else { @total - count }
@@ -78,6 +110,7 @@ pub fn Bordered.count_at(self, place: Place) -> Int {
 // The range of a place, given that of the cell that stands for it.
 pub fn Bordered.range_at(self, place: Place, range: Range) -> Range {
   proved require range.high <= @total
+  claim @is_flipped(place, range, result)
 
   if place is :cell(_) {
     range
@@ -95,19 +128,26 @@ pub fn Bordered.publish(self, is_blank: [List<Bool>]) -> Table {
       == (place.is_in(@counts.rows) and is_blank[@cell_of(place).row][@cell_of(place).column])
   }
 
+  (height, width) = (@height(), @width())
   Table {
-    cells: List.filled_by(@height(), row => {
-      List.filled_by(@width(), column => @shown_at(:cell(Cell { row, column }), is_blank))
-    }),
-    row_totals: List.filled_by(@height(), row => @shown_at(:total(:row(row)), is_blank)),
-    column_totals: List.filled_by(@width(), column => @shown_at(:total(:column(column)), is_blank)),
+    cells: List.filled_by(height, r => blank_out(@counts.rows[r], is_blank[r][..width])),
+    row_totals: List.filled_by(height, r => @shown(@grid.rows[r][width], is_blank[r][width])),
+    column_totals: List.filled_by(width, c => @shown(@grid.rows[height][c], is_blank[height][c])),
     total: @total,
   }
 }
 
-fn Bordered.shown_at(self, place: Place, is_blank: [List<Bool>]) -> Int? {
-  proved require is_grid(is_blank, @height() + 1, @width() + 1), place.is_in(@counts.rows)
+// The total that a border cell with this count stands for, unless it's blank.
+fn Bordered.shown(self, count: Int, is_blank: Bool) -> Int? {
+  proved require count >= 0, @total >= 0
 
-  cell = @cell_of(place)
-  if is_blank[cell.row][cell.column] { none } else { @count_at(place) }
+  if is_blank { none } else { @total - count }
+}
+
+// The table that has the same blanks as a board.
+pub fn Bordered.table_of(self, board: Board) -> Table {
+  proved require board.allows(@grid.rows), not board.is_blank(@corner())
+  claim @mirrors(result, board)
+
+  @publish(board.cells.map(row => row.map(shown => shown is none)))
 }

@@ -1,11 +1,13 @@
 // Chooses the extra blanks when totals may be among them: first the totals, and then the cells.
 import ./border { Bordered }
 import /src/boards { Board }
+import /src/feasibility
 import /src/plan
 import /src/prices { Prices }
 import /src/published { Cell, is_grid }
 import /src/rules {
-  Role, Rules, blank_flags, can_protect, cells_with, has_role, may_move, stays_blank,
+  Role, Rules, blank_flags, can_protect, cells_with, has_role, hides_all_it_may, may_move,
+  stays_blank,
 }
 import /src/safety { Task }
 
@@ -57,7 +59,8 @@ pub fn choose_blanks(bordered: Bordered, roles: [List<Role>], rules: Rules) -> B
   claim is_safe(result, task) and task.needs_each_extra(result)
   claim needs_each_total(result, task, bordered)
 
-  emptiest = bordered.grid.board(roles.map(row => row.map(role => role is not :mandatory)))
+  emptiest = feasibility.emptiest(bordered.grid, roles)
+  proof feasibility.emptiest_is_unique(emptiest, task.rows, roles)
   quarter = Rules { ..rules, effort: rules.effort / 4 }
   var totals = needed_totals(bordered, roles, emptiest, quarter)
 
@@ -148,6 +151,12 @@ fn planned(bordered: Bordered, roles: [List<Role>], safe: ProofOnly<Board>, rule
 
   claim is_safe(result, task) and task.needs_each_extra(result)
 
+  spec emptiest = safe.blanking(bordered.grid.rows, cell => not has_role(roles, cell, :mandatory))
+  prove hides_all_it_may(emptiest, roles) and safe.is_within(emptiest)
+  proof boards.more_blanks_allow_more(safe, emptiest, task.rows)
   prices = Prices.with_totals(bordered, rules.goal)
-  bordered.grid.board(blank_flags(roles, plan.choose_blanks(bordered.grid, roles, prices, rules)))
+  is_chosen = plan.choose_blanks(bordered.grid, roles, prices, rules)
+  board = bordered.grid.board(blank_flags(roles, is_chosen))
+  prove plan.follows(board, roles, is_chosen)
+  board
 }

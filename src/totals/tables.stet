@@ -57,25 +57,43 @@ pub data Table {
 
 // Lists the blanks, in the audit's order.
 pub fn Table.blank_places(self) -> List<Place> {
-  claim every place: Place { result.has(place) == @is_blank(place) }
-  claim are_in_order(result)
+  claim @has_blanks(result)
 
   var blanks = List<Place>()
   for row, cells in @cells {
+    invariant @has_blanks_before(blanks, :cell(Cell { row, column: 0 }))
+
     for column, shown in cells {
+      invariant @has_blanks_before(blanks, :cell(Cell { row, column }))
+
       if shown is none { blanks.push(:cell(Cell { row, column })) }
     }
   }
 
   for row, shown in @row_totals {
+    invariant @has_blanks_before(blanks, :total(:row(row)))
+
     if shown is none { blanks.push(:total(:row(row))) }
   }
 
   for column, shown in @column_totals {
+    invariant @has_blanks_before(blanks, :total(:column(column)))
+
     if shown is none { blanks.push(:total(:column(column))) }
   }
 
   blanks
+}
+
+spec fn Table.has_blanks_before(self, places: [Place], end: Place) -> Bool {
+  are_in_order(places) and every place: Place {
+    places.has(place) == (@is_blank(place) and place.is_before(end))
+  }
+}
+
+// Whether these are just its blanks, each once, in the audit's order.
+pub spec fn Table.has_blanks(self, places: [Place]) -> Bool {
+  are_in_order(places) and every place: Place { places.has(place) == @is_blank(place) }
 }
 
 pub spec fn Table.is_blank(self, place: Place) -> Bool {
@@ -84,6 +102,18 @@ pub spec fn Table.is_blank(self, place: Place) -> Bool {
     :total(:row(row)) => 0 <= row < @row_totals.size and @row_totals[row] is none
     :total(:column(column)) => 0 <= column < @column_totals.size and @column_totals[column] is none
   }
+}
+
+// Whether no number that it shows is from 1 to just under the threshold.
+pub spec fn Table.shows_nothing_under(self, threshold: Int) -> Bool {
+  (every cells in @cells { has_nothing_under(cells, threshold) })
+    and has_nothing_under(@row_totals, threshold)
+    and has_nothing_under(@column_totals, threshold)
+    and not (1 <= @total < threshold)
+}
+
+spec fn has_nothing_under(line: [Int?], threshold: Int) -> Bool {
+  every shown in line { shown is not some(count) or not (1 <= count < threshold) }
 }
 
 // Whether a reader has to consider it possible that these are the true counts. They have this
