@@ -191,13 +191,7 @@ fn without_totals(rows: [List<Int>], rules: Rules, terms: ProofOnly<Terms>) -> P
   spec places = private_audit.map(blank => blank.place)
   prove places.size == cells.size and every at, cell in cells { places[at] == :cell(cell) }
   prove every cell: Cell { places.has(:cell(cell)) == cells.has(cell) }
-  prove every total: Total { not table.is_blank(:total(total)) }
-  prove every cell: Cell { table.is_blank(:cell(cell)) == cells.has(cell) }
-  prove every place: Place { places.has(place) == table.is_blank(place) } by {
-    if place is :cell(cell) { prove places.has(:cell(cell)) == cells.has(cell) }
-  }
 
-  prove table.has_blanks(places)
   prove every blank in plain.private_audit { table.has_range(:cell(blank.cell), blank.range) }
   Protected { table, private_audit }
 }

@@ -94,7 +94,6 @@ pub fn Counts.grid(self) -> Grid {
   claim result.rows == @rows and result.column_count == @column_count
   claim every cell: Cell { is_bounded_at(result.rows, cell) }
 
-  proof sums.rows_fit(@rows)
   Grid(@rows, @column_count)
 }
 

@@ -74,7 +74,6 @@ pub fn shortfall(counts: Counts, roles: [List<Role>], rules: Rules) -> Shortfall
     counting.table_allows_more(barest, board, counts.rows)
   }
 
-  prove barest.has_range(cell, widest)
   prove every earlier in sensitive[..at] { barest.leaves_doubt(earlier, rules.margin) }
   prove every table: Published {
     if table.allows(counts.rows) and shows(table, rules.mandatory) {

@@ -166,13 +166,8 @@ pub proof fn another_fits(prices: Prices, cells: [Cell], cell: Cell) {
   claim prices.of_cells(cells + [cell]) == prices.of_cells(cells) + prices.of_cells([cell])
   claim 0 <= prices.of_cells(cells) < prices.of_cells(cells + [cell]) <= highest_price
 
-  sums.cells_fit(cells, prices.inner)
   sums.cells_fit(cells + [cell], prices.inner)
   surcharges_fit(prices, cells)
-  surcharges_fit(prices, cells + [cell])
-  loss = Loss { cells: cells.size + 1, people: people_in(cells + [cell], prices.inner) }
-  prove prices.per_cell * loss.cells <= 1 << 114
-  prove prices.per_person * loss.people <= 1 << 120
 }
 
 proof fn surcharges_fit(prices: Prices, cells: [Cell]) {

@@ -66,18 +66,18 @@ proof fn raised_cell_fits(counts: [List<Int>], cycle: [Step], at: Int, amount: I
     prove is_at_blank(table, cycle[at]) and table.may_blank(row, column)
     last = cycle[cycle.size - 1]
     if at == 0 and table.column_totals[column] > Int.max_value() {
-      prove last.to == row and is_at_blank(table, last) and last.from != cycle[0].to
+      // The last step has yet to take the amount from this row.
       sums.two_fit(counts[row], column, last.from - counts.size)
     } else if at > 0 and table.row_totals[row] <= Int.max_value() {
-      prove row != cycle[0].from
+      // The step before has taken it from this row.
       sums.one_fits(counts[row], column)
     } else if at == cycle.size - 1 {
+      // The first step has taken it from this column.
       sums.one_fits_in_column(counts, column, row)
     } else {
+      // The next step has yet to take it from this column.
       next = cycle[at + 1]
       prove next.from == cycle[at].to and is_at_blank(table, next) and next.from != cycle[0].from
-      prove at == 0 or at + 2 == cycle.size or cycle[at + 2].from == next.to
-      prove next.to != row
       sums.two_fit_in_column(counts, column, row, next.to)
     }
   }

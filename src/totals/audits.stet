@@ -54,10 +54,6 @@ fn ranges_at(places: [Place], table: Table, board: Board, bordered: Bordered) ->
   found = ranges_of(board, bordered.grid.rows, places.map(place => bordered.cell_of(place)))
   var ranges = Map<Place, Range>()
   for at, place in places {
-    invariant every done in places[..at] {
-      ranges.get(done) is some(range) and table.has_range(done, range)
-    }
-
     proof mirror.ranges_agree(bordered, table, board, place, found[at])
     ranges[place] = bordered.range_at(place, found[at])
   }

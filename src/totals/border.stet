@@ -100,8 +100,6 @@ pub fn Bordered.count_at(self, place: Place) -> Int {
   claim never panics
   claim 0 <= result == place.count_in(@counts.rows)
 
-  proof sums.rows_fit(@counts.rows)
-  proof if place is :total(:column(column)) { sums.one_fits_in_column(@counts.rows, column, 0) }
   cell = @cell_of(place)
   count = @grid.rows[cell.row][cell.column]
   if place is :cell(_) { count } else { @total - count }

@@ -152,7 +152,6 @@ fn planned(bordered: Bordered, roles: [List<Role>], safe: ProofOnly<Board>, rule
   claim is_safe(result, task) and task.needs_each_extra(result)
 
   spec emptiest = safe.blanking(bordered.grid.rows, cell => not has_role(roles, cell, :mandatory))
-  prove hides_all_it_may(emptiest, roles) and safe.is_within(emptiest)
   proof boards.more_blanks_allow_more(safe, emptiest, task.rows)
   prices = Prices.with_totals(bordered, rules.goal)
   is_chosen = plan.choose_blanks(bordered.grid, roles, prices, rules)

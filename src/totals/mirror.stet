@@ -43,12 +43,6 @@ proof fn columns_add_up(rows: [List<Int>], width: Int) {
   require is_grid(rows, rows.size, width), width >= 0
   claim range_list(0, width).sum(c => column_sum(rows, c)) == total_of(rows)
 
-  prove every row in rows {
-    row.sum() == range_list(0, width).sum(c => row.get(c) else 0)
-  } by {
-    prove range_list(0, width).map(c => row.get(c) else 0) == row
-  }
-
   sum_by_rows_or_columns(
     rows,
     range_list(0, width),
@@ -76,14 +70,6 @@ proof fn lines_extend(outer: [List<Int>], inner: [List<Int>], width: Int) {
   claim every c in 0..width {
     column_sum(outer, c) == column_sum(inner, c) + outer[height][c]
   }
-
-  prove every r in 0..height { outer[r] == inner[r] + [outer[r][width]] }
-  prove every c in 0..width {
-    column_sum(outer, c) == column_sum(inner, c) + outer[height][c]
-  } by {
-    prove outer.map(row => row.get(c) else 0)
-      == inner.map(row => row.get(c) else 0) + [outer[height][c]]
-  }
 }
 
 proof fn last_column_adds_up(outer: [List<Int>], inner: [List<Int>], width: Int, total: Int) {
@@ -92,7 +78,6 @@ proof fn last_column_adds_up(outer: [List<Int>], inner: [List<Int>], width: Int,
 
   rests = outer[..inner.size].map(row => row.get(width) else 0)
   rests_add_up(rests, inner.map(row => row.sum()), total)
-  prove outer.map(row => row.get(width) else 0) == rests + [0]
 }
 
 proof fn border_adds_up(outer: [List<Int>], inner: [List<Int>], width: Int, total: Int) {
@@ -104,24 +89,12 @@ proof fn border_adds_up(outer: [List<Int>], inner: [List<Int>], width: Int, tota
   columns_add_up(inner, width)
   rests = outer[inner.size][..width]
   rests_add_up(rests, range_list(0, width).map(c => column_sum(inner, c)), total)
-  prove outer[inner.size] == rests + [0]
 }
 
 proof fn border_fits(outer: [List<Int>], inner: [List<Int>], width: Int, total: Int) {
   require borders(outer, inner, width, total), total == total_of(inner), are_natural(inner)
   claim every r in 0..=inner.size {
     every c in 0..=width { 0 <= outer[r][c] <= total }
-  }
-
-  sums.rows_fit(inner)
-  prove every c in 0..width { 0 <= column_sum(inner, c) <= total } by {
-    sums.one_fits_in_column(inner, c, 0)
-  }
-
-  prove every r in 0..inner.size {
-    every c in 0..width { inner[r][c] <= total }
-  } by {
-    sums.one_fits_in_column(inner, c, r)
   }
 }
 
@@ -159,7 +132,6 @@ proof fn add_border(bordered: Bordered, table: Table, board: Board, counts: List
 
   prove board.matches_cells(outer)
   prove board.matches_totals(outer)
-  prove board.allows(outer)
 }
 
 proof fn remove_border(bordered: Bordered, table: Table, board: Board, outer: List<List<Int>>) {
@@ -237,13 +209,6 @@ pub proof fn table_allows_more(bordered: Bordered, table: Table, board: Board, p
     }
   } by {
     remove_border(bordered, table, board, outer)
-    prove every counts: List<List<Int>> {
-      if table.allows(counts) and borders(outer, counts, bordered.width(), bordered.total) {
-        count_at(outer, cell.row, cell.column) <= bordered.total
-      }
-    } by {
-      border_fits(outer, counts, bordered.width(), bordered.total)
-    }
   }
 
   claim every margin: Int {

@@ -95,7 +95,6 @@ proof fn still_unsafe(
   require not task_of(terms, roles, bordered).is_met_by(board)
   claim not terms.are_met_by(table)
 
-  roles_suit(terms, roles, bordered)
   prove every cell: Cell {
     if has_role(roles, cell, :sensitive) and terms.are_met_by(table) {
       board.leaves_doubt(cell, terms.rules.margin)
@@ -242,12 +241,9 @@ pub proof fn plain_rules_carry_over(terms: Terms, table: Table, plain: Published
 
   prove every counts: List<List<Int>> {
     if plain.allows(counts) { table.allows(counts) }
-  } by {
-    prove counts.map(row => row.sum()) == rows.map(row => row.sum())
   }
 
   plain_allows_more(table, plain, rows)
-  prove terms.are_met_by(table)
   prove every extra: Cell {
     every fuller: Table {
       if plain.is_blank(extra)
@@ -260,7 +256,6 @@ pub proof fn plain_rules_carry_over(terms: Terms, table: Table, plain: Published
     }
   } by {
     without = plain.with_cell(extra, rows[extra.row][extra.column])
-    prove without.allows(rows) and without.is_within(plain) and not without.is_blank(extra)
     plain_allows_more(fuller, without, rows)
     prove every cell: Cell {
       if rules.is_sensitive_at(cell, rows) and terms.are_met_by(fuller) {
@@ -276,7 +271,6 @@ pub proof fn nothing_small_is_shown(terms: Terms, table: Table) {
   require every place: Place { not terms.is_sensitive(place) or table.is_blank(place) }
   claim table.shows_nothing_under(terms.rules.threshold)
 
-  sums.rows_fit(terms.rows)
   prove every r, cells in table.cells {
     every c, shown in cells {
       shown is none or not terms.is_sensitive(:cell(Cell { row: r, column: c }))

@@ -61,8 +61,6 @@ pub fn Table.blank_places(self) -> List<Place> {
 
   var blanks = List<Place>()
   for row, cells in @cells {
-    invariant @has_blanks_before(blanks, :cell(Cell { row, column: 0 }))
-
     for column, shown in cells {
       invariant @has_blanks_before(blanks, :cell(Cell { row, column }))
 
@@ -77,8 +75,6 @@ pub fn Table.blank_places(self) -> List<Place> {
   }
 
   for column, shown in @column_totals {
-    invariant @has_blanks_before(blanks, :total(:column(column)))
-
     if shown is none { blanks.push(:total(:column(column))) }
   }
 
