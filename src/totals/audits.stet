@@ -2,10 +2,10 @@
 import ./border { Bordered }
 import ./mirror
 import ./tables { Place, Table }
-import /src/boards { Board }
-import /src/published { Range }
-import /src/reader { ranges_of }
-import /src/rules { Role, has_role }
+import ../boards { Board }
+import ../published { Range }
+import ../reader { ranges_of }
+import ../rules { Role, has_role }
 
 pub data Blank {
   place: Place,

@@ -5,10 +5,10 @@
 // moving a border cell one way moves its total the other. The corner is 0 and is always shown,
 // which keeps the grand total fixed.
 import ./tables { Place, Table }
-import /src/boards { Board, Grid, blank_out }
-import /src/counts { Counts }
-import /src/published { Cell, Range, column_sum, is_grid, row_sum }
-import /src/sums { total_of }
+import ../boards { Board, Grid, blank_out }
+import ../counts { Counts }
+import ../published { Cell, Range, column_sum, is_grid, row_sum }
+import ../sums { total_of }
 
 pub type Bordered { pub readonly counts: Counts, pub readonly grid: Grid, pub readonly total: Int }
   claim 0 <= @total == total_of(@counts.rows) and @grid.column_count == @counts.column_count + 1

@@ -1,4 +1,4 @@
-import /src/reader { ranges_of }
+import ../reader { ranges_of }
 
 fn flags(rows: [Str]) -> List<List<Bool>> { rows.map(row => row.bytes.map(mark => mark == 'x')) }
 

@@ -1,15 +1,15 @@
 // Chooses the extra blanks when totals may be among them: first the totals, and then the cells.
 import ./border { Bordered }
-import /src/boards { Board }
-import /src/feasibility
-import /src/plan
-import /src/prices { Prices }
-import /src/published { Cell, is_grid }
-import /src/rules {
+import ../boards { Board }
+import ../feasibility
+import ../plan
+import ../prices { Prices }
+import ../published { Cell, is_grid }
+import ../rules {
   Role, Rules, blank_flags, can_protect, cells_with, has_role, hides_all_it_may, may_move,
   stays_blank,
 }
-import /src/safety { Task }
+import ../safety { Task }
 
 // Whether the board is true, shows what's mandatory, and gives all that's sensitive its margin.
 pub spec fn is_safe(board: Board, task: Task) -> Bool {

@@ -1,9 +1,9 @@
 import random
 import ./tables { Total }
 import ./terms { roles_of }
-import /src/counts { Counts }
-import /src/draft { Draft }
-import /src/rules { Goal, cells_with }
+import ../counts { Counts }
+import ../draft { Draft }
+import ../rules { Goal, cells_with }
 
 const usual = Rules { threshold: 5, margin: 4 }
 

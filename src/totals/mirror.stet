@@ -4,9 +4,9 @@
 // taking it off goes the other way.
 import ./border { Bordered, borders }
 import ./tables { Place, Table }
-import /src/boards { Board, is_bounded_at }
-import /src/published { Cell, Range, column_sum, count_at, is_grid, row_sum }
-import /src/sums { are_natural, total_of }
+import ../boards { Board, is_bounded_at }
+import ../published { Cell, Range, column_sum, count_at, is_grid, row_sum }
+import ../sums { are_natural, total_of }
 
 spec fn with_border(inner: [List<Int>], width: Int, total: Int) -> [List<Int>] {
   require is_grid(inner, inner.size, width), width >= 0

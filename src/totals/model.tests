@@ -1,8 +1,8 @@
 // Two slow readers of a table with blank totals, who call none of the package's code and know
 // nothing of its border.
 import ./tables { Place, Table }
-import /src/model { left_over }
-import /src/published { Cell, Range }
+import ../model { left_over }
+import ../published { Cell, Range }
 
 pub fn adds_up(place: Place, cell: Cell) -> Bool {
   match place {

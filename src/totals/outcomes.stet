@@ -5,12 +5,12 @@ import ./mirror
 import ./refusals { Shortfall }
 import ./tables { Place, Table, Total, are_in_order }
 import ./terms { Terms }
-import /src/boards { Board }
-import /src/feasibility
-import /src/published { Cell, Published }
-import /src/rules { Role, can_protect, has_role, hides_all_it_may }
-import /src/safety { Task }
-import /src/sums
+import ../boards { Board }
+import ../feasibility
+import ../published { Cell, Published }
+import ../rules { Role, can_protect, has_role, hides_all_it_may }
+import ../safety { Task }
+import ../sums
 
 // Each cell of the grid but the corner has the role of the place that it stands for.
 pub proof fn roles_suit(terms: Terms, roles: [List<Role>], bordered: Bordered) {

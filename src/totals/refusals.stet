@@ -1,6 +1,6 @@
 import ./tables { Place, Total }
-import /src/published { Range }
-import /src/refusal as plain
+import ../published { Range }
+import ../refusal as plain
 
 // Why a table can't be published, even with blank totals. This is private, since it may point to a
 // sensitive cell or total.

@@ -1,6 +1,6 @@
 // A table whose row and column totals may be blank too, and what readers can deduce from it.
-import /src/published { Cell, Range, column_sum, count_at, is_grid, row_sum }
-import /src/sums { are_natural, total_of }
+import ../published { Cell, Range, column_sum, count_at, is_grid, row_sum }
+import ../sums { are_natural, total_of }
 
 // The total of a row or of a column. Those are numbered from 0.
 pub type Total = row(Int) | column(Int)

@@ -2,9 +2,9 @@
 import ./border { Bordered }
 import ./refusals { Refusal, Shortfall }
 import ./tables { Place, Table, Total, are_in_order }
-import /src/counts as counting
-import /src/published { Cell, is_grid }
-import /src/rules as ruling { Role, Rules, has_role }
+import ../counts as counting
+import ../published { Cell, is_grid }
+import ../rules as ruling { Role, Rules, has_role }
 
 // All that a caller passes.
 pub data Terms { rows: List<List<Int>>, rules: Rules, mandatory_totals: List<Total> }

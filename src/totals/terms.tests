@@ -1,4 +1,4 @@
-import /src/counts { Counts }
+import ../counts { Counts }
 
 const usual = Rules { threshold: 5, margin: 4 }
 const corner = Cell { row: 0, column: 0 }
