@@ -183,6 +183,10 @@ proof fn totals_fix_the_weight(table: Board, counts: [List<Int>], levels: [Int])
     gather_column(counts, levels, c, counts.size)
   }
 
+  // The rows' weights add up to their totals' weights, less what the columns take away.
+  prove table_weights(counts, levels, width).sum()
+    == rows.sum(r => level(levels, r) * table.row_totals[r])
+      - rows.sum(r => columns.sum(c => by_column(counts, levels, r, c)))
   sum_same(
     columns,
     c => level(levels, counts.size + c) * column_sum(counts, c),

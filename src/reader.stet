@@ -3,7 +3,7 @@
 // A Reader holds one way to fill in the blanks, and pushes a cell as far as it will go by moving
 // counts around cycles. The search isn't trusted: each cycle is checked as it's used, and so is the
 // cut that shows that the cell can go no further.
-import ./blanks { Blanks, Step, is_at_blank, is_open_cycle, room_around, room_of }
+import ./blanks { Blanks, Step, is_at_blank, is_open, is_open_cycle, room_around, room_of }
 import ./boards { Board }
 import ./cuts { is_at_limit }
 import ./cycles { Cut, Finder }
@@ -110,6 +110,24 @@ fn Reader.is_blocked(self, first: Step, cut: Cut) -> Bool {
     step = cut.direction.step(line, other)
     step.room(@guess) == 0 or step == first.reversed() or lines.has(other)
   }))
+
+  // Each of a line's crossings is at a blank, so a step there is open unless it's ruled out above.
+  prove every line in cut.lines {
+    every other in @blanks.crossings[line] {
+      step = cut.direction.step(line, other)
+      is_open(step, first, @table, @guess)
+        == (room_of(step, @guess) != 0 and step != first.reversed())
+    }
+  }
+
+  // And each open step from a line goes to one of its crossings.
+  prove every line in cut.lines {
+    every other: Int {
+      if is_open(cut.direction.step(line, other), first, @table, @guess) {
+        @blanks.crossings[line].has(other)
+      }
+    }
+  }
 
   is_entered and is_closed
 }
