@@ -43,5 +43,7 @@ The rules above carry over, and so do the limits on input.
 - Faults are looked for in this order: those above, the mandatory totals in the order given, a small grand total, and then whether the table can be protected.
 - A grand total of 0 isn't refused for being small, even when zeros are sensitive.
 - The extra totals are kept few first. Then the goal decides, and counts a total like a cell of that size. Neither need be the very least.
+- The searches for totals and for cells share the effort between them.
+- In deciding how far off to look first, sensitive totals count as sensitive cells, and the totals as one more row and column.
 - The audit lists the cells row by row, then the row totals, then the column totals. An unprotectable table is refused for the first in that order, with its range when every cell and total is blank that may be.
 - The reader knows only the numbers that are shown, that counts are whole and not negative, and that everything adds up.

@@ -1,6 +1,6 @@
 # suppress
 
-Blanks the small counts in a two-way table, and then enough other cells that the published totals can't be used to recover them. You get the table to publish, and a private audit of the range that a reader could deduce for each blank.
+Blanks the small counts in a two-way table, and then enough other cells that the published totals can't be used to recover them. You get the table to publish, and a private audit of the range that a reader could deduce for each blank. It can [blank small row and column totals too](#hiding-small-totals-too).
 
 ## Using it
 Add this folder to your project with `stet add FOLDER stats/suppress`, which takes a minute or so to check the package. Then pass `protect` your counts, row by row and without totals:
@@ -38,15 +38,62 @@ x 29 x | 43
 
 `protect` fails with a `Refusal`. That's `:unprotectable` if no blanks could give some cell its margin, and it holds the cell and the widest range that it could have. The other cases, in src/refusal.stet, are for bad input. A refusal may point to a sensitive cell, so keep it private too.
 
+## Hiding small totals too
+A village with three cases has a row total of 3, which describes as few people as any small cell. The module `with_totals` takes the same counts and rules, and may blank row and column totals as well:
+
+```stet
+import stats/suppress { Rules }
+import stats/suppress/with_totals { protect }
+
+fn text(shown: Int?) -> Text { if shown is some(count) { "{count}" } else { "x" } }
+
+fn main() {
+  counts: List<List<Int>> = [[1, 2], [20, 30], [40, 50]]
+
+  // The first column's total is already out, so it has to stay visible.
+  protected = protect(counts, Rules { threshold: 5, margin: 4 }, mandatory_totals: [:column(0)])
+
+  table = protected.table  // Publish only this.
+  for row, cells in table.cells {
+    Console.print("{cells.map(text).join(" ")} | {text(table.row_totals[row])}")
+  }
+
+  Console.print("{table.column_totals.map(text).join(" ")} | {table.total}")
+}
+```
+```text
+x x | x
+x x | x
+40 50 | 90
+61 82 | 143
+```
+
+- A total from 1 to just under the threshold is sensitive, and keeps the margin as a cell does. When zeros are sensitive, so is a total of 0, unless it's mandatory or all its cells are.
+- The grand total is always shown.
+- Mandatory totals, such as `[:row(1), :column(0)]`, stay visible. There are none by default.
+- Any other total is only blank where cells can't do the job. The extra totals are kept few first, and then the goal decides, with a total counting like a cell of its size.
+- If no total is sensitive and `suppress.protect` would publish the table, the blanks and ranges are the same.
+
+Each entry in `private_audit` has a `place` where the other has a `cell`. That's `:cell(cell)`, `:total(:row(n))` or `:total(:column(n))`. The cells come first, row by row, then the row totals, and then the column totals. Here the village's 3 could be anything from 0 to 53.
+
+It fails with a `Refusal` of its own, for the first of these that applies:
+
+| Refusal | Why |
+|-|-|
+| `:bad_input(fault)` | The counts or the rules are wrong, and `suppress.protect` would fail with `fault`. |
+| `:mandatory_total_outside_table(total)`, `:mandatory_total_is_sensitive(total)` | A mandatory total isn't in the table, or is from 1 to just under the threshold. |
+| `:small_grand_total` | The grand total is from 1 to just under the threshold. |
+| `:unprotectable(shortfall)` | Something sensitive lacks its margin even with every cell and total blank that may be. This holds the first such `place`, and its `widest` range. |
+
 ## What it protects against
-The reader is taken to know the visible cells, all the totals, and that counts are whole numbers that aren't negative.
-- **Totals are always shown,** even small ones. If that matters, merge small rows or columns first.
+The reader is taken to know the cells and totals that are shown, that everything adds up, and that counts are whole numbers that aren't negative.
+- **`suppress.protect` always shows the totals,** even small ones. If that matters, use `with_totals`, and mark as mandatory any total that readers already know. Blanking the totals of a table that has already gone out with them hides nothing.
 - **Mark as mandatory any cell that readers already know,** such as one that has to be zero. Otherwise it may be blanked, and counted on as protection. Mark known zeros whether or not you set `is_zero_sensitive`: a mandatory zero is shown, needs no margin, and isn't in the audit. A count from 1 to just under the threshold can't be mandatory.
 - **Other knowledge can narrow a range.** That includes other tables of the same people, and a second release of this one with different blanks.
 - **A reader who knows or guesses your rules can recover some counts exactly.** They can run this package on each table that fits, and see which get the same blanks. On small random tables, that gave away about 1 small count in 14. The audit doesn't allow for it.
 
 ## What's proved
-These hold for every input. The main claims are at the top of `protect`, in suppress.stet.
+These hold for every input to `suppress.protect`. The main claims are at the top of `protect`, in suppress.stet.
 
 - **It always ends, with a table or a refusal, and never panics.** That doesn't cover running out of memory, or say how long it takes.
 - Each number that's shown is the true one, including the totals.
@@ -64,14 +111,31 @@ Three more are proved of the parts that they're about:
 - Of two choices of blanks, the one that's better by the goal has the lower price, and a tie goes by the other goal. That's for choices of up to 2^56 cells. That the search finds a low price is only tested.
 - The limit on how far off to look first for extra blanks takes in the whole table, unless the number of sensitive cells times the table's longer side is over 50 million. It's never under 1,000 rows and columns. That the search is given this limit, and looks that far, is only tested.
 
-What "fits what's published" means is written in src/published.stet, and the proofs take that as given. They cover only the reader who's described above.
+### With blank totals
+These hold for every input to `with_totals.protect`, and the claims are at its top.
 
-The audit still checks the search's work on every call, and `protect` checks each margin before it returns. Those checks are proved to pass. `stet add` counts their calls of `panic`, and the loops whose proofs need the package's claims, and says that the claims may rule them out. They do, and `stet prove deps` proves that again in your project.
+- **It always ends, with a table or a refusal, and never panics,** with the same exceptions.
+- Each number that's shown is the true one, and none is from 1 to just under the threshold, be it a cell, a total or the grand total.
+- Each sensitive cell and total is blank, and two tables that fit what's published differ there by at least the margin.
+- Each mandatory cell and total is shown.
+- No extra blank is needless. Showing an extra total would cost something sensitive its margin even if every cell that isn't mandatory were blank.
+- The audit lists each blank once, in order, with its true count, whether it's sensitive, and its exact range.
+- If no total is sensitive and both ways publish a table, they give the same blanks and ranges.
+- Bad input is always refused, for its first fault, and then a small grand total is. Anything else is only refused if no choice of blanks would protect some sensitive cell or total. The refusal names the first, and its range is exactly the widest that any blanks could give it.
+- A refusal's message depends only on its kind and on the place that it names. That's proved of the messages, in src/totals/refusals.stet.
+
+### What the proofs rest on
+What "fits what's published" means is written in src/published.stet, and for blank totals in src/totals/tables.stet. Which totals are sensitive is in src/totals/terms.stet. The proofs take those as given. They cover only the reader who's described above.
+
+The audit still checks the search's work on every call, and each `protect` checks each margin before it returns. Those checks are proved to pass. `stet add` counts their calls of `panic`, and the guards and loops whose proofs need the package's claims, and says that the claims may rule them out. They do, and `stet prove deps` proves that again in your project.
 
 ## What's only tested
 - That every whole number inside a range is possible. Small tables are compared with a reader who tries every way to fill them in, and those of up to 10 × 10 have the proved rules checked by a second reader. Neither calls the package's code.
 - That the cost is low. It isn't always the least, since finding that is NP-hard. On random 5 × 5 tables it's within 2% of the least overall, and equal to it in at least 85 of 100. On random 4 × 4 tables with one small count and a margin of 1, it's the very best, ties included. Larger tables can do much worse if many counts are equal: with one small count in each row and column of a 400 × 400 table, there were up to 4% more extra blanks than the least if the other counts varied, and up to 86% more if they were all the same.
 - That `effort` limits the work, and that the large tables in test/ take seconds. They have up to a million cells, and are square, tall or wide. In two of them, a third of the cells are mandatory zeros.
+- With blank totals, that every whole number inside a range is possible, on tables of up to 6 cells. Those of up to 7 × 7 have the proved rules checked by a second reader.
+- That the extra totals are few, and the cost is then low. On random 5 × 3 tables with one small row, the totals were always the fewest possible. The cost was within 4% of the least overall, and equal to it in at least 85 of 100.
+- That 10,000 areas by 10 groups take seconds, with hundreds or thousands of small totals.
 
 ## Speed
 The same input always gives the same blanks. These are from bench/main.stet, which `stet build bench/main.stet -o tmp/bench` builds:
@@ -85,3 +149,5 @@ The same input always gives the same blanks. These are from bench/main.stet, whi
 | 1,000 × 1,000 | 750 to 1,000 | 3 s |
 
 Two kinds of table take longer. One is large both ways and full of small counts: 1,000 × 1,000 takes over a minute with a quarter of its cells blank, and over five with most of them. The other has a margin far above its usual counts: 300 × 300, with counts up to 200 and a margin of 5,000, takes half a minute.
+
+With blank totals, the tables of 10,000 × 10 in test/small_totals.stet take 2 to 6 s. They have 400 to 3,600 small totals, and one needs 400 extra totals. A margin of 200, which is above most of their counts, takes about half a minute, and one of 2,000 takes many minutes. 100,000 × 10 takes 3 s with 400 small totals, but nearly two minutes with 4,000, most of it in the audit.
