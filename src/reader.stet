@@ -129,5 +129,12 @@ fn Reader.is_blocked(self, first: Step, cut: Cut) -> Bool {
     }
   }
 
+  // So the lines are closed just when no open step leaves them.
+  prove is_closed == every line in cut.lines {
+    every other in @blanks.crossings[line] {
+      if is_open(cut.direction.step(line, other), first, @table, @guess) { cut.lines.has(other) }
+    }
+  }
+
   is_entered and is_closed
 }
