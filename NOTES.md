@@ -1,7 +1,9 @@
 # Notes
 
 ## Open questions
-None.
+**The percentages that the ticket asks for can give a blank away, so rules 2 and 3 outrank it there. Is this the way that you want to keep them?** Only a line with a blank cell or a blank total is affected.
+- Which shares get the points that are left over depends on the hidden counts. In the row `x 42 x | 55`, the 42 gets 77 if the first blank is 4, and 76 if it's anything else. So the blanks take part in the rounding with stand-in counts, and a percentage beside a blank may be a point from the ticket's. Leaving those percentages out would be safe too.
+- A count and its percentage give their total away. In the row `x 30 | x`, 94 percent means that the total is 32, and so the blank is 2. So beside a blank total, a percentage is left out unless it's right for every total that a reader has to consider.
 
 ## Rules that must always hold
 There are two ways to protect a table. `suppress.protect` shows every total, and `with_totals.protect` may blank row and column totals too. In the second, what rules 1 to 8 say of a cell goes for those totals as well.
@@ -14,9 +16,13 @@ There are two ways to protect a table. `suppress.protect` shows every total, and
 6. A table is only refused as unprotectable if no choice of blanks would protect it.
 7. No extra cell is blank without need: showing any one of them would break rule 2.
 8. `protect` always ends, with a table or a refusal. No input makes it panic.
-9. With totals, no number from 1 to just under the threshold is ever shown. The grand total is always shown, so a table is refused if that's one.
+9. With totals, no count or total from 1 to just under the threshold is ever shown. The grand total is always shown, so a table is refused if that's one.
 10. A total that isn't sensitive is blank only if showing it would break rule 2 even with every cell blank that isn't mandatory.
 11. If no total is sensitive and `suppress.protect` publishes a table, `with_totals.protect` gives the same blanks and ranges.
+12. A blank never has a percentage.
+13. Every percentage that's given is its exact share, rounded down or up.
+14. A row that's shown whole, with a total above 0, has percentages that add up to exactly 100. So do the column totals.
+15. The percentages tell a reader nothing that the published table doesn't, so rules 2 and 3 hold for a reader who has them too.
 
 ## Other rules
 - Zero isn't sensitive unless the caller says so.
@@ -47,3 +53,11 @@ The rules above carry over, and so do the limits on input.
 - In deciding how far off to look first, sensitive totals count as sensitive cells, and the totals as one more row and column.
 - The audit lists the cells row by row, then the row totals, then the column totals. An unprotectable table is refused for the first in that order, with its range when every cell and total is blank that may be.
 - The reader knows only the numbers that are shown, that counts are whole and not negative, and that everything adds up.
+
+## Other rules, for percentages
+A line is a row with its total, or the column totals with the grand total.
+- A line's shares are rounded down, and the points that are left over go one each to those that lost the most. A tie goes to the left.
+- A line whose total is 0 has no percentages, and nor does one whose total is blank and could be 0. In any other, a zero that's shown is 0 percent.
+- A line with blanks is rounded as if its total were the lowest in its range, and its blanks were as high as their ranges and that total allow, from the left.
+- Beside a blank total, a percentage is only given if it's the share rounded down or up for every total in that range.
+- The threshold doesn't apply to a percentage, so one may be from 1 to just under it.
