@@ -1,5 +1,5 @@
-// Two slow readers, who call none of the package's code. The first tries every way to fill in the
-// blanks.
+// Two slow readers and a slow way to round, none of which call the package's code. The first reader
+// tries every way to fill in the blanks.
 import ./published { Cell, Published, Range }
 
 // For each blank, every value that it has in some table with the published totals.
@@ -119,4 +119,16 @@ fn shortest_path(room: [List<Int>], source: Int, sink: Int) -> List<(Int, Int)>?
   }
 
   path
+}
+
+// A row's percentages when nothing is blank, in the ticket's words.
+pub fn percentages_by_rank(counts: [Int]) -> List<Int?> {
+  total = counts.sum()
+  if total == 0 { return counts.map(_ => none) }
+
+  floors = counts.map(count => count.mul_div(100, total, :floor) else panic("a share is too large"))
+  ranked = List.filled_by(counts.size, at => at)
+    .sorted_by(at => (i128(floors[at]) * total - i128(counts[at]) * 100, at))
+  winners = ranked[..100 - floors.sum()]
+  List.filled_by(counts.size, at => some(floors[at] + if winners.has(at) { 1 } else { 0 }))
 }
