@@ -7,6 +7,7 @@ must not panic
 must terminate
 
 import ./src/counts { Counts }
+import ./src/percentages as sharing
 import ./src/rules { Role }
 import ./src/sums { total_of }
 import ./src/totals/audits
@@ -24,6 +25,7 @@ pub type Table = tables.Table
 pub type Blank = audits.Blank
 pub type Refusal = refusals.Refusal
 pub type Shortfall = refusals.Shortfall
+pub type Percentages = sharing.Percentages
 
 pub data Protected {
   // This is the only part that may be published.
@@ -99,6 +101,18 @@ pub fn protect(rows: [List<Int>], rules: Rules, mandatory_totals: [Total] = []) 
   protected = plain else with_totals(bordered, roles, sensitive, rules, proof_only(terms))
   proof outcomes.nothing_small_is_shown(terms, protected.table)
   protected
+}
+
+// Gives what `protect` does, and the percentages that may be published with its table.
+pub fn protect_with_percentages(
+  rows: [List<Int>],
+  rules: Rules,
+  mandatory_totals: [Total] = [],
+) -> (Protected, Percentages) fails Refusal {
+  protected = protect(rows, rules, mandatory_totals)
+  ranges = Map.of(protected.private_audit, blank => (blank.place, blank.range))
+  percentages = sharing.of(protected.table, ranges)
+  (protected, percentages)
 }
 
 fn with_totals(

@@ -336,3 +336,60 @@ test "no refusal's message gives a count, so each is the same for other counts" 
   expect message([[small, small], [large, large]], Rules { ..usual, margin: 1 }, [:row(1)])
     == "no blanks can give the total of row 0 its margin"
 }
+
+// A line for each row, and then one for the column totals. A dash is for no percentage.
+fn percentage_lines(
+  rows: [List<Int>],
+  rules: Rules = usual,
+  mandatory_totals: [Total] = [],
+) -> List<Text> {
+  (protected, percentages) = protect_with_percentages(rows, rules, mandatory_totals)
+  expect protected == protect(rows, rules, mandatory_totals)
+  (percentages.cells + [percentages.column_totals]).map(line => {
+    line.map(given => if given is some(percentage) { "{percentage}" } else { "-" }).join(" ")
+  })
+}
+
+test "the percentages of a row, and of the column totals, add up to 100" {
+  expect percentage_lines([[10, 10, 10], [20, 30, 50]]) == ["34 33 33", "20 30 50", "23 31 46"]
+  expect percentage_lines([[5, 5, 5, 5, 5, 5]]) == ["17 17 17 17 16 16", "17 17 17 17 16 16"]
+}
+
+test "a row whose total is 0 has no percentages, and any other zero is 0 percent" {
+  expect percentage_lines([[5, 995], [0, 0], [0, 7]]) == ["1 99", "- -", "0 100", "0 100"]
+}
+
+test "a blank has no percentage" {
+  expect percentage_lines([[2, 40, 8], [18, 64, 9], [11, 36, 3]])
+    == ["- 80 -", "20 70 10", "- 72 -", "16 73 11"]
+  expect percentage_lines(village) == ["- -", "- -", "44 56", "43 57"]
+  expect percentage_lines(village, usual, [:row(1)]) == ["- -", "40 60", "- -", "43 57"]
+  expect percentage_lines([[2, 30, 40]]) == ["- - 56", "- - 56"]
+}
+
+test "the percentages are exact when the counts add up to the largest Int" {
+  third = 3_074_457_345_618_258_602
+  expect percentage_lines([[third, third, third + 1]]) == ["33 33 34", "33 33 34"]
+}
+
+test "an empty table has empty lines of percentages" {
+  expect protect_with_percentages([], usual).1 == Percentages { cells: [], column_totals: [] }
+  expect protect_with_percentages([[], []], usual).1
+    == Percentages { cells: [[], []], column_totals: [] }
+}
+
+test "a percentage is left out if it would narrow a blank total" {
+  // 94 percent would say that the first row's total is 32, and so that its blank is 2.
+  expect percentage_lines([[2, 30], [20, 40]], marking([(0, 1)])) == ["- -", "- -", "24 76"]
+
+  // Here the totals are from 3,000 to 3,007 and from 4,000 to 4,007, which changes no percentage.
+  expect percentage_lines([[2, 3_000], [5, 4_000]], marking([(0, 1)]))
+    == ["- 100", "- 100", "0 100"]
+}
+
+test "asking for percentages changes no refusal" {
+  expect protect_with_percentages([[1]], usual) fails :small_grand_total
+  expect protect_with_percentages(village, usual, [:row(0)]) fails :mandatory_total_is_sensitive(
+    :row(0)
+  )
+}
