@@ -10,12 +10,14 @@ must terminate
 import ./src/audit
 import ./src/counts as counting
 import ./src/feasibility
+import ./src/percentages as sharing
 import ./src/plan
 import ./src/prices { Prices }
 import ./src/published { count_at }
 import ./src/refusal
 import ./src/rules as ruling
 import ./src/safety { Task }
+import ./src/totals/tables { Place }
 
 pub type Rules = ruling.Rules
 pub type Goal = ruling.Goal
@@ -25,6 +27,7 @@ pub type Range = published.Range
 pub type Blank = audit.Blank
 pub type Refusal = refusal.Refusal
 pub type Shortfall = refusal.Shortfall
+pub type Percentages = sharing.Percentages
 
 pub data Protected {
   // This is the only part that may be published.
@@ -178,4 +181,13 @@ pub fn protect(rows: [List<Int>], rules: Rules) -> Protected fails Refusal {
   }
 
   Protected { table, private_audit }
+}
+
+// Gives what `protect` does, and the percentages that may be published with its table.
+pub fn protect_with_percentages(rows: [List<Int>], rules: Rules) -> (Protected, Percentages)
+    fails Refusal {
+  protected = protect(rows, rules)
+  ranges = Map.of(protected.private_audit, blank => (Place.cell(blank.cell), blank.range))
+  percentages = sharing.of(tables.showing_totals(protected.table), ranges)
+  (protected, percentages)
 }

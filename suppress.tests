@@ -527,3 +527,56 @@ test "no refusal's message gives a count, so each is the same for other counts" 
   expect message([[large, small]], Rules { ..usual, mandatory: [second] })
     == "the cell at row 0, column 1 is both mandatory and sensitive"
 }
+
+fn percentages_for(rows: [List<Int>]) -> Percentages {
+  rules = Rules { threshold: 5, margin: 4 }
+  (protected, percentages) = protect_with_percentages(rows, rules)
+  expect protected == protect(rows, rules)
+  percentages
+}
+
+test "the percentages of a row, and of the column totals, add up to 100" {
+  expect percentages_for([[10, 10, 10], [20, 30, 50]])
+    == Percentages { cells: [[34, 33, 33], [20, 30, 50]], column_totals: [23, 31, 46] }
+  expect percentages_for([[5, 5, 5, 5, 5, 5]])
+    == Percentages { cells: [[17, 17, 17, 17, 16, 16]], column_totals: [17, 17, 17, 17, 16, 16] }
+}
+
+test "a row whose total is 0 has no percentages, and any other zero is 0 percent" {
+  expect percentages_for([[5, 995], [0, 0], [0, 7]])
+    == Percentages { cells: [[1, 99], [none, none], [0, 100]], column_totals: [0, 100] }
+}
+
+test "a blank has no percentage" {
+  expect percentages_for([[2, 40, 8], [18, 64, 9], [11, 36, 3]]) == Percentages {
+    cells: [[none, 80, none], [20, 70, 10], [none, 72, none]],
+    column_totals: [16, 73, 11],
+  }
+}
+
+test "the percentages are exact when the counts add up to the largest Int" {
+  third = 3_074_457_345_618_258_602
+  expect percentages_for([[third, third, third + 1]])
+    == Percentages { cells: [[33, 33, 34]], column_totals: [33, 33, 34] }
+}
+
+test "an empty table has empty lines of percentages" {
+  expect percentages_for([]) == Percentages { cells: [], column_totals: [] }
+  expect percentages_for([[], []]) == Percentages { cells: [[], []], column_totals: [] }
+}
+
+test "how a share is rounded doesn't give away the blank beside it" {
+  // By the true counts, the 42 would get 77 only when the corner is 4.
+  hidden = each(1..5)
+  rows: List<List<Int>> = [[hidden, 42, 13 - hidden], [18, 64, 9], [14 - hidden, 29, hidden]]
+  expect percentages_for(rows).cells == [[none, 76, none], [20, 70, 10], [none, 67, none]]
+}
+
+test "asking for percentages changes no refusal" {
+  expect protect_with_percentages([[1, 2], [20, 30], [40, 50]], Rules {
+    ..usual,
+    margin: 4,
+  }) fails :unprotectable(Shortfall { cell: corner, widest: Range { low: 0, high: 3 } })
+
+  expect protect_with_percentages([[1], [Int.max_value()]], usual) fails :total_too_large
+}

@@ -186,13 +186,7 @@ fn without_totals(rows: [List<Int>], rules: Rules, terms: ProofOnly<Terms>) -> P
   }
 
   plain = suppress.protect(rows, rules) catch _ { return none }
-  table = Table {
-    cells: copy plain.table.cells,
-    row_totals: plain.table.row_totals.map(total => some(total)),
-    column_totals: plain.table.column_totals.map(total => some(total)),
-    total: plain.table.total,
-  }
-
+  table = tables.showing_totals(plain.table)
   proof outcomes.plain_rules_carry_over(terms, table, plain.table)
   private_audit = plain.private_audit.map(blank => Blank {
     place: :cell(blank.cell),

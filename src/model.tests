@@ -127,7 +127,8 @@ pub fn percentages_by_rank(counts: [Int]) -> List<Int?> {
   if total == 0 { return counts.map(_ => none) }
 
   floors = counts.map(count => count.mul_div(100, total, :floor) else panic("a share is too large"))
-  ranked = List.filled_by(counts.size, at => at)
+  ranked = List
+    .filled_by(counts.size, at => at)
     .sorted_by(at => (i128(floors[at]) * total - i128(counts[at]) * 100, at))
   winners = ranked[..100 - floors.sum()]
   List.filled_by(counts.size, at => some(floors[at] + if winners.has(at) { 1 } else { 0 }))

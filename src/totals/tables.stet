@@ -1,5 +1,5 @@
 // A table whose row and column totals may be blank too, and what readers can deduce from it.
-import ../published { Cell, Range, column_sum, count_at, is_grid, row_sum }
+import ../published { Cell, Published, Range, column_sum, count_at, is_grid, row_sum }
 import ../sums { are_natural, total_of }
 
 // The total of a row or of a column. Those are numbered from 0.
@@ -53,6 +53,16 @@ pub data Table {
   row_totals: List<Int?>,
   column_totals: List<Int?>,
   total: Int,
+}
+
+// The same table, as one whose totals could have been blank.
+pub fn showing_totals(plain: Published) -> Table {
+  Table {
+    cells: copy plain.cells,
+    row_totals: plain.row_totals.map(total => some(total)),
+    column_totals: plain.column_totals.map(total => some(total)),
+    total: plain.total,
+  }
 }
 
 // Lists the blanks, in the audit's order.
