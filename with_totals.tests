@@ -1,5 +1,5 @@
 import random
-import ./src/model { are_exactly }
+import ./src/model { are_exactly, percentages_by_rank }
 import ./src/totals/model as readers { adds_up, all_fillings, cells_of, range_by_flow }
 import ./suppress { Cell, Goal, Range }
 
@@ -392,4 +392,126 @@ test "asking for percentages changes no refusal" {
   expect protect_with_percentages(village, usual, [:row(0)]) fails :mandatory_total_is_sensitive(
     :row(0)
   )
+}
+
+// The places of a row or of the column totals, with the percentages that they were given.
+data Line { places: List<Place>, total: Place?, percentages: List<Int?> }
+
+fn Case.lines(self, percentages: Percentages) -> List<Line> {
+  width = @rows[0].size
+  rows = List.filled_by(@rows.size, row => Line {
+    places: List.filled_by(width, column => Place.cell(Cell { row, column })),
+    total: Place.total(:row(row)),
+    percentages: percentages.cells[row],
+  })
+
+  places = List.filled_by(width, column => Place.total(:column(column)))
+  rows + [Line { places, total: none, percentages: percentages.column_totals }]
+}
+
+fn Line.counts_in(self, rows: [List<Int>]) -> List<Int> {
+  @places.map(place => value_at(rows, place))
+}
+
+// Its blanks, with its total last if that's one.
+fn Line.blanks_among(self, blanks: [Place]) -> List<Place> {
+  blanks.filter(place => @places.has(place)) + blanks.filter(place => place == @total)
+}
+
+// Whether each percentage that's given is that count's share, rounded down or up.
+fn Line.fits(self, counts: [Int]) -> Bool {
+  total = counts.sum()
+  for at, given in @percentages {
+    percentage = given else continue
+    if percentage != counts[at].mul_div(100, total, :floor)
+        and percentage != counts[at].mul_div(100, total, :ceiling) {
+      return false
+    }
+  }
+
+  true
+}
+
+// What the ticket's rounding would give, if these were the counts.
+fn Line.by_ticket(self, counts: [Int], blanks: [Place]) -> List<Int?> {
+  percentages = percentages_by_rank(counts)
+  List.filled_by(@places.size, at => if blanks.has(@places[at]) { none } else { percentages[at] })
+}
+
+// A line with two blanks is settled by its first. These are its counts when that's at each end of
+// its range.
+fn Line.extremes(self, counts: [Int], blanks: [Place], table: Table) -> List<List<Int>> {
+  first = @places.find(blanks[0]) else panic("only a line's last blank can be its total")
+  range = range_by_flow(table, blanks[0])
+  [range.low, range.high].map(count => {
+    var moved = copy counts
+    moved[first] = count
+    if @places.find(blanks[1]) is some(second) { moved[second] -= count - counts[first] }
+    moved
+  })
+}
+
+test "drawn tables get the ticket's percentages, unless those would narrow a range" (seed: u64) {
+  set_time_limit(120s)
+  var rng = random.new(seed)
+  (height, width) = (Size(1 + rng.below(7)), Size(1 + rng.below(7)))
+  largest = [10, 40, 100_000, Int.max_value() / (height * width)][rng.below(4)]
+  case = Case.draw(edit rng, height, width, largest)
+  (protected, percentages) = protect_with_percentages(
+    case.rows, case.rules, case.mandatory_totals,
+  ) catch _ {
+    return
+  }
+
+  for line in case.lines(percentages) {
+    counts = line.counts_in(case.rows)
+    blanks = line.blanks_among(protected.private_audit.map(blank => blank.place))
+    wanted = line.by_ticket(counts, blanks)
+    expect line.fits(counts) and line.percentages.size == width
+    for at, given in line.percentages {
+      if wanted[at] is none { expect given is none }
+      if given is none { expect wanted[at] is none or blanks.last() == line.total }
+    }
+
+    if blanks.is_empty() { expect line.percentages == wanted }
+    if blanks.size == 2 {
+      extremes = line.extremes(counts, blanks, protected.table)
+      expect extremes.all(other => line.fits(other))
+      if extremes.all(other => line.by_ticket(other, blanks) == wanted) {
+        expect line.percentages == wanted
+      }
+    }
+  }
+}
+
+test "the percentages rule out no way to fill in one of the smallest tables" (seed: u64) {
+  set_time_limit(120s)
+  var rng = random.new(seed)
+  (height, width) = [(1, 4), (4, 1), (2, 2), (2, 3), (3, 2)][rng.below(5)]
+  case = Case.draw(edit rng, Size(height), Size(width), 5)
+  (protected, percentages) = protect_with_percentages(
+    case.rows, case.rules, case.mandatory_totals,
+  ) catch _ {
+    return
+  }
+
+  for rows in all_fillings(protected.table) {
+    expect case.lines(percentages).all(line => line.fits(line.counts_in(rows)))
+    (other, other_percentages) = protect_with_percentages(
+      rows, case.rules, case.mandatory_totals,
+    ) catch _ {
+      continue
+    }
+
+    if other.table == protected.table { expect other_percentages == percentages }
+  }
+}
+
+test "both ways give the same percentages for the same blanks" (seed: u64) {
+  set_time_limit(120s)
+  var rng = random.new(seed)
+  case = Case.draw(edit rng, Size(2 + rng.below(6)), Size(2 + rng.below(6)), 40)
+  if case.places().any(place => place is :total(_) and case.is_small(place)) { return }
+  (_, percentages) = suppress.protect_with_percentages(case.rows, case.rules) catch _ { return }
+  expect protect_with_percentages(case.rows, case.rules).1 == percentages
 }
