@@ -17,6 +17,7 @@ import ./src/published { count_at }
 import ./src/refusal
 import ./src/rules as ruling
 import ./src/safety { Task }
+import ./src/totals/outcomes
 import ./src/totals/tables { Place }
 
 pub type Rules = ruling.Rules
@@ -186,8 +187,29 @@ pub fn protect(rows: [List<Int>], rules: Rules) -> Protected fails Refusal {
 // Gives what `protect` does, and the percentages that may be published with its table.
 pub fn protect_with_percentages(rows: [List<Int>], rules: Rules) -> (Protected, Percentages)
     fails Refusal {
+  claim never panics
+  claim terminates
+
+  // The blanks, the audit and the refusals are those of `protect`.
+  claim if protect(rows, rules) returns alone { succeeds and result.0 == alone }
+  claim if protect(rows, rules) fails alone { fails reason and reason == alone }
+
+  // A blank has no percentage, each other is its share rounded, and a whole row adds up to 100.
+  // That's so for any counts that fit the table, so the percentages rule none of them out.
+  claim if succeeds {
+    table = tables.showing_totals(result.0.table)
+    result.0.table.allows(rows) and every counts: List<List<Int>> {
+      if result.0.table.allows(counts) {
+        table.allows(counts) and sharing.suit(result.1, table, counts)
+      }
+    }
+  }
+
   protected = protect(rows, rules)
   ranges = Map.of(protected.private_audit, blank => (Place.cell(blank.cell), blank.range))
-  percentages = sharing.of(tables.showing_totals(protected.table), ranges)
+  table = tables.showing_totals(protected.table)
+  proof outcomes.plain_ranges_carry_over(table, protected.table, rows)
+  prove every blank in protected.private_audit { table.has_range(:cell(blank.cell), blank.range) }
+  percentages = sharing.of(table, ranges)
   (protected, percentages)
 }

@@ -109,6 +109,25 @@ pub fn protect_with_percentages(
   rules: Rules,
   mandatory_totals: [Total] = [],
 ) -> (Protected, Percentages) fails Refusal {
+  claim never panics
+  claim terminates
+
+  // The blanks, the audit and the refusals are those of `protect`.
+  claim if protect(rows, rules, mandatory_totals) returns alone { succeeds and result.0 == alone }
+  claim if protect(rows, rules, mandatory_totals) fails alone { fails reason and reason == alone }
+
+  // A blank has no percentage, each other is its share rounded, and a whole row adds up to 100.
+  claim if succeeds {
+    result.0.table.allows(rows) and sharing.suit(result.1, result.0.table, rows)
+  }
+
+  // That's as true of any counts that fit the table, so the percentages rule none of them out.
+  claim if succeeds {
+    every counts: List<List<Int>> {
+      if result.0.table.allows(counts) { sharing.suit(result.1, result.0.table, counts) }
+    }
+  }
+
   protected = protect(rows, rules, mandatory_totals)
   ranges = Map.of(protected.private_audit, blank => (blank.place, blank.range))
   percentages = sharing.of(protected.table, ranges)

@@ -1,6 +1,7 @@
 // The percentages to publish with a table. Nothing here is given a hidden count.
-import ./lines { Entry, Line }
-import ./published { Cell, Range }
+import ./lines { Entry, Line, are_complete, are_shares }
+import ./published { Cell, Range, column_sum }
+import ./totals/mirror
 import ./totals/tables { Place, Table }
 
 // Each count as a whole percentage of its total, or none. They have the table's shape.
@@ -11,8 +12,57 @@ pub data Percentages {
   column_totals: List<Int?>,
 }
 
-// Takes the range that a reader can deduce for each blank.
+// Whether they follow the rules, for a table that was published from these counts.
+pub spec fn suit(percentages: Percentages, table: Table, rows: [List<Int>]) -> Bool {
+  require table.allows(rows)
+
+  percentages.cells.size == rows.size
+    and (every r, row in rows {
+      suit_line(percentages.cells[r], table.cells[r], table.row_totals[r], row)
+    })
+    and suit_line(
+      percentages.column_totals,
+      table.column_totals,
+      table.total,
+      column_sums(table, rows),
+    )
+}
+
+spec fn suit_line(percentages: [Int?], shown: [Int?], total: Int?, counts: [Int]) -> Bool {
+  // Each percentage that's given is its exact share, rounded down or up.
+  are_shares(percentages, counts)
+    and percentages.size == shown.size
+    // A blank has none.
+    and (every at, count in shown { count is not none or percentages[at] is none })
+    // Beside a total that's shown and is above 0, only a blank has none.
+    and (every at, count in shown {
+      if count is not none and total is some(sum) and sum > 0 { percentages[at] is not none }
+    })
+    // A line that's shown whole adds up to 100.
+    and if counts.sum() > 0 and every count in shown { count is not none } {
+      are_complete(percentages, counts)
+    }
+}
+
+spec fn column_sums(table: Table, rows: [List<Int>]) -> [Int] {
+  range_list(0, table.column_totals.size).map(column => column_sum(rows, column))
+}
+
+// Whether some counts fit the table, and each blank has the range that a reader can deduce for it.
+pub spec fn are_deduced(ranges: Map<Place, Range>, table: Table) -> Bool {
+  (any rows: List<List<Int>> { table.allows(rows) }) and every place: Place {
+    if table.is_blank(place) {
+      ranges.get(place) is some(range) and table.has_range(place, range)
+    }
+  }
+}
+
 pub fn of(table: Table, ranges: Map<Place, Range>) -> Percentages {
+  proved require are_deduced(ranges, table)
+  claim every rows: List<List<Int>> {
+    if table.allows(rows) { suit(result, table, rows) }
+  }
+
   Percentages {
     cells: List.filled_by(table.cells.size, row => row_line(table, ranges, row).percentages()),
     column_totals: totals_line(table, ranges).percentages(),
@@ -20,24 +70,65 @@ pub fn of(table: Table, ranges: Map<Place, Range>) -> Percentages {
 }
 
 fn row_line(table: Table, ranges: Map<Place, Range>, row: Int) -> Line {
-  Line {
+  proved require are_deduced(ranges, table), 0 <= row < table.cells.size
+  claim result.adds_up() and shows(result, table.cells[row], table.row_totals[row])
+  claim every rows: List<List<Int>> {
+    if table.allows(rows) { result.allows(rows[row]) }
+  }
+
+  line = Line {
     entries: List.filled_by(table.column_totals.size, column => {
       entry_of(table.cells[row][column], ranges, :cell(Cell { row, column }))
     }),
     total: entry_of(table.row_totals[row], ranges, :total(:row(row))).range,
   }
+
+  prove every rows: List<List<Int>> {
+    if table.allows(rows) { line.allows(rows[row]) and line.reaches(rows[row].sum()) }
+  } by {
+    prove line.allows(rows[row])
+    lines.within_reach(line, rows[row])
+  }
+
+  line
 }
 
 fn totals_line(table: Table, ranges: Map<Place, Range>) -> Line {
-  Line {
+  proved require are_deduced(ranges, table)
+  claim result.adds_up() and shows(result, table.column_totals, table.total)
+  claim every rows: List<List<Int>> {
+    if table.allows(rows) { result.allows(column_sums(table, rows)) }
+  }
+
+  line = Line {
     entries: List.filled_by(table.column_totals.size, column => {
       entry_of(table.column_totals[column], ranges, :total(:column(column)))
     }),
     total: Range { low: table.total, high: table.total },
   }
+
+  prove every rows: List<List<Int>> {
+    if table.allows(rows) {
+      line.allows(column_sums(table, rows)) and line.reaches(table.total)
+    }
+  } by {
+    mirror.columns_add_up(rows, table.column_totals.size)
+    prove line.allows(column_sums(table, rows))
+    lines.within_reach(line, column_sums(table, rows))
+  }
+
+  line
+}
+
+spec fn shows(line: Line, shown: [Int?], total: Int?) -> Bool {
+  line.entries.size == shown.size
+    and (every at, entry in line.entries { entry.is_shown == (shown[at] is not none) })
+    and (total is not some(sum) or line.total.low == sum and line.total.high == sum)
 }
 
 fn entry_of(shown: Int?, ranges: Map<Place, Range>, place: Place) -> Entry {
+  proved require if shown is some(count) { count >= 0 } else { ranges.has(place) }
+
   count = shown else return Entry { is_shown: false, range: ranges[place] }
   Entry { is_shown: true, range: Range { low: count, high: count } }
 }

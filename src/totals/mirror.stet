@@ -39,7 +39,7 @@ spec fn has_border_sums(outer: [List<Int>], height: Int, width: Int, total: Int)
     and column_sum(outer, width) == height * total - total
 }
 
-proof fn columns_add_up(rows: [List<Int>], width: Int) {
+pub proof fn columns_add_up(rows: [List<Int>], width: Int) {
   require is_grid(rows, rows.size, width), width >= 0
   claim range_list(0, width).sum(c => column_sum(rows, c)) == total_of(rows)
 

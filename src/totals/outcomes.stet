@@ -7,7 +7,7 @@ import ./tables { Place, Table, Total, are_in_order }
 import ./terms { Terms }
 import ../boards { Board }
 import ../feasibility
-import ../published { Cell, Published }
+import ../published { Cell, Published, Range }
 import ../rules { Role, can_protect, has_role, hides_all_it_may }
 import ../safety { Task }
 import ../sums
@@ -205,6 +205,27 @@ proof fn plain_allows_more(table: Table, plain: Published, rows: [List<Int>]) {
   }
 }
 
+// A reader can deduce the same from a plain table as from one with the same numbers.
+pub proof fn plain_ranges_carry_over(table: Table, plain: Published, rows: [List<Int>]) {
+  require plain.allows(rows), plain.total == sums.total_of(rows)
+  require rows.size > 0 or plain.column_totals.size == 0
+  require table.cells == plain.cells, table.total == plain.total
+  require table.row_totals == plain.row_totals.map(total => some(total))
+  require table.column_totals == plain.column_totals.map(total => some(total))
+  claim every counts: List<List<Int>> { table.allows(counts) == plain.allows(counts) }
+  claim every cell: Cell {
+    every range: Range {
+      if plain.has_range(cell, range) { table.has_range(:cell(cell), range) }
+    }
+  }
+
+  prove every counts: List<List<Int>> {
+    if plain.allows(counts) { table.allows(counts) }
+  }
+
+  plain_allows_more(table, plain, rows)
+}
+
 // If no total is sensitive, a table keeps each rule that a plain one with the same numbers does.
 pub proof fn plain_rules_carry_over(terms: Terms, table: Table, plain: Published) {
   spec (rows, rules) = (terms.rows, terms.rules)
@@ -239,11 +260,7 @@ pub proof fn plain_rules_carry_over(terms: Terms, table: Table, plain: Published
   claim terms.are_kept_by(table)
   claim every counts: List<List<Int>> { table.allows(counts) == plain.allows(counts) }
 
-  prove every counts: List<List<Int>> {
-    if plain.allows(counts) { table.allows(counts) }
-  }
-
-  plain_allows_more(table, plain, rows)
+  plain_ranges_carry_over(table, plain, rows)
   prove every extra: Cell {
     every fuller: Table {
       if plain.is_blank(extra)
