@@ -205,11 +205,17 @@ pub fn protect_with_percentages(rows: [List<Int>], rules: Rules) -> (Protected, 
     }
   }
 
+  // A reader could work them out from the table, so how they're rounded gives nothing away.
+  claim if succeeds {
+    sharing.follow_from(result.1, tables.showing_totals(result.0.table))
+  }
+
   protected = protect(rows, rules)
   ranges = Map.of(protected.private_audit, blank => (Place.cell(blank.cell), blank.range))
   table = tables.showing_totals(protected.table)
   proof outcomes.plain_ranges_carry_over(table, protected.table, rows)
   prove every blank in protected.private_audit { table.has_range(:cell(blank.cell), blank.range) }
   percentages = sharing.of(table, ranges)
+  proof sharing.table_decides(table, ranges)
   (protected, percentages)
 }

@@ -128,9 +128,13 @@ pub fn protect_with_percentages(
     }
   }
 
+  // A reader could work them out from the table, so how they're rounded gives nothing away.
+  claim if succeeds { sharing.follow_from(result.1, result.0.table) }
+
   protected = protect(rows, rules, mandatory_totals)
   ranges = Map.of(protected.private_audit, blank => (blank.place, blank.range))
   percentages = sharing.of(protected.table, ranges)
+  proof sharing.table_decides(protected.table, ranges)
   (protected, percentages)
 }
 

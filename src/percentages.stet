@@ -57,11 +57,22 @@ pub spec fn are_deduced(ranges: Map<Place, Range>, table: Table) -> Bool {
   }
 }
 
+// Whether they're just what a reader would get, by deducing the ranges and calling `of`.
+pub spec fn follow_from(percentages: Percentages, table: Table) -> Bool {
+  (any ranges: Map<Place, Range> { are_deduced(ranges, table) })
+    and every ranges: Map<Place, Range> {
+      if are_deduced(ranges, table) and of(table, ranges) returns deduced { percentages == deduced }
+    }
+}
+
 pub fn of(table: Table, ranges: Map<Place, Range>) -> Percentages {
   proved require are_deduced(ranges, table)
   claim every rows: List<List<Int>> {
     if table.allows(rows) { suit(result, table, rows) }
   }
+
+  claim result.cells.size == table.cells.size
+    and every row, line in result.cells { line == row_line(table, ranges, row).percentages() }
 
   Percentages {
     cells: List.filled_by(table.cells.size, row => row_line(table, ranges, row).percentages()),
@@ -74,6 +85,10 @@ fn row_line(table: Table, ranges: Map<Place, Range>, row: Int) -> Line {
   claim result.adds_up() and shows(result, table.cells[row], table.row_totals[row])
   claim every rows: List<List<Int>> {
     if table.allows(rows) { result.allows(rows[row]) }
+  }
+
+  claim every column, entry in result.entries {
+    entry == entry_of(table.cells[row][column], ranges, :cell(Cell { row, column }))
   }
 
   line = Line {
@@ -98,6 +113,10 @@ fn totals_line(table: Table, ranges: Map<Place, Range>) -> Line {
   claim result.adds_up() and shows(result, table.column_totals, table.total)
   claim every rows: List<List<Int>> {
     if table.allows(rows) { result.allows(column_sums(table, rows)) }
+  }
+
+  claim every column, entry in result.entries {
+    entry == entry_of(table.column_totals[column], ranges, :total(:column(column)))
   }
 
   line = Line {
@@ -131,4 +150,39 @@ fn entry_of(shown: Int?, ranges: Map<Place, Range>, place: Place) -> Entry {
 
   count = shown else return Entry { is_shown: false, range: ranges[place] }
   Entry { is_shown: true, range: Range { low: count, high: count } }
+}
+
+// The table settles the ranges, so they bring nothing else into the percentages.
+pub proof fn table_decides(table: Table, ranges: Map<Place, Range>) {
+  require are_deduced(ranges, table)
+  claim follow_from(of(table, ranges), table)
+
+  prove every others: Map<Place, Range> {
+    if are_deduced(others, table) and of(table, others) returns deduced {
+      of(table, ranges) == deduced
+    }
+  } by {
+    ranges_agree(table, ranges, others)
+  }
+}
+
+proof fn ranges_agree(table: Table, ranges: Map<Place, Range>, others: Map<Place, Range>) {
+  require are_deduced(ranges, table), are_deduced(others, table)
+  claim of(table, ranges) == of(table, others)
+
+  prove every place: Place {
+    if table.is_blank(place) { ranges.get(place) == others.get(place) }
+  }
+
+  prove every row in 0..table.cells.size {
+    row_line(table, ranges, row) == row_line(table, others, row)
+  } by {
+    (ours, theirs) = (row_line(table, ranges, row), row_line(table, others, row))
+    prove every column, entry in ours.entries { entry == theirs.entries[column] }
+  }
+
+  (ours, theirs) = (totals_line(table, ranges), totals_line(table, others))
+  prove every column, entry in ours.entries { entry == theirs.entries[column] }
+  prove ours == theirs
+  prove every row, line in of(table, ranges).cells { line == of(table, others).cells[row] }
 }
