@@ -101,7 +101,6 @@ fn row_line(table: Table, ranges: Map<Place, Range>, row: Int) -> Line {
   prove every rows: List<List<Int>> {
     if table.allows(rows) { line.allows(rows[row]) and line.reaches(rows[row].sum()) }
   } by {
-    prove line.allows(rows[row])
     lines.within_reach(line, rows[row])
   }
 
@@ -183,6 +182,4 @@ proof fn ranges_agree(table: Table, ranges: Map<Place, Range>, others: Map<Place
 
   (ours, theirs) = (totals_line(table, ranges), totals_line(table, others))
   prove every column, entry in ours.entries { entry == theirs.entries[column] }
-  prove ours == theirs
-  prove every row, line in of(table, ranges).cells { line == of(table, others).cells[row] }
 }

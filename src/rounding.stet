@@ -55,6 +55,7 @@ pub fn percentages_of(counts: [Int], total: Int) -> List<Int> {
       losses[i] == loss(percentages[i], count, total) and -total < losses[i] < total
     }
 
+    // Each share that has had a point came ahead of each that is still waiting.
     invariant every up, gained in losses {
       every down, lost in losses {
         if gained < 0 and lost >= 0 {

@@ -222,8 +222,6 @@ pub proof fn plain_ranges_carry_over(table: Table, plain: Published, rows: [List
   prove every counts: List<List<Int>> {
     if plain.allows(counts) { table.allows(counts) }
   }
-
-  plain_allows_more(table, plain, rows)
 }
 
 // If no total is sensitive, a table keeps each rule that a plain one with the same numbers does.
