@@ -4,6 +4,7 @@
 **The percentages that the ticket asks for can give a blank away, so rules 2 and 3 outrank it there. Is this the way that you want to keep them?** Only a line with a blank cell or a blank total is affected.
 - Which shares get the points that are left over depends on the hidden counts. In the row `x 42 x | 55`, the 42 gets 77 if the first blank is 4, and 76 if it's anything else. So the blanks take part in the rounding with stand-in counts, and a percentage beside a blank may be a point from the ticket's. Leaving those percentages out would be safe too.
 - A count and its percentage give their total away. In the row `x 30 | x`, 94 percent means that the total is 32, and so the blank is 2. So beside a blank total, a percentage is left out unless it's right for every total that a reader has to consider.
+- With two blanks in a line, counting its total, this departs from the ticket only where the ticket's percentages would narrow a range. With more, it may also depart where they'd have been harmless, since deciding that by the hidden counts would itself tell a reader something.
 
 ## Rules that must always hold
 There are two ways to protect a table. `suppress.protect` shows every total, and `with_totals.protect` may blank row and column totals too. In the second, what rules 1 to 8 say of a cell goes for those totals as well.

@@ -1,6 +1,6 @@
 # suppress
 
-Blanks the small counts in a two-way table, and then enough other cells that the published totals can't be used to recover them. You get the table to publish, and a private audit of the range that a reader could deduce for each blank. It can [blank small row and column totals too](#hiding-small-totals-too).
+Blanks the small counts in a two-way table, and then enough other cells that the published totals can't be used to recover them. You get the table to publish, and a private audit of the range that a reader could deduce for each blank. It can [blank small row and column totals too](#hiding-small-totals-too), and give [row percentages](#row-percentages).
 
 ## Using it
 Add this folder to your project with `stet add FOLDER stats/suppress`, which takes a minute or so to check the package. Then pass `protect` your counts, row by row and without totals:
@@ -85,11 +85,44 @@ It fails with a `Refusal` of its own, for the first of these that applies:
 | `:small_grand_total` | The grand total is from 1 to just under the threshold. |
 | `:unprotectable(shortfall)` | Something sensitive lacks its margin even with every cell and total blank that may be. This holds the first such `place`, and its `widest` range. |
 
+## Row percentages
+Both modules have `protect_with_percentages`. It takes the same arguments as that module's `protect`, gives the same answer or refusal, and adds whole percentages to publish with the table:
+
+```stet
+import stats/suppress { Rules, protect_with_percentages }
+
+fn text(given: Int?) -> Text { if given is some(percentage) { "{percentage}%" } else { "-" } }
+
+fn main() {
+  counts: List<List<Int>> = [[2, 40, 8], [18, 64, 9], [11, 36, 3]]
+  (protected, percentages) = protect_with_percentages(counts, Rules { threshold: 5, margin: 4 })
+
+  table = protected.table  // Publish only this and the percentages.
+  for row, line in percentages.cells {
+    Console.print("{line.map(text).join(" ")} of {table.row_totals[row]}")
+  }
+
+  Console.print("{percentages.column_totals.map(text).join(" ")} of {table.total}")
+}
+```
+```text
+- 80% - of 50
+20% 70% 10% of 91
+- 72% - of 50
+16% 73% 11% of 191
+```
+
+Each share of a row's total is rounded down, and the points that are left over go one each to the shares that lost the most, with a tie going to the left. So a row that's shown whole adds up to 100. The column totals are treated as a row whose total is the grand total. A blank has no percentage, and nor does anything in a row whose total is 0.
+
+**The percentages never depend on a hidden count,** since they could give it away. That only matters in a row with a blank:
+- **Beside a blank cell, a share may be rounded the other way** than the true counts would round it. By those, the 42 in `x 42 x | 55` would get 77% only if the first blank were 4. So the blanks take part in the rounding with stand-in counts from their ranges, and the 42 gets the same whatever they hold.
+- **Beside a blank total, a percentage may be left out.** In `x 30 | x`, 94% would say that the total is 32. So one is only given if it's right for every total in that blank's range. If the total could be 0, the row has none.
+
 ## What it protects against
 The reader is taken to know the cells and totals that are shown, that everything adds up, and that counts are whole numbers that aren't negative.
 - **`suppress.protect` always shows the totals,** even small ones. If that matters, use `with_totals`, and mark as mandatory any total that readers already know. Blanking the totals of a table that has already gone out with them hides nothing.
 - **Mark as mandatory any cell that readers already know,** such as one that has to be zero. Otherwise it may be blanked, and counted on as protection. Mark known zeros whether or not you set `is_zero_sensitive`: a mandatory zero is shown, needs no margin, and isn't in the audit. A count from 1 to just under the threshold can't be mandatory.
-- **Other knowledge can narrow a range.** That includes other tables of the same people, and a second release of this one with different blanks.
+- **Other knowledge can narrow a range.** That includes percentages that you work out yourself from the true counts, other tables of the same people, and a second release of this one with different blanks.
 - **A reader who knows or guesses your rules can recover some counts exactly.** They can run this package on each table that fits, and see which get the same blanks. On small random tables, that gave away about 1 small count in 14. The audit doesn't allow for it.
 
 ## What's proved
@@ -124,8 +157,17 @@ These hold for every input to `with_totals.protect`, and the claims are at its t
 - Bad input is always refused, for its first fault, and then a small grand total is. Anything else is only refused if no choice of blanks would protect some sensitive cell or total. The refusal names the first, and its range is exactly the widest that any blanks could give it.
 - A refusal's message depends only on its kind and on the place that it names. That's proved of the messages, in src/totals/refusals.stet.
 
+### With percentages
+These hold for every input to either `protect_with_percentages`, and the claims are at their tops. The column totals count as a row.
+
+- **It always ends and never panics,** with the same exceptions, and gives the table and audit, or the refusal, that `protect` does.
+- The percentages have the table's shape, and a blank never has one.
+- Each percentage that's given is its exact share, rounded down or up. A row whose total is 0 has none, and where the total is shown and is above 0, each count that's shown has one.
+- A row that's shown whole, with a total above 0, adds up to exactly 100. The points that were left over went to the shares that lost the most, with ties to the left.
+- **They give nothing away.** A reader could work them out from the published table alone, and they're as right for any counts that fit it as for the true ones. So the margins and the audit hold for a reader who has them.
+
 ### What the proofs rest on
-What "fits what's published" means is written in src/published.stet, and for blank totals in src/totals/tables.stet. Which totals are sensitive is in src/totals/terms.stet. The proofs take those as given. They cover only the reader who's described above.
+What "fits what's published" means is written in src/published.stet, and for blank totals in src/totals/tables.stet. Which totals are sensitive is in src/totals/terms.stet, and what's asked of the percentages is `suit`, in src/percentages.stet. The proofs take those as given. They cover only the reader who's described above.
 
 The audit still checks the search's work on every call, and each `protect` checks each margin before it returns. Those checks are proved to pass. `stet add` counts their calls of `panic`, and the guards and loops whose proofs need the package's claims, and says that the claims may rule them out. They do, and `stet prove deps` proves that again in your project.
 
@@ -136,6 +178,7 @@ The audit still checks the search's work on every call, and each `protect` check
 - With blank totals, that every whole number inside a range is possible, on tables of up to 6 cells. Those of up to 7 × 7 have the proved rules checked by a second reader.
 - That the extra totals are few, and the cost is then low. On random 5 × 3 tables with one small row, the totals were always the fewest possible. The cost was within 4% of the least overall, and equal to it in at least 85 of 100.
 - That 10,000 areas by 10 groups take seconds, with hundreds or thousands of small totals.
+- That a row with two blanks, counting its total, gets the percentages that its true counts would give, unless those would narrow its blanks' ranges. That's on tables of up to 7 × 7. With more blanks, a share may be rounded the other way, or be left out beside a blank total, even where that wasn't needed.
 
 ## Speed
 The same input always gives the same blanks. These are from bench/main.stet, which `stet build bench/main.stet -o tmp/bench` builds:
@@ -151,3 +194,5 @@ The same input always gives the same blanks. These are from bench/main.stet, whi
 Two kinds of table take longer. One is large both ways and full of small counts: 1,000 × 1,000 takes over a minute with a quarter of its cells blank, and over five with most of them. The other has a margin far above its usual counts: 300 × 300, with counts up to 200 and a margin of 5,000, takes half a minute.
 
 With blank totals, the tables of 10,000 × 10 in test/small_totals.stet take 2 to 6 s. They have 400 to 3,600 small totals, and one needs 400 extra totals. A margin of 200, which is above most of their counts, takes about half a minute, and one of 2,000 takes many minutes. 100,000 × 10 takes 3 s with 400 small totals, but nearly two minutes with 4,000, most of it in the audit.
+
+Percentages add little to the time of the tables in test/large_percentages.stet, which have up to a million cells.
