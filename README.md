@@ -126,50 +126,58 @@ The reader is taken to know the cells and totals that are shown, that everything
 - **A reader who knows or guesses your rules can recover some counts exactly.** They can run this package on each table that fits, and see which get the same blanks. On small random tables, that gave away about 1 small count in 14. The audit doesn't allow for it.
 
 ## What's proved
-These hold for every input to `suppress.protect`. The main claims are at the top of `protect`, in suppress.stet.
+The rules below hold for every input. They share three limits:
+- **They cover a reader who knows only the numbers that are shown,** that rows and columns add up to their totals, and that counts are whole and not negative. One who knows more may narrow a range or recover a count, [as above](#what-it-protects-against). That includes knowing that one of your rows or columns is a subtotal of others, so leave subtotals out.
+- **The margin is only the width of a range.** The true count may be at one end, and the whole range may be under the threshold. With threshold 5 and margin 4, a reader may learn that a 4 is from 0 to 4, and so that it's small.
+- They say nothing of how much time or memory a call takes.
 
-- **It always ends, with a table or a refusal, and never panics.** That doesn't cover running out of memory, or say how long it takes.
+### Both ways of protecting a table
+For `with_totals.protect`, read "cell" as "cell, row total or column total".
+
+- **It always ends, with a table or a refusal, and never panics,** unless memory runs out.
 - Each number that's shown is the true one, including the totals.
-- No cell with a count from 1 to just under the threshold is shown. When zeros are sensitive, a cell with a zero is shown only if it's mandatory.
-- Each sensitive cell is blank, and two tables that fit what's published differ there by at least the margin.
-- Each mandatory cell is shown, so the margins and ranges hold for a reader who knows them all. A mandatory zero isn't sensitive, and is never refused as bad input.
-- No extra blank is needless. Showing any of them would cost some sensitive cell its margin.
-- The audit lists each blank once, row by row, with its true count.
-- Each audited range is exact. Some table that fits has its low value, some has its high value, and none goes outside it.
-- Valid input is only refused if no choice of blanks would protect some sensitive cell. The refusal names the first such cell, and its range is exactly the widest that any blanks could give it.
+- No cell with a count from 1 to just under the threshold is shown. `suppress.protect` still shows small totals.
+- When zeros are sensitive, a zero is shown only if it's mandatory, or is a total whose cells all are. Again, `suppress.protect` shows every total.
+- Each sensitive cell is blank, and the highest and lowest values that it could have differ by at least the margin.
+- Each mandatory cell is shown, so the margins and ranges hold for a reader who knows them all. A zero may always be marked as mandatory, and then needs no margin.
+- No extra blank is needless: showing any one would cost some sensitive cell its margin. A different choice of blanks may still be cheaper.
+- The audit lists each blank once, in order, with its true count and whether it's sensitive.
+- Each audited range is exact. The blank could hold its low value or its high value, and nothing outside them.
 - Bad input is always refused, for its first fault.
-
-Three more are proved of the parts that they're about:
-- A refusal's message depends only on its kind and on the row or cell that it names, so it gives no count. The `Refusal` itself may hold a range, and which cell it names depends on the counts.
-- Of two choices of blanks, the one that's better by the goal has the lower price, and a tie goes by the other goal. That's for choices of up to 2^56 cells. That the search finds a low price is only tested.
-- The limit on how far off to look first for extra blanks takes in the whole table, unless the number of sensitive cells times the table's longer side is over 50 million. It's never under 1,000 rows and columns. That the search is given this limit, and looks that far, is only tested.
+- Apart from a small grand total in `with_totals`, valid input is only refused if no choice of blanks would protect some sensitive cell. The refusal names the first such cell, and the widest range that any blanks could give it.
+- A refusal's message gives no count. The `Refusal` itself may hold a range, and either may point to a sensitive cell.
 
 ### With blank totals
-These hold for every input to `with_totals.protect`, and the claims are at its top.
-
-- **It always ends, with a table or a refusal, and never panics,** with the same exceptions.
-- Each number that's shown is the true one, and none is from 1 to just under the threshold, be it a cell, a total or the grand total.
-- Each sensitive cell and total is blank, and two tables that fit what's published differ there by at least the margin.
-- Each mandatory cell and total is shown.
-- No extra blank is needless. Showing an extra total would cost something sensitive its margin even if every cell that isn't mandatory were blank.
-- The audit lists each blank once, in order, with its true count, whether it's sensitive, and its exact range.
+- A table is refused if its grand total is from 1 to just under the threshold. So no count or total that small is ever shown.
+- An extra total is blank only if blanking more cells inside the table couldn't take its place.
 - If no total is sensitive and both ways publish a table, they give the same blanks and ranges.
-- Bad input is always refused, for its first fault, and then a small grand total is. Anything else is only refused if no choice of blanks would protect some sensitive cell or total. The refusal names the first, and its range is exactly the widest that any blanks could give it.
-- A refusal's message depends only on its kind and on the place that it names. That's proved of the messages, in src/totals/refusals.stet.
 
 ### With percentages
-These hold for every input to either `protect_with_percentages`, and the claims are at their tops. The column totals count as a row.
+These are for either `protect_with_percentages`. The column totals count as a row.
 
-- **It always ends and never panics,** with the same exceptions, and gives the table and audit, or the refusal, that `protect` does.
+- **It always ends and never panics,** unless memory runs out. It gives the table and audit, or the refusal, that `protect` does.
 - The percentages have the table's shape, and a blank never has one.
-- Each percentage that's given is its exact share, rounded down or up. A row whose total is 0 has none, and where the total is shown and is above 0, each count that's shown has one.
-- A row that's shown whole, with a total above 0, adds up to exactly 100. The points that were left over went to the shares that lost the most, with ties to the left.
-- **They give nothing away.** A reader could work them out from the published table alone, and they're as right for any counts that fit it as for the true ones. So the margins and the audit hold for a reader who has them.
+- Each percentage that's given is its exact share, rounded down or up. A row whose total is 0 has none.
+- Where a row's total is shown and is above 0, each count that's shown has a percentage. Which counts get one beside a blank total is only tested.
+- A row that's shown whole, with a total above 0, adds up to exactly 100. The points that were left over went to the shares that lost the most, with ties to the left. Which way a share is rounded in a row with a blank is only tested.
+- **They tell a reader nothing that the table doesn't,** since they can be worked out from the published table alone. So the margins and the audit hold for a reader who has them.
 
-### What the proofs rest on
-What "fits what's published" means is written in src/published.stet, and for blank totals in src/totals/tables.stet. Which totals are sensitive is in src/totals/terms.stet, and what's asked of the percentages is `suit`, in src/percentages.stet. The proofs take those as given. They cover only the reader who's described above.
+### The search for cheap blanks
+Two of its parts are proved. That it uses them well, and finds cheap blanks, is only tested.
+- The score by which `suppress.protect` compares two choices of blanks favors the one that's better by the goal, and breaks a tie by the other goal. That's for choices of up to 2^56 cells.
+- The area that's set for the search to try first is the whole table, unless the number of sensitive cells times the table's longer side is over 50 million. Then it's at least 1,000 rows and columns.
 
-The audit still checks the search's work on every call, and each `protect` checks each margin before it returns. Those checks are proved to pass. `stet add` counts their calls of `panic`, and the guards and loops whose proofs need the package's claims, and says that the claims may rule them out. They do, and `stet prove deps` proves that again in your project.
+### Where the proofs are
+The main claims are at the tops of `protect` and `protect_with_percentages`, in suppress.stet and with_totals.stet. They rest on definitions that you have to read and trust:
+
+| Definition | Where |
+|-|-|
+| What a reader could deduce | src/published.stet, and for blank totals src/totals/tables.stet |
+| What's sensitive, and what's bad input | src/rules.stet, src/counts.stet and src/totals/terms.stet |
+| What can't be protected | src/feasibility.stet and src/totals/terms.stet |
+| What's asked of the percentages | `suit`, in src/percentages.stet |
+
+As a second line of defense, each call checks the audit's working and every margin before it returns. Those checks are proved to pass. `stet add` will report calls of `panic`, guards that could panic and loops that may not end. The package's claims rule them all out, and `stet prove deps` proves that again in your project.
 
 ## What's only tested
 - That every whole number inside a range is possible. Small tables are compared with a reader who tries every way to fill them in, and those of up to 10 × 10 have the proved rules checked by a second reader. Neither calls the package's code.
