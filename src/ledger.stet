@@ -24,9 +24,10 @@ pub spec fn Change.suits(self, roles: [List<Role>]) -> Bool {
 
 pub type Ledger {
   pub readonly links: Links,
-  // What has changed since the current trade began.
+  // What has changed since `begin`. It holds each list of supports that was replaced, so it would
+  // outgrow the links if that weren't called at every step.
   pub readonly journal: List<Change>,
-  // The links as the trade began, and just before each change.
+  // The links as they were then, and just before each change.
   pub readonly start: ProofOnly<Links>,
   history: ProofOnly<List<Links>>,
   pub readonly roles: ProofOnly<List<List<Role>>>,

@@ -47,22 +47,14 @@ pub fn choose_blanks(
     task: proof_only(task),
   }
 
-  for at, cell in sensitive {
-    invariant plan.is_settled() and plan.draft.roles == roles
-    invariant every done in sensitive[..at] { plan.covers(done) }
-
-    if not plan.cover(cell) {
-      panic("no blanks were found for a cell that can be protected")
-    }
-  }
-
-  plan.prune(plan.ledger.links.extras())
+  plan.cover_each(sensitive)
+  plan.prune()
   work_limit = plan.work().saturating_add(rules.effort)
   while plan.trade_each(work_limit) {
     invariant plan.is_sound() and plan.is_minimal()
     decreases plan.cost
 
-    plan.prune(plan.ledger.links.extras())
+    plan.prune()
   }
 
   prove every table: Board {
@@ -134,6 +126,23 @@ type Plan {
       and (not @draft.is_extra(cell) or @ledger.links.has(cell))
   }
 
+fn Plan.cover_each(edit self, sensitive: [Cell]) {
+  proved require @is_settled(), @is_open(), @draft.roles == @task.roles
+  proved require every cell: Cell { sensitive.has(cell) == @task.is_sensitive(cell) }
+  proved require every cell in sensitive { can_protect(cell, @task.rows, @task.roles, @margin) }
+  claim terminates
+  claim @is_sound()
+
+  for at, cell in sensitive {
+    invariant @is_settled() and every done in sensitive[..at] { @covers(done) }
+
+    @ledger.begin()
+    if not @cover(cell) {
+      panic("no blanks were found for a cell that can be protected")
+    }
+  }
+}
+
 // Adds blanks until a sensitive cell has its margin. Returns false if there are none left to try.
 fn Plan.cover(edit self, cell: Cell) -> Bool {
   proved require @task.is_sensitive(cell)
@@ -163,31 +172,22 @@ fn Plan.cover(edit self, cell: Cell) -> Bool {
   true
 }
 
-// Shows each of these extra blanks that isn't needed, trying the dearest first. One pass is enough,
-// since showing a cell never makes another less needed.
-fn Plan.prune(edit self, extras: [Cell]) {
-  proved require @is_sound(), extras.all_distinct(extra => extra)
-  proved require every extra in extras { @ledger.links.has(extra) }
-  claim @is_sound() and @cost <= old @cost
-  claim every extra: Cell {
-    if @ledger.links.has(extra) {
-      (old @ledger).links.has(extra)
-        and (not extras.has(extra) or @task.needs(extra, @draft.table()))
-    }
-  }
+// Shows each extra blank that isn't needed, trying the dearest first. One pass is enough, since
+// showing a cell never makes another less needed.
+fn Plan.prune(edit self) {
+  proved require @is_sound()
+  claim @is_sound() and @is_minimal() and @cost <= old @cost
 
-  order = @dearest_first(extras)
+  order = @dearest_first(@ledger.links.extras())
   for at, extra in order {
     invariant every later in order[at..] { @ledger.links.has(later) }
     invariant every other: Cell {
-      if @ledger.links.has(other) {
-        (old @ledger).links.has(other)
-          and (not order[..at].has(other) or @task.needs(other, @draft.table()))
-      }
+      if @ledger.links.has(other) { order[at..].has(other) or @task.needs(other, @draft.table()) }
     }
 
     // Those that were kept earlier are still needed afterward.
     spec before = @draft.table()
+    @ledger.begin()
     @show_unless_needed(extra)
     proof safety.still_needed(@task, before, @draft.table())
   }
@@ -262,7 +262,13 @@ fn Plan.trade(edit self, extra: Cell) {
     return
   }
 
-  @prune(@suspects(partners))
+  suspects = @dearest_first(@suspects(partners))
+  for at, suspect in suspects {
+    invariant @is_sound() and every later in suspects[at..] { @ledger.links.has(later) }
+
+    @show_unless_needed(suspect)
+  }
+
   if @cost >= before { @roll_back() }
 }
 

@@ -98,7 +98,7 @@ fn covered_plan(
     task: proof_only(Task { rows: counts.rows, roles, margin: rules.margin }),
   }
 
-  for cell in cells_with(plan.draft.roles, :sensitive) { expect plan.cover(cell) }
+  plan.cover_each(cells_with(roles, :sensitive))
   plan
 }
 
@@ -106,6 +106,15 @@ test "the dearest blank is the first that's tried" {
   plan = covered_plan()
   order = plan.dearest_first(plan.ledger.links.extras())
   expect order.map(cell => plan.draft.counts[cell.row][cell.column]) == [7, 6, 5]
+}
+
+test "outside a trade, the journal only holds the latest step" {
+  var rng = random.new(1)
+  var plan = covered_plan(List.filled_by(40, _ => [1] + List.filled_by(3, _ => 5 + rng.below(40))))
+  expect plan.ledger.journal.count(change => change is :replaced(_, _)) == 1
+  plan.prune()
+  expect plan.ledger.journal.count(change => change is :shown(_)) <= 1
+  expect plan.ledger.journal.size <= 40 + 1
 }
 
 test "effort is spent by both kinds of search" {
