@@ -4,6 +4,7 @@ part proofs/plan
 import ./boards { Board, Grid }
 import ./draft { Draft }
 import ./ledger { Ledger }
+import ./neighbors { Neighbors }
 import ./offers { best_offer }
 import ./prices { Price, Prices, highest_price }
 import ./published { Cell, is_grid }
@@ -48,6 +49,11 @@ pub fn choose_blanks(
   }
 
   plan.cover_each(sensitive)
+  if plan.is_tangled(sensitive) {
+    plan.thin(sensitive, Neighbors(roles))
+    plan.cover_each(sensitive)
+  }
+
   plan.prune()
   work_limit = plan.work().saturating_add(rules.effort)
   while plan.trade_each(work_limit) {
@@ -107,6 +113,8 @@ type Plan {
   prices: Prices,
   margin: Int,
   ledger: Ledger,
+  // Only a tangled plan has these. In any other, it's as quick to ask a blank's dependents.
+  neighbors: Neighbors? = none,
   // The price of all the extra blanks.
   cost: Price = 0,
   task: ProofOnly<Task>,
@@ -119,6 +127,7 @@ type Plan {
   claim is_grid(@task.roles, @task.rows.size, @draft.table().column_totals.size)
   claim @router.line_count() == @draft.table().line_count() and @span >= 1
   claim @cost == @prices.of_cells(@ledger.links.extra_list())
+  claim @neighbors is not some(neighbors) or neighbors.roles == @task.roles
   claim every cell: Cell {
     has_role(@draft.roles, cell, :sensitive) == @task.is_sensitive(cell)
       and stays_blank(@draft.roles, cell) == stays_blank(@task.roles, cell)
@@ -172,6 +181,61 @@ fn Plan.cover(edit self, cell: Cell) -> Bool {
   true
 }
 
+// Whether the sensitive cells rely on so many blanks that pruning could take over a few seconds. A
+// cell's supports are all sought afresh whenever one of them is shown.
+fn Plan.is_tangled(self, sensitive: [Cell]) -> Bool {
+  var cost: i128 = 0
+  for cell in sensitive {
+    count = i128(@ledger.links.supports_of(cell).size)
+    cost += count * count
+    if cost > most_supports_to_seek { return true }
+  }
+
+  false
+}
+
+const most_supports_to_seek = 10_000_000
+
+// Shows each extra blank that its neighbors can spare, without asking any other cell. That leaves
+// little to prune, but all the sensitive cells have to be covered again.
+fn Plan.thin(edit self, sensitive: [Cell], take neighbors: Neighbors) {
+  proved require @is_settled(), neighbors.roles == @task.roles
+  proved require every cell: Cell { sensitive.has(cell) == @task.is_sensitive(cell) }
+  claim @is_settled()
+
+  for at, cell in sensitive {
+    invariant @is_settled()
+    invariant every done in sensitive[..at] { @ledger.links.supports_of(done).size == 0 }
+
+    @ledger.begin()
+    @ledger.set_supports(cell, [])
+  }
+
+  order = @dearest_first(@ledger.links.extras()).filter(extra => not neighbors.of(extra).is_empty())
+  @neighbors = neighbors
+  for at, extra in order {
+    invariant @is_settled() and every later in order[at..] { @ledger.links.has(later) }
+    invariant every cell: Cell { @ledger.links.supports_of(cell).size == 0 }
+
+    @draft.set_blank(extra, false)
+    if @short_neighbor(extra) is none { @forget(extra) } else { @draft.set_blank(extra, true) }
+  }
+}
+
+// One of a cell's neighbors that's short of its margin.
+fn Plan.short_neighbor(edit self, extra: Cell) -> Cell? {
+  claim @draft.is_like(old @draft)
+  claim if result is some(cell) {
+    @task.is_sensitive(cell) and not @draft.table().leaves_doubt(cell, @margin)
+  }
+
+  for cell in try @neighbors?.of(extra) {
+    if @draft.slack(cell, @margin).width() < @margin { return cell }
+  }
+
+  none
+}
+
 // Shows each extra blank that isn't needed, trying the dearest first. One pass is enough, since
 // showing a cell never makes another less needed.
 fn Plan.prune(edit self) {
@@ -203,20 +267,35 @@ fn Plan.show_unless_needed(edit self, extra: Cell) {
   claim if @ledger.links.has(extra) { @task.needs(extra, @draft.table()) }
 
   @draft.set_blank(extra, false)
-  dependents = @ledger.links.dependents_of(extra)
-  for at, cell in dependents {
-    invariant @covers_all() and @is_awaited_only_by(extra, dependents[at..]) and @cost == old @cost
-    invariant every other: Cell { @ledger.links.has(other) == (old @ledger).links.has(other) }
+  if (@short_neighbor(extra) else @short_dependent(extra)) is some(cell) {
+    spec without = @draft.table()
+    @draft.set_blank(extra, true)
+    proof safety.shortage_shows_need(@task, extra, @draft.table(), without, cell)
+  } else {
+    @forget(extra)
+  }
+}
 
-    if @shortage(cell) is not none {
-      spec without = @draft.table()
-      @draft.set_blank(extra, true)
-      proof safety.shortage_shows_need(@task, extra, @draft.table(), without, cell)
-      return
-    }
+// Finds other supports for the dependents of a blank on trial, up to the first that has none.
+fn Plan.short_dependent(edit self, extra: Cell) -> Cell? {
+  proved require @covers_all(), every cell: Cell { @is_on_trial(cell) == (cell == extra) }
+  claim @covers_all() and @draft.is_like(old @draft)
+  claim every other: Cell { @ledger.links.has(other) == (old @ledger).links.has(other) }
+  claim if result is some(cell) {
+    @task.is_sensitive(cell) and not @draft.table().leaves_doubt(cell, @margin)
+  } else {
+    @ledger.links.is_unused(extra)
   }
 
-  @forget(extra)
+  dependents = @ledger.links.dependents_of(extra)
+  for at, cell in dependents {
+    invariant @covers_all() and @is_awaited_only_by(extra, dependents[at..])
+    invariant every other: Cell { @ledger.links.has(other) == (old @ledger).links.has(other) }
+
+    if @shortage(cell) is not none { return cell }
+  }
+
+  none
 }
 
 fn Plan.dearest_first(self, extras: [Cell]) -> List<Cell> {

@@ -108,6 +108,36 @@ test "the dearest blank is the first that's tried" {
   expect order.map(cell => plan.draft.counts[cell.row][cell.column]) == [7, 6, 5]
 }
 
+// Only large tables are tangled, so this takes their steps on small ones.
+test "a plan that's been thinned ends up safe, with no needless blank" (seed: u64) {
+  set_time_limit(120s)
+  var rng = random.new(seed)
+  (height, width) = (3 + rng.below(10), 3 + rng.below(10))
+  rows = List.filled_by(height, _ => List.filled_by(width, _ => rng.below(30)))
+  rules = Rules { threshold: 5, margin: 1 + rng.below(40), goal: Goal.all[rng.below(2)] }
+  roles = roles_of(Counts(rows), rules)
+  if shortfall(Counts(rows), roles, rules) is not none { return }
+
+  var plan = covered_plan(rows, rules)
+  plan.thin(cells_with(roles, :sensitive), Neighbors(roles))
+  plan.cover_each(cells_with(roles, :sensitive))
+  plan.prune()
+  expect is_safe(edit plan.draft, rules.margin)
+  for extra in plan.ledger.links.extras() {
+    plan.draft.set_blank(extra, false)
+    expect not is_safe(edit plan.draft, rules.margin)
+    plan.draft.set_blank(extra, true)
+  }
+}
+
+test "thinning shows a blank that the small count in its row can spare" {
+  var plan = covered_plan([[1, 5, 6, 7], [50, 8, 9, 10]], Rules { threshold: 5, margin: 14 })
+  spare = Cell { row: 0, column: 1 }
+  expect plan.ledger.links.has(spare)
+  plan.thin(cells_with(plan.draft.roles, :sensitive), Neighbors(plan.draft.roles))
+  expect not plan.ledger.links.has(spare) and is_safe(edit plan.draft, 14)
+}
+
 test "outside a trade, the journal only holds the latest step" {
   var rng = random.new(1)
   var plan = covered_plan(List.filled_by(40, _ => [1] + List.filled_by(3, _ => 5 + rng.below(40))))
