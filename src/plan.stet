@@ -55,8 +55,8 @@ pub fn choose_blanks(
   }
 
   plan.prune()
-  work_limit = plan.work().saturating_add(rules.effort)
-  while plan.trade_each(work_limit) {
+  budget = plan.budget(rules.effort)
+  while plan.trade_each(budget) {
     invariant plan.is_sound() and plan.is_minimal()
     decreases plan.cost
 
@@ -117,6 +117,8 @@ type Plan {
   neighbors: Neighbors? = none,
   // The price of all the extra blanks.
   cost: Price = 0,
+  // How many supports it has recorded.
+  upkeep: Int = 0,
   task: ProofOnly<Task>,
 }
   claim @draft.counts == @task.rows
@@ -311,8 +313,26 @@ fn Plan.dearest_first(self, extras: [Cell]) -> List<Cell> {
 // same on every machine.
 fn Plan.work(self) -> Int { @router.work.saturating_add(@draft.work()) }
 
+// The work, and the upkeep as if that were work too.
+fn Plan.toil(self) -> Int {
+  @work().saturating_add(@upkeep.saturating_mul(work_per_support))
+}
+
+// Recording a support takes about as long as looking at this many cells.
+const work_per_support = 16
+
+// No trade begins once the work has reached its limit, and none goes on once the toil has.
+data Budget { work: Int, toil: Int }
+
+fn Plan.budget(self, effort: Size) -> Budget {
+  Budget { work: @work().saturating_add(effort), toil: @toil().saturating_add(effort + grace) }
+}
+
+// About a tenth of a second, which is enough for any trade in a small table to finish.
+const grace = 10_000_000
+
 // Tries to trade away each extra blank, dearest first. Returns true if that saved anything.
-fn Plan.trade_each(edit self, work_limit: Int) -> Bool {
+fn Plan.trade_each(edit self, budget: Budget) -> Bool {
   proved require @is_sound()
   claim @is_sound() and if result { @cost < old @cost } else { @draft.is_like(old @draft) }
 
@@ -320,8 +340,8 @@ fn Plan.trade_each(edit self, work_limit: Int) -> Bool {
   for extra in @dearest_first(@ledger.links.extras()) {
     invariant @is_sound() and (@cost < before or @cost == before and @draft.is_like(old @draft))
 
-    if @work() >= work_limit { break }
-    if @ledger.links.has(extra) { @trade(extra) }
+    if @work() >= budget.work or @toil() >= budget.toil { break }
+    if @ledger.links.has(extra) { @trade(extra, budget) }
   }
 
   @cost < before
@@ -329,14 +349,14 @@ fn Plan.trade_each(edit self, work_limit: Int) -> Bool {
 
 // Shows an extra blank, protects its dependents some other way, and keeps the result if it's
 // cheaper. Cells are first covered one at a time, so this is how they come to share their blanks.
-fn Plan.trade(edit self, extra: Cell) {
+fn Plan.trade(edit self, extra: Cell, budget: Budget) {
   proved require @is_sound(), @ledger.links.has(extra)
   claim @is_sound() and (@cost < old @cost or @cost == old @cost and @draft.is_like(old @draft))
 
   @ledger.begin()
   before = @cost
   partners = @ledger.links.partners_of(extra)
-  if not @replace(extra) {
+  if not @replace(extra, budget) {
     @roll_back()
     return
   }
@@ -345,14 +365,16 @@ fn Plan.trade(edit self, extra: Cell) {
   for at, suspect in suspects {
     invariant @is_sound() and every later in suspects[at..] { @ledger.links.has(later) }
 
+    if @toil() >= budget.toil { break }
     @show_unless_needed(suspect)
   }
 
   if @cost >= before { @roll_back() }
 }
 
-// Covers an extra blank's dependents without it, and shows it. Returns false if that can't be done.
-fn Plan.replace(edit self, extra: Cell) -> Bool {
+// Covers an extra blank's dependents without it, and shows it. Returns false if that can't be done
+// within the budget.
+fn Plan.replace(edit self, extra: Cell, budget: Budget) -> Bool {
   proved require @is_sound(), @ledger.links.has(extra)
   claim @is_sound()
   claim every other: Cell {
@@ -366,7 +388,7 @@ fn Plan.replace(edit self, extra: Cell) -> Bool {
   for at, cell in dependents {
     invariant @covers_all() and @is_awaited_only_by(extra, dependents[at..]) and is_covered
 
-    is_covered = @cover(cell)
+    is_covered = @toil() < budget.toil and @cover(cell)
     if not is_covered { break }
   }
 
@@ -445,6 +467,7 @@ fn Plan.shortage(edit self, cell: Cell) -> Int? {
   slack = @draft.slack(cell, @margin)
   if slack.width() < @margin { return slack.width() }
   prove @task.is_enough(slack.supports, cell)
+  @upkeep = @upkeep.saturating_add(slack.supports.size)
   @ledger.set_supports(cell, slack.supports)
   none
 }

@@ -169,7 +169,7 @@ fn padded_plan(rows: [List<Int>], margin: Int, times: Int) -> Plan {
   }
 
   var plan = covered_plan(padded, Rules { threshold: 5, margin, mandatory })
-  _ = plan.trade_each(Int.max_value())
+  _ = plan.trade_each(plan.budget(1 << 56))
   plan
 }
 
@@ -195,6 +195,26 @@ test "effort is only spent on the lines that are looked along" (seed: u64) {
 test "no trade begins once the effort is spent" {
   var plan = covered_plan()
   spent = plan.work()
-  expect not plan.trade_each(spent) and plan.work() == spent
-  expect not plan.trade_each(spent + 1) and plan.work() > spent
+  expect not plan.trade_each(plan.budget(0)) and plan.work() == spent
+  expect not plan.trade_each(plan.budget(1)) and plan.work() > spent
+}
+
+// Each small count relies on dozens of other rows, so a whole trade covers dozens of cells again.
+test "a trade stops soon after its toil reaches the limit, and leaves the table safe" {
+  set_time_limit(120s)
+  var rng = random.new(1)
+  rows = List.filled_by(100, _ => [1] + List.filled_by(3, _ => 100 + rng.below(900)))
+  var plan = covered_plan(rows, Rules { threshold: 5, margin: 50 })
+  plan.prune()
+  extra = plan.ledger.links.extras().max_by(each => plan.ledger.links.dependents_of(each).size)
+    else panic("there are no extra blanks")
+  var unhurried = copy plan
+  unhurried.trade(extra, plan.budget(1 << 56))
+  whole = unhurried.toil() - plan.toil()
+  expect whole > unhurried.work() - plan.work()
+
+  limit = plan.toil() + whole * each(1..9) / 10
+  plan.trade(extra, Budget { work: Int.max_value(), toil: limit })
+  expect limit <= plan.toil() <= limit + whole / 10
+  expect is_safe(edit plan.draft, 50)
 }
