@@ -468,7 +468,9 @@ fn Plan.shortage(edit self, cell: Cell) -> Int? {
   if slack.width() < @margin { return slack.width() }
   prove @task.is_enough(slack.supports, cell)
   @upkeep = @upkeep.saturating_add(slack.supports.size)
-  @ledger.set_supports(cell, slack.supports)
+
+  // The copy has no spare room. The list that was gathered may have several times what it needs.
+  @ledger.set_supports(cell, copy slack.supports[..])
   none
 }
 
