@@ -54,7 +54,7 @@ pub fn blank_out(row: [Int], is_blank: [Bool]) -> List<Int?> {
   List.filled_by(row.size, c => if is_blank[c] { none } else { some(row[c]) })
 }
 
-fn wide_sum(counts: [Int]) -> i128 {
+pub fn wide_sum(counts: [Int]) -> i128 {
   claim result == counts.sum()
 
   var total: i128 = 0

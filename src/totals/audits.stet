@@ -2,9 +2,11 @@
 import ./border { Bordered }
 import ./mirror
 import ./tables { Place, Table }
+import ./twins { Kind }
 import ../boards { Board }
+import ../cycles { Finder }
 import ../published { Range }
-import ../reader { ranges_of }
+import ../reader { Reader }
 import ../rules { Role, has_role }
 
 pub data Blank {
@@ -51,11 +53,27 @@ fn ranges_at(places: [Place], table: Table, board: Board, bordered: Bordered) ->
     result.get(place) is some(range) and table.has_range(place, range)
   }
 
-  found = ranges_of(board, bordered.grid.rows, places.map(place => bordered.cell_of(place)))
-  var ranges = Map<Place, Range>()
+  var reader = Reader(board, bordered.grid.rows)
+  var finder = Finder(board.cells.size + board.column_totals.size)
+  var ranges = Map<Place, Range>(), firsts = Map<Kind, Place>()
   for at, place in places {
-    proof mirror.ranges_agree(bordered, table, board, place, found[at])
-    ranges[place] = bordered.range_at(place, found[at])
+    invariant reader.table == board and finder.line_count() == board.line_count()
+    invariant every done in places[..at] { ranges.has(done) }
+    invariant every done, range in ranges { table.has_range(done, range) }
+    invariant every kind, first in firsts { kind.includes(first, table) and ranges.has(first) }
+
+    if twins.kind_of(place, table) is some(kind) {
+      if firsts.get(kind) is some(twin) {
+        ranges[place] = twins.range_like(twin, ranges[twin], place, kind, table)
+        continue
+      }
+
+      firsts[kind] = place
+    }
+
+    found = reader.range(edit finder, bordered.cell_of(place))
+    proof mirror.ranges_agree(bordered, table, board, place, found)
+    ranges[place] = bordered.range_at(place, found)
   }
 
   ranges
