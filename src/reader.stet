@@ -7,6 +7,7 @@ import ./blanks { Blanks, Step, is_at_blank, is_open, is_open_cycle, room_around
 import ./boards { Board }
 import ./cuts { is_at_limit }
 import ./cycles { Cut, Finder }
+import ./floods { Flood }
 import ./published { Cell, Range }
 import ./turns { is_partway, progress, take_step }
 
@@ -21,7 +22,13 @@ pub fn ranges_of(table: Board, counts: [List<Int>], cells: [Cell]) -> List<Range
   ranges
 }
 
-pub type Reader { pub readonly table: Board, blanks: Blanks, guess: List<List<Int>> }
+pub type Reader {
+  pub readonly table: Board,
+  blanks: Blanks,
+  guess: List<List<Int>>,
+  // About how many blanks a flood looks at before it finds its first cycle.
+  flood_work: Int,
+}
   claim @table.allows(@guess) and @blanks.table == @table
 
 // Any counts that the table allows will do to start from, and they don't affect the ranges.
@@ -30,7 +37,9 @@ pub fn Reader.new(take table: Board, take guess: List<List<Int>>) -> Reader {
   claim result.table == old table
 
   blanks = Blanks.of(table)
-  Reader { table, blanks, guess }
+  var flood_work = 0
+  for others in blanks.crossings { flood_work = flood_work.saturating_add(1 + others.size / 2) }
+  Reader { table, blanks, guess, flood_work }
 }
 
 pub fn Reader.range(edit self, edit finder: Finder, cell: Cell) -> Range {
@@ -45,12 +54,15 @@ pub fn Reader.range(edit self, edit finder: Finder, cell: Cell) -> Range {
   Range { low: @guess[cell.row][cell.column], high }
 }
 
-// Moves a cell as far as it can go in the step's direction.
+// Moves a cell as far as it can go in the step's direction. Most need only a few short searches.
+// One that gathers people from all over the table gets a flood whenever its searches have cost as
+// much.
 fn Reader.push(edit self, edit finder: Finder, first: Step) {
   proved require is_at_blank(@table, first), finder.line_count() == @table.line_count()
   claim finder.line_count() == old finder.line_count()
   claim @table == old @table and is_at_limit(@table, @guess, first)
 
+  var flood_at = finder.work().saturating_add(@flood_work)
   while first.room(@guess) > 0 {
     decreases Int.max_value() - progress(first, @guess)
 
@@ -62,6 +74,25 @@ fn Reader.push(edit self, edit finder: Finder, first: Step) {
         return
       }
     }
+
+    if finder.work() > flood_at {
+      @flood(first)
+      flood_at = finder.work().saturating_add(@flood_work)
+    }
+  }
+}
+
+fn Reader.flood(edit self, first: Step) {
+  proved require is_at_blank(@table, first)
+  claim terminates
+  claim @table == old @table and progress(first, @guess) >= progress(first, old @guess)
+
+  var flood = Flood(@blanks, @guess, first)
+  while first.room(@guess) > 0 and flood.next_cycle(@blanks, @guess) is some(cycle) {
+    invariant flood.suits(@blanks) and progress(first, @guess) >= progress(first, old @guess)
+    decreases Int.max_value() - progress(first, @guess)
+
+    turn(@table, edit @guess, cycle)
   }
 }
 
