@@ -206,6 +206,10 @@ fn Side.explore(
 
   crossings = blanks.crossings[line]
   start = min(@bookmarks[line], crossings.size)
+
+  // Looking ahead is futile while the other side has hardly begun, so it stops once it has cost
+  // more than that side's next advance would.
+  look_limit = @work.saturating_add(max(other.frontier_work, least_look))
   for done in 0..crossings.size {
     invariant @is_sound(first, table, counts) and @meets(other, none) and @extends(old self)
     invariant every i, each in crossings {
@@ -225,7 +229,7 @@ fn Side.explore(
     is_far_shorter = blanks.crossings[next].size * 4 < crossings.size
     meeting = if other.tree.parents[next] is not none {
       next
-    } else if is_far_shorter {
+    } else if is_far_shorter and @work < look_limit {
       @look_ahead(next, other, blanks, counts, first) else continue
     } else {
       continue
@@ -237,6 +241,9 @@ fn Side.explore(
 
   none
 }
+
+// Looking at this many blanks takes too little time to be worth stopping.
+const least_look = 1_000
 
 // Steps from a line that's just been reached to the other side, if it can. That saves going on
 // along a far longer line. The cycle is still a shortest one: rows and columns alternate, so if the

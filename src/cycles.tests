@@ -52,6 +52,19 @@ test "a search doesn't go on along a long line, or go over the part that it's fo
   expect finder.find(blanks, rows, first) is :cycle(_) and finder.work() - spent <= 10
 }
 
+test "a search doesn't look ahead from every row of a long column, if the other side is quicker" {
+  // The last column is the shorter, and only the last row has anyone in the first.
+  var rows = List.filled(2_000, List.filled(99, 0) + [1])
+  rows[1_999][0] = 1
+  var is_blank = rows.map(row => row.map(_ => true))
+  for edit row in is_blank[1..1_000] { row[99] = false }
+  blanks = Blanks.of(Counts(rows).grid().board(is_blank))
+  var finder = Finder(blanks.crossings.size)
+  expect finder.find(blanks, rows, Step.raising(corner, rows.size)) is :cycle(cycle)
+    and cycle.size == 4
+  expect finder.work() < 10_000
+}
+
 // The fewest steps in a cycle that begins with `first`, by a plain search from one end.
 fn fewest_steps(blanks: Blanks, rows: [List<Int>], first: Step) -> Int? {
   var distances = Map.of_pairs([(first.to, 1)]), queue = Deque<Int>()
