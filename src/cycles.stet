@@ -225,11 +225,13 @@ fn Side.explore(
     if @tree.parents[next] is not none or not @may_step(line, next, counts, first) { continue }
     @reach(next, line, blanks)
 
-    // Looking ahead along lines that are about as long as this one costs far more than it saves.
-    is_far_shorter = blanks.crossings[next].size * 4 < crossings.size
+    // Looking ahead along lines that are about as long as this one costs far more than it saves,
+    // unless this is very long and the other side has lines to be met at.
+    is_promising = blanks.crossings[next].size * 4 < crossings.size
+      or crossings.size > long_line and other.reached.size > 1
     meeting = if other.tree.parents[next] is not none {
       next
-    } else if is_far_shorter and @work < look_limit {
+    } else if is_promising and @work < look_limit {
       @look_ahead(next, other, blanks, counts, first) else continue
     } else {
       continue
@@ -245,8 +247,11 @@ fn Side.explore(
 // Looking at this many blanks takes too little time to be worth stopping.
 const least_look = 1_000
 
+// Going to the end of a line with more blanks than this takes longer than most searches need.
+const long_line = 200
+
 // Steps from a line that's just been reached to the other side, if it can. That saves going on
-// along a far longer line. The cycle is still a shortest one: rows and columns alternate, so if the
+// along a long line. The cycle is still a shortest one: rows and columns alternate, so if the
 // sides can meet here, they couldn't have met a step sooner.
 fn Side.look_ahead(
   edit self,

@@ -65,6 +65,14 @@ test "a search doesn't look ahead from every row of a long column, if the other 
   expect finder.work() < 10_000
 }
 
+test "a search of a large square table goes to the end of only one of its lines" {
+  rows = List.filled(500, List.filled(500, 1))
+  blanks = Blanks.of(Counts(rows).grid().board(rows.map(row => row.map(_ => true))))
+  var finder = Finder(blanks.crossings.size)
+  expect finder.find(blanks, rows, Step.raising(corner, 500)) is :cycle(cycle) and cycle.size == 4
+  expect finder.ahead.reached.size + finder.behind.reached.size < 510
+}
+
 // The fewest steps in a cycle that begins with `first`, by a plain search from one end.
 fn fewest_steps(blanks: Blanks, rows: [List<Int>], first: Step) -> Int? {
   var distances = Map.of_pairs([(first.to, 1)]), queue = Deque<Int>()
@@ -96,5 +104,18 @@ test "each cycle is a shortest one, whatever was searched before" (seed: u64) {
       size = if finder.find(blanks, rows, first) is :cycle(cycle) { some(cycle.size) } else { none }
       expect size == fewest_steps(blanks, rows, first)
     }
+  }
+}
+
+test "each cycle is a shortest one in a large sparse table too" {
+  set_time_limit(120s)
+  var rng = random.new(1)
+  rows = List.filled_by(300, _ => List.filled_by(250, _ => rng.below(200) / 199))
+  blanks = Blanks.of(Counts(rows).grid().board(rows.map(row => row.map(_ => rng.below(10) > 0))))
+  var finder = Finder(550)
+  for row in 0..40 {
+    first = Step { from: row, to: blanks.crossings[row][row] }
+    size = if finder.find(blanks, rows, first) is :cycle(cycle) { some(cycle.size) } else { none }
+    expect size == fewest_steps(blanks, rows, first)
   }
 }
