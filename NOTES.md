@@ -1,10 +1,7 @@
 # Notes
 
 ## Open questions
-**The percentages that the ticket asks for can give a blank away, so rules 2 and 3 outrank it there. Is this the way that you want to keep them?** Only a line with a blank cell or a blank total is affected.
-- Which shares get the points that are left over depends on the hidden counts. In the row `x 42 x | 55`, the 42 gets 77 if the first blank is 4, and 76 if it's anything else. So the blanks take part in the rounding with stand-in counts, and a percentage beside a blank may be a point from the ticket's. Leaving those percentages out would be safe too.
-- A count and its percentage give their total away. In the row `x 30 | x`, 94 percent means that the total is 32, and so the blank is 2. So beside a blank total, a percentage is left out unless it's right for every total that a reader has to consider.
-- With two blanks in a line, counting its total, this departs from the ticket only where the ticket's percentages would narrow a range. With more, it may also depart where they'd have been harmless, since deciding that by the hidden counts would itself tell a reader something.
+None.
 
 ## Rules that must always hold
 There are two ways to protect a table. `suppress.protect` shows every total, and `with_totals.protect` may blank row and column totals too. In the second, what rules 1 to 8 say of a cell goes for those totals as well.
@@ -23,7 +20,8 @@ There are two ways to protect a table. `suppress.protect` shows every total, and
 12. A blank never has a percentage.
 13. Every percentage that's given is its exact share, rounded down or up.
 14. A row that's shown whole, with a total above 0, has percentages that add up to exactly 100. So do the column totals.
-15. The percentages tell a reader nothing that the published table doesn't, so rules 2 and 3 hold for a reader who has them too.
+15. The percentages tell a reader nothing that the published table doesn't, so rules 2 and 3 hold for a reader who has them too. This outranks the usual rounding.
+16. Protecting the same counts again in the same way, with the same threshold, margin and treatment of zeros, and with all that the first release showed marked as mandatory, gives the same blanks and ranges. That's so in any order of rows and columns, with either goal and any effort.
 
 ## Other rules
 - Zero isn't sensitive unless the caller says so.

@@ -118,11 +118,42 @@ Each share of a row's total is rounded down, and the points that are left over g
 - **Beside a blank cell, a share may be rounded the other way** than the true counts would round it. By those, the 42 in `x 42 x | 55` would get 77% only if the first blank were 4. So the blanks take part in the rounding with stand-in counts from their ranges, and the 42 gets the same whatever they hold.
 - **Beside a blank total, a percentage may be left out.** In `x 30 | x`, 94% would say that the total is 32. So one is only given if it's right for every total in that blank's range. If the total could be 0, the row has none.
 
+## Releasing the same counts again
+**The order of the rows and columns, the `goal` and the `effort` can each change the blanks,** and so can a new version of this package. Two releases with different blanks can give a count away. `[[2, 24, 37], [19, 22, 20], [25, 16, 32]]` shows the 25. With its last two rows swapped it shows the 19, and the column's total then gives the 2.
+
+So **mark as mandatory everything that the first release showed,** wherever it now stands. If you call the same module with the same counts, `threshold`, `margin` and `is_zero_sensitive`, you then get the same blanks and ranges. That's so in any order of rows and columns, with either goal and any effort. With `with_totals`, pass the totals that were shown as `mandatory_totals` too.
+
+```stet
+import stats/suppress { Cell, Rules, protect }
+
+fn main() {
+  counts: List<List<Int>> = [[2, 24, 37], [19, 22, 20], [25, 16, 32]]
+  var rules = Rules { threshold: 5, margin: 4 }
+  released = protect(counts, rules).table
+
+  order: List<Int> = [0, 2, 1]
+  for row, source in order {
+    for column, shown in released.cells[source] {
+      if shown is not none { rules.mandatory.push(Cell { row, column }) }
+    }
+  }
+
+  for cells in protect(order.map(source => counts[source]), rules).table.cells {
+    Console.print(cells.map(cell => if cell is some(count) { "{count}" } else { "x" }).join(" "))
+  }
+}
+```
+```text
+x x 37
+25 16 32
+x x 20
+```
+
 ## What it protects against
 The reader is taken to know the cells and totals that are shown, that everything adds up, and that counts are whole numbers that aren't negative.
 - **`suppress.protect` always shows the totals,** even small ones. If that matters, use `with_totals`, and mark as mandatory any total that readers already know. Blanking the totals of a table that has already gone out with them hides nothing.
 - **Mark as mandatory any cell that readers already know,** such as one that has to be zero. Otherwise it may be blanked, and counted on as protection. Mark known zeros whether or not you set `is_zero_sensitive`: a mandatory zero is shown, needs no margin, and isn't in the audit. A count from 1 to just under the threshold can't be mandatory.
-- **Other knowledge can narrow a range.** That includes percentages that you work out yourself from the true counts, other tables of the same people, and a second release of this one with different blanks.
+- **Other knowledge can narrow a range.** That includes percentages that you work out yourself from the true counts, other tables of the same people, and [a second release](#releasing-the-same-counts-again) of this one with different blanks.
 - **A reader who knows or guesses your rules can recover some counts exactly.** They can run this package on each table that fits, and see which get the same blanks. On small random tables, that gave away about 1 small count in 14. The audit doesn't allow for it.
 
 ## What's proved

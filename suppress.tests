@@ -463,6 +463,49 @@ test "if every zero is mandatory, it makes no difference whether zeros are sensi
   expect case.answer() == plain.answer()
 }
 
+test "sorting a table can change its blanks, unless all that it showed is marked" {
+  rules = Rules { threshold: 5, margin: 4 }
+  sorted: List<List<Int>> = [[2, 24, 37], [25, 16, 32], [19, 22, 20]]
+  expect protect([[2, 24, 37], [19, 22, 20], [25, 16, 32]], rules).table.cells
+    == [[none, none, 37], [none, none, 20], [25, 16, 32]]
+  expect protect(sorted, rules).table.cells[2][0] == 19
+
+  mandatory = marking([(0, 2), (1, 0), (1, 1), (1, 2), (2, 2)]).mandatory
+  expect audit_lines(sorted, Rules { ..rules, mandatory, goal: each(Goal.all) })
+    == ["(0, 0) 0 to 21, sensitive", "(0, 1) 5 to 26", "(2, 0) 0 to 21", "(2, 1) 20 to 41"]
+}
+
+test "a second release that marks all that the first showed has its blanks and ranges" (seed: u64) {
+  set_time_limit(120s)
+  var rng = random.new(seed)
+  (height, width) = (2 + rng.below(20), 2 + rng.below(6))
+  var case = Case {
+    rows: List.filled_by(height, _ => List.filled_by(width, _ => rng.below(40))),
+    rules: Rules { threshold: 5, margin: 1 + rng.below(20), is_zero_sensitive: rng.below(2) == 0 },
+  }
+
+  case.rules.mandatory = case.draw_mandatory(edit rng, 10)
+  first = protect(case.rows, case.rules) catch _ { return }
+  var rows = List.filled_by(height, row => row), columns = List.filled_by(width, column => column)
+  rng.shuffle(edit rows)
+  rng.shuffle(edit columns)
+  second = protect(rows.map(row => columns.map(column => case.rows[row][column])), Rules {
+    ..case.rules,
+    mandatory: case.cells().filter(cell => {
+      first.table.cells[rows[cell.row]][columns[cell.column]] is not none
+    }),
+    goal: Goal.all[rng.below(2)],
+    effort: [0, 500, 1_000_000][rng.below(3)],
+  })
+
+  moved_back = second.private_audit.map(blank => Blank {
+    ..blank,
+    cell: Cell { row: rows[blank.cell.row], column: columns[blank.cell.column] },
+  })
+
+  expect moved_back.sorted_by(blank => blank.cell) == first.private_audit
+}
+
 test "a lone small count gets the cheapest blanks, however far off they are" {
   var rows: List<List<Int>> = List.filled(3_000, [50, 50])
   rows[0] = [1, 50]

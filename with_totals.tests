@@ -319,6 +319,49 @@ test "if no total is sensitive, what could be published without them is the same
     == plain.private_audit.map(blank => (Place.cell(blank.cell), blank.range))
 }
 
+test "a sorted table keeps its blanks, if all that it showed is marked" {
+  rules = Rules { ..marking([(0, 0), (0, 1)]), goal: each(Goal.all) }
+  expect audit_lines(village.reversed(), rules, [:row(0), :column(0), :column(1)])
+    == ["(1, 0) 0-21", "(1, 1) 0-32", "(2, 0)* 0-21", "(2, 1)* 0-32", "R1 0-53", "R2* 0-53"]
+}
+
+test "a second release that marks all that the first showed has its blanks and ranges" (seed: u64) {
+  set_time_limit(120s)
+  var rng = random.new(seed)
+  (height, width) = (Size(1 + rng.below(12)), Size(1 + rng.below(7)))
+  case = Case.draw(edit rng, height, width, 40)
+  first = protect(case.rows, case.rules, case.mandatory_totals) catch _ { return }
+  var rows = List.filled_by(height, row => row), columns = List.filled_by(width, column => column)
+  rng.shuffle(edit rows)
+  rng.shuffle(edit columns)
+  sources = Map.of(
+    case.places(),
+    place => (
+      place,
+      match place {
+        :cell(cell) => Place.cell(Cell { row: rows[cell.row], column: columns[cell.column] })
+        :total(:row(row)) => Place.total(:row(rows[row]))
+        :total(:column(column)) => Place.total(:column(columns[column]))
+      },
+    ),
+  )
+
+  blanks = Map.of(first.private_audit, blank => (blank.place, blank))
+  var rules = Rules { ..case.rules, mandatory: [], goal: Goal.all[rng.below(2)] }
+  var totals = List<Total>()
+  rules.effort = [0, 500, 1_000_000][rng.below(3)]
+  for place in case.places().filter(place => not blanks.has(sources[place])) {
+    match place {
+      :cell(cell) => rules.mandatory.push(cell)
+      :total(total) => totals.push(total)
+    }
+  }
+
+  second = protect(rows.map(row => columns.map(column => case.rows[row][column])), rules, totals)
+  moved_back = second.private_audit.map(blank => Blank { ..blank, place: sources[blank.place] })
+  expect Map.of(moved_back, blank => (blank.place, blank)) == blanks
+}
+
 fn message(rows: [List<Int>], rules: Rules, mandatory_totals: [Total] = []) -> Text {
   "{protect(rows, rules, mandatory_totals).table.total}" catch refusal { "{refusal}" }
 }
