@@ -174,6 +174,7 @@ For `with_totals.protect`, read "cell" as "cell, row total or column total".
 - No extra blank is needless: showing any one would cost some sensitive cell its margin. A different choice of blanks may still be cheaper.
 - The audit lists each blank once, in order, with its true count and whether it's sensitive.
 - Each audited range is exact. The blank could hold its low value or its high value, and nothing outside them.
+- [A second release](#releasing-the-same-counts-again) that marks all that the first showed is never refused, and has the same blanks and ranges, whatever its order, goal and effort.
 - Bad input is always refused, for its first fault.
 - Apart from a small grand total in `with_totals`, valid input is only refused if no choice of blanks would protect some sensitive cell. The refusal names the first such cell, and the widest range that any blanks could give it.
 - A refusal's message gives no count. The `Refusal` itself may hold a range, and either may point to a sensitive cell.
@@ -199,13 +200,14 @@ Two of its parts are proved. That it uses them well, and finds cheap blanks, is 
 - The area that's set for the search to try first is the whole table, unless the number of sensitive cells times the table's longer side is over 50 million. Then it's at least 1,000 rows and columns.
 
 ### Where the proofs are
-The main claims are at the tops of `protect` and `protect_with_percentages`, in suppress.stet and with_totals.stet. They rest on definitions that you have to read and trust:
+The main claims are at the tops of `protect` and `protect_with_percentages`, in suppress.stet and with_totals.stet. Those for a second release are in proved.stet. They rest on definitions that you have to read and trust:
 
 | Definition | Where |
 |-|-|
 | What a reader could deduce | src/published.stet, and for blank totals src/totals/tables.stet |
 | What's sensitive, and what's bad input | src/rules.stet, src/counts.stet and src/totals/terms.stet |
 | What can't be protected | src/feasibility.stet and src/totals/terms.stet |
+| The same counts in another order, and the same rules | `rearranges` in src/proofs/orders.stet, and `ask_the_same` in src/proofs/releases.stet |
 | What's asked of the percentages | `suit`, in src/percentages.stet |
 
 As a second line of defense, each call checks the audit's working and every margin before it returns. Those checks are proved to pass. `stet add` will report calls of `panic`, guards that could panic and loops that may not end. The package's claims rule them all out, and `stet prove deps` proves that again in your project.

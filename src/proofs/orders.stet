@@ -1,0 +1,427 @@
+// The proof that the order of a table's rows and columns makes no difference to what it gives away.
+import ../published { Cell, Published, Range, column_sum, count_at, is_grid, row_sum }
+import ../sums { are_natural, total_of }
+import ../totals/tables { Place, Table, Total }
+
+// For each row and column of a table, where it stood in an earlier one.
+pub data Order { rows: List<Int>, columns: List<Int> }
+
+// Whether it has each position once.
+spec fn is_shuffle(positions: [Int]) -> Bool {
+  is_permutation(positions, range_list(0, positions.size))
+}
+
+// Whether the later grid is the earlier one, with each of its rows and columns somewhere.
+pub spec fn Order.rearranges(self, earlier: [List<Int>], later: [List<Int>]) -> Bool {
+  is_shuffle(@rows)
+    and is_shuffle(@columns)
+    and @maps_grid(earlier, later)
+    and (@rows.size > 0 or @columns.size == 0)
+}
+
+// Where a cell of the later table stood.
+pub spec fn Order.cell_before(self, cell: Cell) -> Cell {
+  Cell { row: @rows.get(cell.row) else -1, column: @columns.get(cell.column) else -1 }
+}
+
+pub spec fn Order.place_before(self, place: Place) -> Place {
+  match place {
+    :cell(cell) => :cell(@cell_before(cell))
+    :total(:row(row)) => :total(:row(@rows.get(row) else -1))
+    :total(:column(column)) => :total(:column(@columns.get(column) else -1))
+  }
+}
+
+spec fn maps_line<T: Exact>(positions: [Int], earlier: [T], later: [T]) -> Bool {
+  earlier.size == positions.size
+    and later.size == positions.size
+    and are_positions(positions)
+    and every at in 0..positions.size { identical(later[at], earlier[positions[at]]) }
+}
+
+pub spec fn Order.maps_grid<T: Exact>(self, earlier: [List<T>], later: [List<T>]) -> Bool {
+  is_grid(earlier, @rows.size, @columns.size)
+    and is_grid(later, @rows.size, @columns.size)
+    and are_positions(@rows)
+    and are_positions(@columns)
+    and every row in 0..@rows.size {
+      every column in 0..@columns.size {
+        identical(later[row][column], earlier[@rows[row]][@columns[column]])
+      }
+    }
+}
+
+spec fn are_positions(positions: [Int]) -> Bool {
+  every at in 0..positions.size { 0 <= positions[at] < positions.size }
+}
+
+spec fn are_inverses(a: [Int], b: [Int]) -> Bool {
+  a.size == b.size
+    and are_positions(a)
+    and are_positions(b)
+    and (every at in 0..a.size { b[a[at]] == at })
+    and every at in 0..a.size { a[b[at]] == at }
+}
+
+// Whether each puts back what the other moves.
+pub spec fn Order.undoes(self, other: Order) -> Bool {
+  are_inverses(@rows, other.rows) and are_inverses(@columns, other.columns)
+}
+
+spec fn inverse(positions: [Int]) -> [Int] {
+  range_list(0, positions.size).map(source => positions.find_where(each => each == source) else 0)
+}
+
+proof fn shuffle_has_inverse(positions: [Int]) {
+  require is_shuffle(positions)
+  claim are_inverses(positions, inverse(positions))
+
+  permutation_distinct(positions, range_list(0, positions.size), each => each)
+  prove every source in 0..positions.size { positions.has(source) }
+  prove every source in positions { 0 <= source < positions.size }
+}
+
+pub spec fn Order.reversed(self) -> Order {
+  Order { rows: inverse(@rows), columns: inverse(@columns) }
+}
+
+pub proof fn can_be_undone(order: Order, earlier: [List<Int>], later: [List<Int>]) {
+  require order.rearranges(earlier, later)
+  claim order.undoes(order.reversed()) and order.reversed().undoes(order)
+  claim order.reversed().maps_grid(later, earlier)
+
+  shuffle_has_inverse(order.rows)
+  shuffle_has_inverse(order.columns)
+}
+
+proof fn line_keeps_sum(positions: [Int], back: [Int], earlier: [Int], later: [Int]) {
+  require are_inverses(positions, back), maps_line(positions, earlier, later)
+  claim later.sum() == earlier.sum()
+
+  all = range_list(0, positions.size)
+  prove positions.all_distinct(each => each)
+  prove every each in positions { all[each] == each and all.has(each) }
+  prove every each in all { positions[back[each]] == each and positions.has(each) }
+  prove is_permutation(positions, all)
+  permutation_sum(positions, all, at => earlier.get(at) else 0)
+  prove later == positions.map(at => earlier.get(at) else 0)
+  prove earlier == all.map(at => earlier.get(at) else 0)
+}
+
+proof fn row_keeps_sum(
+  order: Order,
+  back: Order,
+  earlier: [List<Int>],
+  later: [List<Int>],
+  row: Int,
+) {
+  require order.undoes(back), order.maps_grid(earlier, later), 0 <= row < order.rows.size
+  claim later[row].sum() == earlier[order.rows[row]].sum()
+
+  line_keeps_sum(order.columns, back.columns, earlier[order.rows[row]], later[row])
+}
+
+proof fn column_keeps_sum(
+  order: Order,
+  back: Order,
+  earlier: [List<Int>],
+  later: [List<Int>],
+  column: Int,
+) {
+  require order.undoes(back), order.maps_grid(earlier, later), 0 <= column < order.columns.size
+  claim column_sum(later, column) == column_sum(earlier, order.columns[column])
+
+  source = order.columns[column]
+  line_keeps_sum(
+    order.rows,
+    back.rows,
+    earlier.map(row => row.get(source) else 0),
+    later.map(row => row.get(column) else 0),
+  )
+}
+
+// Each line keeps its total, wherever it goes.
+pub proof fn totals_move_too(order: Order, back: Order, earlier: [List<Int>], later: [List<Int>]) {
+  require order.undoes(back), order.maps_grid(earlier, later), are_natural(earlier)
+  claim are_natural(later) and total_of(later) == total_of(earlier)
+  claim every row in 0..order.rows.size { row_sum(later, row) == row_sum(earlier, order.rows[row]) }
+  claim every column in 0..order.columns.size {
+    column_sum(later, column) == column_sum(earlier, order.columns[column])
+  } by {
+    column_keeps_sum(order, back, earlier, later, column)
+  }
+
+  prove are_natural(later)
+  prove every row in 0..order.rows.size { later[row].sum() == earlier[order.rows[row]].sum() } by {
+    row_keeps_sum(order, back, earlier, later, row)
+  }
+
+  line_keeps_sum(order.rows, back.rows, earlier.map(row => row.sum()), later.map(row => row.sum()))
+}
+
+spec fn Order.moved_counts(self, back: Order, counts: [List<Int>]) -> [List<Int>] {
+  require @undoes(back), is_grid(counts, @rows.size, @columns.size)
+  claim @maps_grid(counts, result)
+
+  @rows.map(row => @columns.map(column => count_at(counts, row, column)))
+}
+
+// Whether the later table has just the earlier one's numbers and blanks, in this order.
+pub spec fn Order.maps_table(self, earlier: Table, later: Table) -> Bool {
+  @maps_grid(earlier.cells, later.cells)
+    and maps_line(@rows, earlier.row_totals, later.row_totals)
+    and maps_line(@columns, earlier.column_totals, later.column_totals)
+    and later.total == earlier.total
+}
+
+spec fn shown_at(cells: [List<Int?>], row: Int, column: Int) -> Int? {
+  if 0 <= row < cells.size and 0 <= column < cells[row].size { cells[row][column] } else { none }
+}
+
+pub spec fn Order.moved_table(self, table: Table) -> Table {
+  Table {
+    cells: @rows.map(row => @columns.map(column => shown_at(table.cells, row, column))),
+    row_totals: @rows.map(row => if 0 <= row < table.row_totals.size {
+      table.row_totals[row]
+    } else {
+      none
+    }),
+    column_totals: @columns.map(column => if 0 <= column < table.column_totals.size {
+      table.column_totals[column]
+    } else {
+      none
+    }),
+    total: table.total,
+  }
+}
+
+pub proof fn table_can_move(order: Order, back: Order, table: Table) {
+  require order.undoes(back), is_grid(table.cells, order.rows.size, order.columns.size)
+  require table.row_totals.size == order.rows.size, table.column_totals.size == order.columns.size
+  claim order.maps_table(table, order.moved_table(table))
+}
+
+pub proof fn counts_still_fit(
+  order: Order,
+  back: Order,
+  earlier: Table,
+  later: Table,
+  counts: [List<Int>],
+  moved: [List<Int>],
+) {
+  require order.undoes(back), order.maps_table(earlier, later), order.maps_grid(counts, moved)
+  require earlier.allows(counts)
+  claim later.allows(moved)
+  claim every place: Place {
+    place.count_in(moved) == order.place_before(place).count_in(counts)
+  }
+
+  totals_move_too(order, back, counts, moved)
+}
+
+proof fn later_allows_as_much(
+  order: Order,
+  back: Order,
+  earlier: Table,
+  later: Table,
+  place: Place,
+) {
+  require order.undoes(back), order.maps_table(earlier, later)
+  claim every counts: List<List<Int>> {
+    if earlier.allows(counts) {
+      any moved: List<List<Int>> {
+        later.allows(moved) and place.count_in(moved) == order.place_before(place).count_in(counts)
+      }
+    }
+  } by {
+    counts_still_fit(order, back, earlier, later, counts, order.moved_counts(back, counts))
+  }
+}
+
+// A reader can deduce the same of a place from either table.
+pub proof fn reader_learns_the_same(
+  order: Order,
+  back: Order,
+  earlier: Table,
+  later: Table,
+  place: Place,
+) {
+  spec source = order.place_before(place)
+
+  require order.undoes(back), order.maps_table(earlier, later), later.is_blank(place)
+
+  claim every margin: Int {
+    later.leaves_doubt(place, margin) == earlier.leaves_doubt(source, margin)
+  }
+
+  claim every range: Range {
+    later.has_range(place, range) == earlier.has_range(source, range)
+  }
+
+  prove back.maps_table(later, earlier) and back.place_before(source) == place
+  later_allows_as_much(order, back, earlier, later, place)
+  later_allows_as_much(back, order, later, earlier, source)
+}
+
+// The same again, for a table that shows all its totals.
+pub spec fn Order.maps_plain(self, earlier: Published, later: Published) -> Bool {
+  @maps_grid(earlier.cells, later.cells)
+    and maps_line(@rows, earlier.row_totals, later.row_totals)
+    and maps_line(@columns, earlier.column_totals, later.column_totals)
+}
+
+pub spec fn Order.moved_plain(self, table: Published) -> Published {
+  Published {
+    cells: @rows.map(row => @columns.map(column => shown_at(table.cells, row, column))),
+    row_totals: @rows.map(row => table.row_totals.get(row) else 0),
+    column_totals: @columns.map(column => table.column_totals.get(column) else 0),
+    total: table.total,
+  }
+}
+
+pub proof fn plain_can_move(order: Order, back: Order, table: Published) {
+  require order.undoes(back), is_grid(table.cells, order.rows.size, order.columns.size)
+  require table.row_totals.size == order.rows.size, table.column_totals.size == order.columns.size
+  claim order.maps_plain(table, order.moved_plain(table))
+}
+
+pub proof fn counts_still_fit_plain(
+  order: Order,
+  back: Order,
+  earlier: Published,
+  later: Published,
+  counts: [List<Int>],
+  moved: [List<Int>],
+) {
+  require order.undoes(back), order.maps_plain(earlier, later), order.maps_grid(counts, moved)
+  require earlier.allows(counts)
+  claim later.allows(moved)
+  claim every cell: Cell {
+    later.is_blank(cell) == earlier.is_blank(order.cell_before(cell))
+  }
+
+  totals_move_too(order, back, counts, moved)
+}
+
+proof fn later_plain_allows_as_much(
+  order: Order,
+  back: Order,
+  earlier: Published,
+  later: Published,
+  cell: Cell,
+) {
+  spec source = order.cell_before(cell)
+
+  require order.undoes(back), order.maps_plain(earlier, later)
+
+  claim every counts: List<List<Int>> {
+    if earlier.allows(counts) {
+      any moved: List<List<Int>> {
+        later.allows(moved)
+          and count_at(moved, cell.row, cell.column) == count_at(counts, source.row, source.column)
+      }
+    }
+  } by {
+    counts_still_fit_plain(order, back, earlier, later, counts, order.moved_counts(back, counts))
+  }
+}
+
+pub proof fn plain_reader_learns_the_same(
+  order: Order,
+  back: Order,
+  earlier: Published,
+  later: Published,
+  cell: Cell,
+) {
+  spec source = order.cell_before(cell)
+
+  require order.undoes(back), order.maps_plain(earlier, later), later.is_blank(cell)
+
+  claim every margin: Int {
+    later.leaves_doubt(cell, margin) == earlier.leaves_doubt(source, margin)
+  }
+
+  claim every range: Range {
+    later.has_range(cell, range) == earlier.has_range(source, range)
+  }
+
+  prove back.maps_plain(later, earlier) and back.cell_before(source) == cell
+  later_plain_allows_as_much(order, back, earlier, later, cell)
+  later_plain_allows_as_much(back, order, later, earlier, source)
+}
+
+// A true table is settled by its blanks.
+pub proof fn blanks_settle_table(
+  order: Order,
+  back: Order,
+  earlier: Table,
+  later: Table,
+  counts: List<List<Int>>,
+  moved: List<List<Int>>,
+) {
+  require order.undoes(back),
+    order.maps_grid(counts, moved),
+    earlier.allows(counts),
+    later.allows(moved)
+  require order.rows.size > 0 or order.columns.size == 0
+  require every place: Place {
+    later.is_blank(place) == earlier.is_blank(order.place_before(place))
+  }
+
+  claim order.maps_table(earlier, later)
+
+  totals_move_too(order, back, counts, moved)
+  prove every row in 0..order.rows.size {
+    every column in 0..order.columns.size {
+      later.cells[row][column] == earlier.cells[order.rows[row]][order.columns[column]]
+    }
+  } by {
+    place = Place.cell(Cell { row, column })
+    prove later.is_blank(place) == earlier.is_blank(order.place_before(place))
+  }
+
+  prove every row in 0..order.rows.size {
+    later.row_totals[row] == earlier.row_totals[order.rows[row]]
+  } by {
+    prove later.is_blank(:total(:row(row)))
+      == earlier.is_blank(order.place_before(:total(:row(row))))
+  }
+
+  prove every column in 0..order.columns.size {
+    later.column_totals[column] == earlier.column_totals[order.columns[column]]
+  } by {
+    prove later.is_blank(:total(:column(column)))
+      == earlier.is_blank(order.place_before(:total(:column(column))))
+  }
+}
+
+pub proof fn blanks_settle_plain(
+  order: Order,
+  back: Order,
+  earlier: Published,
+  later: Published,
+  counts: List<List<Int>>,
+  moved: List<List<Int>>,
+) {
+  require order.undoes(back),
+    order.maps_grid(counts, moved),
+    earlier.allows(counts),
+    later.allows(moved)
+  require earlier.column_totals.size == order.columns.size,
+    later.column_totals.size == order.columns.size
+  require every cell: Cell {
+    later.is_blank(cell) == earlier.is_blank(order.cell_before(cell))
+  }
+
+  claim order.maps_plain(earlier, later)
+
+  totals_move_too(order, back, counts, moved)
+  prove every row in 0..order.rows.size {
+    every column in 0..order.columns.size {
+      later.cells[row][column] == earlier.cells[order.rows[row]][order.columns[column]]
+    }
+  } by {
+    cell = Cell { row, column }
+    prove later.is_blank(cell) == earlier.is_blank(order.cell_before(cell))
+  }
+}
