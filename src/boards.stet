@@ -72,7 +72,7 @@ pub spec fn Board.line_count(self) -> Int { @cells.size + @column_totals.size }
 
 // The same board, with one cell blanked or shown.
 pub spec fn Board.with_cell(self, cell: Cell, shown: Int?) -> Board {
-  require cell.is_in(@cells)
+  require cell.is_in(@cells), Int.min_value() <= (shown else 0) <= Int.max_value()
 
   row = @cells[cell.row].with_item_at(cell.column, shown)
   Board { ..self, cells: @cells.with_item_at(cell.row, row) }

@@ -9,6 +9,7 @@ import ./cuts { is_at_limit }
 import ./cycles { Cut, Finder }
 import ./floods { Flood }
 import ./published { Cell, Range }
+import ./trees { Direction }
 import ./turns { is_partway, progress, take_step }
 
 // The range of each of these blanks.
@@ -137,35 +138,49 @@ fn Reader.is_blocked(self, first: Step, cut: Cut) -> Bool {
     :backward => lines.has(first.from) and not lines.has(first.to)
   }
 
-  is_closed = cut.lines.all(line => @blanks.crossings[line].all(other => {
-    step = cut.direction.step(line, other)
-    step.room(@guess) == 0 or step == first.reversed() or lines.has(other)
-  }))
-
-  // Each of a line's crossings is at a blank, so a step there is open unless it's ruled out above.
-  prove every line in cut.lines {
-    every other in @blanks.crossings[line] {
-      step = cut.direction.step(line, other)
-      is_open(step, first, @table, @guess)
-        == (room_of(step, @guess) != 0 and step != first.reversed())
-    }
-  }
-
-  // And each open step from a line goes to one of its crossings.
-  prove every line in cut.lines {
-    every other: Int {
-      if is_open(cut.direction.step(line, other), first, @table, @guess) {
-        @blanks.crossings[line].has(other)
+  prove is_entered
+    == (cut.lines.has(cut.direction.far(first)) and not cut.lines.has(cut.direction.near(first)))
+  for at, line in cut.lines {
+    invariant every done in cut.lines[..at] {
+      every other: Int {
+        if is_open(cut.direction.step(done, other), first, @table, @guess) { cut.lines.has(other) }
       }
     }
-  }
 
-  // So the lines are closed just when no open step leaves them.
-  prove is_closed == every line in cut.lines {
-    every other in @blanks.crossings[line] {
-      if is_open(cut.direction.step(line, other), first, @table, @guess) { cut.lines.has(other) }
+    if @way_out(line, lines, first, cut.direction) is some(other) {
+      prove cut.lines.has(line) and not cut.lines.has(other)
+      return false
     }
   }
 
-  is_entered and is_closed
+  is_entered
+}
+
+// Where an open step from one of these lines leaves them, if any does.
+fn Reader.way_out(self, line: Int, lines: Set<Int>, first: Step, direction: Direction) -> Int? {
+  proved require is_at_blank(@table, first), 0 <= line < @table.line_count()
+  claim if result is some(other) {
+    is_open(direction.step(line, other), first, @table, @guess) and not lines.has(other)
+  } else {
+    every other: Int {
+      if is_open(direction.step(line, other), first, @table, @guess) { lines.has(other) }
+    }
+  }
+
+  crossings = @blanks.crossings[line]
+  for at, other in crossings {
+    invariant every done in crossings[..at] {
+      if is_open(direction.step(line, done), first, @table, @guess) { lines.has(done) }
+    }
+
+    step = direction.step(line, other)
+    prove is_at_blank(@table, step)
+    if step.room(@guess) != 0 and step != first.reversed() and not lines.has(other) { return other }
+  }
+
+  prove every other: Int {
+    if is_open(direction.step(line, other), first, @table, @guess) { crossings.has(other) }
+  }
+
+  none
 }

@@ -37,7 +37,7 @@ pub fn Rules.is_sensitive(self, count: Int) -> Bool {
 // Whether this cell is sensitive. A mandatory zero never is, since readers already know it.
 pub spec fn Rules.is_sensitive_at(self, cell: Cell, rows: [List<Int>]) -> Bool {
   cell.is_in(rows)
-    and @is_sensitive(rows[cell.row][cell.column])
+    and (if @is_zero_sensitive { 0 } else { 1 }) <= rows[cell.row][cell.column] < @threshold
     and not (rows[cell.row][cell.column] == 0 and @mandatory.has(cell))
 }
 
