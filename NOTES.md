@@ -1,7 +1,7 @@
 # Notes
 
 ## Open questions
-None.
+- Is it enough that a program with `must not panic` proves with the package copied into a folder of its own? With the package added by `stet add`, it doesn't, because of how Stet 55 proves a dependency. README.md says so, and gives two ways around it. It's worth trying again with each new Stet.
 
 ## Rules that must always hold
 There are two ways to protect a table. `suppress.protect` shows every total, and `with_totals.protect` may blank row and column totals too. In the second, what rules 1 to 8 say of a cell goes for those totals as well.

@@ -165,7 +165,7 @@ The rules below hold for every input. They share three limits:
 ### Both ways of protecting a table
 For `with_totals.protect`, read "cell" as "cell, row total or column total".
 
-- **It always ends, with a table or a refusal, and never panics,** unless memory runs out.
+- **It always ends, with a table or a refusal, and never panics,** unless memory runs out. To prove the same of your own program, [see below](#if-your-program-must-not-panic).
 - Each number that's shown is the true one, including the totals.
 - No cell with a count from 1 to just under the threshold is shown. `suppress.protect` still shows small totals.
 - When zeros are sensitive, a zero is shown only if it's mandatory, or is a total whose cells all are. Again, `suppress.protect` shows every total.
@@ -211,6 +211,12 @@ The main claims are at the tops of `protect` and `protect_with_percentages`, in 
 | What's asked of the percentages | `suit`, in src/percentages.stet |
 
 As a second line of defense, each call checks the audit's working and every margin before it returns. Those checks are proved to pass. `stet add` will report calls of `panic`, guards that could panic and loops that may not end. The package's claims rule them all out, and `stet prove deps` proves that again in your project.
+
+### If your program must not panic
+**A program that says `must not panic` doesn't prove if it calls this package as `stet add` installs it.** Stet 55 proves the package's claims there, but only on the assumption that the functions they call return, and it won't drop a guard on that. So it warns that your call may panic. It warns of the package's loops under `must terminate` too. You can do either of these instead:
+
+- **Make the package a folder of your own project,** and keep both lines. Copy suppress.stet, with_totals.stet and src/ into a folder called suppress/, add the line `folder suppress restricted` to your package.stet, and import `suppress` in place of `stats/suppress`. It still can't reach anything that you don't give it. Your first `stet prove` takes about two minutes, and assumes nothing about it.
+- **Keep the added package, and claim it.** Write `must only panic explicitly` at the top of your file, and `claim never panics` at the top of the function that makes the call. That proves, with the assumption above in its report. Run `stet prove deps` as well, which proves the package without it.
 
 ## What's only tested
 - That every whole number inside a range is possible. Small tables are compared with a reader who tries every way to fill them in, and those of up to 10 × 10 have the proved rules checked by a second reader. Neither calls the package's code.

@@ -175,8 +175,13 @@ pub fn protect(rows: [List<Int>], rules: Rules) -> Protected fails Refusal {
   }
 
   // This check is proved to pass. It stays as a second line of defense, since a leak can't be
-  // undone.
+  // undone. A caller's `claim never panics` needs the step, though this package's own proof
+  // doesn't.
   private_audit = audit.of(table, board, rows, rules)
+  prove every blank in private_audit {
+    not blank.is_sensitive or blank.range.width() >= rules.margin
+  }
+
   if private_audit.any(blank => blank.is_sensitive and blank.range.width() < rules.margin) {
     panic("the chosen blanks leave a sensitive cell without its margin")
   }

@@ -170,6 +170,11 @@ fn with_totals(
     table.is_blank(blank.place) and blank.is_sensitive == terms.is_sensitive(blank.place)
   }
 
+  // A caller's `claim never panics` needs this step, though this package's own proof doesn't.
+  prove every blank in private_audit {
+    not blank.is_sensitive or blank.range.width() >= rules.margin
+  }
+
   if private_audit.any(blank => blank.is_sensitive and blank.range.width() < rules.margin) {
     panic("the chosen blanks leave a sensitive cell or total without its margin")
   }
