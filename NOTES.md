@@ -30,7 +30,8 @@ There are two ways to protect a table. `suppress.protect` shows every total, and
 - The margin is the width of a cell's range, `high - low`, wherever the true count lies in it. There needn't be room on each side of the count, and the range needn't reach the threshold.
 - The margin isn't promised against a reader who reruns the package on every table that fits. No randomness or spare blanks are added to resist one, and README.md warns of it.
 - `suppress.protect` shows every total, even one below the threshold. If a total is so small that a sensitive cell can't keep its margin, the table is refused.
-- There's no figure for cost or time to meet. README.md keeps the measurements of the poor cases.
+- There's no figure for cost, time or memory to meet. README.md keeps the time and the memory that were measured for each kind of table that's slow.
+- The effort counts the upkeep of each improvement as well as the search for it. One that's under way when the effort runs out gets about a tenth of a second more.
 - A threshold or a margin below 1 is refused, since it would protect nothing.
 - The counts may add up to the largest Int, and no more. A table with no rows or no columns is accepted.
 - Input with several faults is refused for the first: the counts row by row, then the threshold, the margin, and the mandatory cells in the order given.

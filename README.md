@@ -224,7 +224,8 @@ As a second line of defense, each call checks the audit's working and every marg
 - That `effort` limits the work, and that the large tables in test/ take seconds. They have up to a million cells, and are square, tall or wide. In two of them, a third of the cells are mandatory zeros.
 - With blank totals, that every whole number inside a range is possible, on tables of up to 6 cells. Those of up to 7 × 7 have the proved rules checked by a second reader.
 - That the extra totals are few, and the cost is then low. On random 5 × 3 tables with one small row, the totals were always the fewest possible. The cost was within 4% of the least overall, and equal to it in at least 85 of 100.
-- That 10,000 areas by 10 groups take seconds, with hundreds or thousands of small totals.
+- That 10,000 areas by 10 groups take seconds, with hundreds or thousands of small totals. So do drawn tables of 150,000 cells where thousands of totals are blank.
+- That tables with rare columns take seconds and well under 1 GiB, and that the default effort adds only a few seconds to them. They have 30,000 rows with margin 200, and up to 3,000 with margins of up to 500.
 - That a row with two blanks, counting its total, gets the percentages that its true counts would give, unless those would narrow its blanks' ranges. That's on tables of up to 7 × 7. With more blanks, a share may be rounded the other way, or be left out beside a blank total, even where that wasn't needed.
 
 ## Speed
@@ -238,8 +239,28 @@ The same input always gives the same blanks. These are from bench/main.stet, whi
 | 300 × 300 | 22,500 | 1 s |
 | 1,000 × 1,000 | 750 to 1,000 | 3 s |
 
-Two kinds of table take longer. One is large both ways and full of small counts: 1,000 × 1,000 takes over a minute with a quarter of its cells blank, and over five with most of them. The other has a margin far above its usual counts: 300 × 300, with counts up to 200 and a margin of 5,000, takes half a minute.
+These are from test/, with the default effort, and with three runs at once. Memory is the whole program's at its peak.
 
-With blank totals, the tables of 10,000 × 10 in test/small_totals.stet take 2 to 6 s. They have 400 to 3,600 small totals, and one needs 400 extra totals. A margin of 200, which is above most of their counts, takes about half a minute, and one of 2,000 takes many minutes. 100,000 × 10 takes 3 s with 400 small totals, but nearly two minutes with 4,000, most of it in the audit.
+| Table | Margin | Blanks | Time | Memory |
+|-|-:|-:|-:|-:|
+| 3,000 × 10, with one rare column | 500 | 4,400 | 7 s, or 3 s with no effort | 100 MiB |
+| 30,000 × 10, with one rare column | 200 | 40,000 | 15 s | 290 MiB |
+| 10,000 × 10, with 400 to 3,600 small totals | various | 9,000 to 26,000 | 2 to 7 s | 25 MiB |
+| 10,000 × 10, with 5 to 14 people a row, and 5,000 extra totals | 10 | 66,500 | 5 s | 30 MiB |
+| 3,000 × 100, with sensitive zeros and 700 sensitive totals | 4 | 300,000 | 13 s | 85 MiB |
+
+Some kinds of table are still slow. These were measured in the same way, and all but the last four show every total:
+
+| Kind | Table | Margin | Time | Memory |
+|-|-|-:|-:|-:|
+| Large both ways, and full of small counts | 1,000 × 1,000, with a quarter blank | 4 | 100 s | 65 MiB |
+| | 1,000 × 1,000, with two thirds blank | 4 | 6 minutes | 115 MiB |
+| A rare column, and a margin that takes hundreds of its counts | 30,000 × 10, with other counts from 100 to 2,000 | 500 | 20 s | 630 MiB |
+| | The same | 1,000 | 85 s | 1.2 GiB |
+| A margin far above the usual counts | 300 × 300, with counts up to 200 | 5,000 | 20 s | 30 MiB |
+| | 10,000 × 10, with most counts under 200 | 200 | 30 s | 55 MiB |
+| | The same | 2,000 | 8 minutes | 340 MiB |
+| Thousands of extra totals, in a larger table | 10,000 × 20, with 5 to 14 people a row | 10 | 30 s | 40 MiB |
+| | 100,000 × 10, with 5 to 14 people a row | 10 | 85 s | 270 MiB |
 
 Percentages add little to the time of the tables in test/large_percentages.stet, which have up to a million cells.
