@@ -206,7 +206,6 @@ fn Plan.thin(edit self, sensitive: [Cell], take neighbors: Neighbors) {
   claim @is_settled()
 
   for at, cell in sensitive {
-    invariant @is_settled()
     invariant every done in sensitive[..at] { @ledger.links.supports_of(done).size == 0 }
 
     @ledger.begin()
@@ -217,7 +216,6 @@ fn Plan.thin(edit self, sensitive: [Cell], take neighbors: Neighbors) {
   @neighbors = neighbors
   for at, extra in order {
     invariant @is_settled() and every later in order[at..] { @ledger.links.has(later) }
-    invariant every cell: Cell { @ledger.links.supports_of(cell).size == 0 }
 
     @draft.set_blank(extra, false)
     if @short_neighbor(extra) is none { @forget(extra) } else { @draft.set_blank(extra, true) }
@@ -292,7 +290,6 @@ fn Plan.short_dependent(edit self, extra: Cell) -> Cell? {
   dependents = @ledger.links.dependents_of(extra)
   for at, cell in dependents {
     invariant @covers_all() and @is_awaited_only_by(extra, dependents[at..])
-    invariant every other: Cell { @ledger.links.has(other) == (old @ledger).links.has(other) }
 
     if @shortage(cell) is not none { return cell }
   }

@@ -90,7 +90,6 @@ fn Reader.flood(edit self, first: Step) {
 
   var flood = Flood(@blanks, @guess, first)
   while first.room(@guess) > 0 and flood.next_cycle(@blanks, @guess) is some(cycle) {
-    invariant flood.suits(@blanks) and progress(first, @guess) >= progress(first, old @guess)
     decreases Int.max_value() - progress(first, @guess)
 
     turn(@table, edit @guess, cycle)
@@ -138,6 +137,8 @@ fn Reader.is_blocked(self, first: Step, cut: Cut) -> Bool {
     :backward => lines.has(first.from) and not lines.has(first.to)
   }
 
+  // This step and the one below are for a caller's project, where the proof isn't found without
+  // them.
   prove is_entered
     == (cut.lines.has(cut.direction.far(first)) and not cut.lines.has(cut.direction.near(first)))
   for at, line in cut.lines {
@@ -148,6 +149,7 @@ fn Reader.is_blocked(self, first: Step, cut: Cut) -> Bool {
     }
 
     if @way_out(line, lines, first, cut.direction) is some(other) {
+      // That step leaves the cut.
       prove cut.lines.has(line) and not cut.lines.has(other)
       return false
     }

@@ -76,9 +76,8 @@ proof fn shuffle_has_inverse(positions: [Int]) {
   require is_shuffle(positions)
   claim are_inverses(positions, inverse(positions))
 
+  // A shuffle repeats no position, and leaves none out.
   permutation_distinct(positions, range_list(0, positions.size), each => each)
-  prove every source in 0..positions.size { positions.has(source) }
-  prove every source in positions { 0 <= source < positions.size }
 }
 
 pub spec fn Order.reversed(self) -> Order {
@@ -91,6 +90,8 @@ pub proof fn can_be_undone(order: Order, earlier: [List<Int>], later: [List<Int>
   claim order.reversed().maps_grid(later, earlier)
 
   shuffle_has_inverse(order.rows)
+
+  // The columns go the same way.
   shuffle_has_inverse(order.columns)
 }
 
@@ -99,10 +100,11 @@ proof fn line_keeps_sum(positions: [Int], back: [Int], earlier: [Int], later: [I
   claim later.sum() == earlier.sum()
 
   all = range_list(0, positions.size)
-  prove positions.all_distinct(each => each)
   prove every each in positions { all[each] == each and all.has(each) }
   prove every each in all { positions[back[each]] == each and positions.has(each) }
   prove is_permutation(positions, all)
+
+  // The same terms in another order have the same sum.
   permutation_sum(positions, all, at => earlier.get(at) else 0)
   prove later == positions.map(at => earlier.get(at) else 0)
   prove earlier == all.map(at => earlier.get(at) else 0)
@@ -151,7 +153,6 @@ pub proof fn totals_move_too(order: Order, back: Order, earlier: [List<Int>], la
     column_keeps_sum(order, back, earlier, later, column)
   }
 
-  prove are_natural(later)
   prove every row in 0..order.rows.size { later[row].sum() == earlier[order.rows[row]].sum() } by {
     row_keeps_sum(order, back, earlier, later, row)
   }
@@ -258,7 +259,6 @@ pub proof fn reader_learns_the_same(
     later.has_range(place, range) == earlier.has_range(source, range)
   }
 
-  prove back.maps_table(later, earlier) and back.place_before(source) == place
   later_allows_as_much(order, back, earlier, later, place)
   later_allows_as_much(back, order, later, earlier, source)
 }
@@ -345,7 +345,6 @@ pub proof fn plain_reader_learns_the_same(
     later.has_range(cell, range) == earlier.has_range(source, range)
   }
 
-  prove back.maps_plain(later, earlier) and back.cell_before(source) == cell
   later_plain_allows_as_much(order, back, earlier, later, cell)
   later_plain_allows_as_much(back, order, later, earlier, source)
 }

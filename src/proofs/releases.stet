@@ -47,10 +47,6 @@ proof fn same_are_sensitive(
   back = order.reversed()
   orders.can_be_undone(order, earlier.rows, later.rows)
   orders.totals_move_too(order, back, earlier.rows, later.rows)
-  prove place.is_in(later.rows) == source.is_in(earlier.rows)
-  prove place.count_in(later.rows) == source.count_in(earlier.rows)
-  prove later.is_mandatory(place) or not earlier.is_mandatory(source) or not place.is_in(later.rows)
-  prove not (later.is_mandatory(place) and earlier.is_sensitive(source))
   if place is :total(total) and source is :total(source_total) {
     prove every cell: Cell {
       if cell.is_in(later.rows) and total.includes(cell) and not later.rules.mandatory.has(cell) {
@@ -59,7 +55,6 @@ proof fn same_are_sensitive(
     } by {
       before = order.cell_before(cell)
       prove not later.is_mandatory(:cell(cell)) and first.is_blank(:cell(before))
-      prove not earlier.is_mandatory(:cell(before)) and source_total.includes(before)
     }
 
     // A total of 0 has only zeros, and one that wasn't marked was sensitive, so it isn't marked
@@ -74,9 +69,7 @@ proof fn same_are_sensitive(
       }
     } by {
       sums.one_fits(earlier.rows[before.row], before.column)
-      sums.one_fits_in_column(earlier.rows, before.column, before.row)
       cell = back.cell_before(before)
-      prove earlier.is_sensitive(:cell(before)) and order.cell_before(cell) == before
       prove not later.is_mandatory(:cell(cell)) and total.includes(cell) and cell.is_in(later.rows)
     }
   }
@@ -90,7 +83,6 @@ pub proof fn can_repeat(earlier: Terms, first: Table, later: Terms, order: Order
 
   back = order.reversed()
   orders.can_be_undone(order, earlier.rows, later.rows)
-  orders.totals_move_too(order, back, earlier.rows, later.rows)
   moved = order.moved_table(first)
   orders.table_can_move(order, back, first)
   orders.counts_still_fit(order, back, first, moved, earlier.rows, later.rows)
@@ -104,7 +96,6 @@ pub proof fn can_repeat(earlier: Terms, first: Table, later: Terms, order: Order
     orders.reader_learns_the_same(order, back, first, moved, place)
   }
 
-  prove counting.are_counts(later.rows)
   prove every cell in later.rules.mandatory {
     later.is_mandatory(:cell(cell)) and not later.is_sensitive(:cell(cell))
   }
@@ -225,12 +216,6 @@ proof fn same_cells_are_sensitive(
 
   claim later.rules.is_sensitive_at(cell, later.rows)
     == earlier.rules.is_sensitive_at(source, earlier.rows)
-
-  prove cell.is_in(later.rows) == source.is_in(earlier.rows)
-  prove not cell.is_in(later.rows)
-    or later.rows[cell.row][cell.column] == earlier.rows[source.row][source.column]
-  prove not (later.rules.mandatory.has(cell)
-    and earlier.rules.is_sensitive_at(source, earlier.rows))
 }
 
 pub proof fn plain_can_repeat(earlier: Terms, first: Published, later: Terms, order: Order) {
@@ -245,7 +230,6 @@ pub proof fn plain_can_repeat(earlier: Terms, first: Published, later: Terms, or
   back = order.reversed()
   orders.can_be_undone(order, earlier.rows, later.rows)
   orders.totals_move_too(order, back, earlier.rows, later.rows)
-  prove first.column_totals.size == order.columns.size
   moved = order.moved_plain(first)
   orders.plain_can_move(order, back, first)
   orders.counts_still_fit_plain(order, back, first, moved, earlier.rows, later.rows)
@@ -255,11 +239,10 @@ pub proof fn plain_can_repeat(earlier: Terms, first: Published, later: Terms, or
       moved.is_blank(cell) and moved.leaves_doubt(cell, later.rules.margin)
     }
   } by {
+    // It was sensitive in the first release too, so it kept its margin there.
     same_cells_are_sensitive(earlier, first, later, order, cell)
     orders.plain_reader_learns_the_same(order, back, first, moved, cell)
   }
-
-  prove counting.are_counts(later.rows)
 }
 
 pub proof fn plain_must_repeat(

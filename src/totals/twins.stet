@@ -59,6 +59,9 @@ pub fn range_like(twin: Place, range: Range, place: Place, kind: Kind, table: Ta
   claim table.has_range(place, result)
 
   shift = wide_sum(shown_in(place, table)) - wide_sum(shown_in(twin, table))
+
+  // Without this step, the proof takes a long search.
+  prove shift == shown_people(place, table) - shown_people(twin, table)
   proof twins_hide_alike(table, kind, twin, place)
   proof twins_hide_alike(table, kind, place, twin)
   prove table.may_hold(place, range.low + shift) and table.may_hold(place, range.high + shift)
@@ -69,6 +72,7 @@ pub fn range_like(twin: Place, range: Range, place: Place, kind: Kind, table: Ta
 fn shown_in(place: Place, table: Table) -> List<Int> {
   proved require is_grid(table.cells, table.row_totals.size, table.column_totals.size)
   proved require table.is_blank(place)
+  claim result.sum() == shown_people(place, table)
 
   match place {
     :cell(_) => []

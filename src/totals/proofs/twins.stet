@@ -10,8 +10,12 @@ spec fn shown_people(place: Place, table: Table) -> Int {
     } else {
       0
     }
-    :total(:column(column)) => table.cells.sum(cells => (cells.get(column) else none) else 0)
+    :total(:column(column)) => shown_column(table, column).sum()
   }
+}
+
+spec fn shown_column(table: Table, column: Int) -> [Int] {
+  table.cells.map(cells => (cells.get(column) else none) else 0)
 }
 
 spec fn hidden_people(place: Place, table: Table, counts: [List<Int>]) -> Int {
@@ -30,11 +34,15 @@ proof fn twins_hide_alike(table: Table, kind: Kind, twin: Place, place: Place) {
       }
     }
   } by {
-    exchange_twins(table, kind, twin, place, counts)
+    if kind is :in_column(_) | :row_total(_) {
+      exchange_rows(table, kind, twin, place, counts)
+    } else {
+      exchange_columns(table, kind, twin, place, counts)
+    }
   }
 }
 
-proof fn exchange_twins(
+proof fn exchange_rows(
   table: Table,
   kind: Kind,
   twin: Place,
@@ -42,51 +50,60 @@ proof fn exchange_twins(
   counts: List<List<Int>>,
 ) {
   require kind.includes(twin, table), kind.includes(place, table), table.allows(counts)
-  claim any other: List<List<Int>> {
-    table.allows(other)
-      and 0 <= place.count_in(other) <= table.total
-      and hidden_people(place, table, other) == hidden_people(twin, table, counts)
+  require kind is :in_column(_) | :row_total(_)
+
+  (a, b) = (row_of(twin), row_of(place))
+  other = with_rows_exchanged(counts, table, a, b)
+  claim table.allows(other) and 0 <= place.count_in(other) <= table.total
+  claim hidden_people(place, table, other) == hidden_people(twin, table, counts)
+
+  rows_may_exchange(table, counts, other, a, b)
+  if place is :total(_) {
+    differ_alike(
+      other[b],
+      table.cells[b].map(shown => shown else 0),
+      counts[a],
+      table.cells[a].map(shown => shown else 0),
+    )
   }
 
-  if kind is :in_column(_) | :row_total(_) {
-    (a, b) = (row_of(twin), row_of(place))
-    other = with_rows_exchanged(counts, table, a, b)
-    rows_may_exchange(table, counts, other, a, b)
-    if place is :total(_) {
-      differ_alike(
-        other[b],
-        table.cells[b].map(shown => shown else 0),
-        counts[a],
-        table.cells[a].map(shown => shown else 0),
-      )
-    }
+  place_fits(place, other)
+}
 
-    place_fits(place, other)
-    prove hidden_people(place, table, other) == hidden_people(twin, table, counts)
-  } else {
-    (a, b) = (column_of(twin), column_of(place))
-    other = with_columns_exchanged(counts, table, a, b)
-    columns_may_exchange(table, counts, other, a, b)
-    if place is :total(_) {
-      differ_alike(
-        other.map(row => row.get(b) else 0),
-        table.cells.map(cells => (cells.get(b) else none) else 0),
-        counts.map(row => row.get(a) else 0),
-        table.cells.map(cells => (cells.get(a) else none) else 0),
-      )
-    }
+proof fn exchange_columns(
+  table: Table,
+  kind: Kind,
+  twin: Place,
+  place: Place,
+  counts: List<List<Int>>,
+) {
+  require kind.includes(twin, table), kind.includes(place, table), table.allows(counts)
+  require kind is :in_row(_) | :column_total(_)
 
-    place_fits(place, other)
-    prove hidden_people(place, table, other) == hidden_people(twin, table, counts)
+  (a, b) = (column_of(twin), column_of(place))
+  other = with_columns_exchanged(counts, table, a, b)
+  claim table.allows(other) and 0 <= place.count_in(other) <= table.total
+  claim hidden_people(place, table, other) == hidden_people(twin, table, counts)
+
+  columns_may_exchange(table, counts, other, a, b)
+  if place is :total(_) {
+    differ_alike(
+      other.map(row => row.get(b) else 0),
+      shown_column(table, b),
+      counts.map(row => row.get(a) else 0),
+      shown_column(table, a),
+    )
   }
+
+  place_fits(place, other)
 }
 
 proof fn place_fits(place: Place, counts: [List<Int>]) {
   require are_natural(counts)
   claim 0 <= place.count_in(counts) <= total_of(counts)
 
+  // Each row fits in the grand total.
   sums.rows_fit(counts)
-  sums.one_fits_in_column(counts, column_of(place), row_of(place))
 }
 
 spec fn row_of(place: Place) -> Int {
@@ -200,8 +217,9 @@ proof fn rows_may_exchange(table: Table, counts: [List<Int>], other: [List<Int>]
   prove every r in 0..counts.size { r == a or r == b or other[r] == counts[r] }
   mirror.columns_add_up(counts, width)
   mirror.columns_add_up(other, width)
+
+  // The column totals are the same, and so the grand total is.
   sum_same(range_list(0, width), c => column_sum(other, c), c => column_sum(counts, c))
-  prove total_of(other) == total_of(counts)
   prove are_natural(other)
 }
 
@@ -227,18 +245,12 @@ proof fn columns_may_exchange(
   } by {
     prove other.map(row => row.get(c) else 0) == counts.map(row => row.get(c) else 0)
   }
-
-  prove other.map(row => row.sum()) == counts.map(row => row.sum())
-  prove total_of(other) == total_of(counts)
-  prove are_natural(other)
 }
 
 proof fn exchange_keeps_sum(xs: [Int], ys: [Int], a: Int, b: Int) {
   require xs.size == ys.size, 0 <= a < xs.size, 0 <= b < xs.size, xs[a] + xs[b] == ys[a] + ys[b]
   require every i in 0..xs.size { i == a or i == b or xs[i] == ys[i] }
   claim xs.sum() == ys.sum()
-
-  prove xs == ys.with_item_at(a, xs[a]).with_item_at(b, xs[b])
 }
 
 proof fn differ_alike(a: [Int], b: [Int], c: [Int], d: [Int]) {
