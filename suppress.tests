@@ -148,6 +148,44 @@ test "a mandatory zero needs no margin, and may be listed twice" {
   expect protected.private_audit == []
 }
 
+test "a range is for a reader who doesn't know the threshold" {
+  rows: List<List<Int>> = [[2, 500, 900], [700, 300, 400], [800, 600, 700]]
+  expect audit_lines(rows, Rules { threshold: 5, margin: 4, goal: each(Goal.all) })
+    == ["(0, 0) 0 to 502, sensitive", "(0, 1) 0 to 502", "(1, 0) 200 to 702", "(1, 1) 298 to 800"]
+}
+
+test "two blanks may be seen to hold few people between them" {
+  rows: List<List<Int>> = [[2, 2, 40], [20, 30, 40], [50, 60, 70]]
+  rules = Rules { threshold: 5, margin: 4, goal: each(Goal.all) }
+  table = protect(rows, rules).table
+  expect table.cells[0] == [none, none, some(40)] and table.row_totals[0] == 44
+  expect audit_lines(rows, rules) == [
+    "(0, 0) 0 to 4, sensitive",
+    "(0, 1) 0 to 4, sensitive",
+    "(1, 0) 18 to 22",
+    "(1, 1) 28 to 32",
+  ]
+}
+
+test "a total is shown even if it describes one person" {
+  rows: List<List<Int>> = [[1, 0], [20, 30], [40, 50]]
+  rules = Rules { threshold: 5, margin: 1, goal: each(Goal.all) }
+  expect protect(rows, rules).table.row_totals == [1, 50, 90]
+  expect audit_lines(rows, rules)
+    == ["(0, 0) 0 to 1, sensitive", "(0, 1) 0 to 1", "(1, 0) 20 to 21", "(1, 1) 29 to 30"]
+}
+
+test "with a threshold of 1, only a zero can be sensitive" {
+  rows: List<List<Int>> = [[0, 1], [2, 3]]
+  rules = Rules { threshold: 1, margin: 1, goal: each(Goal.all) }
+  expect audit_lines(rows, rules) == []
+  expect audit_lines(rows, Rules { ..rules, is_zero_sensitive: true })
+    == ["(0, 0) 0 to 1, sensitive", "(0, 1) 0 to 1", "(1, 0) 1 to 2", "(1, 1) 3 to 4"]
+  expect protect(rows, Rules { ..rules, margin: 2, is_zero_sensitive: true }) fails :unprotectable(
+    Shortfall { cell: corner, widest: Range { low: 0, high: 1 } }
+  )
+}
+
 // The counts of the cells that are only blank to protect others, row by row.
 fn extras(rows: [List<Int>], rules: Rules) -> List<Int> {
   protect(rows, rules).private_audit

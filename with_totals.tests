@@ -74,6 +74,14 @@ test "totals can protect a cell, though none of them is small" {
     == ["(0, 0)* 0-22", "(1, 0) 0-22", "R0 30-52", "R1 40-62"]
 }
 
+test "a wider margin can take another row's total" {
+  rows: List<List<Int>> = [[2, 30], [3, 45], [20, 60]]
+  rules = Rules { ..marking([(0, 1), (1, 1), (2, 1)]), goal: each(Goal.all) }
+  expect audit_lines(rows, rules) == ["(0, 0)* 0-5", "(1, 0)* 0-5", "R0 30-35", "R1 45-50"]
+  expect audit_lines(rows, Rules { ..rules, margin: 6 })
+    == ["(0, 0)* 0-25", "(1, 0)* 0-25", "(2, 0) 0-25", "R0 30-55", "R1 45-70", "R2 60-85"]
+}
+
 test "a table that needs no blank total is as it was without them" {
   rows: List<List<Int>> = [[2, 41, 12], [18, 64, 9], [11, 29, 3]]
   rules = Rules { ..usual, margin: 5 }
@@ -408,6 +416,14 @@ test "a blank has no percentage" {
   expect percentage_lines(village) == ["- -", "- -", "44 56", "43 57"]
   expect percentage_lines(village, usual, [:row(1)]) == ["- -", "40 60", "- -", "43 57"]
   expect percentage_lines([[2, 30, 40]]) == ["- - 56", "- - 56"]
+}
+
+test "beside blank column totals, the one that's shown has its percentage" {
+  rows: List<List<Int>> = [[1, 20, 40], [2, 30, 50]]
+  rules = Rules { ..usual, goal: each(Goal.all) }
+  expect audit_lines(rows, rules)
+    == ["(0, 0)* 0-21", "(0, 1) 0-21", "(1, 0)* 0-32", "(1, 1) 0-32", "C0* 0-53", "C1 0-53"]
+  expect percentage_lines(rows, rules) == ["- - 66", "- - 61", "- - 63"]
 }
 
 test "the percentages are exact when the counts add up to the largest Int" {
