@@ -3,6 +3,7 @@ part proofs/plan
 
 import ./boards { Board, Grid }
 import ./draft { Draft }
+import ./effort { Budget, Effort }
 import ./ledger { Ledger }
 import ./neighbors { Neighbors }
 import ./offers { best_offer }
@@ -55,7 +56,7 @@ pub fn choose_blanks(
   }
 
   plan.prune()
-  budget = plan.budget(rules.effort)
+  budget = Budget(plan.spent(), rules.effort)
   while plan.trade_each(budget) {
     invariant plan.is_sound() and plan.is_minimal()
     decreases plan.cost
@@ -117,8 +118,7 @@ type Plan {
   neighbors: Neighbors? = none,
   // The price of all the extra blanks.
   cost: Price = 0,
-  // How many supports it has recorded.
-  upkeep: Int = 0,
+  supports_recorded: Int = 0,
   task: ProofOnly<Task>,
 }
   claim @draft.counts == @task.rows
@@ -306,27 +306,9 @@ fn Plan.dearest_first(self, extras: [Cell]) -> List<Cell> {
   priced.sorted_by(((_, price)) => -price).map(((extra, _)) => extra)
 }
 
-// About how many cells have been looked at. Counting these, and not seconds, keeps the result the
-// same on every machine.
-fn Plan.work(self) -> Int { @router.work.saturating_add(@draft.work()) }
-
-// The work, and the upkeep as if that were work too.
-fn Plan.toil(self) -> Int {
-  @work().saturating_add(@upkeep.saturating_mul(work_per_support))
+fn Plan.spent(self) -> Effort {
+  Effort { looks: @router.work.saturating_add(@draft.work()), supports: @supports_recorded }
 }
-
-// Recording a support takes about as long as looking at this many cells.
-const work_per_support = 16
-
-// No trade begins once the work has reached its limit, and none goes on once the toil has.
-data Budget { work: Int, toil: Int }
-
-fn Plan.budget(self, effort: Size) -> Budget {
-  Budget { work: @work().saturating_add(effort), toil: @toil().saturating_add(effort + grace) }
-}
-
-// About a tenth of a second, which is enough for any trade in a small table to finish.
-const grace = 10_000_000
 
 // Tries to trade away each extra blank, dearest first. Returns true if that saved anything.
 fn Plan.trade_each(edit self, budget: Budget) -> Bool {
@@ -337,7 +319,7 @@ fn Plan.trade_each(edit self, budget: Budget) -> Bool {
   for extra in @dearest_first(@ledger.links.extras()) {
     invariant @is_sound() and (@cost < before or @cost == before and @draft.is_like(old @draft))
 
-    if @work() >= budget.work or @toil() >= budget.toil { break }
+    if not budget.lets_trade_begin(@spent()) { break }
     if @ledger.links.has(extra) { @trade(extra, budget) }
   }
 
@@ -362,7 +344,7 @@ fn Plan.trade(edit self, extra: Cell, budget: Budget) {
   for at, suspect in suspects {
     invariant @is_sound() and every later in suspects[at..] { @ledger.links.has(later) }
 
-    if @toil() >= budget.toil { break }
+    if not budget.lets_trade_go_on(@spent()) { break }
     @show_unless_needed(suspect)
   }
 
@@ -385,7 +367,7 @@ fn Plan.replace(edit self, extra: Cell, budget: Budget) -> Bool {
   for at, cell in dependents {
     invariant @covers_all() and @is_awaited_only_by(extra, dependents[at..]) and is_covered
 
-    is_covered = @toil() < budget.toil and @cover(cell)
+    is_covered = budget.lets_trade_go_on(@spent()) and @cover(cell)
     if not is_covered { break }
   }
 
@@ -464,7 +446,7 @@ fn Plan.shortage(edit self, cell: Cell) -> Int? {
   slack = @draft.slack(cell, @margin)
   if slack.width() < @margin { return slack.width() }
   prove @task.is_enough(slack.supports, cell)
-  @upkeep = @upkeep.saturating_add(slack.supports.size)
+  @supports_recorded = @supports_recorded.saturating_add(slack.supports.size)
 
   // The copy has no spare room. The list that was gathered may have several times what it needs.
   @ledger.set_supports(cell, copy slack.supports[..])

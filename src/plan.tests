@@ -150,7 +150,7 @@ test "outside a trade, the journal only holds the latest step" {
 test "effort is spent by both kinds of search" {
   plan = covered_plan()
   expect plan.router.work > 0 and plan.draft.work() > 0
-  expect plan.work() == plan.router.work + plan.draft.work()
+  expect plan.spent().looks == plan.router.work + plan.draft.work()
 }
 
 // Pads a table with mandatory zeros to several times its height and width, covers it, and tries
@@ -169,7 +169,7 @@ fn padded_plan(rows: [List<Int>], margin: Int, times: Int) -> Plan {
   }
 
   var plan = covered_plan(padded, Rules { threshold: 5, margin, mandatory })
-  _ = plan.trade_each(plan.budget(1 << 56))
+  _ = plan.trade_each(Budget(plan.spent(), 1 << 56))
   plan
 }
 
@@ -186,21 +186,21 @@ test "effort is only spent on the lines that are looked along" (seed: u64) {
   // `protect` refuses such a table before it makes a plan.
   if shortfall(Counts(rows), roles_of(Counts(rows), rules), rules) is not none { return }
   (plain, padded) = (padded_plan(rows, margin, 1), padded_plan(rows, margin, times))
-  expect plain.work() <= padded.work() <= plain.work() * times
+  expect plain.spent().looks <= padded.spent().looks <= plain.spent().looks * times
 
   // Small counts that hide each other need no search for extra blanks.
-  expect (padded.work() == plain.work()) == (plain.cost == 0)
+  expect (padded.spent().looks == plain.spent().looks) == (plain.cost == 0)
 }
 
 test "no trade begins once the effort is spent" {
   var plan = covered_plan()
-  spent = plan.work()
-  expect not plan.trade_each(plan.budget(0)) and plan.work() == spent
-  expect not plan.trade_each(plan.budget(1)) and plan.work() > spent
+  spent = plan.spent().looks
+  expect not plan.trade_each(Budget(plan.spent(), 0)) and plan.spent().looks == spent
+  expect not plan.trade_each(Budget(plan.spent(), 1)) and plan.spent().looks > spent
 }
 
 // Each small count relies on dozens of other rows, so a whole trade covers dozens of cells again.
-test "a trade stops soon after its toil reaches the limit, and leaves the table safe" {
+test "a trade stops soon after its total effort reaches the limit, and leaves the table safe" {
   set_time_limit(120s)
   var rng = random.new(1)
   rows = List.filled_by(100, _ => [1] + List.filled_by(3, _ => 100 + rng.below(900)))
@@ -209,12 +209,12 @@ test "a trade stops soon after its toil reaches the limit, and leaves the table 
   extra = plan.ledger.links.extras().max_by(each => plan.ledger.links.dependents_of(each).size)
     else panic("there are no extra blanks")
   var unhurried = copy plan
-  unhurried.trade(extra, plan.budget(1 << 56))
-  whole = unhurried.toil() - plan.toil()
-  expect whole > unhurried.work() - plan.work()
+  unhurried.trade(extra, Budget(plan.spent(), 1 << 56))
+  whole = unhurried.spent().total() - plan.spent().total()
+  expect whole > unhurried.spent().looks - plan.spent().looks
 
-  limit = plan.toil() + whole * each(1..9) / 10
-  plan.trade(extra, Budget { work: Int.max_value(), toil: limit })
-  expect limit <= plan.toil() <= limit + whole / 10
+  limit = plan.spent().total() + whole * each(1..9) / 10
+  plan.trade(extra, Budget { most_looks: Int.max_value(), most_in_total: limit })
+  expect limit <= plan.spent().total() <= limit + whole / 10
   expect is_safe(edit plan.draft, 50)
 }
