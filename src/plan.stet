@@ -37,22 +37,11 @@ pub fn choose_blanks(
     }
   }
 
-  draft = Draft(grid, roles, [:sensitive, :settled])
-  sensitive = cells_with(roles, :sensitive)
-  var plan = Plan {
-    router: Router(draft.line_count()),
-    span: span_for(sensitive.size),
-    draft,
-    prices,
-    margin: rules.margin,
-    ledger: Ledger(roles),
-    task: proof_only(task),
-  }
-
-  plan.cover_each(sensitive)
-  if plan.is_tangled(sensitive) {
-    plan.thin(sensitive, Neighbors(roles))
-    plan.cover_each(sensitive)
+  var plan = Plan(grid, roles, prices, rules.margin)
+  plan.cover_each()
+  if plan.is_tangled() {
+    plan.thin(Neighbors(roles))
+    plan.cover_each()
   }
 
   plan.prune()
@@ -109,6 +98,7 @@ pub spec fn follows(table: Board, roles: [List<Role>], is_chosen: [List<Bool>]) 
 
 type Plan {
   draft: Draft,
+  sensitive: List<Cell>,
   router: Router,
   span: Size,
   prices: Prices,
@@ -129,6 +119,7 @@ type Plan {
   claim is_grid(@task.roles, @task.rows.size, @draft.table().column_totals.size)
   claim @router.line_count() == @draft.table().line_count() and @span >= 1
   claim @cost == @prices.of_cells(@ledger.links.extra_list())
+  claim every cell: Cell { @sensitive.has(cell) == @task.is_sensitive(cell) }
   claim @neighbors is not some(neighbors) or neighbors.roles == @task.roles
   claim every cell: Cell {
     has_role(@draft.roles, cell, :sensitive) == @task.is_sensitive(cell)
@@ -137,18 +128,39 @@ type Plan {
       and (not @draft.is_extra(cell) or @ledger.links.has(cell))
   }
 
-fn Plan.cover_each(edit self, sensitive: [Cell]) {
+// Begins with no extra blanks.
+fn Plan.new(grid: Grid, roles: [List<Role>], take prices: Prices, margin: Int) -> Plan {
+  spec task = Task { rows: grid.rows, roles, margin }
+
+  proved require is_grid(roles, grid.rows.size, grid.column_count), margin >= 1
+  proved require prices.rows == grid.rows, may_move(grid.rows, roles)
+  claim result.task == task and result.draft.roles == roles and result.is_settled()
+
+  draft = Draft(grid, roles, [:sensitive, :settled])
+  sensitive = cells_with(roles, :sensitive)
+  Plan {
+    router: Router(draft.line_count()),
+    span: span_for(sensitive.size),
+    draft,
+    sensitive,
+    prices,
+    margin,
+    ledger: Ledger(roles),
+    task: proof_only(task),
+  }
+}
+
+fn Plan.cover_each(edit self) {
   proved require @is_settled(), @is_open(), @draft.roles == @task.roles
-  proved require every cell: Cell { sensitive.has(cell) == @task.is_sensitive(cell) }
-  proved require every cell in sensitive { can_protect(cell, @task.rows, @task.roles, @margin) }
+  proved require every cell in @sensitive { can_protect(cell, @task.rows, @task.roles, @margin) }
   claim terminates
   claim @is_sound()
 
-  for at, cell in sensitive {
-    invariant @is_settled() and every done in sensitive[..at] { @covers(done) }
+  for at in 0..@sensitive.size {
+    invariant @is_settled() and every done in @sensitive[..at] { @covers(done) }
 
     @ledger.begin()
-    if not @cover(cell) {
+    if not @cover(@sensitive[at]) {
       panic("no blanks were found for a cell that can be protected")
     }
   }
@@ -185,9 +197,9 @@ fn Plan.cover(edit self, cell: Cell) -> Bool {
 
 // Whether the sensitive cells rely on so many blanks that pruning could take over a few seconds. A
 // cell's supports are all sought afresh whenever one of them is shown.
-fn Plan.is_tangled(self, sensitive: [Cell]) -> Bool {
+fn Plan.is_tangled(self) -> Bool {
   var cost: i128 = 0
-  for cell in sensitive {
+  for cell in @sensitive {
     count = i128(@ledger.links.supports_of(cell).size)
     cost += count * count
     if cost > most_supports_to_seek { return true }
@@ -200,16 +212,15 @@ const most_supports_to_seek = 10_000_000
 
 // Shows each extra blank that its neighbors can spare, without asking any other cell. That leaves
 // little to prune, but all the sensitive cells have to be covered again.
-fn Plan.thin(edit self, sensitive: [Cell], take neighbors: Neighbors) {
+fn Plan.thin(edit self, take neighbors: Neighbors) {
   proved require @is_settled(), neighbors.roles == @task.roles
-  proved require every cell: Cell { sensitive.has(cell) == @task.is_sensitive(cell) }
   claim @is_settled()
 
-  for at, cell in sensitive {
-    invariant every done in sensitive[..at] { @ledger.links.supports_of(done).size == 0 }
+  for at in 0..@sensitive.size {
+    invariant every done in @sensitive[..at] { @ledger.links.supports_of(done).size == 0 }
 
     @ledger.begin()
-    @ledger.set_supports(cell, [])
+    @ledger.set_supports(@sensitive[at], [])
   }
 
   order = @dearest_first(@ledger.links.extras()).filter(extra => not neighbors.of(extra).is_empty())

@@ -86,19 +86,8 @@ fn covered_plan(
   rules: Rules = Rules { threshold: 5, margin: 3 },
 ) -> Plan {
   counts = Counts(rows)
-  roles = roles_of(counts, rules)
-  draft = Draft(counts.grid(), roles, [:sensitive, :settled])
-  var plan = Plan {
-    router: Router(draft.line_count()),
-    span: least_span,
-    draft,
-    prices: Prices(counts, rules.goal),
-    margin: rules.margin,
-    ledger: Ledger(roles),
-    task: proof_only(Task { rows: counts.rows, roles, margin: rules.margin }),
-  }
-
-  plan.cover_each(cells_with(roles, :sensitive))
+  var plan = Plan(counts.grid(), roles_of(counts, rules), Prices(counts, rules.goal), rules.margin)
+  plan.cover_each()
   plan
 }
 
@@ -119,8 +108,8 @@ test "a plan that's been thinned ends up safe, with no needless blank" (seed: u6
   if shortfall(Counts(rows), roles, rules) is not none { return }
 
   var plan = covered_plan(rows, rules)
-  plan.thin(cells_with(roles, :sensitive), Neighbors(roles))
-  plan.cover_each(cells_with(roles, :sensitive))
+  plan.thin(Neighbors(roles))
+  plan.cover_each()
   plan.prune()
   expect is_safe(edit plan.draft, rules.margin)
   for extra in plan.ledger.links.extras() {
@@ -134,7 +123,7 @@ test "thinning shows a blank that the small count in its row can spare" {
   var plan = covered_plan([[1, 5, 6, 7], [50, 8, 9, 10]], Rules { threshold: 5, margin: 14 })
   spare = Cell { row: 0, column: 1 }
   expect plan.ledger.links.has(spare)
-  plan.thin(cells_with(plan.draft.roles, :sensitive), Neighbors(plan.draft.roles))
+  plan.thin(Neighbors(plan.draft.roles))
   expect not plan.ledger.links.has(spare) and is_safe(edit plan.draft, 14)
 }
 
