@@ -32,6 +32,13 @@ pub fn Neighbors.new(roles: [List<Role>]) -> Neighbors {
   Neighbors { by_row, by_column, roles: proof_only(roles) }
 }
 
+// Gives no cell any neighbors.
+pub fn Neighbors.empty(take roles: ProofOnly<List<List<Role>>>) -> Neighbors {
+  claim result.roles == old roles
+
+  Neighbors { by_row: Map(), by_column: Map(), roles }
+}
+
 fn add(edit line: List<Cell>, cell: Cell) {
   if line.size < most_in_line { line.push(cell) }
 }

@@ -39,18 +39,23 @@ pub fn choose_blanks(
 
   var plan = Plan(grid, roles, prices, rules.margin)
   plan.cover_each()
+
+  // A tangled plan asks a blank's neighbors before its dependents, here and in each step below. In
+  // any other, the dependents are as quick to ask.
+  var neighbors = Neighbors.empty(proof_only(roles))
   if plan.is_tangled() {
-    plan.thin(Neighbors(roles))
+    neighbors = Neighbors(roles)
+    plan.thin(neighbors)
     plan.cover_each()
   }
 
-  plan.prune()
+  plan.prune(neighbors)
   budget = Budget(plan.spent(), rules.effort)
-  while plan.trade_each(budget) {
+  while plan.trade_each(neighbors, budget) {
     invariant plan.is_sound() and plan.is_minimal()
     decreases plan.cost
 
-    plan.prune()
+    plan.prune(neighbors)
   }
 
   prove every table: Board {
@@ -104,8 +109,6 @@ type Plan {
   prices: Prices,
   margin: Int,
   ledger: Ledger,
-  // Only a tangled plan has these. In any other, it's as quick to ask a blank's dependents.
-  neighbors: Neighbors? = none,
   // The price of all the extra blanks.
   cost: Price = 0,
   supports_recorded: Int = 0,
@@ -120,7 +123,6 @@ type Plan {
   claim @router.line_count() == @draft.table().line_count() and @span >= 1
   claim @cost == @prices.of_cells(@ledger.links.extra_list())
   claim every cell: Cell { @sensitive.has(cell) == @task.is_sensitive(cell) }
-  claim @neighbors is not some(neighbors) or neighbors.roles == @task.roles
   claim every cell: Cell {
     has_role(@draft.roles, cell, :sensitive) == @task.is_sensitive(cell)
       and stays_blank(@draft.roles, cell) == stays_blank(@task.roles, cell)
@@ -212,7 +214,7 @@ const most_supports_to_seek = 10_000_000
 
 // Shows each extra blank that its neighbors can spare, without asking any other cell. That leaves
 // little to prune, but all the sensitive cells have to be covered again.
-fn Plan.thin(edit self, take neighbors: Neighbors) {
+fn Plan.thin(edit self, neighbors: Neighbors) {
   proved require @is_settled(), neighbors.roles == @task.roles
   claim @is_settled()
 
@@ -224,23 +226,27 @@ fn Plan.thin(edit self, take neighbors: Neighbors) {
   }
 
   order = @dearest_first(@ledger.links.extras()).filter(extra => not neighbors.of(extra).is_empty())
-  @neighbors = neighbors
   for at, extra in order {
     invariant @is_settled() and every later in order[at..] { @ledger.links.has(later) }
 
     @draft.set_blank(extra, false)
-    if @short_neighbor(extra) is none { @forget(extra) } else { @draft.set_blank(extra, true) }
+    if @short_neighbor(extra, neighbors) is none {
+      @forget(extra)
+    } else {
+      @draft.set_blank(extra, true)
+    }
   }
 }
 
 // One of a cell's neighbors that's short of its margin.
-fn Plan.short_neighbor(edit self, extra: Cell) -> Cell? {
+fn Plan.short_neighbor(edit self, extra: Cell, neighbors: Neighbors) -> Cell? {
+  proved require neighbors.roles == @task.roles
   claim @draft.is_like(old @draft)
   claim if result is some(cell) {
     @task.is_sensitive(cell) and not @draft.table().leaves_doubt(cell, @margin)
   }
 
-  for cell in try @neighbors?.of(extra) {
+  for cell in neighbors.of(extra) {
     if @draft.slack(cell, @margin).width() < @margin { return cell }
   }
 
@@ -249,8 +255,8 @@ fn Plan.short_neighbor(edit self, extra: Cell) -> Cell? {
 
 // Shows each extra blank that isn't needed, trying the dearest first. One pass is enough, since
 // showing a cell never makes another less needed.
-fn Plan.prune(edit self) {
-  proved require @is_sound()
+fn Plan.prune(edit self, neighbors: Neighbors) {
+  proved require @is_sound(), neighbors.roles == @task.roles
   claim @is_sound() and @is_minimal() and @cost <= old @cost
 
   order = @dearest_first(@ledger.links.extras())
@@ -263,13 +269,13 @@ fn Plan.prune(edit self) {
     // Those that were kept earlier are still needed afterward.
     spec before = @draft.table()
     @ledger.begin()
-    @show_unless_needed(extra)
+    @show_unless_needed(extra, neighbors)
     proof safety.still_needed(@task, before, @draft.table())
   }
 }
 
-fn Plan.show_unless_needed(edit self, extra: Cell) {
-  proved require @is_sound(), @ledger.links.has(extra)
+fn Plan.show_unless_needed(edit self, extra: Cell, neighbors: Neighbors) {
+  proved require @is_sound(), @ledger.links.has(extra), neighbors.roles == @task.roles
   claim @is_sound() and @cost <= old @cost and @draft.table().is_within((old @draft).table())
   claim every other: Cell {
     other == extra or @ledger.links.has(other) == (old @ledger).links.has(other)
@@ -278,7 +284,7 @@ fn Plan.show_unless_needed(edit self, extra: Cell) {
   claim if @ledger.links.has(extra) { @task.needs(extra, @draft.table()) }
 
   @draft.set_blank(extra, false)
-  if (@short_neighbor(extra) else @short_dependent(extra)) is some(cell) {
+  if (@short_neighbor(extra, neighbors) else @short_dependent(extra)) is some(cell) {
     spec without = @draft.table()
     @draft.set_blank(extra, true)
     proof safety.shortage_shows_need(@task, extra, @draft.table(), without, cell)
@@ -322,8 +328,8 @@ fn Plan.spent(self) -> Effort {
 }
 
 // Tries to trade away each extra blank, dearest first. Returns true if that saved anything.
-fn Plan.trade_each(edit self, budget: Budget) -> Bool {
-  proved require @is_sound()
+fn Plan.trade_each(edit self, neighbors: Neighbors, budget: Budget) -> Bool {
+  proved require @is_sound(), neighbors.roles == @task.roles
   claim @is_sound() and if result { @cost < old @cost } else { @draft.is_like(old @draft) }
 
   before = @cost
@@ -331,7 +337,7 @@ fn Plan.trade_each(edit self, budget: Budget) -> Bool {
     invariant @is_sound() and (@cost < before or @cost == before and @draft.is_like(old @draft))
 
     if not budget.lets_trade_begin(@spent()) { break }
-    if @ledger.links.has(extra) { @trade(extra, budget) }
+    if @ledger.links.has(extra) { @trade(extra, neighbors, budget) }
   }
 
   @cost < before
@@ -339,8 +345,8 @@ fn Plan.trade_each(edit self, budget: Budget) -> Bool {
 
 // Shows an extra blank, protects its dependents some other way, and keeps the result if it's
 // cheaper. Cells are first covered one at a time, so this is how they come to share their blanks.
-fn Plan.trade(edit self, extra: Cell, budget: Budget) {
-  proved require @is_sound(), @ledger.links.has(extra)
+fn Plan.trade(edit self, extra: Cell, neighbors: Neighbors, budget: Budget) {
+  proved require @is_sound(), @ledger.links.has(extra), neighbors.roles == @task.roles
   claim @is_sound() and (@cost < old @cost or @cost == old @cost and @draft.is_like(old @draft))
 
   @ledger.begin()
@@ -356,7 +362,7 @@ fn Plan.trade(edit self, extra: Cell, budget: Budget) {
     invariant @is_sound() and every later in suspects[at..] { @ledger.links.has(later) }
 
     if not budget.lets_trade_go_on(@spent()) { break }
-    @show_unless_needed(suspect)
+    @show_unless_needed(suspect, neighbors)
   }
 
   if @cost >= before { @roll_back() }

@@ -91,6 +91,9 @@ fn covered_plan(
   plan
 }
 
+// What a plan that isn't tangled is given.
+fn Plan.no_neighbors(self) -> Neighbors { Neighbors.empty(proof_only(@draft.roles)) }
+
 test "the dearest blank is the first that's tried" {
   plan = covered_plan()
   order = plan.dearest_first(plan.ledger.links.extras())
@@ -108,9 +111,10 @@ test "a plan that's been thinned ends up safe, with no needless blank" (seed: u6
   if shortfall(Counts(rows), roles, rules) is not none { return }
 
   var plan = covered_plan(rows, rules)
-  plan.thin(Neighbors(roles))
+  neighbors = Neighbors(roles)
+  plan.thin(neighbors)
   plan.cover_each()
-  plan.prune()
+  plan.prune(neighbors)
   expect is_safe(edit plan.draft, rules.margin)
   for extra in plan.ledger.links.extras() {
     plan.draft.set_blank(extra, false)
@@ -131,7 +135,7 @@ test "outside a trade, the journal only holds the latest step" {
   var rng = random.new(1)
   var plan = covered_plan(List.filled_by(40, _ => [1] + List.filled_by(3, _ => 5 + rng.below(40))))
   expect plan.ledger.journal.count(change => change is :replaced(_, _)) == 1
-  plan.prune()
+  plan.prune(plan.no_neighbors())
   expect plan.ledger.journal.count(change => change is :shown(_)) <= 1
   expect plan.ledger.journal.size <= 40 + 1
 }
@@ -158,7 +162,7 @@ fn padded_plan(rows: [List<Int>], margin: Int, times: Int) -> Plan {
   }
 
   var plan = covered_plan(padded, Rules { threshold: 5, margin, mandatory })
-  _ = plan.trade_each(Budget(plan.spent(), 1 << 56))
+  _ = plan.trade_each(plan.no_neighbors(), Budget(plan.spent(), 1 << 56))
   plan
 }
 
@@ -184,8 +188,10 @@ test "effort is only spent on the lines that are looked along" (seed: u64) {
 test "no trade begins once the effort is spent" {
   var plan = covered_plan()
   spent = plan.spent().looks
-  expect not plan.trade_each(Budget(plan.spent(), 0)) and plan.spent().looks == spent
-  expect not plan.trade_each(Budget(plan.spent(), 1)) and plan.spent().looks > spent
+  expect not plan.trade_each(plan.no_neighbors(), Budget(plan.spent(), 0))
+    and plan.spent().looks == spent
+  expect not plan.trade_each(plan.no_neighbors(), Budget(plan.spent(), 1))
+    and plan.spent().looks > spent
 }
 
 // Each small count relies on dozens of other rows, so a whole trade covers dozens of cells again.
@@ -194,16 +200,20 @@ test "a trade stops soon after its total effort reaches the limit, and leaves th
   var rng = random.new(1)
   rows = List.filled_by(100, _ => [1] + List.filled_by(3, _ => 100 + rng.below(900)))
   var plan = covered_plan(rows, Rules { threshold: 5, margin: 50 })
-  plan.prune()
+  plan.prune(plan.no_neighbors())
   extra = plan.ledger.links.extras().max_by(each => plan.ledger.links.dependents_of(each).size)
     else panic("there are no extra blanks")
   var unhurried = copy plan
-  unhurried.trade(extra, Budget(plan.spent(), 1 << 56))
+  unhurried.trade(extra, plan.no_neighbors(), Budget(plan.spent(), 1 << 56))
   whole = unhurried.spent().total() - plan.spent().total()
   expect whole > unhurried.spent().looks - plan.spent().looks
 
   limit = plan.spent().total() + whole * each(1..9) / 10
-  plan.trade(extra, Budget { most_looks: Int.max_value(), most_in_total: limit })
+  plan.trade(extra, plan.no_neighbors(), Budget {
+    most_looks: Int.max_value(),
+    most_in_total: limit,
+  })
+
   expect limit <= plan.spent().total() <= limit + whole / 10
   expect is_safe(edit plan.draft, 50)
 }
