@@ -17,9 +17,8 @@ pub fn ranges_of(table: Board, counts: [List<Int>], cells: [Cell]) -> List<Range
   proved require table.allows(counts), table.hides(cells)
   claim result.size == cells.size and every at, cell in cells { table.has_range(cell, result[at]) }
 
-  var reader = Reader(table, counts), finder = Finder(counts.size + table.column_totals.size)
-  var ranges = List<Range>()
-  for cell in cells { ranges.push(reader.range(edit finder, cell)) }
+  var reader = Reader(table, counts), ranges = List<Range>()
+  for cell in cells { ranges.push(reader.range(cell)) }
   ranges
 }
 
@@ -27,10 +26,12 @@ pub type Reader {
   pub readonly table: Board,
   blanks: Blanks,
   guess: List<List<Int>>,
+  finder: Finder,
   // About how many blanks a flood looks at before it finds its first cycle.
   flood_work: Int,
 }
   claim @table.allows(@guess) and @blanks.table == @table
+  claim @finder.line_count() == @table.line_count()
 
 // Any counts that the table allows will do to start from, and they don't affect the ranges.
 pub fn Reader.new(take table: Board, take guess: List<List<Int>>) -> Reader {
@@ -40,34 +41,33 @@ pub fn Reader.new(take table: Board, take guess: List<List<Int>>) -> Reader {
   blanks = Blanks.of(table)
   var flood_work = 0
   for others in blanks.crossings { flood_work = flood_work.saturating_add(1 + others.size / 2) }
-  Reader { table, blanks, guess, flood_work }
+  finder = Finder(blanks.crossings.size)
+  Reader { table, blanks, guess, finder, flood_work }
 }
 
-pub fn Reader.range(edit self, edit finder: Finder, cell: Cell) -> Range {
-  proved require @table.is_blank(cell), finder.line_count() == @table.line_count()
+pub fn Reader.range(edit self, cell: Cell) -> Range {
+  proved require @table.is_blank(cell)
   claim terminates
-  claim finder.line_count() == old finder.line_count()
   claim @table == old @table and @table.has_range(cell, result)
 
-  @push(edit finder, Step.raising(cell, @guess.size))
+  @push(Step.raising(cell, @guess.size))
   high = @guess[cell.row][cell.column]
-  @push(edit finder, Step.lowering(cell, @guess.size))
+  @push(Step.lowering(cell, @guess.size))
   Range { low: @guess[cell.row][cell.column], high }
 }
 
 // Moves a cell as far as it can go in the step's direction. Most need only a few short searches.
 // One that gathers people from all over the table gets a flood whenever its searches have cost as
 // much.
-fn Reader.push(edit self, edit finder: Finder, first: Step) {
-  proved require is_at_blank(@table, first), finder.line_count() == @table.line_count()
-  claim finder.line_count() == old finder.line_count()
+fn Reader.push(edit self, first: Step) {
+  proved require is_at_blank(@table, first)
   claim @table == old @table and is_at_limit(@table, @guess, first)
 
-  var flood_at = finder.work().saturating_add(@flood_work)
+  var flood_at = @finder.work().saturating_add(@flood_work)
   while first.room(@guess) > 0 {
     decreases Int.max_value() - progress(first, @guess)
 
-    match finder.find(@blanks, @guess, first) {
+    match @finder.find(@blanks, @guess, first) {
       :cycle(cycle) => turn(@table, edit @guess, cycle)
       :cut(cut) => {
         if not @is_blocked(first, cut) { panic("the search stopped before its cell's limit") }
@@ -76,9 +76,9 @@ fn Reader.push(edit self, edit finder: Finder, first: Step) {
       }
     }
 
-    if finder.work() > flood_at {
+    if @finder.work() > flood_at {
       @flood(first)
-      flood_at = finder.work().saturating_add(@flood_work)
+      flood_at = @finder.work().saturating_add(@flood_work)
     }
   }
 }

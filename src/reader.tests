@@ -10,8 +10,8 @@ fn reader_of(rows: [List<Int>], limit: Int) -> Reader {
 }
 
 fn corner_range(rows: [List<Int>], limit: Int) -> Range {
-  var reader = reader_of(rows, limit), finder = Finder(rows.size + rows[0].size)
-  reader.range(edit finder, corner)
+  var reader = reader_of(rows, limit)
+  reader.range(corner)
 }
 
 test "a lone blank is recovered" {
@@ -50,9 +50,9 @@ test "each range has exactly the values that trying every table finds" (seed: u6
   rows = List.filled_by(height, _ => List.filled_by(width, _ => rng.below(4)))
   is_blank = rows.map(row => row.map(_ => rng.below(5) < 3))
   table = Counts(rows).publish(is_blank)
-  var reader = Reader(Counts(rows).grid().board(is_blank), rows), finder = Finder(height + width)
+  var reader = Reader(Counts(rows).grid().board(is_blank), rows)
   for cell, values in possible_values(table) {
-    range = reader.range(edit finder, cell)
+    range = reader.range(cell)
     expect are_exactly(values, range.low, range.high)
     expect range_by_flow(table, cell) == range
   }

@@ -4,7 +4,6 @@ import ./mirror
 import ./tables { Place, Table }
 import ./twins { Kind }
 import ../boards { Board }
-import ../cycles { Finder }
 import ../published { Range }
 import ../reader { Reader }
 import ../rules { Role, has_role }
@@ -54,10 +53,9 @@ fn ranges_at(places: [Place], table: Table, board: Board, bordered: Bordered) ->
   }
 
   var reader = Reader(board, bordered.grid.rows)
-  var finder = Finder(board.cells.size + board.column_totals.size)
   var ranges = Map<Place, Range>(), firsts = Map<Kind, Place>()
   for at, place in places {
-    invariant reader.table == board and finder.line_count() == board.line_count()
+    invariant reader.table == board
     invariant every done in places[..at] { ranges.has(done) }
     invariant every done, range in ranges { table.has_range(done, range) }
     invariant every kind, first in firsts { kind.includes(first, table) and ranges.has(first) }
@@ -71,7 +69,7 @@ fn ranges_at(places: [Place], table: Table, board: Board, bordered: Bordered) ->
       firsts[kind] = place
     }
 
-    found = reader.range(edit finder, bordered.cell_of(place))
+    found = reader.range(bordered.cell_of(place))
     proof mirror.ranges_agree(bordered, table, board, place, found)
     ranges[place] = bordered.range_at(place, found)
   }
