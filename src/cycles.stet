@@ -1,6 +1,7 @@
 // Searches the blanks for a cycle that can move a cell without changing any total.
 import ./blanks { Blanks, Step, is_at_blank, is_open, is_open_cycle }
 import ./boards { Board }
+import ./lookouts { Lookout }
 import ./trees { Direction, Tree }
 
 // The evidence that there's no cycle: some lines that a search in this direction can't leave.
@@ -206,10 +207,8 @@ fn Side.explore(
 
   crossings = blanks.crossings[line]
   start = min(@bookmarks[line], crossings.size)
-
-  // Looking ahead is futile while the other side has hardly begun, so it stops once it has cost
-  // more than that side's next advance would.
-  look_limit = @work.saturating_add(max(other.frontier_work, least_look))
+  lookout =
+    Lookout(crossings.size, @work, other.frontier_work, has_other_begun: other.reached.size > 1)
   for done in 0..crossings.size {
     invariant @is_sound(first, table, counts) and @meets(other, none) and @extends(old self)
     invariant every i, each in crossings {
@@ -224,14 +223,9 @@ fn Side.explore(
     @work = @work.saturating_add(1)
     if @tree.parents[next] is not none or not @may_step(line, next, counts, first) { continue }
     @reach(next, line, blanks)
-
-    // Looking ahead along lines that are about as long as this one costs far more than it saves,
-    // unless this is very long and the other side has lines to be met at.
-    is_promising = blanks.crossings[next].size * 4 < crossings.size
-      or crossings.size > long_line and other.reached.size > 1
     meeting = if other.tree.parents[next] is not none {
       next
-    } else if is_promising and @work < look_limit {
+    } else if lookout.should_look(blanks.crossings[next].size, @work) {
       @look_ahead(next, other, blanks, counts, first) else continue
     } else {
       continue
@@ -243,12 +237,6 @@ fn Side.explore(
 
   none
 }
-
-// Looking at this many blanks takes too little time to be worth stopping.
-const least_look = 1_000
-
-// Going to the end of a line with more blanks than this takes longer than most searches need.
-const long_line = 200
 
 // Steps from a line that's just been reached to the other side, if it can. That saves going on
 // along a long line. The cycle is still a shortest one: rows and columns alternate, so if the
