@@ -11,7 +11,7 @@ const group_count = 10
 type Kind =
   // One area in 25 is a village.
   | villages
-  // Nine times as many are, which is slow unless the audit takes its blanks in a good order.
+  // Nine times as many are, so thousands of totals are blank.
   | many_villages
   // Zeros are sensitive, and one group is so rare that its total is small too.
   | rare_group
