@@ -16,7 +16,7 @@ import ./src/prices { Prices }
 import ./src/published { count_at }
 import ./src/refusal
 import ./src/rules as ruling
-import ./src/safety { Task }
+import ./src/proofs/safety { Task }
 import ./src/totals/outcomes
 import ./src/totals/tables { Place }
 

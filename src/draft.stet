@@ -1,7 +1,7 @@
 // A table whose blanks are still being chosen.
 import ./blanks { Blanks, Step, is_at_blank, room_around }
 import ./boards { Board, Grid, is_bounded_at }
-import ./cuts { is_stuck }
+import ./proofs/cuts { is_stuck }
 import ./cycles { Finder }
 import ./published { Cell, count_at, is_grid }
 import ./rules { Role, has_role, may_move, stays_blank }

@@ -1,7 +1,7 @@
 // Picks the next few cells to blank for a sensitive cell that's short of its margin.
 import ./blanks { Step, is_at_blank, is_open, room_around, room_of }
 import ./boards { Board }
-import ./cuts { is_stuck }
+import ./proofs/cuts { is_stuck }
 import ./draft { Draft }
 import ./prices { Prices }
 import ./published { Cell }

@@ -1,7 +1,7 @@
 // The percentages to publish with a table. Nothing here is given a hidden count.
 import ./lines { Entry, Line, are_complete, are_shares }
 import ./published { Cell, Range, column_sum }
-import ./totals/mirror
+import ./sums
 import ./totals/tables { Place, Table }
 
 // Each count as a whole percentage of its total, or none. They have the table's shape.
@@ -130,7 +130,7 @@ fn totals_line(table: Table, ranges: Map<Place, Range>) -> Line {
       line.allows(column_sums(table, rows)) and line.reaches(table.total)
     }
   } by {
-    mirror.columns_add_up(rows, table.column_totals.size)
+    sums.columns_add_up(rows, table.column_totals.size)
     prove line.allows(column_sums(table, rows))
     lines.within_reach(line, column_sums(table, rows))
   }

@@ -15,7 +15,7 @@ import ./prices { Price, Prices, highest_price }
 import ./published { Cell, is_grid }
 import ./routes { Router }
 import ./rules { Role, Rules, can_protect, cells_with, has_role, may_move, stays_blank }
-import ./safety { Task }
+import ./proofs/safety { Task }
 
 // Returns a flag for each cell, which is set if it should be blank. The table has to be one that
 // can be protected.

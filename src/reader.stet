@@ -5,7 +5,7 @@
 // cut that shows that the cell can go no further.
 import ./blanks { Blanks, Step, is_at_blank, is_open, is_open_cycle, room_around, room_of }
 import ./boards { Board }
-import ./cuts { is_at_limit }
+import ./proofs/cuts { is_at_limit }
 import ./cycles { Cut, Finder }
 import ./floods { Flood }
 import ./published { Cell, Range }

@@ -3,7 +3,7 @@ part proofs/routes
 
 import ./blanks { Step, is_at_blank, is_cycle, room_of }
 import ./boards { Board }
-import ./cuts { is_at_limit }
+import ./proofs/cuts { is_at_limit }
 import ./cycles { Cut }
 import ./draft { Draft }
 import ./prices { Price, Prices, another_fits, are_different_cells, highest_price }

@@ -1,5 +1,5 @@
 // Adds up counts, with proofs that a sum of some of them fits in an Int if their total does.
-import ./published { Cell, column_sum, count_at }
+import ./published { Cell, column_sum, count_at, is_grid }
 
 pub spec fn are_natural(rows: [List<Int>]) -> Bool {
   every row in rows {
@@ -32,6 +32,19 @@ pub proof fn rows_fit(rows: [List<Int>]) {
 pub proof fn column_fits(rows: [List<Int>], column: Int) {
   require are_natural(rows), every row in rows { 0 <= column < row.size }
   claim rows.sum(row => row[column]) <= total_of(rows)
+}
+
+pub proof fn columns_add_up(rows: [List<Int>], width: Int) {
+  require is_grid(rows, rows.size, width), width >= 0
+  claim range_list(0, width).sum(c => column_sum(rows, c)) == total_of(rows)
+
+  sum_by_rows_or_columns(
+    rows,
+    range_list(0, width),
+    (row, c) => row.get(c) else 0,
+    row => row.sum(),
+    c => column_sum(rows, c),
+  )
 }
 
 pub proof fn one_fits(counts: [Int], at: Int) {

@@ -1,6 +1,6 @@
 // The private record of what a reader could deduce, when totals may be blank.
 import ./border { Bordered }
-import ./mirror
+import ./proofs/mirror
 import ./tables { Place, Table }
 import ./twins { Kind }
 import ../boards { Board }

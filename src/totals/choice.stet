@@ -9,7 +9,7 @@ import ../rules {
   Role, Rules, blank_flags, can_protect, cells_with, has_role, hides_all_it_may, may_move,
   stays_blank,
 }
-import ../safety { Task }
+import ../proofs/safety { Task }
 
 // Whether the board is true, shows what's mandatory, and gives all that's sensitive its margin.
 pub spec fn is_safe(board: Board, task: Task) -> Bool {

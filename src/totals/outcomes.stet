@@ -1,7 +1,7 @@
 // Carries what the searches show of a board over to the caller's cells and totals.
 import ./border { Bordered }
 import ./choice { is_safe, needs_each_total }
-import ./mirror
+import ./proofs/mirror
 import ./refusals { Shortfall }
 import ./tables { Place, Table, Total, are_in_order }
 import ./terms { Terms }
@@ -9,7 +9,7 @@ import ../boards { Board }
 import ../feasibility
 import ../published { Cell, Published, Range }
 import ../rules { Role, can_protect, has_role, hides_all_it_may }
-import ../safety { Task }
+import ../proofs/safety { Task }
 import ../sums
 
 // Each cell of the grid but the corner has the role of the place that it stands for.

@@ -5,7 +5,6 @@
 // that's shown will change. So can two such columns.
 part proofs/twins
 
-import ./mirror
 import ./tables { Place, Table }
 import ../boards { wide_sum }
 import ../published { Cell, Range, column_sum, count_at, is_grid, row_sum }

@@ -215,8 +215,8 @@ proof fn rows_may_exchange(table: Table, counts: [List<Int>], other: [List<Int>]
   }
 
   prove every r in 0..counts.size { r == a or r == b or other[r] == counts[r] }
-  mirror.columns_add_up(counts, width)
-  mirror.columns_add_up(other, width)
+  sums.columns_add_up(counts, width)
+  sums.columns_add_up(other, width)
 
   // The column totals are the same, and so the grand total is.
   sum_same(range_list(0, width), c => column_sum(other, c), c => column_sum(counts, c))

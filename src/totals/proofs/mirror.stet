@@ -2,11 +2,11 @@
 //
 // Adding the border to any counts that the table allows gives some that the board allows, and
 // taking it off goes the other way.
-import ./border { Bordered, borders }
-import ./tables { Place, Table }
-import ../boards { Board, is_bounded_at }
-import ../published { Cell, Range, column_sum, count_at, is_grid, row_sum }
-import ../sums { are_natural, total_of }
+import ../border { Bordered, borders }
+import ../tables { Place, Table }
+import ../../boards { Board, is_bounded_at }
+import ../../published { Cell, Range, column_sum, count_at, is_grid, row_sum }
+import ../../sums { are_natural, total_of }
 
 spec fn with_border(inner: [List<Int>], width: Int, total: Int) -> [List<Int>] {
   require is_grid(inner, inner.size, width), width >= 0
@@ -37,19 +37,6 @@ spec fn has_border_sums(outer: [List<Int>], height: Int, width: Int, total: Int)
     and (every c in 0..width { column_sum(outer, c) == total })
     and row_sum(outer, height) == width * total - total
     and column_sum(outer, width) == height * total - total
-}
-
-pub proof fn columns_add_up(rows: [List<Int>], width: Int) {
-  require is_grid(rows, rows.size, width), width >= 0
-  claim range_list(0, width).sum(c => column_sum(rows, c)) == total_of(rows)
-
-  sum_by_rows_or_columns(
-    rows,
-    range_list(0, width),
-    (row, c) => row.get(c) else 0,
-    row => row.sum(),
-    c => column_sum(rows, c),
-  )
 }
 
 proof fn rests_add_up(rests: [Int], parts: [Int], total: Int) {
@@ -86,7 +73,7 @@ proof fn border_adds_up(outer: [List<Int>], inner: [List<Int>], width: Int, tota
 
   lines_extend(outer, inner, width)
   last_column_adds_up(outer, inner, width, total)
-  columns_add_up(inner, width)
+  sums.columns_add_up(inner, width)
   rests = outer[inner.size][..width]
   rests_add_up(rests, range_list(0, width).map(c => column_sum(inner, c)), total)
 }

@@ -1,7 +1,7 @@
 // What it means for a choice of blanks to be safe, and to have none to spare.
-import ./boards { Board }
-import ./published { Cell }
-import ./rules { Role, has_role, stays_blank }
+import ../boards { Board }
+import ../published { Cell }
+import ../rules { Role, has_role, stays_blank }
 
 // The true counts, and what has to be protected.
 pub data Task { rows: List<List<Int>>, roles: List<List<Role>>, margin: Int }

@@ -3,10 +3,10 @@
 // Give each line a level of 0 or 1, and weigh each cell by its row's level less its column's. The
 // weighted sum of a table depends only on its totals. If no other cell can add to that sum, then
 // the cell in question can't take from it.
-import ./blanks { Step, is_at_blank, is_cycle, is_open, room_of }
-import ./boards { Board }
-import ./cycles { Cut }
-import ./published { Cell, column_sum, count_at }
+import ../blanks { Step, is_at_blank, is_cycle, is_open, room_of }
+import ../boards { Board }
+import ../cycles { Cut }
+import ../published { Cell, column_sum, count_at }
 
 // Whether no table that's allowed has the step's cell any further in the step's direction.
 pub spec fn is_at_limit(table: Board, guess: [List<Int>], step: Step) -> Bool {
