@@ -131,6 +131,15 @@ fn totals_line(table: Table, ranges: Map<Place, Range>) -> Line {
     }
   } by {
     sums.columns_add_up(rows, table.column_totals.size)
+
+    // Without these two steps, the proof takes a longer search than a caller's project allows.
+    prove column_sums(table, rows).sum() == table.total
+    prove every column, entry in line.entries {
+      entry.range.low <= column_sums(table, rows)[column] <= entry.range.high
+    } by {
+      entry_holds_count(table, ranges, rows, table.column_totals[column], :total(:column(column)))
+    }
+
     prove line.allows(column_sums(table, rows))
     lines.within_reach(line, column_sums(table, rows))
   }
@@ -149,6 +158,24 @@ fn entry_of(shown: Int?, ranges: Map<Place, Range>, place: Place) -> Entry {
 
   count = shown else return Entry { is_shown: false, range: ranges[place] }
   Entry { is_shown: true, range: Range { low: count, high: count } }
+}
+
+proof fn entry_holds_count(
+  table: Table,
+  ranges: Map<Place, Range>,
+  rows: List<List<Int>>,
+  shown: Int?,
+  place: Place,
+) {
+  require are_deduced(ranges, table), table.allows(rows)
+  require if shown is some(count) {
+    count == place.count_in(rows) and count >= 0
+  } else {
+    table.is_blank(place)
+  }
+
+  spec range = entry_of(shown, ranges, place).range
+  claim range.low <= place.count_in(rows) <= range.high
 }
 
 // The table settles the ranges, so they bring nothing else into the percentages.

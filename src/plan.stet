@@ -67,9 +67,7 @@ pub fn choose_blanks(
       task.is_met_by(table) and task.needs_each_extra(table)
     }
   } by {
-    prove every cell: Cell { table.is_blank(cell) == plan.draft.table().is_blank(cell) }
-    prove every cell: Cell { table.hides(plan.ledger.links.supports_of(cell)) }
-    safety.still_needed(task, plan.draft.table(), table)
+    sound_plan_is_safe(plan, table)
   }
 
   plan.draft.is_blank

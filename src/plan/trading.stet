@@ -5,6 +5,7 @@ part of plan
 fn Plan.trade_each(edit self, neighbors: Neighbors, budget: Budget) -> Bool {
   proved require @is_sound(), neighbors.roles == @task.roles
   claim @is_sound() and if result { @cost < old @cost } else { @draft.is_like(old @draft) }
+  claim if not result and (old self).is_minimal() { @is_minimal() }
 
   before = @cost
   for extra in @dearest_first(@ledger.links.extras()) {
@@ -14,6 +15,7 @@ fn Plan.trade_each(edit self, neighbors: Neighbors, budget: Budget) -> Bool {
     if @ledger.links.has(extra) { @trade(extra, neighbors, budget) }
   }
 
+  proof if @cost == before { same_blanks_are_needed(old self, self) }
   @cost < before
 }
 

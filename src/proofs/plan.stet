@@ -60,3 +60,36 @@ spec fn Plan.is_awaited_only_by(self, extra: Cell, cells: [Cell]) -> Bool {
       and (cells.has(cell) or not @ledger.links.supports_of(cell).has(extra))
   }
 }
+
+proof fn same_blanks_are_needed(before: Plan, after: Plan) {
+  require before.task == after.task, after.is_sound(), before.is_open()
+  require after.draft.is_like(before.draft)
+  claim if before.is_minimal() { after.is_minimal() }
+
+  prove every extra: Cell {
+    if after.ledger.links.has(extra) { before.ledger.links.has(extra) }
+  }
+
+  safety.still_needed(after.task, before.draft.table(), after.draft.table())
+}
+
+// What a finished plan shows of its draft holds of any true table with the blanks that it chose.
+proof fn sound_plan_is_safe(plan: Plan, table: Board) {
+  spec task = plan.task
+
+  require plan.is_sound(), plan.is_minimal()
+  require table.allows(task.rows), follows(table, task.roles, plan.draft.is_blank)
+
+  claim task.is_met_by(table) and task.needs_each_extra(table)
+
+  prove every cell: Cell { table.is_blank(cell) == plan.draft.table().is_blank(cell) }
+  prove every cell: Cell { table.hides(plan.ledger.links.supports_of(cell)) }
+  prove task.is_met_by(table)
+
+  // Each of its extra blanks is in the ledger, so it's needed.
+  prove every blank: Cell {
+    if table.is_blank(blank) and not stays_blank(task.roles, blank) { plan.ledger.links.has(blank) }
+  }
+
+  safety.still_needed(task, plan.draft.table(), table)
+}
