@@ -13,11 +13,13 @@ import ./src/feasibility
 import ./src/percentages as sharing
 import ./src/plan
 import ./src/prices { Prices }
+import ./src/promises
+import ./src/proofs/needs
+import ./src/proofs/safety { Task }
 import ./src/published { count_at }
 import ./src/refusal
 import ./src/rules as ruling
-import ./src/proofs/safety { Task }
-import ./src/totals/outcomes
+import ./src/totals/proofs/plain
 import ./src/totals/tables { Place }
 
 pub type Rules = ruling.Rules
@@ -44,24 +46,10 @@ pub fn protect(rows: [List<Int>], rules: Rules) -> Protected fails Refusal {
   claim terminates
 
   // Each number that's shown is the true one.
-  claim if succeeds {
-    result.table.allows(rows) and result.table.total == rows.sum(row => row.sum())
-  }
-
-  // A table with no rows has no column totals.
-  claim if succeeds { rows.size > 0 or result.table.column_totals.size == 0 }
+  claim if succeeds { promises.is_true(result.table, rows) }
 
   // Each sensitive cell is blank, and a reader is left in doubt of it by the margin.
-  claim if succeeds {
-    every row, counts in rows {
-      every column in 0..counts.size {
-        if rules.is_sensitive_at(Cell { row, column }, rows) {
-          result.table.cells[row][column] is none
-            and result.table.leaves_doubt(Cell { row, column }, rules.margin)
-        }
-      }
-    }
-  }
+  claim if succeeds { promises.hides_sensitive(result.table, rows, rules) }
 
   // No small count gets out, whatever is marked, and a sensitive zero only does if it's marked.
   // This doesn't rely on `is_sensitive`, so a slip there can't make it true.
@@ -85,21 +73,7 @@ pub fn protect(rows: [List<Int>], rules: Rules) -> Protected fails Refusal {
   }
 
   // No extra blank is needless. Showing any of them would cost some sensitive cell its margin.
-  claim if succeeds {
-    every extra: Cell {
-      every fuller: Published {
-        if result.table.is_blank(extra)
-            and not rules.is_sensitive_at(extra, rows)
-            and fuller.allows(rows)
-            and fuller.is_within(result.table)
-            and not fuller.is_blank(extra) {
-          any cell: Cell {
-            rules.is_sensitive_at(cell, rows) and not fuller.leaves_doubt(cell, rules.margin)
-          }
-        }
-      }
-    }
-  }
+  claim if succeeds { promises.needs_each_extra(result.table, rows, rules) }
 
   // The audit lists the blanks, and is exact.
   claim if succeeds {
@@ -154,25 +128,7 @@ pub fn protect(rows: [List<Int>], rules: Rules) -> Protected fails Refusal {
   (table, board) = (counts.publish(is_blank), grid.board(is_blank))
   prove plan.follows(board, roles, is_chosen)
   proof counting.table_allows_more(table, board, rows)
-  prove every extra: Cell {
-    every fuller: Published {
-      if table.is_blank(extra)
-          and not rules.is_sensitive_at(extra, rows)
-          and fuller.allows(rows)
-          and fuller.is_within(table)
-          and not fuller.is_blank(extra) {
-        any cell: Cell {
-          rules.is_sensitive_at(cell, rows) and not fuller.leaves_doubt(cell, rules.margin)
-        }
-      }
-    }
-  } by {
-    without = board.showing(extra, rows)
-    task = Task { rows, roles, margin: rules.margin }
-    prove task.needs(extra, board) and without.is_within(board)
-    prove not task.is_met_by(without)
-    counting.board_allows_more(fuller, without, rows)
-  }
+  proof needs.extras_carry_over(table, board, Task { rows, roles, margin: rules.margin }, rules)
 
   // This check is proved to pass. It stays as a second line of defense, since a leak can't be
   // undone. A caller's `claim never panics` needs the step, though this package's own proof
@@ -218,7 +174,7 @@ pub fn protect_with_percentages(rows: [List<Int>], rules: Rules) -> (Protected, 
   protected = protect(rows, rules)
   ranges = Map.of(protected.private_audit, blank => (Place.cell(blank.cell), blank.range))
   table = tables.showing_totals(protected.table)
-  proof outcomes.plain_ranges_carry_over(table, protected.table, rows)
+  proof plain.ranges_carry_over(table, protected.table, rows)
   prove every blank in protected.private_audit { table.has_range(:cell(blank.cell), blank.range) }
   percentages = sharing.of(table, ranges)
   proof sharing.table_decides(table, ranges)

@@ -14,6 +14,7 @@ import ./src/totals/audits
 import ./src/totals/border { Bordered }
 import ./src/totals/choice
 import ./src/totals/outcomes
+import ./src/totals/proofs/plain as carrying
 import ./src/totals/refusals
 import ./src/totals/tables
 import ./src/totals/terms as asking { Terms }
@@ -215,7 +216,7 @@ fn without_totals(rows: [List<Int>], rules: Rules, terms: ProofOnly<Terms>) -> P
 
   plain = suppress.protect(rows, rules) catch _ { return none }
   table = tables.showing_totals(plain.table)
-  proof outcomes.plain_rules_carry_over(terms, table, plain.table)
+  proof carrying.rules_carry_over(terms, table, plain.table)
   private_audit = plain.private_audit.map(blank => Blank {
     place: :cell(blank.cell),
     count: blank.count,

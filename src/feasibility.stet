@@ -2,6 +2,7 @@
 import ./boards { Board, Grid }
 import ./counts as counting { Counts }
 import ./draft { Draft }
+import ./promises { shows_mandatory }
 import ./published { Cell, Published, Range, is_grid }
 import ./reader { ranges_of }
 import ./refusal { Shortfall }
@@ -13,7 +14,7 @@ import ./rules {
 // cells.
 pub spec fn is_unprotectable(cell: Cell, rows: [List<Int>], rules: Rules) -> Bool {
   rules.is_sensitive_at(cell, rows) and every table: Published {
-    if table.allows(rows) and shows(table, rules.mandatory) {
+    if table.allows(rows) and shows_mandatory(table, rules) {
       not table.leaves_doubt(cell, rules.margin)
     }
   }
@@ -23,17 +24,13 @@ pub spec fn is_unprotectable(cell: Cell, rows: [List<Int>], rules: Rules) -> Boo
 // none lets it go outside.
 pub spec fn is_widest(range: Range, cell: Cell, rows: [List<Int>], rules: Rules) -> Bool {
   (any table: Published {
-    table.allows(rows) and shows(table, rules.mandatory) and table.has_range(cell, range)
+    table.allows(rows) and shows_mandatory(table, rules) and table.has_range(cell, range)
   })
     and every table: Published {
-      if table.allows(rows) and shows(table, rules.mandatory) {
+      if table.allows(rows) and shows_mandatory(table, rules) {
         table.is_at_least(cell, range.low) and table.is_at_most(cell, range.high)
       }
     }
-}
-
-spec fn shows(table: Published, cells: [Cell]) -> Bool {
-  every cell in cells { not table.is_blank(cell) }
 }
 
 // Finds the first sensitive cell that can't be given its margin. Another blank never narrows a
@@ -64,7 +61,7 @@ pub fn shortfall(counts: Counts, roles: [List<Role>], rules: Rules) -> Shortfall
   cell = sensitive[at]
   is_blank = roles.map(row => row.map(role => role is not :mandatory))
   spec barest = counts.publish(is_blank)
-  prove shows(barest, rules.mandatory)
+  prove shows_mandatory(barest, rules)
   prove every board: Board {
     if board.allows(counts.rows) and hides_all_it_may(board, roles) {
       every other: List<List<Int>> { board.allows(other) == barest.allows(other) }
@@ -76,7 +73,7 @@ pub fn shortfall(counts: Counts, roles: [List<Role>], rules: Rules) -> Shortfall
 
   prove every earlier in sensitive[..at] { barest.leaves_doubt(earlier, rules.margin) }
   prove every table: Published {
-    if table.allows(counts.rows) and shows(table, rules.mandatory) {
+    if table.allows(counts.rows) and shows_mandatory(table, rules) {
       table.is_at_least(cell, widest.low)
         and table.is_at_most(cell, widest.high)
         and not table.leaves_doubt(cell, rules.margin)

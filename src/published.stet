@@ -52,9 +52,6 @@ pub spec fn Published.is_rectangular(self) -> Bool {
   @cells.size == @row_totals.size and every row in @cells { row.size == @column_totals.size }
 }
 
-// How many rows and columns there are.
-pub spec fn Published.line_count(self) -> Int { @cells.size + @column_totals.size }
-
 // The same table, with one cell blanked or shown.
 pub spec fn Published.with_cell(self, cell: Cell, shown: Int?) -> Published {
   require cell.is_in(@cells)
@@ -89,10 +86,6 @@ pub spec fn Published.is_blank(self, cell: Cell) -> Bool {
   0 <= cell.row < @cells.size
     and 0 <= cell.column < @cells[cell.row].size
     and @cells[cell.row][cell.column] is none
-}
-
-pub spec fn Published.hides(self, cells: [Cell]) -> Bool {
-  every cell in cells { @is_blank(cell) }
 }
 
 // Whether a reader can deduce this range for the cell, and no narrower one.

@@ -6,6 +6,7 @@
 import ./orders { Order }
 import ../counts as counting
 import ../feasibility
+import ../promises
 import ../published { Cell, Published, Range }
 import ../rules as ruling { Rules }
 import ../sums { total_of }
@@ -175,34 +176,6 @@ spec fn repeats_plain(earlier: Terms, first: Published, later: Terms, order: Ord
     }
 }
 
-spec fn is_safe(table: Published, terms: Terms) -> Bool {
-  table.allows(terms.rows)
-    and (terms.rows.size > 0 or table.column_totals.size == 0)
-    and (every cell in terms.rules.mandatory { not table.is_blank(cell) })
-    and every cell: Cell {
-      if terms.rules.is_sensitive_at(cell, terms.rows) {
-        table.is_blank(cell) and table.leaves_doubt(cell, terms.rules.margin)
-      }
-    }
-}
-
-spec fn needs_each_extra(table: Published, terms: Terms) -> Bool {
-  every extra: Cell {
-    every fuller: Published {
-      if table.is_blank(extra)
-          and not terms.rules.is_sensitive_at(extra, terms.rows)
-          and fuller.allows(terms.rows)
-          and fuller.is_within(table)
-          and not fuller.is_blank(extra) {
-        any cell: Cell {
-          terms.rules.is_sensitive_at(cell, terms.rows)
-            and not fuller.leaves_doubt(cell, terms.rules.margin)
-        }
-      }
-    }
-  }
-}
-
 proof fn same_cells_are_sensitive(
   earlier: Terms,
   first: Published,
@@ -212,7 +185,8 @@ proof fn same_cells_are_sensitive(
 ) {
   spec source = order.cell_before(cell)
 
-  require repeats_plain(earlier, first, later, order), is_safe(first, earlier)
+  require repeats_plain(earlier, first, later, order),
+    promises.are_kept(first, earlier.rows, earlier.rules)
 
   claim later.rules.is_sensitive_at(cell, later.rows)
     == earlier.rules.is_sensitive_at(source, earlier.rows)
@@ -220,7 +194,7 @@ proof fn same_cells_are_sensitive(
 
 pub proof fn plain_can_repeat(earlier: Terms, first: Published, later: Terms, order: Order) {
   require earlier.have_valid_cells(),
-    is_safe(first, earlier),
+    promises.are_kept(first, earlier.rows, earlier.rules),
     repeats_plain(earlier, first, later, order)
   claim later.have_valid_cells()
   claim every cell: Cell {
@@ -252,9 +226,8 @@ pub proof fn plain_must_repeat(
   second: Published,
   order: Order,
 ) {
-  require is_safe(first, earlier),
-    needs_each_extra(first, earlier),
-    is_safe(second, later),
+  require promises.are_kept(first, earlier.rows, earlier.rules),
+    promises.are_kept(second, later.rows, later.rules),
     repeats_plain(earlier, first, later, order)
   claim every cell: Cell {
     second.is_blank(cell) == first.is_blank(order.cell_before(cell))

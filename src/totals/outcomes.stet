@@ -7,10 +7,9 @@ import ./tables { Place, Table, Total, are_in_order }
 import ./terms { Terms }
 import ../boards { Board }
 import ../feasibility
-import ../published { Cell, Published, Range }
+import ../published { Cell, Range }
 import ../rules { Role, can_protect, has_role, hides_all_it_may }
 import ../proofs/safety { Task }
-import ../sums
 
 // Each cell of the grid but the corner has the role of the place that it stands for.
 pub proof fn roles_suit(terms: Terms, roles: [List<Role>], bordered: Bordered) {
@@ -175,108 +174,6 @@ pub proof fn rules_carry_over(
     prove not task.is_met_by(without)
     prove bordered.covers_table(without, other)
     still_unsafe(terms, roles, bordered, other, without)
-  }
-}
-
-// A table with all its totals shown allows no more than a plain one that has each of its blanks.
-proof fn plain_allows_more(table: Table, plain: Published, rows: [List<Int>]) {
-  require table.allows(rows), plain.allows(rows), rows.size > 0 or plain.column_totals.size == 0
-  require every place: Place {
-    if table.is_blank(place) { place is :cell(cell) and plain.is_blank(cell) }
-  }
-
-  claim every counts: List<List<Int>> {
-    if table.allows(counts) { plain.allows(counts) }
-  }
-
-  prove every r, row in rows {
-    every c in 0..row.size {
-      if table.is_blank(:cell(Cell { row: r, column: c })) { plain.cells[r][c] is none }
-    }
-  }
-
-  prove every r, total in plain.row_totals {
-    not table.is_blank(:total(:row(r))) and table.row_totals[r] == total
-  }
-
-  prove table.column_totals.size == plain.column_totals.size
-  prove every c, total in plain.column_totals {
-    not table.is_blank(:total(:column(c))) and table.column_totals[c] == total
-  }
-}
-
-// A reader can deduce the same from a plain table as from one with the same numbers.
-pub proof fn plain_ranges_carry_over(table: Table, plain: Published, rows: [List<Int>]) {
-  require plain.allows(rows), plain.total == sums.total_of(rows)
-  require rows.size > 0 or plain.column_totals.size == 0
-  require table.cells == plain.cells, table.total == plain.total
-  require table.row_totals == plain.row_totals.map(total => some(total))
-  require table.column_totals == plain.column_totals.map(total => some(total))
-  claim every counts: List<List<Int>> { table.allows(counts) == plain.allows(counts) }
-  claim every cell: Cell {
-    every range: Range {
-      if plain.has_range(cell, range) { table.has_range(:cell(cell), range) }
-    }
-  }
-
-  prove every counts: List<List<Int>> {
-    if plain.allows(counts) { table.allows(counts) }
-  }
-}
-
-// If no total is sensitive, a table keeps each rule that a plain one with the same numbers does.
-pub proof fn plain_rules_carry_over(terms: Terms, table: Table, plain: Published) {
-  spec (rows, rules) = (terms.rows, terms.rules)
-
-  require every total: Total { not terms.is_sensitive(:total(total)) }
-  require plain.allows(rows), plain.total == sums.total_of(rows)
-  require rows.size > 0 or plain.column_totals.size == 0
-  require table.cells == plain.cells, table.total == plain.total
-  require table.row_totals == plain.row_totals.map(total => some(total))
-  require table.column_totals == plain.column_totals.map(total => some(total))
-  require every cell in rules.mandatory { not plain.is_blank(cell) }
-  require every cell: Cell {
-    if rules.is_sensitive_at(cell, rows) {
-      plain.is_blank(cell) and plain.leaves_doubt(cell, rules.margin)
-    }
-  }
-
-  require every extra: Cell {
-    every fuller: Published {
-      if plain.is_blank(extra)
-          and not rules.is_sensitive_at(extra, rows)
-          and fuller.allows(rows)
-          and fuller.is_within(plain)
-          and not fuller.is_blank(extra) {
-        any cell: Cell {
-          rules.is_sensitive_at(cell, rows) and not fuller.leaves_doubt(cell, rules.margin)
-        }
-      }
-    }
-  }
-
-  claim terms.are_kept_by(table)
-  claim every counts: List<List<Int>> { table.allows(counts) == plain.allows(counts) }
-
-  plain_ranges_carry_over(table, plain, rows)
-  prove every extra: Cell {
-    every fuller: Table {
-      if plain.is_blank(extra)
-          and not rules.is_sensitive_at(extra, rows)
-          and fuller.allows(rows)
-          and fuller.is_within(table)
-          and not fuller.is_blank(:cell(extra)) {
-        not terms.are_met_by(fuller)
-      }
-    }
-  } by {
-    without = plain.with_cell(extra, rows[extra.row][extra.column])
-    plain_allows_more(fuller, without, rows)
-    prove every cell: Cell {
-      if rules.is_sensitive_at(cell, rows) and terms.are_met_by(fuller) {
-        fuller.leaves_doubt(:cell(cell), rules.margin) and without.leaves_doubt(cell, rules.margin)
-      }
-    }
   }
 }
 
