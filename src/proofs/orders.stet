@@ -1,5 +1,5 @@
 // The proof that the order of a table's rows and columns makes no difference to what it gives away.
-import ../published { Cell, Published, Range, column_sum, count_at, is_grid, row_sum }
+import ../published { Cell, Range, column_sum, count_at, is_grid, row_sum }
 import ../sums { are_natural, total_of }
 import ../totals/tables { Place, Table, Total }
 
@@ -263,92 +263,6 @@ pub proof fn reader_learns_the_same(
   later_allows_as_much(back, order, later, earlier, source)
 }
 
-// The same again, for a table that shows all its totals.
-pub spec fn Order.maps_plain(self, earlier: Published, later: Published) -> Bool {
-  @maps_grid(earlier.cells, later.cells)
-    and maps_line(@rows, earlier.row_totals, later.row_totals)
-    and maps_line(@columns, earlier.column_totals, later.column_totals)
-}
-
-pub spec fn Order.moved_plain(self, table: Published) -> Published {
-  Published {
-    cells: @rows.map(row => @columns.map(column => shown_at(table.cells, row, column))),
-    row_totals: @rows.map(row => table.row_totals.get(row) else 0),
-    column_totals: @columns.map(column => table.column_totals.get(column) else 0),
-    total: table.total,
-  }
-}
-
-pub proof fn plain_can_move(order: Order, back: Order, table: Published) {
-  require order.undoes(back), is_grid(table.cells, order.rows.size, order.columns.size)
-  require table.row_totals.size == order.rows.size, table.column_totals.size == order.columns.size
-  claim order.maps_plain(table, order.moved_plain(table))
-}
-
-pub proof fn counts_still_fit_plain(
-  order: Order,
-  back: Order,
-  earlier: Published,
-  later: Published,
-  counts: [List<Int>],
-  moved: [List<Int>],
-) {
-  require order.undoes(back), order.maps_plain(earlier, later), order.maps_grid(counts, moved)
-  require earlier.allows(counts)
-  claim later.allows(moved)
-  claim every cell: Cell {
-    later.is_blank(cell) == earlier.is_blank(order.cell_before(cell))
-  }
-
-  totals_move_too(order, back, counts, moved)
-}
-
-proof fn later_plain_allows_as_much(
-  order: Order,
-  back: Order,
-  earlier: Published,
-  later: Published,
-  cell: Cell,
-) {
-  spec source = order.cell_before(cell)
-
-  require order.undoes(back), order.maps_plain(earlier, later)
-
-  claim every counts: List<List<Int>> {
-    if earlier.allows(counts) {
-      any moved: List<List<Int>> {
-        later.allows(moved)
-          and count_at(moved, cell.row, cell.column) == count_at(counts, source.row, source.column)
-      }
-    }
-  } by {
-    counts_still_fit_plain(order, back, earlier, later, counts, order.moved_counts(back, counts))
-  }
-}
-
-pub proof fn plain_reader_learns_the_same(
-  order: Order,
-  back: Order,
-  earlier: Published,
-  later: Published,
-  cell: Cell,
-) {
-  spec source = order.cell_before(cell)
-
-  require order.undoes(back), order.maps_plain(earlier, later), later.is_blank(cell)
-
-  claim every margin: Int {
-    later.leaves_doubt(cell, margin) == earlier.leaves_doubt(source, margin)
-  }
-
-  claim every range: Range {
-    later.has_range(cell, range) == earlier.has_range(source, range)
-  }
-
-  later_plain_allows_as_much(order, back, earlier, later, cell)
-  later_plain_allows_as_much(back, order, later, earlier, source)
-}
-
 // A true table is settled by its blanks.
 pub proof fn blanks_settle_table(
   order: Order,
@@ -391,36 +305,5 @@ pub proof fn blanks_settle_table(
   } by {
     prove later.is_blank(:total(:column(column)))
       == earlier.is_blank(order.place_before(:total(:column(column))))
-  }
-}
-
-pub proof fn blanks_settle_plain(
-  order: Order,
-  back: Order,
-  earlier: Published,
-  later: Published,
-  counts: List<List<Int>>,
-  moved: List<List<Int>>,
-) {
-  require order.undoes(back),
-    order.maps_grid(counts, moved),
-    earlier.allows(counts),
-    later.allows(moved)
-  require earlier.column_totals.size == order.columns.size,
-    later.column_totals.size == order.columns.size
-  require every cell: Cell {
-    later.is_blank(cell) == earlier.is_blank(order.cell_before(cell))
-  }
-
-  claim order.maps_plain(earlier, later)
-
-  totals_move_too(order, back, counts, moved)
-  prove every row in 0..order.rows.size {
-    every column in 0..order.columns.size {
-      later.cells[row][column] == earlier.cells[order.rows[row]][order.columns[column]]
-    }
-  } by {
-    cell = Cell { row, column }
-    prove later.is_blank(cell) == earlier.is_blank(order.cell_before(cell))
   }
 }

@@ -14,6 +14,40 @@ pub spec fn are_alike(table: Table, plain: Published) -> Bool {
     and table.column_totals == plain.column_totals.map(total => some(total))
 }
 
+pub spec fn as_table(plain: Published) -> Table {
+  claim are_alike(result, plain)
+
+  Table {
+    cells: plain.cells,
+    row_totals: plain.row_totals.map(total => some(total)),
+    column_totals: plain.column_totals.map(total => some(total)),
+    total: plain.total,
+  }
+}
+
+// This only makes sense for a table that shows all its totals.
+pub spec fn as_plain(table: Table) -> Published {
+  Published {
+    cells: table.cells,
+    row_totals: table.row_totals.map(shown => shown else 0),
+    column_totals: table.column_totals.map(shown => shown else 0),
+    total: table.total,
+  }
+}
+
+pub proof fn shown_totals_make_plain(table: Table, rows: [List<Int>]) {
+  require table.allows(rows), every total: Total { not table.is_blank(:total(total)) }
+  claim are_alike(table, as_plain(table)) and promises.is_true(as_plain(table), rows)
+
+  prove every r, shown in table.row_totals {
+    not table.is_blank(:total(:row(r))) and shown is not none
+  }
+
+  prove every c, shown in table.column_totals {
+    not table.is_blank(:total(:column(c))) and shown is not none
+  }
+}
+
 // A reader can deduce the same from either.
 pub proof fn ranges_carry_over(table: Table, plain: Published, rows: [List<Int>]) {
   require are_alike(table, plain), promises.is_true(plain, rows)
