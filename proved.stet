@@ -3,8 +3,8 @@
 // Each lemma is given a first release, and terms for a second. Those have the same counts in any
 // order, ask for the same protection, and mark just what the first showed. The second release then
 // succeeds, and has the first's blanks and ranges.
-import ./src/proofs/orders { Order }
-import ./src/proofs/releases { ask_the_same }
+import ./src/orders { Order, ask_the_same }
+import ./src/proofs/releases
 import ./src/published { Cell }
 import ./src/totals/tables { Place }
 import ./src/totals/terms { Terms }

@@ -4,21 +4,15 @@
 // The first's blanks would do, so it isn't refused. It can't blank any others, and it can't do
 // without any of those, since none was needless. One argument serves for both ways of protecting a
 // table, since a plain table is a Table whose totals all have to be shown.
-import ./orders { Order }
 import ../feasibility
+import ../orders { Order, ask_the_same }
 import ../promises
 import ../published { Cell, Published, Range }
-import ../rules { Rules }
 import ../sums { total_of }
 import ../totals/proofs/plain { as_plain, as_table }
 import ../totals/refusals { Shortfall }
 import ../totals/tables { Place, Table, Total }
 import ../totals/terms { Terms }
-
-// Whether the two differ at most in their goal, their effort and their mandatory cells.
-pub spec fn ask_the_same(a: Rules, b: Rules) -> Bool {
-  a.threshold == b.threshold and a.margin == b.margin and a.is_zero_sensitive == b.is_zero_sensitive
-}
 
 // A call of either `protect`. In a plain one, every total is mandatory, and none is sensitive.
 pub data Call { terms: Terms, is_plain: Bool }
