@@ -2,15 +2,13 @@
 // the audit gathers those a few at a time, or afresh for each blank, it takes minutes.
 import suppress { Cell, Range, Rules }
 import suppress/with_totals { Blank, Place, protect }
-import ./trials { Draws, insist, time_used }
+import ./trials { Draws, insist, insist_in_time, time_used }
 
 fn timed_audit(rows: [List<Int>], rules: Rules, grand_total: Int) -> List<Blank> {
-  insist(rows.sum(row => row.sum()) == grand_total, "the owner's grand total")
+  insist(rows.sum(row => row.sum()) == grand_total, "a grand total of {grand_total}")
   start = time_used()
   blanks = protect(rows, rules).private_audit
-  time = time_used() - start
-  Console.print("{rows.size} x {rows[0].size}: {blanks.size} blanks in {time}")
-  insist(time < 60s, "seconds")
+  insist_in_time("{rows.size} x {rows[0].size}: {blanks.size} blanks", time_used() - start, 60s)
   insist(
     blanks.all(blank => not blank.is_sensitive or blank.range.width() >= rules.margin),
     "all that's sensitive to have its margin",
@@ -36,7 +34,7 @@ fn check_villages() {
     for _ in 0..5 + draws.below(10) { row[draws.below(10)] += 1 }
   }
 
-  insist(rows[0] == [0, 2, 0, 1, 1, 0, 1, 1, 0, 0], "the owner's first row")
+  insist(rows[0] == [0, 2, 0, 1, 1, 0, 1, 1, 0, 0], "the known table's first row")
   blanks = timed_audit(rows, Rules { threshold: 5, margin: 10 }, 94_470)
   insist(tally(blanks, true) == (61_244, 0), "61,244 sensitive cells, and no sensitive total")
   (cells, totals) = tally(blanks, false)

@@ -3,15 +3,14 @@
 // take.
 import random
 import suppress { Cell, Rules, protect }
-
-data Shape { rows: Size, columns: Size, largest: Int }
+import ./trials { Shape, insist, insist_in_time, time_used }
 
 const shapes = [
   Shape { rows: 1_000, columns: 1_000, largest: 10_000 },
   Shape { rows: 100_000, columns: 10, largest: 200 },
 ]
 
-fn main() -> u8 {
+fn main() {
   for shape in shapes {
     var rng = random.new(1), mandatory = List<Cell>()
     var rows = List.filled(shape.rows, List.filled(shape.columns, 0))
@@ -26,15 +25,11 @@ fn main() -> u8 {
     }
 
     rules = Rules { threshold: 5, margin: 4, mandatory, is_zero_sensitive: true }
-    start = Clock.monotonic()
+    start = time_used()
     protected = protect(rows, rules)
-    time = Clock.monotonic() - start
-    Console.print("{shape.rows} x {shape.columns}: {protected.private_audit.size} blanks in {time}")
-    if time > 60s { return 1 }
+    insist_in_time("{shape}: {protected.private_audit.size} blanks", time_used() - start, 60s)
 
     shown_zeros = protected.table.cells.sum(row => row.count(shown => shown == 0))
-    if shown_zeros != rules.mandatory.size { return 1 }
+    insist(shown_zeros == rules.mandatory.size, "{shape} to show just its mandatory zeros")
   }
-
-  0
 }

@@ -3,6 +3,7 @@
 // tables both ways up, and gives each a time limit that's far above what it takes.
 import random
 import suppress { Goal, Rules, protect }
+import ./trials { insist_in_time, time_used, transposed }
 
 const cell_count = 800_000
 
@@ -18,11 +19,7 @@ fn counts_by_area(edit rng: random.Rng) -> List<List<Int>> {
   })
 }
 
-fn transposed(rows: [List<Int>]) -> List<List<Int>> {
-  List.filled_by(rows[0].size, column => rows.map(row => row[column]))
-}
-
-fn main() -> u8 {
+fn main() {
   for seed in 0..4 {
     var rng = random.new(u64(seed))
     tall = counts_by_area(edit rng)
@@ -34,12 +31,8 @@ fn main() -> u8 {
       goal: Goal.all[rng.below(2)],
     }
 
-    start = Clock.monotonic()
+    start = time_used()
     blanks = protect(rows, rules).private_audit
-    time = Clock.monotonic() - start
-    Console.print("{rows.size} x {rows[0].size}: {blanks.size} blanks in {time}")
-    if time > 60s { return 1 }
+    insist_in_time("{rows.size} x {rows[0].size}: {blanks.size} blanks", time_used() - start, 60s)
   }
-
-  0
 }

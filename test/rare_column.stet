@@ -1,9 +1,9 @@
 // Where a column is rare everywhere, each small count gets its margin from hundreds of other rows.
 // If they're all protected afresh whenever one of those changes, it takes minutes and gigabytes.
 import suppress { Cell, Range, Rules, protect }
-import ./trials { Draws, insist, peak_mib, time_used }
+import ./trials { Draws, insist, insist_in_memory, insist_in_time, time_used }
 
-fn owners_rows() -> List<List<Int>> {
+fn known_table() -> List<List<Int>> {
   var draws = Draws()
   List.filled_by(30_000, _ => [draws.below(3)] + List.filled_by(9, _ => 100 + draws.below(1_900)))
 }
@@ -15,11 +15,12 @@ fn check_case(rows: [List<Int>], rules: Rules, sensitive_count: Int, usual_extra
   time = time_used() - start
   sensitive = blanks.filter(blank => blank.is_sensitive)
   extra_count = blanks.size - sensitive.size
-  Console.print("{rows.size} rows: {extra_count} extra blanks in {time} and {peak_mib()} MiB")
+  outcome = "{rows.size} rows, effort {rules.effort}: {extra_count} extra blanks"
+  insist_in_time(outcome, time, 60s)
+  insist_in_memory(outcome, limit_mib: 600)
   insist(sensitive.size == sensitive_count, "{sensitive_count} sensitive cells")
   insist(sensitive.all(blank => blank.range.width() >= rules.margin), "each to have its margin")
   insist(extra_count * 100 <= usual_extras * 101, "about {usual_extras} extra blanks")
-  insist(time < 60s and peak_mib() < 600, "seconds, and well under 1 GiB")
 }
 
 // More effort finds as many extra blanks, with fewer people in them.
@@ -44,9 +45,12 @@ fn check_efforts(rows: [List<Int>]) {
 }
 
 fn main() {
-  rows = owners_rows()
-  insist(rows[0] == [1, 694, 1086, 1437, 741, 1483, 1561, 1605, 1791, 731], "the owner's first row")
-  insist(rows.sum(row => row.sum()) == 283_567_305, "the owner's grand total")
+  rows = known_table()
+  insist(
+    rows[0] == [1, 694, 1086, 1437, 741, 1483, 1561, 1605, 1791, 731],
+    "the known table's first row",
+  )
+  insist(rows.sum(row => row.sum()) == 283_567_305, "a grand total of 283,567,305")
   check_efforts(rows[..300])
   check_case(rows[..3_000], Rules { threshold: 5, margin: 500, effort: 0 }, 2_055, 2_336)
   check_case(rows[..3_000], Rules { threshold: 5, margin: 500 }, 2_055, 2_336)

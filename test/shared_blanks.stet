@@ -4,7 +4,7 @@
 import random
 import suppress { Goal, Rules }
 import suppress/with_totals
-import ./trials { insist, peak_mib, time_used, transposed }
+import ./trials { insist_in_memory, insist_in_time, time_used, transposed }
 
 fn counts_by_area(edit rng: random.Rng) -> List<List<Int>> {
   (group_count, rare_count) = (7 + rng.below(4), 1 + rng.below(2))
@@ -27,11 +27,11 @@ fn main() {
     rows = if at % 2 == 0 { tall } else { transposed(tall) }
     rules = Rules { threshold: 5, margin, is_zero_sensitive: at == 1, goal: Goal.all[rng.below(2)] }
     first_choice = time_of(rows, Rules { ..rules, effort: 0 })
-    Console.print("margin {margin}: {first_choice} with no effort, and {peak_mib()} MiB")
-    insist(first_choice < 15s and peak_mib() < 400, "seconds, and little memory")
+    insist_in_time("margin {margin}: the first choice", first_choice, 15s)
+    insist_in_memory("margin {margin}: the first choice", limit_mib: 400)
 
     trading = time_of(rows, rules) - first_choice
-    Console.print("margin {margin}: {trading} more by default, and {peak_mib()} MiB")
-    insist(trading < 15s and peak_mib() < 400, "the default effort to cost a few seconds")
+    insist_in_time("margin {margin}: the default effort's trades", trading, 15s)
+    insist_in_memory("margin {margin}: the default effort's trades", limit_mib: 400)
   }
 }

@@ -3,6 +3,7 @@
 import random
 import suppress { Cell, Goal, Rules }
 import suppress/with_totals { Total, protect }
+import ./trials { insist, insist_in_time, time_used, transposed }
 
 const area_count = 10_000
 const group_count = 10
@@ -31,8 +32,7 @@ fn draw_area(edit rng: random.Rng, kind: Kind) -> List<Int> {
   counts
 }
 
-// Returns false if it's too slow, or has fewer small totals than it's meant to.
-fn run(kind: Kind, is_wide: Bool, goal: Goal) -> Bool {
+fn check(kind: Kind, is_wide: Bool, goal: Goal) {
   var rng = random.new(1), rules = Rules { threshold: 5, margin: 4, goal }, totals = List<Total>()
   var areas = List.filled_by(area_count, _ => draw_area(edit rng, kind))
   for area, edit counts in areas {
@@ -63,27 +63,20 @@ fn run(kind: Kind, is_wide: Bool, goal: Goal) -> Bool {
     }
   }
 
-  rows = if is_wide {
-    List.filled_by(group_count, group => areas.map(area => area[group]))
-  } else {
-    areas
-  }
-
-  start = Clock.monotonic()
+  rows = if is_wide { transposed(areas) } else { areas }
+  start = time_used()
   blanks = protect(rows, rules, totals).private_audit
-  time = Clock.monotonic() - start
+  time = time_used() - start
   blank_totals = blanks.filter(blank => blank.place is :total(_))
   small_count = blank_totals.count(blank => blank.is_sensitive)
-  Console.print(
-    "{kind.name}, {rows.size} x {rows[0].size}: {blanks.size} blanks, with {small_count} small "
-      + "totals and {blank_totals.size - small_count} extra, in {time}"
-  )
-
-  small_count >= 200 and time < 60s
+  name = "{kind.name}, {rows.size} x {rows[0].size}"
+  counts =
+    "{blanks.size} blanks, {small_count} small totals and {blank_totals.size - small_count} extra"
+  insist_in_time("{name}: {counts}", time, 60s)
+  insist(small_count >= 200, "{name} to have hundreds of small totals")
 }
 
-fn main() -> u8 {
-  are_quick = Kind.all.all(kind => run(kind, false, :fewest_cells))
-    and run(:many_villages, true, :fewest_people)
-  if are_quick { 0 } else { 1 }
+fn main() {
+  for kind in Kind.all { check(kind, is_wide: false, goal: :fewest_cells) }
+  check(:many_villages, is_wide: true, goal: :fewest_people)
 }

@@ -4,7 +4,7 @@
 import random
 import suppress { Goal, Rules }
 import suppress/with_totals { protect }
-import ./trials { insist, time_used, transposed }
+import ./trials { insist, insist_in_time, time_used, transposed }
 
 const cell_count = 150_000
 
@@ -36,9 +36,8 @@ fn main() {
 
     start = time_used()
     total_count = protect(rows, rules).private_audit.count(blank => blank.place is :total(_))
-    time = time_used() - start
-    Console.print("{rows.size} x {rows[0].size}: {total_count} blank totals in {time}")
-    insist(total_count >= 1_000, "the table to have thousands of blank totals")
-    insist(time < 40s, "seconds")
+    name = "{rows.size} x {rows[0].size}"
+    insist_in_time("{name}: {total_count} blank totals", time_used() - start, 40s)
+    insist(total_count >= 1_000, "{name} to have thousands of blank totals")
   }
 }

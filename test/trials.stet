@@ -1,7 +1,21 @@
-// What the scripts here share: the owner's way to draw a table, and the cost of a call.
+// What the scripts here share: ways to draw a table, and to measure and judge a call.
+import random
 import unix
 
-// The numbers that the owner's cases are drawn from.
+// A table whose counts are spread evenly from 0 to the largest.
+pub data Shape { rows: Size, columns: Size, largest: Int }
+
+Shape is Shown {
+  fn text(self) -> Text { "{@rows} x {@columns}" }
+}
+
+pub fn Shape.draw(self) -> List<List<Int>> {
+  var rng = random.new(1)
+  List.filled_by(@rows, _ => List.filled_by(@columns, _ => rng.below(@largest + 1)))
+}
+
+// The Park-Miller generator, which is simple enough to copy into another language. The tables whose
+// answers are known were drawn from it.
 pub type Draws { x: Int = 1 }
 
 pub fn Draws.new() -> Draws { Draws {} }
@@ -22,7 +36,7 @@ pub fn time_used() -> Duration {
 }
 
 // The most memory that this script has held so far.
-pub fn peak_mib() -> Int {
+fn peak_mib() -> Int {
   :ok(_, _, bytes) = Process.resource_usage() else panic("the usage is unknown")
   bytes >> 20
 }
@@ -35,4 +49,17 @@ Unmet is Shown {
 
 pub fn insist(is_so: Bool, what: Str) {
   if not is_so { fail Unmet { what } }
+}
+
+// Prints what was done and how long it took, and fails unless that's under the limit.
+pub fn insist_in_time(what: Str, time: Duration, limit: Duration) {
+  Console.print("{what} in {time}")
+  insist(time < limit, "{what} in under {limit}")
+}
+
+// Prints the peak memory so far, and fails unless that's under the limit.
+pub fn insist_in_memory(what: Str, limit_mib: Int) {
+  peak = peak_mib()
+  Console.print("{what} in {peak} MiB")
+  insist(peak < limit_mib, "{what} in under {limit_mib} MiB")
 }
