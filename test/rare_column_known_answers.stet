@@ -1,5 +1,6 @@
 // Where a column is rare everywhere, each small count gets its margin from hundreds of other rows.
 // If they're all protected afresh whenever one of those changes, it takes minutes and gigabytes.
+// This checks the time, the memory and the answers on parts of one fixed table.
 import suppress { Cell, Range, Rules, protect }
 import ./trials { Draws, insist, insist_in_memory, insist_in_time, time_used }
 

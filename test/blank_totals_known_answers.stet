@@ -1,5 +1,6 @@
 // Rows whose totals are blank share their people, so each of their blanks can hold thousands. If
 // the audit gathers those a few at a time, or afresh for each blank, it takes minutes.
+// This checks the time and the answers on three fixed tables.
 import suppress { Cell, Range, Rules }
 import suppress/with_totals { Blank, Place, protect }
 import ./trials { Draws, insist, insist_in_time, time_used }
