@@ -1,8 +1,10 @@
 import random
+import ./src/cases { with_mandatory }
 import ./src/model { are_exactly, possible_values, range_by_flow }
 
 const corner = Cell { row: 0, column: 0 }
 const usual = Rules { threshold: 5, margin: 3 }
+const sensitive_zeros = Rules { threshold: 5, margin: 2, is_zero_sensitive: true }
 
 test "a small count is hidden in a rectangle" {
   protected = protect([[2, 10], [7, 30]], usual)
@@ -78,12 +80,6 @@ test "an empty table has nothing to hide" {
   expect protect([[], []], usual).table.row_totals == [0, 0]
 }
 
-// Rules under which zeros are sensitive, and these cells are mandatory.
-fn marking(cells: [(Int, Int)]) -> Rules {
-  mandatory = cells.map(((row, column)) => Cell { row, column })
-  Rules { threshold: 5, margin: 2, mandatory, is_zero_sensitive: true }
-}
-
 // A line for each entry in the audit.
 fn audit_lines(rows: [List<Int>], rules: Rules) -> List<Text> {
   protect(rows, rules).private_audit.map(blank => {
@@ -95,35 +91,38 @@ fn audit_lines(rows: [List<Int>], rules: Rules) -> List<Text> {
 const causes: List<List<Int>> = [[2, 0, 30], [9, 8, 40], [50, 60, 70]]
 
 test "a mandatory zero is shown, and isn't counted on as protection" {
-  rules = marking([(0, 1)])
+  rules = with_mandatory(sensitive_zeros, [(0, 1)])
   expect protect(causes, rules).table.cells[0][1] == 0
   expect audit_lines(causes, rules)
     == ["(0, 0) 0 to 11, sensitive", "(0, 2) 21 to 32", "(1, 0) 0 to 11", "(1, 2) 38 to 49"]
 }
 
 test "a zero that isn't marked is sensitive" {
-  expect audit_lines(causes, marking([]))
+  expect audit_lines(causes, sensitive_zeros)
     == ["(0, 0) 0 to 2, sensitive", "(0, 1) 0 to 2, sensitive", "(1, 0) 9 to 11", "(1, 1) 6 to 8"]
 }
 
 test "a refusal passes over a mandatory zero, to the first mandatory cell that's wrong" {
-  expect protect(causes, marking([(0, 1), (0, 0)])) fails :mandatory_is_sensitive(corner)
-  expect protect(causes, marking([(0, 1), (3, 0), (0, 0)])) fails :mandatory_outside_table(Cell {
-    row: 3,
-    column: 0,
-  })
+  expect protect(causes, with_mandatory(sensitive_zeros, [
+    (0, 1),
+    (0, 0),
+  ])) fails :mandatory_is_sensitive(corner)
+  expect protect(causes, with_mandatory(sensitive_zeros, [
+    (0, 1),
+    (3, 0),
+    (0, 0),
+  ])) fails :mandatory_outside_table(Cell { row: 3, column: 0 })
 }
 
 test "showing a zero can leave no way to protect a table" {
-  expect protect([[2, 0], [9, 8]], marking([(0, 1)])) fails :unprotectable(Shortfall {
-    cell: corner,
-    widest: Range { low: 2, high: 2 },
-  })
+  expect protect([[2, 0], [9, 8]], with_mandatory(sensitive_zeros, [(0, 1)])) fails :unprotectable(
+    Shortfall { cell: corner, widest: Range { low: 2, high: 2 } }
+  )
 }
 
 test "marking one zero doesn't show another" {
   rows: List<List<Int>> = [[0, 0, 12], [9, 8, 40]]
-  rules = marking([(0, 0)])
+  rules = with_mandatory(sensitive_zeros, [(0, 0)])
   expect protect(rows, rules).table.cells[0] == [some(0), none, none]
   expect audit_lines(rows, rules)
     == ["(0, 1) 0 to 8, sensitive", "(0, 2) 4 to 12", "(1, 1) 0 to 8", "(1, 2) 40 to 48"]
@@ -131,19 +130,19 @@ test "marking one zero doesn't show another" {
 
 test "a row of zeros is shown if they're all mandatory, and refused if only some are" {
   rows: List<List<Int>> = [[0, 0], [3, 20], [40, 50]]
-  both = marking([(0, 0), (0, 1)])
+  both = with_mandatory(sensitive_zeros, [(0, 0), (0, 1)])
   expect protect(rows, both).table.cells[0] == [some(0), some(0)]
   expect audit_lines(rows, both)
     == ["(1, 0) 0 to 23, sensitive", "(1, 1) 0 to 23", "(2, 0) 20 to 43", "(2, 1) 47 to 70"]
 
-  expect protect(rows, marking([(0, 0)])) fails :unprotectable(Shortfall {
+  expect protect(rows, with_mandatory(sensitive_zeros, [(0, 0)])) fails :unprotectable(Shortfall {
     cell: Cell { row: 0, column: 1 },
     widest: Range { low: 0, high: 0 },
   })
 }
 
 test "a mandatory zero needs no margin, and may be listed twice" {
-  protected = protect([[0, 7], [8, 9]], marking([(0, 0), (0, 0)]))
+  protected = protect([[0, 7], [8, 9]], with_mandatory(sensitive_zeros, [(0, 0), (0, 0)]))
   expect protected.table.cells == [[some(0), some(7)], [some(8), some(9)]]
   expect protected.private_audit == []
 }
@@ -480,7 +479,7 @@ fn Case.with_known_zeros(seed: u64) -> Case {
   var rows = List.filled_by(12, _ => List.filled_by(6, _ => rng.below(60)))
   known = List.filled_by(3 + rng.below(4), _ => (rng.below(12), rng.below(6)))
   for (row, column) in known { rows[row][column] = 0 }
-  Case { rows, rules: marking(known) }
+  Case { rows, rules: with_mandatory(sensitive_zeros, known) }
 }
 
 test "a reader who knows the mandatory zeros can't narrow any sensitive cell" (seed: u64) {
@@ -508,8 +507,8 @@ test "sorting a table can change its blanks, unless all that it showed is marked
     == [[none, none, 37], [none, none, 20], [25, 16, 32]]
   expect protect(sorted, rules).table.cells[2][0] == 19
 
-  mandatory = marking([(0, 2), (1, 0), (1, 1), (1, 2), (2, 2)]).mandatory
-  expect audit_lines(sorted, Rules { ..rules, mandatory, goal: each(Goal.all) })
+  again = with_mandatory(rules, [(0, 2), (1, 0), (1, 1), (1, 2), (2, 2)])
+  expect audit_lines(sorted, Rules { ..again, goal: each(Goal.all) })
     == ["(0, 0) 0 to 21, sensitive", "(0, 1) 5 to 26", "(2, 0) 0 to 21", "(2, 1) 20 to 41"]
 }
 
@@ -563,7 +562,7 @@ test "the whole table is searched until there are very many small counts, either
     rows = List.filled_by(5, column => rows.map(row => row[column]))
   }
 
-  var case = Case { rows, rules: marking([]) }
+  var case = Case { rows, rules: sensitive_zeros }
   case.rules.mandatory = case.zeros()
   expect extras(case.rows, case.rules).sorted() == [10, 10, 50]
 }

@@ -1,15 +1,12 @@
 import random
+import ./src/cases { with_mandatory }
 import ./src/model { are_exactly, percentages_by_rank }
 import ./src/totals/model as readers { adds_up, all_fillings, cells_of, range_by_flow }
 import ./suppress { Cell, Goal, Range }
 
 const usual = Rules { threshold: 5, margin: 4 }
+const sensitive_zeros = Rules { ..usual, is_zero_sensitive: true }
 const corner = Cell { row: 0, column: 0 }
-
-// The usual rules, with these cells mandatory.
-fn marking(cells: [(Int, Int)]) -> Rules {
-  Rules { ..usual, mandatory: cells.map(((row, column)) => Cell { row, column }) }
-}
 
 // A line for each entry in the audit. A star marks those that are sensitive.
 fn audit_lines(rows: [List<Int>], rules: Rules, mandatory_totals: [Total] = []) -> List<Text> {
@@ -61,22 +58,22 @@ test "a mandatory total stays visible, and can leave no way to protect a table" 
 
 test "two small totals cover each other, and others only go if cells can't do the job" {
   rows: List<List<Int>> = [[3, 0], [0, 4], [40, 50]]
-  expect audit_lines(rows, marking([(0, 1), (1, 0)]))
+  expect audit_lines(rows, with_mandatory(usual, [(0, 1), (1, 0)]))
     == ["(0, 0)* 0-7", "(1, 1)* 0-7", "(2, 0) 36-43", "(2, 1) 47-54", "R0* 0-7", "R1* 0-7"]
-  expect audit_lines(rows, marking([(0, 1), (1, 0), (2, 0)]))
+  expect audit_lines(rows, with_mandatory(usual, [(0, 1), (1, 0), (2, 0)]))
     == ["(0, 0)* 0-7", "(1, 1)* 0-7", "R0* 0-7", "R1* 0-7", "C0 40-47", "C1 50-57"]
 }
 
 test "totals can protect a cell, though none of them is small" {
   rows: List<List<Int>> = [[2, 30], [20, 40]]
-  expect suppress.protect(rows, marking([(0, 1)])) fails :unprotectable(_)
-  expect audit_lines(rows, marking([(0, 1)]))
+  expect suppress.protect(rows, with_mandatory(usual, [(0, 1)])) fails :unprotectable(_)
+  expect audit_lines(rows, with_mandatory(usual, [(0, 1)]))
     == ["(0, 0)* 0-22", "(1, 0) 0-22", "R0 30-52", "R1 40-62"]
 }
 
 test "a wider margin can take another row's total" {
   rows: List<List<Int>> = [[2, 30], [3, 45], [20, 60]]
-  rules = Rules { ..marking([(0, 1), (1, 1), (2, 1)]), goal: each(Goal.all) }
+  rules = Rules { ..with_mandatory(usual, [(0, 1), (1, 1), (2, 1)]), goal: each(Goal.all) }
   expect audit_lines(rows, rules) == ["(0, 0)* 0-5", "(1, 0)* 0-5", "R0 30-35", "R1 45-50"]
   expect audit_lines(rows, Rules { ..rules, margin: 6 })
     == ["(0, 0)* 0-25", "(1, 0)* 0-25", "(2, 0) 0-25", "R0 30-55", "R1 45-70", "R2 60-85"]
@@ -96,15 +93,11 @@ test "a single row is protected by its column totals" {
   expect protect([[2, 30, 40]], usual).table.row_totals == [72]
 }
 
-fn with_sensitive_zeros(mandatory: [(Int, Int)]) -> Rules {
-  Rules { ..marking(mandatory), is_zero_sensitive: true }
-}
-
 test "a total of 0 is sensitive when zeros are, unless readers know it" {
   rows: List<List<Int>> = [[0, 0], [20, 30]]
-  expect audit_lines(rows, with_sensitive_zeros([(0, 0)]))
+  expect audit_lines(rows, with_mandatory(sensitive_zeros, [(0, 0)]))
     == ["(0, 1)* 0-30", "(1, 1) 0-30", "R0* 0-30", "R1 20-50"]
-  expect protect(rows, with_sensitive_zeros([(0, 0), (0, 1)])) == Protected {
+  expect protect(rows, with_mandatory(sensitive_zeros, [(0, 0), (0, 1)])) == Protected {
     table: Table {
       cells: [[0, 0], [20, 30]],
       row_totals: [0, 50],
@@ -114,7 +107,7 @@ test "a total of 0 is sensitive when zeros are, unless readers know it" {
     private_audit: [],
   }
 
-  expect protect(rows, with_sensitive_zeros([(0, 0)]), [:row(0)]) fails unprotectable(
+  expect protect(rows, with_mandatory(sensitive_zeros, [(0, 0)]), [:row(0)]) fails unprotectable(
     :cell(Cell { row: 0, column: 1 }),
     0,
     0,
@@ -142,7 +135,7 @@ test "a grand total that reaches the threshold may be all that's left to show" {
   }
 }
 
-// A table and what's asked of it, with the rules written out again from the ticket's words.
+// A table and what's asked of it, with the rules written out again from README.md.
 data Case { rows: List<List<Int>>, rules: Rules, mandatory_totals: List<Total> = [] }
 
 // Some rows and columns are small throughout, so that their totals are too.
@@ -313,7 +306,7 @@ test "an empty table has nothing to hide" {
 
 test "a grand total of 0 is shown, so it leaves a sensitive zero no margin" {
   expect protect([[0, 0]], usual).private_audit == []
-  expect protect([[0, 0]], with_sensitive_zeros([])) fails unprotectable(:cell(corner), 0, 0)
+  expect protect([[0, 0]], sensitive_zeros) fails unprotectable(:cell(corner), 0, 0)
 }
 
 test "if no total is sensitive, what could be published without them is the same" (seed: u64) {
@@ -328,7 +321,7 @@ test "if no total is sensitive, what could be published without them is the same
 }
 
 test "a sorted table keeps its blanks, if all that it showed is marked" {
-  rules = Rules { ..marking([(0, 0), (0, 1)]), goal: each(Goal.all) }
+  rules = Rules { ..with_mandatory(usual, [(0, 0), (0, 1)]), goal: each(Goal.all) }
   expect audit_lines(village.reversed(), rules, [:row(0), :column(0), :column(1)])
     == ["(1, 0) 0-21", "(1, 1) 0-32", "(2, 0)* 0-21", "(2, 1)* 0-32", "R1 0-53", "R2* 0-53"]
 }
@@ -439,10 +432,11 @@ test "an empty table has empty lines of percentages" {
 
 test "a percentage is left out if it would narrow a blank total" {
   // 94 percent would say that the first row's total is 32, and so that its blank is 2.
-  expect percentage_lines([[2, 30], [20, 40]], marking([(0, 1)])) == ["- -", "- -", "24 76"]
+  expect percentage_lines([[2, 30], [20, 40]], with_mandatory(usual, [(0, 1)]))
+    == ["- -", "- -", "24 76"]
 
   // Here the totals are from 3,000 to 3,007 and from 4,000 to 4,007, which changes no percentage.
-  expect percentage_lines([[2, 3_000], [5, 4_000]], marking([(0, 1)]))
+  expect percentage_lines([[2, 3_000], [5, 4_000]], with_mandatory(usual, [(0, 1)]))
     == ["- 100", "- 100", "0 100"]
 }
 
@@ -491,8 +485,8 @@ fn Line.fits(self, counts: [Int]) -> Bool {
   true
 }
 
-// What the ticket's rounding would give, if these were the counts.
-fn Line.by_ticket(self, counts: [Int], blanks: [Place]) -> List<Int?> {
+// What it would get if these counts were rounded as a whole line's are, leaving out its blanks'.
+fn Line.rounded_as_whole(self, counts: [Int], blanks: [Place]) -> List<Int?> {
   percentages = percentages_by_rank(counts)
   List.filled_by(@places.size, at => if blanks.has(@places[at]) { none } else { percentages[at] })
 }
@@ -510,7 +504,7 @@ fn Line.extremes(self, counts: [Int], blanks: [Place], table: Table) -> List<Lis
   })
 }
 
-test "drawn tables get the ticket's percentages, unless those would narrow a range" (seed: u64) {
+test "drawn tables get the usual rounding, unless that would narrow a range" (seed: u64) {
   set_time_limit(120s)
   var rng = random.new(seed)
   (height, width) = (Size(1 + rng.below(7)), Size(1 + rng.below(7)))
@@ -525,7 +519,7 @@ test "drawn tables get the ticket's percentages, unless those would narrow a ran
   for line in case.lines(percentages) {
     counts = line.counts_in(case.rows)
     blanks = line.blanks_among(protected.private_audit.map(blank => blank.place))
-    wanted = line.by_ticket(counts, blanks)
+    wanted = line.rounded_as_whole(counts, blanks)
     expect line.fits(counts) and line.percentages.size == width
     for at, given in line.percentages {
       if wanted[at] is none { expect given is none }
@@ -536,7 +530,7 @@ test "drawn tables get the ticket's percentages, unless those would narrow a ran
     if blanks.size == 2 {
       extremes = line.extremes(counts, blanks, protected.table)
       expect extremes.all(other => line.fits(other))
-      if extremes.all(other => line.by_ticket(other, blanks) == wanted) {
+      if extremes.all(other => line.rounded_as_whole(other, blanks) == wanted) {
         expect line.percentages == wanted
       }
     }

@@ -8,7 +8,7 @@ package = pathlib.Path(__file__).resolve().parent.parent
 calls = [f"{module}.{name}" for module in ["suppress", "with_totals"] for name in ["protect", "protect_with_percentages"]]
 
 
-def owners_program(call, name, top, claim=""):
+def one_call_program(call, name, top, claim=""):
     protected = "(protected, _)" if call.endswith("percentages") else "protected"
     more = f"import {name}/with_totals\n" if call.startswith("with_totals") else ""
     return f"""{top}
@@ -57,7 +57,7 @@ def stet(project, *args):
 
 
 def check_each(project, name, top, claim=""):
-    programs = [(call, owners_program(call, name, top, claim), [], "189\n") for call in calls]
+    programs = [(call, one_call_program(call, name, top, claim), [], "189\n") for call in calls]
     programs.append(("any table", general_program(name, top, claim), ["5", "4", "0", "0", "30", "40"], "158\n"))
     for label, code, args, output in programs:
         (project / "src/main.stet").write_text(code)

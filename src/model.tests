@@ -121,7 +121,8 @@ fn shortest_path(room: [List<Int>], source: Int, sink: Int) -> List<(Int, Int)>?
   path
 }
 
-// A row's percentages when nothing is blank, in the ticket's words.
+// A row's percentages when nothing is blank. Each share is rounded down, and the points that are
+// left over go to those that lost the most, with a tie going to the left.
 pub fn percentages_by_rank(counts: [Int]) -> List<Int?> {
   total = counts.sum()
   if total == 0 { return counts.map(_ => none) }
