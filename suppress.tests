@@ -1,10 +1,51 @@
 import random
-import ./src/cases { with_mandatory }
-import ./src/model { are_exactly, possible_values, range_by_flow }
+import ./src/cases { Case, with_mandatory }
+import ./src/model { are_exactly, possible_values, ways_home }
 
 const corner = Cell { row: 0, column: 0 }
 const usual = Rules { threshold: 5, margin: 3 }
 const sensitive_zeros = Rules { threshold: 5, margin: 2, is_zero_sensitive: true }
+
+// A line for each entry in the audit.
+fn audit_lines(rows: [List<Int>], rules: Rules) -> List<Text> {
+  protect(rows, rules).private_audit.map(blank => {
+    note = if blank.is_sensitive { ", sensitive" } else { "" }
+    "({blank.cell.row}, {blank.cell.column}) {blank.range.low} to {blank.range.high}{note}"
+  })
+}
+
+// The counts of the cells that are only blank to protect others, row by row.
+fn extras(rows: [List<Int>], rules: Rules) -> List<Int> {
+  protect(rows, rules).private_audit
+    .filter(blank => not blank.is_sensitive)
+    .map(blank => blank.count)
+}
+
+// The refusal's message, or the grand total if there's no refusal.
+fn message(rows: [List<Int>], rules: Rules) -> Text {
+  "{protect(rows, rules).table.total}" catch refusal { "{refusal}" }
+}
+
+// It also checks that asking for them changes nothing else.
+fn percentages_for(rows: [List<Int>]) -> Percentages {
+  rules = Rules { threshold: 5, margin: 4 }
+  (protected, percentages) = protect_with_percentages(rows, rules)
+  expect protected == protect(rows, rules)
+  percentages
+}
+
+// The table with its rows and columns rotated, so that the order of a search can't settle a tie.
+fn rotated(rows: [List<Int>], down: Int, across: Int) -> List<List<Int>> {
+  (rows[down..] + rows[..down]).map(row => row[across..] + row[..across])
+}
+
+// What the goal counts of some extra blanks, and then what breaks a tie.
+fn loss(counts: [Int], goal: Goal) -> (Int, Int) {
+  match goal {
+    :fewest_cells => (counts.size, counts.sum())
+    :fewest_people => (counts.sum(), counts.size)
+  }
+}
 
 test "a small count is hidden in a rectangle" {
   protected = protect([[2, 10], [7, 30]], usual)
@@ -78,14 +119,6 @@ test "input with several faults is refused for the first" {
 test "an empty table has nothing to hide" {
   expect protect([], usual).private_audit == []
   expect protect([[], []], usual).table.row_totals == [0, 0]
-}
-
-// A line for each entry in the audit.
-fn audit_lines(rows: [List<Int>], rules: Rules) -> List<Text> {
-  protect(rows, rules).private_audit.map(blank => {
-    note = if blank.is_sensitive { ", sensitive" } else { "" }
-    "({blank.cell.row}, {blank.cell.column}) {blank.range.low} to {blank.range.high}{note}"
-  })
 }
 
 const causes: List<List<Int>> = [[2, 0, 30], [9, 8, 40], [50, 60, 70]]
@@ -185,13 +218,6 @@ test "with a threshold of 1, only a zero can be sensitive" {
   )
 }
 
-// The counts of the cells that are only blank to protect others, row by row.
-fn extras(rows: [List<Int>], rules: Rules) -> List<Int> {
-  protect(rows, rules).private_audit
-    .filter(blank => not blank.is_sensitive)
-    .map(blank => blank.count)
-}
-
 test "no extra blank is needed if there are no small counts, or they hide each other" {
   expect extras([[0, 5], [6, 7]], usual) == []
   expect extras([[2, 3, 50], [3, 2, 60], [70, 80, 90]], usual) == []
@@ -201,11 +227,6 @@ test "the goal decides between few cells and few people" {
   rows: List<List<Int>> = [[1, 5, 90], [91, 6, 7], [9, 92, 8]]
   expect extras(rows, usual) == [5, 91, 6]
   expect extras(rows, Rules { ..usual, goal: :fewest_people }) == [5, 6, 7, 9, 8]
-}
-
-// The table with its rows and columns rotated, so that the order of a search can't settle a tie.
-fn rotated(rows: [List<Int>], down: Int, across: Int) -> List<List<Int>> {
-  (rows[down..] + rows[..down]).map(row => row[across..] + row[..across])
 }
 
 test "of two choices with as many people, the one with fewer cells wins" {
@@ -226,30 +247,6 @@ test "of two choices with as many cells, the one with fewer people wins" {
   expect extras(rows, usual).sorted() == [49, 50, 50]
 }
 
-// The counts along each way from a row back to the corner, by rook's moves through unused lines.
-fn ways_home(
-  rows: [List<Int>],
-  row: Int,
-  rows_left: [Int],
-  columns_left: [Int],
-) -> List<List<Int>> {
-  var ways = List<List<Int>>()
-  if row != 0 { ways.push([rows[row][0]]) }
-  for column in columns_left {
-    for next in rows_left {
-      rest = ways_home(
-        rows,
-        next,
-        rows_left.filter(r => r != next),
-        columns_left.filter(c => c != column),
-      )
-      for way in rest { ways.push([rows[row][column], rows[next][column]] + way) }
-    }
-  }
-
-  ways
-}
-
 test "a lone small count gets the very best cycle, by the goal and then by the other" {
   set_time_limit(120s)
   rules = Rules { threshold: 2, margin: 1, goal: each(Goal.all) }
@@ -259,13 +256,6 @@ test "a lone small count gets the very best cycle, by the goal and then by the o
     rows[0][0] = 1
     losses = ways_home(rows, 0, [1, 2, 3], [1, 2, 3]).map(way => loss(way, rules.goal))
     expect losses.min() == loss(extras(rows, rules), rules.goal)
-  }
-}
-
-fn loss(counts: [Int], goal: Goal) -> (Int, Int) {
-  match goal {
-    :fewest_cells => (counts.size, counts.sum())
-    :fewest_people => (counts.sum(), counts.size)
   }
 }
 
@@ -303,73 +293,6 @@ test "the counts may add up to the largest Int" {
   expect protected.private_audit[0].range == Range { low: 0, high: huge + 1 }
 }
 
-// A table and its rules, small enough for the model.
-data Case { rows: List<List<Int>>, rules: Rules }
-
-fn Case.new(seed: u64) -> Case {
-  var rng = random.new(seed)
-  height = 2 + rng.below(3)
-  width = 2 + rng.below(if height == 4 { 2 } else { 3 })
-  var case = Case {
-    rows: List.filled_by(height, _ => List.filled_by(width, _ => rng.below(6))),
-    rules: Rules {
-      threshold: 1 + rng.below(3),
-      margin: 1 + rng.below(6),
-      is_zero_sensitive: rng.below(4) == 0,
-      goal: Goal.all[rng.below(2)],
-      effort: [0, 50, 1_000_000][rng.below(3)],
-    },
-  }
-
-  case.rules.mandatory = case.draw_mandatory(edit rng, 7)
-  case
-}
-
-fn Case.cells(self) -> List<Cell> {
-  width = @rows[0].size
-  List.filled_by(@rows.size * width, i => Cell { row: i / width, column: i % width })
-}
-
-fn Case.zeros(self) -> List<Cell> { @cells().filter(cell => @rows[cell.row][cell.column] == 0) }
-
-fn Case.is_small(self, cell: Cell) -> Bool {
-  count = @rows[cell.row][cell.column]
-  if count == 0 {
-    return @rules.is_zero_sensitive and not @rules.mandatory.has(cell)
-  }
-
-  count < @rules.threshold
-}
-
-// Draws about half of the zeros, and one in so many of the counts that reach the threshold.
-fn Case.draw_mandatory(self, edit rng: random.Rng, one_in: Int) -> List<Cell> {
-  @cells().filter(cell => {
-    count = @rows[cell.row][cell.column]
-    if count == 0 {
-      rng.below(2) == 0
-    } else {
-      count >= @rules.threshold and rng.below(one_in) == 0
-    }
-  })
-}
-
-fn Case.with_blanks(self, blanks: [Cell]) -> Published {
-  var cells = @rows.map(row => row.map(count => some(count)))
-  for cell in blanks { cells[cell.row][cell.column] = none }
-  Published {
-    cells,
-    row_totals: @rows.map(row => row.sum()),
-    column_totals: List.filled_by(@rows[0].size, column => @rows.sum(row => row[column])),
-    total: @rows.sum(row => row.sum()),
-  }
-}
-
-// Whether every small count is blank, and has more possible values than the margin.
-fn Case.is_safe(self, blanks: [Cell]) -> Bool {
-  values = possible_values(@with_blanks(blanks))
-  @cells().all(cell => not @is_small(cell) or (values.get(cell)?.size else 0) > @rules.margin)
-}
-
 test "every answer agrees with a reader who tries every table" (seed: u64) {
   set_time_limit(120s)
   case = Case(seed)
@@ -394,40 +317,6 @@ test "every answer agrees with a reader who tries every table" (seed: u64) {
     expect are_exactly(values[blank.cell], blank.range.low, blank.range.high)
     expect blank.count == case.rows[blank.cell.row][blank.cell.column]
     expect blank.is_sensitive == case.is_small(blank.cell)
-  }
-}
-
-// Whether the cell is small, and a reader of the table could narrow it to less than the margin.
-fn Case.exposes(self, table: Published, cell: Cell) -> Bool {
-  if not @is_small(cell) { return false }
-  range = range_by_flow(table, cell)
-  range.high - range.low < @rules.margin
-}
-
-// Compares all of an answer, apart from its cost, with what the second reader works out.
-fn Case.check_by_flow(self) {
-  protected = protect(@rows, @rules) catch refusal {
-    emptiest = @with_blanks(@cells().filter(cell => not @rules.mandatory.has(cell)))
-    cell = @cells().first_where(cell => @exposes(emptiest, cell)) else panic("{refusal}")
-    expect refusal == :unprotectable(Shortfall { cell, widest: range_by_flow(emptiest, cell) })
-    return
-  }
-
-  blanks = protected.private_audit.map(blank => blank.cell)
-  expect protected.table == @with_blanks(blanks)
-  expect @cells().all(cell => not @is_small(cell) or blanks.has(cell))
-  expect not blanks.any(cell => @rules.mandatory.has(cell))
-  for blank in protected.private_audit {
-    expect blank.range == range_by_flow(protected.table, blank.cell)
-    expect blank.range.low <= blank.count <= blank.range.high
-    expect blank.range.width() >= if @is_small(blank.cell) { @rules.margin } else { 1 }
-  }
-
-  // Showing any one extra blank exposes a small count. Those in line with it are the likeliest.
-  for extra in blanks.filter(cell => not @is_small(cell)) {
-    table = @with_blanks(blanks.filter(cell => cell != extra))
-    nearest_first = blanks.sorted_by(cell => cell.row != extra.row and cell.column != extra.column)
-    expect nearest_first.any(cell => @exposes(table, cell))
   }
 }
 
@@ -473,23 +362,9 @@ test "no blank is needless, wherever the effort runs out" (seed: u64) {
   case.check_by_flow()
 }
 
-// Causes by age, with a few zeros that every reader knows, and those marked as mandatory.
-fn Case.with_known_zeros(seed: u64) -> Case {
-  var rng = random.new(seed)
-  var rows = List.filled_by(12, _ => List.filled_by(6, _ => rng.below(60)))
-  known = List.filled_by(3 + rng.below(4), _ => (rng.below(12), rng.below(6)))
-  for (row, column) in known { rows[row][column] = 0 }
-  Case { rows, rules: with_mandatory(sensitive_zeros, known) }
-}
-
 test "a reader who knows the mandatory zeros can't narrow any sensitive cell" (seed: u64) {
   set_time_limit(120s)
   Case.with_known_zeros(seed).check_by_flow()
-}
-
-fn Case.answer(self) -> (Protected?, Refusal?) {
-  protected = protect(@rows, @rules) catch refusal { return (none, refusal) }
-  (protected, none)
 }
 
 test "if every zero is mandatory, it makes no difference whether zeros are sensitive" (seed: u64) {
@@ -585,10 +460,6 @@ test "a table of a million cells gets the fewest extra blanks that it could" {
   expect extras(rows, usual).size == 1_000
 }
 
-fn message(rows: [List<Int>], rules: Rules) -> Text {
-  "{protect(rows, rules).table.total}" catch refusal { "{refusal}" }
-}
-
 test "no refusal's message gives a count, so each is the same for other counts" {
   (small, large) = each((2, 10), (4, 7_777))
   second = Cell { row: 0, column: 1 }
@@ -606,13 +477,6 @@ test "no refusal's message gives a count, so each is the same for other counts" 
     == "the mandatory cell at row 0, column 1 isn't in the table"
   expect message([[large, small]], Rules { ..usual, mandatory: [second] })
     == "the cell at row 0, column 1 is both mandatory and sensitive"
-}
-
-fn percentages_for(rows: [List<Int>]) -> Percentages {
-  rules = Rules { threshold: 5, margin: 4 }
-  (protected, percentages) = protect_with_percentages(rows, rules)
-  expect protected == protect(rows, rules)
-  percentages
 }
 
 test "the percentages of a row, and of the column totals, add up to 100" {

@@ -1,5 +1,5 @@
-// Two slow readers and a slow way to round, none of which call the package's code. The first reader
-// tries every way to fill in the blanks.
+// Two slow readers, a slow way to round and a list of every cycle, none of which call the package's
+// code. The first reader tries every way to fill in the blanks.
 import ./published { Cell, Published, Range }
 
 // For each blank, every value that it has in some table with the published totals.
@@ -133,4 +133,28 @@ pub fn percentages_by_rank(counts: [Int]) -> List<Int?> {
     .sorted_by(at => (i128(floors[at]) * total - i128(counts[at]) * 100, at))
   winners = ranked[..100 - floors.sum()]
   List.filled_by(counts.size, at => some(floors[at] + if winners.has(at) { 1 } else { 0 }))
+}
+
+// The counts along each way from a row back to the corner, by rook's moves through unused lines.
+pub fn ways_home(
+  rows: [List<Int>],
+  row: Int,
+  rows_left: [Int],
+  columns_left: [Int],
+) -> List<List<Int>> {
+  var ways = List<List<Int>>()
+  if row != 0 { ways.push([rows[row][0]]) }
+  for column in columns_left {
+    for next in rows_left {
+      rest = ways_home(
+        rows,
+        next,
+        rows_left.filter(r => r != next),
+        columns_left.filter(c => c != column),
+      )
+      for way in rest { ways.push([rows[row][column], rows[next][column]] + way) }
+    }
+  }
+
+  ways
 }
