@@ -1,7 +1,8 @@
 import random
 import ./src/cases { with_mandatory }
-import ./src/model { are_exactly, percentages_by_rank }
-import ./src/totals/model as readers { adds_up, all_fillings, cells_of, range_by_flow }
+import ./src/model { are_exactly }
+import ./src/totals/cases as drawn { Case, value_at }
+import ./src/totals/model as readers { all_fillings }
 import ./suppress { Cell, Goal, Range }
 
 const usual = Rules { threshold: 5, margin: 4 }
@@ -24,6 +25,24 @@ fn audit_lines(rows: [List<Int>], rules: Rules, mandatory_totals: [Total] = []) 
 
 fn unprotectable(place: Place, low: Int, high: Int) -> Refusal {
   :unprotectable(Shortfall { place, widest: Range { low, high } })
+}
+
+// The refusal's message, or the grand total if there's no refusal.
+fn message(rows: [List<Int>], rules: Rules, mandatory_totals: [Total] = []) -> Text {
+  "{protect(rows, rules, mandatory_totals).table.total}" catch refusal { "{refusal}" }
+}
+
+// A line for each row, and then one for the column totals. A dash is for no percentage.
+fn percentage_lines(
+  rows: [List<Int>],
+  rules: Rules = usual,
+  mandatory_totals: [Total] = [],
+) -> List<Text> {
+  (protected, percentages) = protect_with_percentages(rows, rules, mandatory_totals)
+  expect protected == protect(rows, rules, mandatory_totals)
+  (percentages.cells + [percentages.column_totals]).map(line => {
+    line.map(given => if given is some(percentage) { "{percentage}" } else { "-" }).join(" ")
+  })
 }
 
 const village: List<List<Int>> = [[1, 2], [20, 30], [40, 50]]
@@ -132,125 +151,6 @@ test "a grand total that reaches the threshold may be all that's left to show" {
     row_totals: [none, none],
     column_totals: [none, none],
     total: 5,
-  }
-}
-
-// A table and what's asked of it, with the rules written out again from README.md.
-data Case { rows: List<List<Int>>, rules: Rules, mandatory_totals: List<Total> = [] }
-
-// Some rows and columns are small throughout, so that their totals are too.
-fn Case.draw(edit rng: random.Rng, height: Size, width: Size, largest: Int) -> Case {
-  threshold = 1 + rng.below(min(largest, 6)) + largest / 10
-  are_rows_small = List.filled_by(height, _ => rng.below(5) == 0)
-  are_columns_small = List.filled_by(width, _ => rng.below(8) == 0)
-  var case = Case {
-    rows: are_rows_small.map(is_row_small => are_columns_small.map(is_column_small => {
-      rng.below(if is_row_small or is_column_small { 2 + threshold / width } else { largest })
-    })),
-    rules: Rules {
-      threshold,
-      margin: 1 + rng.below([threshold, largest][rng.below(2)]),
-      is_zero_sensitive: rng.below(4) == 0,
-      goal: Goal.all[rng.below(2)],
-      effort: [0, 500, 1_000_000][rng.below(3)],
-    },
-  }
-
-  one_in = [2, 5, 100][rng.below(3)]
-  for place in case.places() {
-    if 1 <= case.count(place) < threshold { continue }
-    match place {
-      :cell(cell) => if rng.below(one_in) == 0 { case.rules.mandatory.push(cell) }
-      :total(total) => if rng.below(6) == 0 { case.mandatory_totals.push(total) }
-    }
-  }
-
-  case
-}
-
-fn Case.cells(self) -> List<Cell> { cells_of(@rows.size, @rows[0].size) }
-
-// In the audit's order.
-fn Case.places(self) -> List<Place> {
-  @cells().map(cell => Place.cell(cell))
-    + List.filled_by(@rows.size, row => Place.total(:row(row)))
-    + List.filled_by(@rows[0].size, column => Place.total(:column(column)))
-}
-
-fn value_at(rows: [List<Int>], place: Place) -> Int {
-  match place {
-    :cell(cell) => rows[cell.row][cell.column]
-    :total(:row(row)) => rows[row].sum()
-    :total(:column(column)) => rows.sum(row => row[column])
-  }
-}
-
-fn Case.count(self, place: Place) -> Int { value_at(@rows, place) }
-
-fn Case.is_marked(self, place: Place) -> Bool {
-  match place {
-    :cell(cell) => @rules.mandatory.has(cell)
-    :total(total) => @mandatory_totals.has(total)
-  }
-}
-
-fn Case.is_small(self, place: Place) -> Bool {
-  if @count(place) > 0 { return @count(place) < @rules.threshold }
-  @rules.is_zero_sensitive
-    and not @is_marked(place)
-    and @cells().any(cell => adds_up(place, cell) and not @rules.mandatory.has(cell))
-}
-
-fn Case.with_blanks(self, blanks: [Place]) -> Table {
-  shown = @places().map(place => if blanks.has(place) { none } else { some(@count(place)) })
-  (height, width) = (@rows.size, @rows[0].size)
-  Table {
-    cells: List.filled_by(height, row => copy shown[row * width..(row + 1) * width]),
-    row_totals: copy shown[height * width..height * width + height],
-    column_totals: copy shown[height * width + height..],
-    total: @rows.sum(row => row.sum()),
-  }
-}
-
-// The first small count or total that a reader could narrow to less than the margin.
-fn Case.first_exposed(self, blanks: [Place]) -> Place? {
-  table = @with_blanks(blanks)
-  @places().first_where(place => {
-    @is_small(place) and range_by_flow(table, place).width() < @rules.margin
-  })
-}
-
-fn Case.unmarked(self) -> List<Place> { @places().filter(place => not @is_marked(place)) }
-
-// Compares all of an answer, apart from its cost, with what the reader who uses flows works out.
-fn Case.check(self) {
-  is_tiny = 1 <= @rows.sum(row => row.sum()) < @rules.threshold
-  protected = protect(@rows, @rules, @mandatory_totals) catch refusal {
-    if is_tiny {
-      expect refusal == :small_grand_total
-      return
-    }
-
-    place = @first_exposed(@unmarked()) else panic("{refusal}")
-    widest = range_by_flow(@with_blanks(@unmarked()), place)
-    expect refusal == :unprotectable(Shortfall { place, widest })
-    return
-  }
-
-  blanks = protected.private_audit.map(blank => blank.place)
-  expect not is_tiny and protected.table == @with_blanks(blanks)
-  expect blanks == @unmarked().filter(place => blanks.has(place))
-  expect @first_exposed(blanks) is none
-  for blank in protected.private_audit {
-    expect blank.range == range_by_flow(protected.table, blank.place)
-    expect blank.count == @count(blank.place) and blank.is_sensitive == @is_small(blank.place)
-  }
-
-  // An extra total is needed even with every cell blank that may be.
-  with_all_cells = @unmarked().filter(place => place is :cell(_) or blanks.has(place))
-  for extra in blanks.filter(place => not @is_small(place)) {
-    others = if extra is :cell(_) { blanks } else { with_all_cells }
-    expect @first_exposed(others.filter(place => place != extra)) is not none
   }
 }
 
@@ -363,10 +263,6 @@ test "a second release that marks all that the first showed has its blanks and r
   expect Map.of(moved_back, blank => (blank.place, blank)) == blanks
 }
 
-fn message(rows: [List<Int>], rules: Rules, mandatory_totals: [Total] = []) -> Text {
-  "{protect(rows, rules, mandatory_totals).table.total}" catch refusal { "{refusal}" }
-}
-
 test "no refusal's message gives a count, so each is the same for other counts" {
   (small, large) = each((1, 10), (2, 7_777))
   expect message([[small]], usual) == "the grand total is under the threshold, and can't be blank"
@@ -379,19 +275,6 @@ test "no refusal's message gives a count, so each is the same for other counts" 
     == "no blanks can give the cell at row 0, column 0 its margin"
   expect message([[small, small], [large, large]], Rules { ..usual, margin: 1 }, [:row(1)])
     == "no blanks can give the total of row 0 its margin"
-}
-
-// A line for each row, and then one for the column totals. A dash is for no percentage.
-fn percentage_lines(
-  rows: [List<Int>],
-  rules: Rules = usual,
-  mandatory_totals: [Total] = [],
-) -> List<Text> {
-  (protected, percentages) = protect_with_percentages(rows, rules, mandatory_totals)
-  expect protected == protect(rows, rules, mandatory_totals)
-  (percentages.cells + [percentages.column_totals]).map(line => {
-    line.map(given => if given is some(percentage) { "{percentage}" } else { "-" }).join(" ")
-  })
 }
 
 test "the percentages of a row, and of the column totals, add up to 100" {
@@ -445,63 +328,6 @@ test "asking for percentages changes no refusal" {
   expect protect_with_percentages(village, usual, [:row(0)]) fails :mandatory_total_is_sensitive(
     :row(0)
   )
-}
-
-// The places of a row or of the column totals, with the percentages that they were given.
-data Line { places: List<Place>, total: Place?, percentages: List<Int?> }
-
-fn Case.lines(self, percentages: Percentages) -> List<Line> {
-  width = @rows[0].size
-  rows = List.filled_by(@rows.size, row => Line {
-    places: List.filled_by(width, column => Place.cell(Cell { row, column })),
-    total: Place.total(:row(row)),
-    percentages: percentages.cells[row],
-  })
-
-  places = List.filled_by(width, column => Place.total(:column(column)))
-  rows + [Line { places, total: none, percentages: percentages.column_totals }]
-}
-
-fn Line.counts_in(self, rows: [List<Int>]) -> List<Int> {
-  @places.map(place => value_at(rows, place))
-}
-
-// Its blanks, with its total last if that's one.
-fn Line.blanks_among(self, blanks: [Place]) -> List<Place> {
-  blanks.filter(place => @places.has(place)) + blanks.filter(place => place == @total)
-}
-
-// Whether each percentage that's given is that count's share, rounded down or up.
-fn Line.fits(self, counts: [Int]) -> Bool {
-  total = counts.sum()
-  for at, given in @percentages {
-    percentage = given else continue
-    if percentage != counts[at].mul_div(100, total, :floor)
-        and percentage != counts[at].mul_div(100, total, :ceiling) {
-      return false
-    }
-  }
-
-  true
-}
-
-// What it would get if these counts were rounded as a whole line's are, leaving out its blanks'.
-fn Line.rounded_as_whole(self, counts: [Int], blanks: [Place]) -> List<Int?> {
-  percentages = percentages_by_rank(counts)
-  List.filled_by(@places.size, at => if blanks.has(@places[at]) { none } else { percentages[at] })
-}
-
-// A line with two blanks is settled by its first. These are its counts when that's at each end of
-// its range.
-fn Line.extremes(self, counts: [Int], blanks: [Place], table: Table) -> List<List<Int>> {
-  first = @places.find(blanks[0]) else panic("only a line's last blank can be its total")
-  range = range_by_flow(table, blanks[0])
-  [range.low, range.high].map(count => {
-    var moved = copy counts
-    moved[first] = count
-    if @places.find(blanks[1]) is some(second) { moved[second] -= count - counts[first] }
-    moved
-  })
 }
 
 test "drawn tables get the usual rounding, unless that would narrow a range" (seed: u64) {
