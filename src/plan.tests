@@ -1,40 +1,15 @@
 import random
+import ./cheapest { Loss, keeps_margins, least_loss, total_loss }
 import ./counts { Counts }
 import ./feasibility { shortfall }
 import ./rules { Goal, roles_of }
 
-// What the goal counts, over the extra blanks.
-fn loss(cells: [Cell], counts: Counts, goal: Goal) -> Int {
-  match goal {
-    :fewest_cells => cells.size
-    :fewest_people => cells.sum(cell => counts.rows[cell.row][cell.column])
-  }
+fn loss_at(cell: Cell, counts: Counts, goal: Goal) -> Loss {
+  Loss.of_blank(counts.rows[cell.row][cell.column], goal)
 }
 
-fn is_safe(edit draft: Draft, margin: Int) -> Bool {
-  cells_with(draft.roles, :sensitive).all(cell => draft.slack(cell, margin).width() >= margin)
-}
-
-// Tries every way to show some of the undecided cells, which are blank to begin with. Returns the
-// least loss that's safe, or the limit if that's less.
-fn least_loss(
-  edit draft: Draft,
-  undecided: [Cell],
-  limit: Int,
-  counts: Counts,
-  rules: Rules,
-) -> Int {
-  if limit <= 0 { return limit }
-  cell = undecided.first() else return 0
-  var least = limit
-  draft.set_blank(cell, false)
-  if is_safe(edit draft, rules.margin) {
-    least = least_loss(edit draft, undecided[1..], least, counts, rules)
-  }
-
-  draft.set_blank(cell, true)
-  own = loss([cell], counts, rules.goal)
-  own + least_loss(edit draft, undecided[1..], least - own, counts, rules)
+fn loss_of(cells: [Cell], counts: Counts, goal: Goal) -> Loss {
+  total_loss(cells.map(cell => loss_at(cell, counts, goal)))
 }
 
 test "the blanks cost little more than the best that there are" {
@@ -47,10 +22,11 @@ test "the blanks cost little more than the best that there are" {
     var draft = Draft(counts.grid(), roles, [:sensitive, :settled, :optional])
     optional = cells_with(draft.roles, :optional)
     is_blank = choose_blanks(counts.grid(), roles, Prices(counts, rules.goal), rules)
-    chosen = loss(optional.filter(cell => is_blank[cell.row][cell.column]), counts, rules.goal)
-    best = least_loss(edit draft, optional, chosen, counts, rules)
-    chosen_total += chosen
-    best_total += best
+    chosen = loss_of(optional.filter(cell => is_blank[cell.row][cell.column]), counts, rules.goal)
+    undecided = optional.map(cell => (cell, loss_at(cell, counts, rules.goal)))
+    best = least_loss(edit draft, rules.margin, undecided, chosen)
+    chosen_total += chosen.by_goal
+    best_total += best.by_goal
     if chosen == best { best_count += 1 }
   }
 
@@ -65,7 +41,7 @@ test "a trade finds what the first choice missed, unless no effort is allowed" {
     rules = Rules { threshold: 5, margin: 10, goal: :fewest_people, effort }
     is_blank =
       choose_blanks(counts.grid(), roles_of(counts, rules), Prices(counts, rules.goal), rules)
-    loss(counts.publish(is_blank).blank_cells(), counts, rules.goal)
+    loss_of(counts.publish(is_blank).blank_cells(), counts, rules.goal).by_goal
   })
 
   expect people[1] < people[0]
@@ -115,10 +91,10 @@ test "a plan that's been thinned ends up safe, with no needless blank" (seed: u6
   plan.thin(neighbors)
   plan.cover_each()
   plan.prune(neighbors)
-  expect is_safe(edit plan.draft, rules.margin)
+  expect keeps_margins(edit plan.draft, rules.margin)
   for extra in plan.ledger.links.extras() {
     plan.draft.set_blank(extra, false)
-    expect not is_safe(edit plan.draft, rules.margin)
+    expect not keeps_margins(edit plan.draft, rules.margin)
     plan.draft.set_blank(extra, true)
   }
 }
@@ -128,7 +104,7 @@ test "thinning shows a blank that the small count in its row can spare" {
   spare = Cell { row: 0, column: 1 }
   expect plan.ledger.links.has(spare)
   plan.thin(Neighbors(plan.draft.roles))
-  expect not plan.ledger.links.has(spare) and is_safe(edit plan.draft, 14)
+  expect not plan.ledger.links.has(spare) and keeps_margins(edit plan.draft, 14)
 }
 
 test "outside a trade, the journal only holds the latest step" {
@@ -215,5 +191,5 @@ test "a trade stops soon after its total effort reaches the limit, and leaves th
   })
 
   expect limit <= plan.spent().total() <= limit + whole / 10
-  expect is_safe(edit plan.draft, 50)
+  expect keeps_margins(edit plan.draft, 50)
 }

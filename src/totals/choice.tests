@@ -1,6 +1,7 @@
 import random
 import ./tables { Total }
 import ./terms { roles_of }
+import ../cheapest { Loss, keeps_margins, least_loss, total_loss }
 import ../counts { Counts }
 import ../draft { Draft }
 import ../rules { Goal, cells_with }
@@ -32,48 +33,11 @@ test "no total goes where cells can do the job, however many that takes" {
   expect pattern(rows, rules) == ["xx..", ".xx.", "x.x.", "...."]
 }
 
-// How many totals a choice of extra blanks has, and then what the goal counts.
-data Loss { totals: Int = 0, by_goal: Int = 0 }
-
-Loss is Ordered
-
-fn Loss.with_blank(self, cell: Cell, bordered: Bordered, goal: Goal) -> Loss {
+// A total's place in the grid holds the people who aren't in it.
+fn loss_at(cell: Cell, bordered: Bordered, goal: Goal) -> Loss {
   count = bordered.grid.rows[cell.row][cell.column]
-  (totals, people) = if bordered.is_border(cell) { (1, bordered.total - count) } else { (0, count) }
-  Loss {
-    totals: @totals + totals,
-    by_goal: @by_goal + if goal is :fewest_cells { 1 } else { people },
-  }
-}
-
-fn Draft.keeps(edit self, margin: Int) -> Bool {
-  cells_with(@roles, :sensitive).all(cell => @slack(cell, margin).width() >= margin)
-}
-
-// Tries every way to show some of the undecided blanks, and lowers `least` if one is safe and
-// better.
-fn improve(
-  edit least: Loss,
-  edit draft: Draft,
-  undecided: [Cell],
-  spent: Loss,
-  bordered: Bordered,
-  rules: Rules,
-) {
-  if spent >= least { return }
-  cell = undecided.first() else {
-    least = spent
-    return
-  }
-
-  draft.set_blank(cell, false)
-  if draft.keeps(rules.margin) {
-    improve(edit least, edit draft, undecided[1..], spent, bordered, rules)
-  }
-
-  draft.set_blank(cell, true)
-  more = spent.with_blank(cell, bordered, rules.goal)
-  improve(edit least, edit draft, undecided[1..], more, bordered, rules)
+  is_total = bordered.is_border(cell)
+  Loss.of_blank(if is_total { bordered.total - count } else { count }, goal, is_total)
 }
 
 // One row is small. Where many cells are mandatory, other rows need their totals blank too.
@@ -92,18 +56,15 @@ test "the blanks have the fewest totals, and cost little more than the best that
     bordered = Bordered(Counts(rows))
     roles = roles_of(bordered, rules, [])
     var draft = Draft(bordered.grid, roles, [:sensitive, :settled, :optional])
-    if not draft.keeps(margin) { continue }
+    if not keeps_margins(edit draft, margin) { continue }
     tried += 1
 
     board = choose_blanks(bordered, roles, rules)
     optional = cells_with(roles, :optional).sorted_by(cell => not bordered.is_border(cell))
-    var chosen = Loss {}
-    for cell in optional.filter(cell => board.cells[cell.row][cell.column] is none) {
-      chosen = chosen.with_blank(cell, bordered, goal)
-    }
-
-    var best = copy chosen
-    improve(edit best, edit draft, optional, Loss {}, bordered, rules)
+    extras = optional.filter(cell => board.cells[cell.row][cell.column] is none)
+    chosen = total_loss(extras.map(cell => loss_at(cell, bordered, goal)))
+    undecided = optional.map(cell => (cell, loss_at(cell, bordered, goal)))
+    best = least_loss(edit draft, margin, undecided, chosen)
     chosen_total += chosen.by_goal
     best_total += best.by_goal
     if chosen == best { best_count += 1 }
