@@ -1,9 +1,11 @@
 # suppress
 
-Blanks the small counts in a two-way table, and then enough other cells that the published totals can't be used to recover them. You get the table to publish, and a private audit of the range that a reader could deduce for each blank. It can [blank small row and column totals too](#hiding-small-totals-too), and give [row percentages](#row-percentages).
+This Stet package is for publishing a table of counts, such as cases by district and age, without exposing the cells that describe very few people. Blanking those cells isn't enough, since a reader can subtract from a row's total to get one back. So the package also blanks a few others, until each small count keeps the margin of doubt that you ask for. You get the table to publish, and a private audit of the range that a reader could deduce for each blank.
+
+It can also [blank small row and column totals](#hiding-small-totals-too), and give [row percentages](#row-percentages). Read [its limits](#limits) before you publish anything.
 
 ## Using it
-Add this folder to your project with `stet add FOLDER stats/suppress`, which takes a minute or so to check the package. Then pass `protect` your counts, row by row and without totals:
+If you have no project yet, `stet new . tool empty` starts one. Add this folder to it with `stet add FOLDER stats/suppress`, which takes a minute or so to check the package. Then pass `protect` your counts, row by row and without totals. Save this as src/main.stet, and `stet run` prints the table below it:
 
 ```stet
 import stats/suppress { Rules, protect }
@@ -25,18 +27,35 @@ x 41 x | 55
 x 29 x | 43
 ```
 
-`table` also has `column_totals` and `total`. `protected.private_audit` has an entry for each blank, with its `cell`, its true `count`, whether it `is_sensitive`, and its `range`. Here the 2 could be anything from 0 to 13. demo/main.stet prints a labeled table and its audit.
+`table` also has `column_totals` and `total`. `protected.private_audit` has an entry for each blank, row by row, with its `cell`, its true `count`, whether it `is_sensitive`, and its `range`. Here the 2 could be anything from 0 to 13. In this folder, `stet run demo/main.stet` prints a labeled table and its audit.
+
+The `Rules` say what to protect. A blank that isn't sensitive, and is only there to protect others, is called an extra blank.
 
 | Rule | What it means | Default |
 |-|-|-|
-| `threshold` | A count from 1 to just under this is sensitive. | |
-| `margin` | A sensitive cell's highest and lowest possible values differ by at least this. | |
-| `mandatory` | Cells that stay visible, as in `[Cell { row: 1, column: 2 }]`, numbered from 0. | none |
-| `is_zero_sensitive` | Whether 0 is sensitive too. A mandatory zero never is. | `false` |
-| `goal` | What the extra blanks keep low: `:fewest_cells` or `:fewest_people`. | `:fewest_cells` |
-| `effort` | About how many cells to look at while improving on the first choice of blanks. It never affects safety, and doesn't limit the first choice or the audit. | 200 million, or a few seconds |
+| `threshold` | A count from 1 to just under this is sensitive. | required |
+| `margin` | A sensitive cell's highest and lowest possible values differ by at least this. | required |
+| `mandatory` | These cells stay visible, as in `[Cell { row: 1, column: 2 }]`. Rows and columns are numbered from 0. Marking a count from 1 to just under the threshold is refused. | none |
+| `is_zero_sensitive` | This makes 0 sensitive too. A mandatory zero never is, so it's shown, needs no margin and isn't in the audit. | `false` |
+| `goal` | The extra blanks aim for the `:fewest_cells` or the `:fewest_people`. Each goal breaks its ties by the other. | `:fewest_cells` |
+| `effort` | The search looks at about this many cells while improving on the first choice of blanks. It never affects safety, and doesn't limit the first choice or the audit. | 200 million, or a few seconds |
 
 `protect` fails with a `Refusal`. That's `:unprotectable` if no blanks could give some cell its margin, and it holds the cell and the widest range that it could have. The other cases, in src/refusal.stet, are for bad input. A refusal may point to a sensitive cell, so keep it private too.
+
+## Limits
+The margins and the audit are for a reader who knows only the numbers that are shown, that everything adds up, and that counts are whole and not negative. That goes for everything that's proved below, too. The examples here have a threshold of 5 and a margin of 4.
+
+Even that reader can learn some things:
+- **The margin is only the width of a range.** The true count may be at one end, and the whole range may be under the threshold. A reader may learn that a 4 is from 0 to 4, and so that it's small.
+- **Several blanks may be seen to hold few people between them,** since the margin is for one blank at a time. The first row of `[[2, 2, 40], [20, 30, 40], [50, 60, 70]]` is published as `x x 40 | 44`, so its two blanks hold only 4 people.
+- **`suppress.protect` always shows the totals,** even one that describes a single person. If that matters, use [`with_totals`](#hiding-small-totals-too).
+
+A reader who knows more may narrow a range or recover a count, and the audit doesn't allow for it:
+- **Knowing just the threshold narrows a range.** In `[[2, 500, 900], [700, 300, 400], [800, 600, 700]]`, the 2 is audited as from 0 to 502. But a reader who knows the threshold knows that some blank is from 1 to 4. That leaves eight values for the 2, from 1 to 4 and from 498 to 501, however wide its range looks.
+- **A reader who knows or guesses all your rules can recover some counts exactly.** They can run this package on each table that fits, and see which get the same blanks. On small random tables, that gave away about 1 small count in 14.
+- **A cell that readers already know protects nothing, so mark it as mandatory.** Otherwise it may be blanked and counted on as protection, even if it's a zero. So mark known zeros whether or not you set `is_zero_sensitive`. With `with_totals`, mark known totals too. Blanking the totals of a table that has already gone out with them hides nothing.
+- **A row or a column of subtotals can give blanks away,** so leave subtotals out.
+- **So can anything else that you publish about the same people.** That includes other tables, percentages that you work out yourself from the true counts, and [a second release](#releasing-the-same-counts-again) of this table with different blanks.
 
 ## Hiding small totals too
 A village with three cases has a row total of 3, which describes as few people as any small cell. The module `with_totals` takes the same counts and rules, and may blank row and column totals as well:
@@ -149,18 +168,8 @@ x x 37
 x x 20
 ```
 
-## What it protects against
-The reader is taken to know the cells and totals that are shown, that everything adds up, and that counts are whole numbers that aren't negative.
-- **`suppress.protect` always shows the totals,** even small ones. If that matters, use `with_totals`, and mark as mandatory any total that readers already know. Blanking the totals of a table that has already gone out with them hides nothing.
-- **Mark as mandatory any cell that readers already know,** such as one that has to be zero. Otherwise it may be blanked, and counted on as protection. Mark known zeros whether or not you set `is_zero_sensitive`: a mandatory zero is shown, needs no margin, and isn't in the audit. A count from 1 to just under the threshold can't be mandatory.
-- **Other knowledge can narrow a range.** That includes percentages that you work out yourself from the true counts, other tables of the same people, and [a second release](#releasing-the-same-counts-again) of this one with different blanks.
-- **A reader who knows or guesses your rules can recover some counts exactly.** They can run this package on each table that fits, and see which get the same blanks. On small random tables, that gave away about 1 small count in 14. The audit doesn't allow for it.
-
 ## What's proved
-The rules below hold for every input. They share three limits:
-- **They cover a reader who knows only the numbers that are shown,** that rows and columns add up to their totals, and that counts are whole and not negative. One who knows more may narrow a range or recover a count, [as above](#what-it-protects-against). That includes knowing that one of your rows or columns is a subtotal of others, so leave subtotals out.
-- **The margin is only the width of a range.** The true count may be at one end, and the whole range may be under the threshold. With threshold 5 and margin 4, a reader may learn that a 4 is from 0 to 4, and so that it's small.
-- They say nothing of how much time or memory a call takes.
+The rules in this section hold for every input, within [the limits above](#limits). They say nothing of how much time or memory a call takes.
 
 ### Both ways of protecting a table
 For `with_totals.protect`, read "cell" as "cell, row total or column total".
@@ -205,51 +214,45 @@ The main claims are at the tops of `protect` and `protect_with_percentages`, in 
 | Definition | Where |
 |-|-|
 | What a reader could deduce | src/published.stet, and for blank totals src/totals/tables.stet |
+| What's promised of the blanks | src/promises.stet, and for blank totals src/totals/terms.stet |
 | What's sensitive, and what's bad input | src/rules.stet, src/counts.stet and src/totals/terms.stet |
 | What can't be protected | src/feasibility.stet and src/totals/terms.stet |
-| The same counts in another order, and the same rules | `rearranges` in src/proofs/orders.stet, and `ask_the_same` in src/proofs/releases.stet |
-| What's asked of the percentages | `suit`, in src/percentages.stet |
+| The same counts in another order, and the same rules | src/orders.stet |
+| What's asked of the percentages | `suit` in src/percentages.stet, with `are_shares` and `are_complete` in src/lines.stet |
+
+You needn't read the proofs/ folders under src/, since the prover checks what's in them. `stet prove` proves all the claims.
 
 As a second line of defense, each call checks the audit's working and every margin before it returns. Those checks are proved to pass. `stet add` will report calls of `panic`, guards that could panic and loops that may not end. The package's claims rule them all out, and `stet prove deps` proves that again in your project.
 
-### If your program must not panic
-**A program that says `must not panic` doesn't prove if it calls this package as `stet add` installs it.** Stet 55 proves the package's claims there, but only on the assumption that the functions they call return, and it won't drop a guard on that. So it warns that your call may panic. It warns of the package's loops under `must terminate` too. You can do either of these instead:
-
-- **Make the package a folder of your own project,** and keep both lines. Copy suppress.stet, with_totals.stet and src/ into a folder called suppress/, add the line `folder suppress restricted` to your package.stet, and import `suppress` in place of `stats/suppress`. It still can't reach anything that you don't give it. Your first `stet prove` takes about two minutes, and assumes nothing about it.
-- **Keep the added package, and claim it.** Write `must only panic explicitly` at the top of your file, and `claim never panics` at the top of the function that makes the call. That proves, with the assumption above in its report. Run `stet prove deps` as well, which proves the package without it.
-
 ## What's only tested
-- That every whole number inside a range is possible. Small tables are compared with a reader who tries every way to fill them in, and those of up to 10 × 10 have the proved rules checked by a second reader. Neither calls the package's code.
-- That the cost is low. It isn't always the least, since finding that is NP-hard. On random 5 × 5 tables it's within 2% of the least overall, and equal to it in at least 85 of 100. On random 4 × 4 tables with one small count and a margin of 1, it's the very best, ties included. Larger tables can do much worse if many counts are equal: with one small count in each row and column of a 400 × 400 table, there were up to 4% more extra blanks than the least if the other counts varied, and up to 86% more if they were all the same.
-- That `effort` limits the work, and that the large tables in test/ take seconds. They have up to a million cells, and are square, tall or wide. In two of them, a third of the cells are mandatory zeros.
-- With blank totals, that every whole number inside a range is possible, on tables of up to 6 cells. Those of up to 7 × 7 have the proved rules checked by a second reader.
-- That the extra totals are few, and the cost is then low. On random 5 × 3 tables with one small row, the totals were always the fewest possible. The cost was within 4% of the least overall, and equal to it in at least 85 of 100.
-- That 10,000 areas by 10 groups take seconds, with hundreds or thousands of small totals. So do drawn tables of 150,000 cells where thousands of totals are blank.
-- That tables with rare columns take seconds and well under 1 GiB, and that the default effort adds only a few seconds to them. They have 30,000 rows with margin 200, and up to 3,000 with margins of up to 500.
-- That a row with two blanks, counting its total, gets the percentages that its true counts would give, unless those would narrow its blanks' ranges. That's on tables of up to 7 × 7. With more blanks, a share may be rounded the other way, or be left out beside a blank total, even where that wasn't needed.
+`stet test --scripts` runs these tests, and those of [speed and memory](#speed-and-memory).
 
-## Speed
-The same input always gives the same blanks. These are from bench/main.stet, which `stet build bench/main.stet -o tmp/bench` builds:
+- **Every whole number inside a range is possible.** Small tables are compared with a reader who tries every way to fill them in. With blank totals, those tables have up to 6 cells.
+- **A second reader agrees with the proved rules,** on tables of up to 10 × 10, or 7 × 7 with blank totals. Neither reader calls the package's code.
+- **The cost of the extra blanks is low.** It isn't always the least, since finding that is NP-hard. On random 5 × 5 tables it's within 2% of the least overall, and equal to it in at least 85 of 100. On random 4 × 4 tables with one small count and a margin of 1, it's the very best, ties included. Larger tables can do much worse if many counts are equal. With one small count in each row and column of a 400 × 400 table, there were up to 4% more extra blanks than the least if the other counts varied, and up to 86% more if they were all the same.
+- **The extra totals are few, and the cost is then low.** On random 5 × 3 tables with one small row, the totals were always the fewest possible. The cost was within 4% of the least overall, and equal to it in at least 85 of 100.
+- **The `effort` limits the work** of improving on the first choice.
+- **A row with two blanks, counting its total, gets the percentages that its true counts would give,** unless those would narrow its blanks' ranges. That's tested on tables of up to 7 × 7. With more blanks, a share may be rounded the other way, or be left out beside a blank total, even where that wasn't needed.
 
-| Table | Blanks | Time |
-|-|-:|-:|
-| 100 × 100 | 2,500 | 0.1 s |
-| 3,000 × 20 | 2,200 | 0.5 s |
-| 100,000 × 10 | 37,000 | 3 s |
-| 300 × 300 | 22,500 | 1 s |
-| 1,000 × 1,000 | 750 to 1,000 | 3 s |
-
-These are from test/, with the default effort, and with three runs at once. Memory is the whole program's at its peak.
+## Speed and memory
+Most tables take seconds, and the same input always gives the same blanks. These were measured with the default effort, and the memory is the whole program's at its peak. The first five come from bench/main.stet, which `stet build bench/main.stet -o tmp/bench` builds. All the others, here and below, were measured with three runs at once.
 
 | Table | Margin | Blanks | Time | Memory |
 |-|-:|-:|-:|-:|
+| 100 × 100 | 4 | 2,500 | 0.1 s | under 15 MiB |
+| 3,000 × 20 | 4 | 2,200 | 0.5 s | under 15 MiB |
+| 100,000 × 10 | 4 | 37,000 | 3 s | 85 MiB |
+| 300 × 300 | 4 | 22,500 | 1 s | under 15 MiB |
+| 1,000 × 1,000 | 4 | 750 to 1,000 | 3 s | 50 MiB |
 | 3,000 × 10, with one rare column | 500 | 4,400 | 7 s, or 3 s with no effort | 100 MiB |
 | 30,000 × 10, with one rare column | 200 | 40,000 | 15 s | 290 MiB |
 | 10,000 × 10, with 400 to 3,600 small totals | various | 9,000 to 26,000 | 2 to 7 s | 25 MiB |
 | 10,000 × 10, with 5 to 14 people a row, and 5,000 extra totals | 10 | 66,500 | 5 s | 30 MiB |
 | 3,000 × 100, with sensitive zeros and 700 sensitive totals | 4 | 300,000 | 13 s | 85 MiB |
 
-Some kinds of table are still slow. These were measured in the same way, and all but the last four show every total:
+The scripts in test/ check that tables like these take seconds. Theirs have up to a million cells, and are square, tall or wide. In two, a third of the cells are mandatory zeros, and in others of 150,000 cells, thousands of totals are blank. They also check that tables with rare columns take well under 1 GiB, and that the default effort adds only a few seconds to them. Percentages add little time, even to a million cells.
+
+Some kinds of table are still slow. The last four of these were protected by `with_totals`, and the others show every total:
 
 | Kind | Table | Margin | Time | Memory |
 |-|-|-:|-:|-:|
@@ -263,4 +266,8 @@ Some kinds of table are still slow. These were measured in the same way, and all
 | Thousands of extra totals, in a larger table | 10,000 × 20, with 5 to 14 people a row | 10 | 30 s | 40 MiB |
 | | 100,000 × 10, with 5 to 14 people a row | 10 | 85 s | 270 MiB |
 
-Percentages add little to the time of the tables in test/large_percentages.stet, which have up to a million cells.
+## If your program must not panic
+**A program that says `must not panic` doesn't prove if it calls this package as `stet add` installs it.** Stet 55 proves the package's claims there, but only on the assumption that the functions they call return, and it won't drop a guard on that. So it warns that your call may panic. It warns of the package's loops under `must terminate` too. You can do either of these instead:
+
+- **Make the package a folder of your own project,** and keep both lines. Copy suppress.stet, with_totals.stet and src/ into a folder called suppress/, add the line `folder suppress restricted` to your package.stet, and import `suppress` in place of `stats/suppress`. It still can't reach anything that you don't give it. Your first `stet prove` takes about two minutes, and assumes nothing about it.
+- **Keep the added package, and claim it.** Write `must only panic explicitly` at the top of your file, and `claim never panics` at the top of the function that makes the call. That proves, with the assumption above in its report. Run `stet prove deps` as well, which proves the package without it.
