@@ -176,6 +176,12 @@ pub fn protect_with_percentages(rows: [List<Int>], rules: Rules) -> (Protected, 
   table = tables.showing_totals(protected.table)
   proof plain.ranges_carry_over(table, protected.table, rows)
   prove every blank in protected.private_audit { table.has_range(:cell(blank.cell), blank.range) }
+
+  // Each blank is a cell in the audit. Without this step, the proof takes a long search.
+  prove every place: Place {
+    if table.is_blank(place) { place is :cell(cell) and protected.table.is_blank(cell) }
+  }
+
   percentages = sharing.of(table, ranges)
   proof sharing.table_decides(table, ranges)
   (protected, percentages)

@@ -137,7 +137,11 @@ fn totals_line(table: Table, ranges: Map<Place, Range>) -> Line {
     prove every column, entry in line.entries {
       entry.range.low <= column_sums(table, rows)[column] <= entry.range.high
     } by {
-      entry_holds_count(table, ranges, rows, table.column_totals[column], :total(:column(column)))
+      // A total that's shown is the column's sum, and a blank's range was deduced for that sum.
+      place = Place.total(:column(column))
+      prove column_sums(table, rows)[column] == place.count_in(rows)
+      prove table.is_blank(place) == not entry.is_shown
+      prove entry.is_shown or table.keeps_within(place, entry.range)
     }
 
     prove line.allows(column_sums(table, rows))
@@ -158,24 +162,6 @@ fn entry_of(shown: Int?, ranges: Map<Place, Range>, place: Place) -> Entry {
 
   count = shown else return Entry { is_shown: false, range: ranges[place] }
   Entry { is_shown: true, range: Range { low: count, high: count } }
-}
-
-proof fn entry_holds_count(
-  table: Table,
-  ranges: Map<Place, Range>,
-  rows: List<List<Int>>,
-  shown: Int?,
-  place: Place,
-) {
-  require are_deduced(ranges, table), table.allows(rows)
-  require if shown is some(count) {
-    count == place.count_in(rows) and count >= 0
-  } else {
-    table.is_blank(place)
-  }
-
-  spec range = entry_of(shown, ranges, place).range
-  claim range.low <= place.count_in(rows) <= range.high
 }
 
 // The table settles the ranges, so they bring nothing else into the percentages.
