@@ -144,6 +144,7 @@ fn totals_line(table: Table, ranges: Map<Place, Range>) -> Line {
       prove entry.is_shown or table.keeps_within(place, entry.range)
     }
 
+    // So the column sums could be this line's counts.
     prove line.allows(column_sums(table, rows))
     lines.within_reach(line, column_sums(table, rows))
   }

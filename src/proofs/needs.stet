@@ -18,7 +18,6 @@ pub proof fn extras_carry_over(table: Published, board: Board, task: Task, rules
     }
   } by {
     without = board.showing(extra, task.rows)
-    prove task.needs(extra, board) and without.is_within(board)
     still_unsafe(without, task, rules)
   }
 }

@@ -66,10 +66,6 @@ proof fn same_blanks_are_needed(before: Plan, after: Plan) {
   require after.draft.is_like(before.draft)
   claim if before.is_minimal() { after.is_minimal() }
 
-  prove every extra: Cell {
-    if after.ledger.links.has(extra) { before.ledger.links.has(extra) }
-  }
-
   safety.still_needed(after.task, before.draft.table(), after.draft.table())
 }
 
@@ -84,7 +80,6 @@ proof fn sound_plan_is_safe(plan: Plan, table: Board) {
 
   prove every cell: Cell { table.is_blank(cell) == plan.draft.table().is_blank(cell) }
   prove every cell: Cell { table.hides(plan.ledger.links.supports_of(cell)) }
-  prove task.is_met_by(table)
 
   // Each of its extra blanks is in the ledger, so it's needed.
   prove every blank: Cell {

@@ -107,6 +107,7 @@ proof fn same_are_sensitive(earlier: Call, first: Table, later: Call, order: Ord
         later.terms.has_unmarked_cell(total)
       }
     } by {
+      // No cell holds more than its line.
       sums.one_fits(rows[before.row], before.column)
       cell = back.cell_before(before)
       prove not later.is_mandatory(:cell(cell)) and total.includes(cell) and cell.is_in(moved)
@@ -127,7 +128,6 @@ proof fn first_would_do(earlier: Call, first: Table, later: Call, order: Order) 
   orders.can_be_undone(order, earlier.terms.rows, later.terms.rows)
   orders.table_can_move(order, back, first)
   orders.counts_still_fit(order, back, first, moved, earlier.terms.rows, later.terms.rows)
-  prove every place: Place { not (later.is_mandatory(place) and moved.is_blank(place)) }
   prove every place: Place {
     if later.is_sensitive(place) {
       moved.is_blank(place) and moved.leaves_doubt(place, later.terms.rules.margin)
@@ -218,14 +218,9 @@ proof fn plain_promises_hold(terms: Terms, published: Published) {
   claim call.is_safe(table) and call.is_minimal(table)
 
   plain.ranges_carry_over(table, published, terms.rows)
-  prove call.is_safe(table)
   prove every fuller: Table {
     if call.is_safe(fuller) and fuller.is_within(table) { table.is_within(fuller) }
   } by {
-    prove every cell: Cell {
-      call.is_sensitive(:cell(cell)) == terms.rules.is_sensitive_at(cell, terms.rows)
-    }
-
     plain.need_carries_over(table, published, fuller, terms.rows, terms.rules)
   }
 }
@@ -241,15 +236,9 @@ pub proof fn can_repeat(earlier: Terms, first: Table, later: Terms, order: Order
   claim later.are_valid() and total_of(later.rows) == total_of(earlier.rows)
   claim every shortfall: Shortfall { not later.fall_short_by(shortfall) }
 
-  promises_hold(earlier, first)
   first_would_do(before, first, now, order)
-  prove later.are_shown_in(order.moved_table(first))
   prove every cell in later.rules.mandatory {
     later.is_mandatory(:cell(cell)) and not later.is_sensitive(:cell(cell))
-  }
-
-  prove every total in later.mandatory_totals {
-    later.is_mandatory(:total(total)) and not later.is_sensitive(:total(total))
   }
 }
 
@@ -262,6 +251,7 @@ pub proof fn must_repeat(earlier: Terms, first: Table, later: Terms, second: Tab
 
   claim is_repeat(first, second, order)
 
+  // The first release is safe and minimal, and the second is safe.
   promises_hold(earlier, first)
   promises_hold(later, second)
   only_first_would_do(before, first, now, second, order)
@@ -298,14 +288,8 @@ proof fn safe_table_is_plain(terms: Terms, table: Table) {
   claim promises.is_true(published, terms.rows) and promises.shows_mandatory(published, terms.rules)
   claim promises.hides_sensitive(published, terms.rows, terms.rules)
 
-  prove every total: Total { not table.is_blank(:total(total)) }
   plain.shown_totals_make_plain(table, terms.rows)
   plain.ranges_carry_over(table, published, terms.rows)
-  prove every cell: Cell {
-    call.is_sensitive(:cell(cell)) == terms.rules.is_sensitive_at(cell, terms.rows)
-      and call.is_mandatory(:cell(cell)) == terms.rules.mandatory.has(cell)
-      and table.is_blank(:cell(cell)) == published.is_blank(cell)
-  }
 }
 
 pub proof fn plain_must_repeat(
@@ -332,6 +316,8 @@ pub proof fn plain_must_repeat(
 
   (before, now) = (Call { terms: earlier, is_plain: true }, Call { terms: later, is_plain: true })
   plain_promises_hold(earlier, first)
+
+  // The second release is safe too.
   plain_promises_hold(later, second)
   only_first_would_do(before, as_table(first), now, as_table(second), order)
   plain.ranges_carry_over(as_table(first), first, earlier.rows)

@@ -118,7 +118,6 @@ pub proof fn need_carries_over(
     if not fuller.is_blank(:cell(extra)) {
       without = plain.with_cell(extra, rows[extra.row][extra.column])
       plain_allows_more(fuller, without, rows)
-      prove without.allows(rows) and without.is_within(plain) and not without.is_blank(extra)
       prove not promises.breaks_a_margin(without, rows, rules)
     }
   }
@@ -141,10 +140,6 @@ pub proof fn rules_carry_over(terms: Terms, table: Table, plain: Published) {
       }
     }
   } by {
-    prove every cell: Cell {
-      terms.is_sensitive(:cell(cell)) == terms.rules.is_sensitive_at(cell, terms.rows)
-    }
-
     need_carries_over(table, plain, fuller, terms.rows, terms.rules)
   }
 }
