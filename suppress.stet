@@ -20,7 +20,7 @@ import ./src/published { count_at }
 import ./src/refusal
 import ./src/rules as ruling
 import ./src/totals/proofs/plain
-import ./src/totals/tables { Place }
+import ./src/totals/tables { Place, Table }
 
 pub type Rules = ruling.Rules
 pub type Goal = ruling.Goal
@@ -172,17 +172,34 @@ pub fn protect_with_percentages(rows: [List<Int>], rules: Rules) -> (Protected, 
   }
 
   protected = protect(rows, rules)
-  ranges = Map.of(protected.private_audit, blank => (Place.cell(blank.cell), blank.range))
   table = tables.showing_totals(protected.table)
   proof plain.ranges_carry_over(table, protected.table, rows)
-  prove every blank in protected.private_audit { table.has_range(:cell(blank.cell), blank.range) }
+  ranges = ranges_in(protected, proof_only(table), proof_only(rows))
+  percentages = sharing.of(table, ranges)
+  proof sharing.table_decides(table, ranges)
+  (protected, percentages)
+}
 
-  // Each blank is a cell in the audit. Without this step, the proof takes a long search.
+// Each blank's range, from the audit.
+fn ranges_in(
+  protected: Protected,
+  table: ProofOnly<Table>,
+  rows: ProofOnly<List<List<Int>>>,
+) -> Map<Place, Range> {
+  spec audited = protected.private_audit
+
+  proved require plain.are_alike(table, protected.table), table.allows(rows)
+  proved require every blank in audited { table.has_range(:cell(blank.cell), blank.range) }
+  proved require every cell: Cell {
+    audited.map(blank => blank.cell).has(cell) == protected.table.is_blank(cell)
+  }
+
+  claim sharing.are_deduced(result, table)
+
+  // No total is blank, so each blank is in the audit.
   prove every place: Place {
     if table.is_blank(place) { place is :cell(cell) and protected.table.is_blank(cell) }
   }
 
-  percentages = sharing.of(table, ranges)
-  proof sharing.table_decides(table, ranges)
-  (protected, percentages)
+  Map.of(protected.private_audit, blank => (Place.cell(blank.cell), blank.range))
 }

@@ -65,19 +65,62 @@ pub spec fn follow_from(percentages: Percentages, table: Table) -> Bool {
     }
 }
 
+// This and the two functions that build its lines use loops, and not `filled_by`. The prover then
+// goes by their claims without reading their code, which a caller's project hasn't the time for.
+// Run slow/callers_prove.py with an empty STET_CACHE after changing them.
 pub fn of(table: Table, ranges: Map<Place, Range>) -> Percentages {
   proved require are_deduced(ranges, table)
   claim every rows: List<List<Int>> {
     if table.allows(rows) { suit(result, table, rows) }
   }
 
+  claim result.column_totals == totals_line(table, ranges).percentages()
   claim result.cells.size == table.cells.size
     and every row, line in result.cells { line == row_line(table, ranges, row).percentages() }
 
-  Percentages {
-    cells: List.filled_by(table.cells.size, row => row_line(table, ranges, row).percentages()),
-    column_totals: totals_line(table, ranges).percentages(),
+  var cells = List<List<Int?>>()
+  for row in 0..table.cells.size {
+    invariant cells.size == row
+      and every done, line in cells { line == row_line(table, ranges, done).percentages() }
+    invariant every rows: List<List<Int>> {
+      if table.allows(rows) {
+        every done, line in cells {
+          suit_line(line, table.cells[done], table.row_totals[done], rows[done])
+        }
+      }
+    }
+
+    line = row_line(table, ranges, row)
+    percentages = line.percentages()
+    prove every rows: List<List<Int>> {
+      if table.allows(rows) {
+        suit_line(percentages, table.cells[row], table.row_totals[row], rows[row])
+      }
+    } by {
+      // The true row is among the counts that its line allows.
+      line_suits(line, table.cells[row], table.row_totals[row], rows[row])
+    }
+
+    cells.push(percentages)
   }
+
+  line = totals_line(table, ranges)
+  column_totals = line.percentages()
+  prove every rows: List<List<Int>> {
+    if table.allows(rows) {
+      suit_line(column_totals, table.column_totals, table.total, column_sums(table, rows))
+    }
+  } by {
+    // And so are the true column totals.
+    line_suits(line, table.column_totals, table.total, column_sums(table, rows))
+  }
+
+  Percentages { cells, column_totals }
+}
+
+proof fn line_suits(line: Line, shown: [Int?], total: Int?, counts: [Int]) {
+  require line.adds_up(), shows(line, shown, total), line.allows(counts)
+  claim suit_line(line.percentages(), shown, total, counts)
 }
 
 fn row_line(table: Table, ranges: Map<Place, Range>, row: Int) -> Line {
@@ -87,17 +130,22 @@ fn row_line(table: Table, ranges: Map<Place, Range>, row: Int) -> Line {
     if table.allows(rows) { result.allows(rows[row]) }
   }
 
+  claim result.total == entry_at(table, ranges, :total(:row(row))).range
   claim every column, entry in result.entries {
-    entry == entry_of(table.cells[row][column], ranges, :cell(Cell { row, column }))
+    entry == entry_at(table, ranges, :cell(Cell { row, column }))
   }
 
-  line = Line {
-    entries: List.filled_by(table.column_totals.size, column => {
-      entry_of(table.cells[row][column], ranges, :cell(Cell { row, column }))
-    }),
-    total: entry_of(table.row_totals[row], ranges, :total(:row(row))).range,
+  var entries = List<Entry>()
+  entries.reserve(table.column_totals.size)
+  for column in 0..table.column_totals.size {
+    invariant entries.size == column and every done, entry in entries {
+      entry == entry_at(table, ranges, :cell(Cell { row, column: done }))
+    }
+
+    entries.push(entry_at(table, ranges, :cell(Cell { row, column })))
   }
 
+  line = Line { entries, total: entry_at(table, ranges, :total(:row(row))).range }
   prove every rows: List<List<Int>> {
     if table.allows(rows) { line.allows(rows[row]) and line.reaches(rows[row].sum()) }
   } by {
@@ -115,37 +163,33 @@ fn totals_line(table: Table, ranges: Map<Place, Range>) -> Line {
   }
 
   claim every column, entry in result.entries {
-    entry == entry_of(table.column_totals[column], ranges, :total(:column(column)))
+    entry == entry_at(table, ranges, :total(:column(column)))
   }
 
-  line = Line {
-    entries: List.filled_by(table.column_totals.size, column => {
-      entry_of(table.column_totals[column], ranges, :total(:column(column)))
-    }),
-    total: Range { low: table.total, high: table.total },
+  var entries = List<Entry>()
+  entries.reserve(table.column_totals.size)
+  for column in 0..table.column_totals.size {
+    invariant entries.size == column
+      and every done, entry in entries { entry == entry_at(table, ranges, :total(:column(done))) }
+
+    entries.push(entry_at(table, ranges, :total(:column(column))))
   }
 
+  line = Line { entries, total: Range { low: table.total, high: table.total } }
   prove every rows: List<List<Int>> {
     if table.allows(rows) {
       line.allows(column_sums(table, rows)) and line.reaches(table.total)
     }
   } by {
+    // The column sums add up to the grand total.
     sums.columns_add_up(rows, table.column_totals.size)
-
-    // Without these two steps, the proof takes a longer search than a caller's project allows.
     prove column_sums(table, rows).sum() == table.total
+
+    // And each is in its own range.
     prove every column, entry in line.entries {
-      entry.range.low <= column_sums(table, rows)[column] <= entry.range.high
-    } by {
-      // A total that's shown is the column's sum, and a blank's range was deduced for that sum.
-      place = Place.total(:column(column))
-      prove column_sums(table, rows)[column] == place.count_in(rows)
-      prove table.is_blank(place) == not entry.is_shown
-      prove entry.is_shown or table.keeps_within(place, entry.range)
+      entry.range.low <= Place.total(:column(column)).count_in(rows) <= entry.range.high
     }
 
-    // So the column sums could be this line's counts.
-    prove line.allows(column_sums(table, rows))
     lines.within_reach(line, column_sums(table, rows))
   }
 
@@ -158,11 +202,28 @@ spec fn shows(line: Line, shown: [Int?], total: Int?) -> Bool {
     and (total is not some(sum) or line.total.low == sum and line.total.high == sum)
 }
 
-fn entry_of(shown: Int?, ranges: Map<Place, Range>, place: Place) -> Entry {
-  proved require if shown is some(count) { count >= 0 } else { ranges.has(place) }
+// What a reader knows of one cell or total.
+fn entry_at(table: Table, ranges: Map<Place, Range>, place: Place) -> Entry {
+  proved require are_deduced(ranges, table), has_place(table, place)
+  claim result.is_shown == not table.is_blank(place)
+  claim table.keeps_within(place, result.range)
+
+  shown = match place {
+    :cell(cell) => table.cells[cell.row][cell.column]
+    :total(:row(row)) => table.row_totals[row]
+    :total(:column(column)) => table.column_totals[column]
+  }
 
   count = shown else return Entry { is_shown: false, range: ranges[place] }
   Entry { is_shown: true, range: Range { low: count, high: count } }
+}
+
+spec fn has_place(table: Table, place: Place) -> Bool {
+  match place {
+    :cell(cell) => cell.is_in(table.cells)
+    :total(:row(row)) => 0 <= row < table.row_totals.size
+    :total(:column(column)) => 0 <= column < table.column_totals.size
+  }
 }
 
 // The table settles the ranges, so they bring nothing else into the percentages.
