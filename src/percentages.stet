@@ -67,7 +67,8 @@ pub spec fn follow_from(percentages: Percentages, table: Table) -> Bool {
 
 // This and the two functions that build its lines use loops, and not `filled_by`. The prover then
 // goes by their claims without reading their code, which a caller's project hasn't the time for.
-// Run slow/callers_prove.py with an empty STET_CACHE after changing them.
+// Some of their steps are only needed there too, so run slow/callers_prove.py with an empty
+// STET_CACHE after changing or pruning them.
 pub fn of(table: Table, ranges: Map<Place, Range>) -> Percentages {
   proved require are_deduced(ranges, table)
   claim every rows: List<List<Int>> {
